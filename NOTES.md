@@ -1,0 +1,20 @@
+# Notes
+
+## Open questions
+SPEC.md is a short brief, so these were decided without the owner.
+
+1. **Which servers?** The brief names no API. Both are this project's own, and README.md describes them. A real pledge manager or carrier needs its client module adapted.
+2. **How is a zone discovered?** A quote names its zone, so it takes one question to place a country. Equal prices never put two countries in one zone, since they could still differ at a weight that wasn't asked. If a quote names no zone, its country is a zone by itself.
+3. **What is the "expected" shortfall?** It's the cost less the shipping collected, and it's a range whenever a parcel's cost is. No figure is guessed from inside a range. One backer's surplus offsets another's shortfall.
+4. **What if a price does fall as weight rises?** The brief rules that out, so the zone's quotes can't be trusted. Its parcels get no price, and the report says why.
+5. **When does the carrier's day begin?** At midnight UTC.
+
+## Rules that must always hold
+1. A weight that wasn't quoted gets an exact price only when the quotes on both sides of it agree. Otherwise it gets a range, and the real price is in that range.
+2. Quotes from different rate editions are never combined.
+3. Every item that a backer ordered goes into exactly one box.
+4. No box is over its weight limit.
+5. The carrier is never asked more questions in a day than I allow, even after a crash or with two runs at once, and no question is spent on a price that's already known.
+6. Every pledge counts once in the shortfall, or else is listed with the reason why it can't be priced.
+
+## Other rules
