@@ -1,0 +1,131 @@
+// The shipping table that one rate edition's quotes add up to: which zone each country is in, and
+// each zone's prices.
+import json { Json }
+import ./ladder { Cost, Ladder, Rung }
+import ./units { Amount, Country, Grams, Name }
+
+pub data Question { country: Country, grams: Grams }
+
+// The carrier's answer to a question. It has no price if the carrier doesn't ship to the country.
+pub data Quote { edition: Name, country: Country, grams: Grams, zone: Name?, price: Amount? }
+pub Quote is Json
+
+// Equal prices don't show that two countries share a zone, so a country is by itself unless the
+// carrier names its zone.
+pub type Zone = named(Name) | alone(Country)
+
+pub fn Quote.its_zone(self) -> Zone {
+  if @zone is some(name) { :named(name) } else { :alone(@country) }
+}
+
+// Why a zone's quotes can't all be true.
+pub type Dispute = prices(earlier: Rung, later: Rung) | moved(Country)
+
+pub type RateTable {
+  pub readonly edition: Name,
+  pub readonly quotes: List<Quote> = [],
+  pub readonly zones: Map<Country, Zone> = Map(),
+  pub readonly ladders: Map<Zone, Ladder> = Map(),
+  pub readonly unserved: Set<Country> = Set(),
+  pub readonly disputes: Map<Zone, Dispute> = Map(),
+}
+  // Editions are never combined: every price and every country's zone is from a quote of this one.
+  claim every quote in @quotes { quote.edition == @edition }
+  claim every zone, steps in @ladders {
+    every rung in steps.rungs {
+      any quote in @quotes { is_source(quote, zone, rung) }
+    }
+  }
+  claim every country, zone in @zones {
+    any quote in @quotes { quote.country == country and quote.its_zone() == zone }
+  }
+
+spec fn is_source(quote: Quote, zone: Zone, rung: Rung) -> Bool {
+  quote.its_zone() == zone and quote.grams == rung.grams and quote.price == rung.price
+}
+
+pub fn RateTable.new(edition: Name, quotes: [Quote]) -> RateTable {
+  claim result.edition == edition
+  claim result.quotes == quotes.filter(quote => quote.edition == edition)
+
+  var rates = RateTable { edition }
+  for quote in quotes { rates.learn(quote) }
+  rates
+}
+
+// A quote from another edition teaches it nothing.
+pub fn RateTable.learn(edit self, quote: Quote) {
+  claim @edition == old @edition
+  claim if quote.edition == @edition {
+    @quotes == old @quotes + [quote]
+  } else {
+    identical(self, old self)
+  }
+
+  if quote.edition != @edition { return }
+  @quotes.push(quote)
+  price = quote.price else {
+    @unserved.add(quote.country)
+    return
+  }
+
+  zone = quote.its_zone()
+  if @zones.get(quote.country) is some(earlier) and earlier != zone {
+    @disputes[earlier] = :moved(quote.country)
+    @disputes[zone] = :moved(quote.country)
+    return
+  }
+
+  @zones[quote.country] = zone
+  rung = Rung { grams: quote.grams, price }
+  @ladders.get_or_insert(zone, Ladder()).add(rung) catch e {
+    @disputes[zone] = :prices(earlier: e.earlier, later: rung)
+  }
+}
+
+// Why no question can give a price for a country.
+pub type NoPrice = not_served | disputed
+
+pub fn RateTable.obstacle(self, country: Country) -> NoPrice? {
+  if @unserved.has(country) { return :not_served }
+  if @zones.get(country) is some(zone) and @disputes.has(zone) { :disputed } else { none }
+}
+
+pub fn RateTable.cost(self, country: Country, grams: Grams) -> Cost fails NoPrice {
+  claim fails == (@obstacle(country) is not none)
+
+  // An exact price has a quote of this edition and this zone on each side, or at this very weight.
+  claim if succeeds and result is :exact(price) {
+    @zones.get(country) is some(zone)
+      and (any quote in @quotes {
+        is_quoted(quote, @edition, zone, price) and quote.grams <= grams
+      })
+      and (any quote in @quotes {
+        is_quoted(quote, @edition, zone, price) and quote.grams >= grams
+      })
+  }
+
+  // The answer covers every price that this edition's quotes for the zone leave possible.
+  claim if succeeds and @zones.get(country) is some(zone) {
+    every price: Amount {
+      if every quote in @quotes { permits(quote, zone, grams, price) } { result.allows(price) }
+    }
+  }
+
+  claim if succeeds and not @zones.has(country) { result == :range(0, none) }
+
+  if @obstacle(country) is some(reason) { fail reason }
+  zone = @zones.get(country) else return ladder.unknown_cost
+  steps = @ladders.get(zone) else panic("a zone gets its ladder with its first quote")
+  steps.cost(grams)
+}
+
+spec fn is_quoted(quote: Quote, edition: Name, zone: Zone, price: Amount) -> Bool {
+  quote.edition == edition and quote.its_zone() == zone and quote.price == price
+}
+
+spec fn permits(quote: Quote, zone: Zone, grams: Grams, price: Amount) -> Bool {
+  if quote.its_zone() == zone and quote.price is some(quoted) {
+    (if quote.grams <= grams { quoted <= price }) and (if quote.grams >= grams { quoted >= price })
+  }
+}
