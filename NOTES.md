@@ -18,3 +18,6 @@ SPEC.md is a short brief, so these were decided without the owner.
 6. Every pledge counts once in the shortfall, or else is listed with the reason why it can't be priced.
 
 ## Other rules
+- Items are packed heaviest first, each into the first parcel that has room, and a parcel uses the smallest box that holds it. That isn't always the cheapest way.
+- A box holds a set of items if each fits by its sides, their volumes add up to no more than its inside, and their weight with its own is within its limit. Nothing checks how they'd be arranged, so give a box a smaller inside to leave some slack.
+- Two pledges never share a box.
