@@ -21,3 +21,5 @@ SPEC.md is a short brief, so these were decided without the owner.
 - Items are packed heaviest first, each into the first parcel that has room, and a parcel uses the smallest box that holds it. That isn't always the cheapest way.
 - A box holds a set of items if each fits by its sides, their volumes add up to no more than its inside, and their weight with its own is within its limit. Nothing checks how they'd be arranged, so give a box a smaller inside to leave some slack.
 - Two pledges never share a box.
+- An id, SKU or reward name that appears twice stops the run, since either record might be the right one.
+- A backer's country is two letters, in either case. A pledge with nothing to ship needs none.

@@ -1,4 +1,5 @@
 // A small campaign's goods and boxes, which several modules' tests share.
+import ./orders { Catalog, Portion, Reward }
 import ./packing { Carton, Item }
 
 pub const game = Item { sku: "game", grams: 2000, sides_mm: [300, 300, 80] }
@@ -20,4 +21,17 @@ pub const large = Carton {
   max_grams: 4500,
   inside_mm: [200, 310, 310],
   outside_mm: [210, 320, 320],
+}
+
+pub fn catalog() -> Catalog {
+  Catalog {
+    currency: "USD",
+    items: [game, dice, plush, mat],
+    rewards: [
+      Reward { name: "PDF", items: [] },
+      Reward { name: "Base", items: [Portion { sku: "game", quantity: 1 }] },
+      Reward { name: "Retail", items: [Portion { sku: "game", quantity: 3 }] },
+    ],
+    boxes: [small, large],
+  }
 }
