@@ -1,0 +1,39 @@
+// The server that has the campaign's catalog, pledges and extras.
+import error
+import json { Json }
+import web
+import ./orders { Campaign, Catalog, Extra, Pledge }
+
+pub type PledgeServer { api: web.Client }
+
+pub fn configured() -> PledgeServer {
+  api = web.from_env(url: "PLEDGES_URL", bearer: "PLEDGES_TOKEN")
+  retry = web.Retry { statuses: [429, 500, 502, 503, 504] }
+  PledgeServer { api: web.Client { ..api, timeout: 30s, retry } }
+}
+
+// The last page has no `next`.
+data Page<T> { items: List<T>, next: Text? }
+
+Page<T: Json> is Json
+
+fn PledgeServer.every_page<T: Json + Owned>(self, list: Str) -> List<T> {
+  var page = @api.get_json<Page<T>>("/{list}")
+  var records = List<T>(), cursors = Set<Text>()
+  loop {
+    Page { items, next } = take page
+    records.append(items)
+    cursor = next else return records
+    if cursors.has(cursor) { fail error.new(502, "the pages go around in a circle") }
+    cursors.add(cursor)
+    page = @api.get_json<Page<T>>("/{list}?cursor={cursor}")
+  }
+}
+
+pub fn PledgeServer.campaign(self) -> Campaign {
+  // Each list is read before the ones that it refers to. So if a backer orders meanwhile, that
+  // can't leave an extra without its pledge, or a pledge without its reward.
+  extras = @every_page<Extra>("extras")
+  pledges = @every_page<Pledge>("pledges")
+  Campaign { catalog: @api.get_json<Catalog>("/catalog"), pledges, extras }
+}
