@@ -62,6 +62,11 @@ pub fn RateTable.learn(edit self, quote: Quote) {
     identical(self, old self)
   }
 
+  // An answer settles its question, so the same one isn't asked next.
+  claim if quote.edition == @edition {
+    not @is_open(Question { country: quote.country, grams: quote.grams })
+  }
+
   if quote.edition != @edition { return }
   @quotes.push(quote)
   price = quote.price else {
@@ -118,6 +123,12 @@ pub fn RateTable.cost(self, country: Country, grams: Grams) -> Cost fails NoPric
   zone = @zones.get(country) else return ladder.unknown_cost
   steps = @ladders.get(zone) else panic("a zone gets its ladder with its first quote")
   steps.cost(grams)
+}
+
+// Whether the answer to this question would tell us something new.
+pub fn RateTable.is_open(self, question: Question) -> Bool {
+  cost = @cost(question.country, question.grams) catch _ { return false }
+  cost is not :exact(_)
 }
 
 spec fn is_quoted(quote: Quote, edition: Name, zone: Zone, price: Amount) -> Bool {

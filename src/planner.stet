@@ -1,0 +1,51 @@
+// Chooses what to ask the carrier next, so that a day's questions go where the most money is in
+// doubt.
+import ./ladder { Cost }
+import ./rates { Question, RateTable, Zone }
+
+// The weights between two neighboring quotes of a zone, or beyond its last or its first. A country
+// that hasn't been placed in a zone is one gap by itself.
+data Gap { zone: Zone, cost: Cost }
+
+fn gap_of(known: RateTable, parcel: Question) -> Gap {
+  Gap {
+    zone: known.zones.get(parcel.country) else :alone(parcel.country),
+    cost: known.cost(parcel.country, parcel.grams) catch _ {
+      panic("an open question has a range")
+    },
+  }
+}
+
+// Parcels that could cost anything come first, and then the most cents in doubt.
+fn Gap.urgency(self, parcels: Size) -> (Bool, i128) {
+  high = @cost.high() else return (true, parcels)
+  (false, i128((high - @cost.low()).units) * parcels)
+}
+
+fn Gap.best_question(self, parcels: [Question]) -> Question {
+  require not parcels.is_empty()
+  claim parcels.has(result)
+
+  // One quote at an open end bounds every parcel in the gap. Elsewhere, asking about the middle
+  // parcel settles half of them if its price matches a neighbor's.
+  by_weight = parcels.sorted_by(parcel => parcel.grams)
+  if @cost.high() is none { return by_weight[by_weight.size - 1] }
+  if @cost.low() == 0 { return by_weight[0] }
+  by_weight[by_weight.size / 2]
+}
+
+// `parcels` has the country and billable weight of each parcel, with repeats.
+pub fn next_question(known: RateTable, parcels: [Question]) -> Question? {
+  // No question is wasted, and it doesn't stop while one would help.
+  claim if result is some(question) { parcels.has(question) and known.is_open(question) }
+  claim if result is none {
+    every parcel in parcels { not known.is_open(parcel) }
+  }
+
+  open = parcels.filter(parcel => known.is_open(parcel))
+  if open.is_empty() { return none }
+
+  gaps = open.group_by(parcel => gap_of(known, parcel)).entry_list()
+  worst = gaps.max_by(gap => gap.key.urgency(gap.value.size)) else panic("there's an open parcel")
+  worst.key.best_question(worst.value)
+}
