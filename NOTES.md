@@ -23,3 +23,4 @@ SPEC.md is a short brief, so these were decided without the owner.
 - Two pledges never share a box.
 - An id, SKU or reward name that appears twice stops the run, since either record might be the right one.
 - A backer's country is two letters, in either case. A pledge with nothing to ship needs none.
+- If one of a pledge's parcels can't be priced, the whole pledge is left out of the shortfall, along with what it paid.

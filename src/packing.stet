@@ -55,7 +55,7 @@ pub fn Parcel.grams(self) -> Grams { @carton.empty_grams + @items.sum(item => it
 
 // What the carrier charges for: the parcel's weight, or its bulk if that counts for more.
 pub fn Parcel.billable_grams(self, cubic_mm_per_gram: Int) -> Int {
-  require cubic_mm_per_gram >= 1
+  proved require cubic_mm_per_gram >= 1
   claim result >= @grams() and result * cubic_mm_per_gram >= volume(@carton.outside_mm)
   claim result == @grams() or (result - 1) * cubic_mm_per_gram < volume(@carton.outside_mm)
 

@@ -4,6 +4,17 @@ import json { Json }
 import ./ladder { Cost, Ladder, Rung }
 import ./units { Amount, Country, Grams, Name }
 
+// What the carrier says about its current edition without being asked for a price.
+pub data Terms is Json {
+  carrier: Name,
+  edition: Name,
+  currency: Name,
+  cubic_mm_per_gram: Divisor,
+  max_billable_grams: Grams,
+}
+
+pub type Divisor = Int where it >= 1
+
 pub data Question { country: Country, grams: Grams }
 
 // The carrier's answer to a question. It has no price if the carrier doesn't ship to the country.

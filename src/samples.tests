@@ -1,6 +1,7 @@
 // A small campaign's goods and boxes, which several modules' tests share.
 import ./orders { Catalog, Portion, Reward }
 import ./packing { Carton, Item }
+import ./rates { Terms }
 
 pub const game = Item { sku: "game", grams: 2000, sides_mm: [300, 300, 80] }
 pub const dice = Item { sku: "dice", grams: 100, sides_mm: [50, 50, 20] }
@@ -34,4 +35,12 @@ pub fn catalog() -> Catalog {
     ],
     boxes: [small, large],
   }
+}
+
+pub const terms = Terms {
+  carrier: "Swift Post",
+  edition: "spring",
+  currency: "USD",
+  cubic_mm_per_gram: 5000,
+  max_billable_grams: 30_000,
 }

@@ -1,0 +1,81 @@
+// Prices each order's parcels from a table of rates.
+import ./ladder { Cost }
+import ./orders { Order, Snag }
+import ./packing { Parcel }
+import ./rates { NoPrice, Question, RateTable, Terms }
+import ./units { Grams }
+
+// Why an order can't be given even a range.
+pub type Problem = unpacked(Snag) | no_country | too_heavy(billable_grams: Int) | no_price(NoPrice)
+
+pub data Shipment { parcel: Parcel, question: Question }
+
+fn shipments(order: Order, terms: Terms) -> List<Shipment> fails Problem {
+  parcels = match order.contents {
+    :packed(packed) => packed
+    :unpacked(snag) => fail Problem.unpacked(snag)
+  }
+
+  parcels.map(parcel => {
+    country = order.country else fail Problem.no_country
+    grams = parcel.billable_grams(terms.cubic_mm_per_gram)
+    if grams > terms.max_billable_grams { fail Problem.too_heavy(grams) }
+    Shipment { parcel, question: Question { country, grams: Grams(grams) } }
+  })
+}
+
+// Returns a question for each parcel. An order that can't be shipped has none, and `bill` says why.
+pub fn questions(all: [Order], terms: Terms) -> List<Question> {
+  all.flat_map(order => (shipments(order, terms) catch _ { [] }).map(each => each.question))
+}
+
+pub data Charge { parcel: Parcel, question: Question, cost: Cost }
+pub data Bill { order: Order, charges: List<Charge> }
+pub data Unpriced { order: Order, problem: Problem }
+pub data Billing { bills: List<Bill> = [], unpriced: List<Unpriced> = [] }
+
+fn charges(order: Order, terms: Terms, known: RateTable) -> List<Charge> fails Problem {
+  // Each of the order's parcels is charged once.
+  claim if succeeds {
+    order.contents == :packed(result.map(charge => charge.parcel))
+  }
+
+  // The charge is the table's, for the backer's country and that parcel's billable weight.
+  claim if succeeds {
+    every charge in result {
+      order.country == charge.question.country
+        and charge.question.grams == charge.parcel.billable_grams(terms.cubic_mm_per_gram)
+        and charge.cost == known.cost(charge.question.country, charge.question.grams)
+    }
+  }
+
+  shipments(order, terms).map(shipment => {
+    Shipment { parcel, question } = shipment
+    cost = known.cost(question.country, question.grams) catch e { fail Problem.no_price(e) }
+    Charge { parcel, question, cost }
+  })
+}
+
+pub fn bill(all: [Order], terms: Terms, known: RateTable) -> Billing {
+  // The billable weights and the prices have to be from one edition.
+  require terms.edition == known.edition
+
+  // Each order is either billed or listed with its problem, once.
+  claim every order: Order {
+    result.bills.count(each => each.order == order)
+        + result.unpriced.count(each => each.order == order)
+      == all.count(each => each == order)
+  }
+
+  var billing = Billing {}
+  for order in all {
+    priced = charges(order, terms, known) catch problem {
+      billing.unpriced.push(Unpriced { order, problem })
+      continue
+    }
+
+    billing.bills.push(Bill { order, charges: priced })
+  }
+
+  billing
+}

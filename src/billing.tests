@@ -1,0 +1,42 @@
+import ./orders { Campaign, Pledge }
+import ./rates { Quote }
+import ./samples { terms }
+import ./units { Name }
+
+fn order(reward: Name, country: Text?) -> Order {
+  pledge = Pledge { id: "a", reward, country, shipping_paid: 10.00 }
+  orders.gather(Campaign { catalog: samples.catalog(), pledges: [pledge], extras: [] }).all[0]
+}
+
+fn known() -> RateTable {
+  RateTable("spring", [
+    Quote { edition: "spring", country: "DE", grams: 4400, zone: "EU", price: 12.00 },
+    Quote { edition: "spring", country: "AQ", grams: 4400, zone: none, price: none },
+  ])
+}
+
+test "each parcel is priced at its billable weight" {
+  retail = [order("Retail", "DE")]
+  expect questions(retail, terms).map(question => question.grams) == [4400, 4301]
+  expect bill(retail, terms, known()).bills[0].charges.map(charge => charge.cost)
+    == [:exact(12.00), :range(0, 12.00)]
+}
+
+test "an order with nothing to ship needs no country" {
+  expect bill([order("PDF", none)], terms, known()).bills[0].charges.is_empty()
+}
+
+test "an order that can't be priced is listed with the reason" {
+  all = [order("Gold", "DE"), order("Base", none), order("Base", "AQ")]
+  expect bill(all, terms, known()).unpriced.map(each => each.problem)
+    == [:unpacked(:unknown_reward), :no_country, :no_price(:not_served)]
+}
+
+test "no question is spent on an order with a parcel that the carrier wouldn't take" {
+  retail = [order("Retail", "DE")]
+  expect questions(retail, Terms { ..terms, max_billable_grams: 4400 }).size == 2
+
+  strict = Terms { ..terms, max_billable_grams: 4399 }
+  expect questions(retail, strict).is_empty()
+  expect bill(retail, strict, known()).unpriced[0].problem == :too_heavy(4400)
+}
