@@ -24,3 +24,5 @@ SPEC.md is a short brief, so these were decided without the owner.
 - An id, SKU or reward name that appears twice stops the run, since either record might be the right one.
 - A backer's country is two letters, in either case. A pledge with nothing to ship needs none.
 - If one of a pledge's parcels can't be priced, the whole pledge is left out of the shortfall, along with what it paid.
+- A question counts toward the day's limit just before it's sent, whether or not it's answered.
+- A folder belongs to one carrier and one currency. Quotes from its earlier editions are kept, and used again only if the carrier goes back to that edition.
