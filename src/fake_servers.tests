@@ -1,8 +1,11 @@
 // The other servers as they behave on a good day. The tests add the failures.
 import json { Json }
+import time
 import server/scenarios { FakeResponse, PeerRequest, Peers }
 import ./orders { Catalog, Extra, Pledge }
+import ./rates { Terms }
 import ./samples
+import ./units { Money }
 
 pub shared type Servers {
   pub catalog: Catalog = samples.catalog(),
@@ -17,6 +20,47 @@ pub shared type Servers {
     Extra { id: "1", pledge: "ann", sku: "game", quantity: 1, shipping_paid: 2.00 },
     Extra { id: "2", pledge: "ed", sku: "dice", quantity: 3, shipping_paid: 5.00 },
   ],
+  pub terms: Terms = samples.terms,
+  pub next_terms: Terms? = none,  // They take effect at the third question.
+  pub daily_quota: Int = 300,
+  pub broken_country: Text? = none,
+  pub surcharge: Money = 0,
+  pub questions: List<Asked> = [],
+}
+
+pub data Asked { day: time.Date, country: Text, grams: Int }
+
+pub fn zone_of(country: Str) -> Text? {
+  match country {
+    "DE" | "FR" => "EU"
+    "US" | "CA" => "Americas"
+    else => none
+  }
+}
+
+// Each band is a kilogram wide.
+pub fn real_price(edition: Str, country: Str, grams: Int) -> Money {
+  base = if edition == "spring" { 400 } else { 550 }
+  per_band = if zone_of(country) == "EU" { 200 } else { 500 }
+  Money.units(base + per_band * grams.ceil_div(1000))
+}
+
+fn Servers.quote(edit self, asked: Asked) -> FakeResponse {
+  @questions.push(asked)
+  if @questions.count(each => each.day == asked.day) > @daily_quota {
+    return FakeResponse { status: 429 }
+  }
+
+  if @questions.size == 3 and @next_terms is some(terms) { @terms = terms }
+  if asked.country == @broken_country { return FakeResponse { status: 500 } }
+  edition = "\"edition\":\"{@terms.edition}\""
+  if asked.country == "AQ" {
+    return FakeResponse { status: 422, body: "\{{edition},\"reason\":\"not_served\"\}" }
+  }
+
+  price = real_price(@terms.edition, asked.country, asked.grams) + @surcharge
+  zone = json.encode(zone_of(asked.country))
+  FakeResponse { body: "\{{edition},\"zone\":{zone},\"price\":{price}\}" }
 }
 
 pub Servers is Peers {
@@ -28,6 +72,12 @@ pub Servers is Peers {
       ["GET", "catalog"] => FakeResponse { body: json.encode(@catalog) }
       ["GET", "pledges"] => page(@pledges, request)
       ["GET", "extras"] => page(@extras, request)
+      ["GET", "rates"] => FakeResponse { body: json.encode(@terms) }
+      ["POST", "quotes"] => @quote(Asked {
+        day: time.date(request.at),
+        country: request.text_at("country"),
+        grams: request.int_at("billable_grams"),
+      })
       else => FakeResponse { status: 404 }
     }
   }

@@ -1,36 +1,104 @@
-// shiptable
+// shiptable [--dir DIR] [--daily-limit N] [--start-over]
 //
-// Fetches a campaign's pledges and packs them. PLEDGES_URL and PLEDGES_TOKEN say where they are.
+// Fetches a campaign's pledges, packs them and asks the carrier about their prices. PLEDGES_URL and
+// CARRIER_URL say where the two servers are, and PLEDGES_TOKEN and CARRIER_TOKEN are their tokens.
 import cli
 import io
-import ./orders
+import ./carrier { Carrier }
+import ./journal { Journal }
+import ./orders { Order }
 import ./pledge_server
+import ./rates { Terms }
+import ./survey { Survey }
+import ./units { Name }
 
 // Prices every backer's parcels against the shipping that was collected.
-data Options is cli.Cli {}
+data Options {
+  dir: cli.File?,           // keep the quotes and reports here (default: shipping)
+  daily_limit: Size = 300,  // ask the carrier at most N questions a day
+  start_over: Bool,         // forget the saved quotes
+}
+
+Options is cli.Cli { dir as "--dir DIR" }
 
 // The ways that a run can fail. Each one holds the message for the user.
-type Failure = bad_setting(LogLine) | server(LogLine)
+type Failure = bad_setting(LogLine) | server(LogLine) | files(LogLine)
 
-fn run() -> u8 {
-  pledges = pledge_server.configured() catch e { fail Failure.bad_setting("{e}") }
+// How many times one run follows the carrier to a new edition.
+const max_edition_changes = 2
+
+fn current_terms(server: Carrier, currency: Name) -> Terms {
+  terms = server.terms() catch e { fail Failure.server("can't get the carrier's rates: {e}") }
+  if terms.currency != currency {
+    fail Failure.bad_setting(
+      "the carrier quotes in {terms.currency}, but shipping was collected in {currency}"
+    )
+  }
+
+  terms
+}
+
+fn open_journal(file: Path, terms: Terms) -> Journal {
+  journal.open(file, terms) catch journal.Unusable(why) {
+    match why {
+      :damaged(e) => fail Failure.files("{file} is damaged: {e}")
+      :other_carrier(name, currency) => fail Failure.bad_setting(
+        "{file} has quotes from {name} in {currency}, so choose another --dir"
+      )
+    }
+  }
+}
+
+// A new edition may have new terms, so the parcels' billable weights are worked out again too.
+fn survey_current_edition(
+  server: Carrier,
+  file: Path,
+  all: [Order],
+  currency: Name,
+  options: Options,
+) -> Survey {
+  for changes in 0..=max_edition_changes {
+    terms = current_terms(server, currency)
+    var log = open_journal(file, terms)
+    if options.start_over and changes == 0 { log.forget_quotes() }
+    found = survey.run(server, edit log, terms, all, options.daily_limit)
+    if found.ending is not :new_edition { return found }
+  }
+
+  fail Failure.server("the carrier's quotes keep coming from another edition than it announces")
+}
+
+fn run(options: Options) -> u8 {
+  (pledges, server) = (pledge_server.configured(), carrier.configured()) catch e {
+    fail Failure.bad_setting("{e}")
+  }
+
+  dir: Path = options.dir?.path() else "shipping"
+  io.make_folders(dir)
+  _lock = io.lock("{dir}/", wait: 0s) catch io.Error { reason: :busy, .. } {
+    fail Failure.files("another run is using {dir}")
+  }
+
   campaign = pledges.campaign() catch e { fail Failure.server("can't get the pledges: {e}") }
   gathered = orders.gather(campaign) catch e {
     fail Failure.server("the pledge server lists the {e.kind} {e.id} twice")
   }
 
-  parcels =
-    gathered.all.sum(order => if order.contents is :packed(packed) { packed.size } else { 0 })
-  Console.print("{gathered.all.size} pledges in {parcels} parcels")
+  currency = campaign.catalog.currency
+  found = survey_current_edition(server, "{dir}/quotes.json", gathered.all, currency, options)
+  Console.print("{gathered.all.size} pledges, {found.known.quotes.size} quotes")
+  if found.ending is :carrier_failed(reason) { fail Failure.server("the carrier failed: {reason}") }
   0
 }
 
 fn main() -> u8 {
-  _ = cli.read<Options>("shiptable") catch e { return cli.report(e) }
-  run() catch failure {
+  options = cli.read<Options>("shiptable") catch e { return cli.report(e) }
+  run(options) catch failure {
     match failure {
-      :bad_setting(message) => io.report(2, "shiptable: {message}")
-      :server(message) => io.report(3, "shiptable: {message}")
+      Failure(:bad_setting(message)) => io.report(2, "shiptable: {message}")
+      Failure(:server(message)) => io.report(3, "shiptable: {message}")
+      Failure(:files(message)) => io.report(4, "shiptable: {message}")
+      io.Error(e) => io.report(4, "shiptable: {e}")
     }
   }
 }

@@ -1,0 +1,90 @@
+// Asks the carrier questions until every parcel has an exact price, or it can't ask any more.
+import tasks
+import time
+import ./billing
+import ./carrier { Carrier, NoQuote }
+import ./journal { Journal }
+import ./orders { Order }
+import ./planner
+import ./rates { Question, Quote, RateTable, Terms }
+import ./units { Country }
+
+// Failed questions count against the day's limit too, so they can't be repeated for long. A country
+// that keeps failing is put aside first, so that it doesn't hold up the others day after day.
+const max_failures_for_a_country = 3
+const max_failures_in_a_row = 10
+const pause_after_failure = 2s
+
+pub type Ending =
+  | settled
+  | reached_daily_limit
+  | over_quota  // The carrier's own count ran out first.
+  | carrier_failed(LogLine)
+  | new_edition
+
+pub data Survey { terms: Terms, known: RateTable, ending: Ending }
+
+// Returns none if the day's questions are used up.
+fn ask(server: Carrier, edit log: Journal, question: Question, daily_limit: Size) -> Quote? {
+  claim before Carrier.quote(_, _) { Journal.reserve_question returned true }
+  claim Carrier.quote.calls.size <= 1
+
+  if not log.reserve_question(time.date(Clock.now()), daily_limit) { return none }
+  quote = server.quote(question)
+  log.record(quote)
+  quote
+}
+
+pub fn run(
+  server: Carrier,
+  edit log: Journal,
+  terms: Terms,
+  all: [Order],
+  daily_limit: Size,
+) -> Survey {
+  claim if succeeds {
+    result.terms == terms and result.known.edition == terms.edition
+  }
+
+  var known = RateTable(terms.edition, log.history.quotes)
+  ending = ask_about(server, edit log, edit known, billing.questions(all, terms), daily_limit)
+  Survey { terms, known, ending }
+}
+
+fn ask_about(
+  server: Carrier,
+  edit log: Journal,
+  edit known: RateTable,
+  take parcels: List<Question>,
+  daily_limit: Size,
+) -> Ending {
+  var failures = Map<Country, Int>(), failures_in_a_row = 0
+  var ending = Ending.settled
+  loop {
+    question = planner.next_question(known, parcels) else return ending
+    answer = ask(server, edit log, question, daily_limit) catch NoQuote(refusal) {
+      reason = match refusal {
+        :over_quota => return :over_quota
+        :denied => return :carrier_failed("it refused CARRIER_TOKEN")
+        :failed(reason) => reason
+      }
+
+      failures_in_a_row += 1
+      if failures_in_a_row == max_failures_in_a_row { return :carrier_failed(reason) }
+      failures.increment(question.country)
+      if failures.get(question.country) == max_failures_for_a_country {
+        parcels.retain(parcel => parcel.country != question.country)
+        ending = :carrier_failed("for {question.country}, {reason}")
+      }
+
+      _ = tasks.sleep(pause_after_failure)
+      continue
+    }
+
+    quote = answer else return :reached_daily_limit
+    if quote.edition != known.edition { return :new_edition }
+    known.learn(quote)
+    failures[question.country] = 0
+    failures_in_a_row = 0
+  }
+}
