@@ -12,7 +12,7 @@ pub shared type Servers {
   pub pledges: List<Pledge> = [
     Pledge { id: "ann", reward: "Base", country: "DE", shipping_paid: 10.00 },
     Pledge { id: "bob", reward: "Retail", country: "FR", shipping_paid: 20.00 },
-    Pledge { id: "cy", reward: "Base", country: "US", shipping_paid: 40.00 },
+    Pledge { id: "cy", reward: "Base", country: "US", shipping_paid: 35.00 },
     Pledge { id: "di", reward: "PDF", country: none, shipping_paid: 0 },
     Pledge { id: "ed", reward: "PDF", country: "DE", shipping_paid: 0 },
   ],

@@ -1,16 +1,20 @@
 // shiptable [--dir DIR] [--daily-limit N] [--start-over]
 //
-// Fetches a campaign's pledges, packs them and asks the carrier about their prices. PLEDGES_URL and
-// CARRIER_URL say where the two servers are, and PLEDGES_TOKEN and CARRIER_TOKEN are their tokens.
+// Fetches a campaign's pledges, packs them, asks the carrier about their prices and reports the
+// shortfall. PLEDGES_URL and CARRIER_URL say where the two servers are, and PLEDGES_TOKEN and
+// CARRIER_TOKEN are their tokens.
 import cli
 import io
+import ./billing
 import ./carrier { Carrier }
 import ./journal { Journal }
 import ./orders { Order }
 import ./pledge_server
 import ./rates { Terms }
+import ./summary
 import ./survey { Survey }
 import ./units { Name }
+import ./wording
 
 // Prices every backer's parcels against the shipping that was collected.
 data Options {
@@ -68,6 +72,7 @@ fn survey_current_edition(
   fail Failure.server("the carrier's quotes keep coming from another edition than it announces")
 }
 
+// Returns 1 if anything had to be left out of the report.
 fn run(options: Options) -> u8 {
   (pledges, server) = (pledge_server.configured(), carrier.configured()) catch e {
     fail Failure.bad_setting("{e}")
@@ -86,9 +91,12 @@ fn run(options: Options) -> u8 {
 
   currency = campaign.catalog.currency
   found = survey_current_edition(server, "{dir}/quotes.json", gathered.all, currency, options)
-  Console.print("{gathered.all.size} pledges, {found.known.quotes.size} quotes")
+  billed = billing.bill(gathered.all, found.terms, found.known)
+  omissions = wording.omissions(billed.unpriced, gathered.strays)
+  io.write_stdout(summary.text(found, billed.bills, omissions))
+
   if found.ending is :carrier_failed(reason) { fail Failure.server("the carrier failed: {reason}") }
-  0
+  if omissions.is_empty() { 0 } else { 1 }
 }
 
 fn main() -> u8 {

@@ -5,6 +5,7 @@ import server/scenarios {
   wait, write_file,
 }
 import ./fake_servers { Servers }
+import ./orders { Extra, Pledge }
 
 with scenarios
 with Peers = Servers {}
@@ -31,7 +32,7 @@ const every_question: List<Text> = ["DE 4400", "FR 4400", "US 4301", "DE 350", "
 
 test "it asks about the pledges on every page" {
   with_servers(() => {
-    expect run_command("") == CommandResult { stdout: "5 pledges, 5 quotes\n" }
+    expect run_command("").exit_code == 0
     expect asked() == every_question
   })
 }
@@ -102,7 +103,7 @@ test "a country that always fails doesn't hold up the others" {
 test "a carrier that gives no usable quote gets ten questions at most" {
   with_servers(() => {
     for country in ["CA", "JP", "NZ"] {
-      Peers.pledges.push(orders.Pledge { id: country, reward: "Base", country, shipping_paid: 0 })
+      Peers.pledges.push(Pledge { id: country, reward: "Base", country, shipping_paid: 0 })
     }
 
     body = each("<html>", `{"edition":"spring"}`, `{"edition":"spring","price":-1}`)
@@ -164,11 +165,122 @@ test "two runs at once share the day's limit" {
   })
 }
 
-test "whatever fails, the carrier gets no more questions than the day's limit" {
+test "whatever fails, the day's limit holds, and a later run gets the right total" {
   with_servers(() => {
     _ = simulate(() => run_command("--daily-limit 3"))
     expect run_command("--daily-limit 3").exit_code == 0
     wait(1m)  // A question that was sent may still arrive.
     expect asked().size <= 3
+
+    wait(24h)
+    expect run_command("").stdout.contains("Total         5        5      72.00  77.00       5.00")
+  })
+}
+
+// ## The summary
+
+// Returns the words of the summary's row that begins with this label.
+fn row(run: CommandResult, label: Str) -> Text {
+  line = run.stdout.lines().first_where(line => line.starts_with("{label} ")) else return ""
+  line.words().list().join(" ")
+}
+
+test "it reports the shortfall by reward and by country" {
+  summary = """
+    Swift Post, edition spring: 5 quotes. Amounts are in USD.
+    Parcels with an exact price: 5 of 5.
+
+    Zone      Bands  Countries
+    Americas      1  US
+    EU            2  DE FR
+
+    Reward  Pledges  Parcels  Collected   Cost  Shortfall
+    Retail        1        2      20.00  28.00       8.00
+    PDF           2        1       5.00   6.00       1.00
+    Base          2        2      47.00  43.00      -4.00
+    Total         5        5      72.00  77.00       5.00
+
+    Country  Pledges  Parcels  Collected   Cost  Shortfall
+    FR             1        2      20.00  28.00       8.00
+    DE             2        2      17.00  20.00       3.00
+    (none)         1        0       0.00   0.00       0.00
+    US             1        1      35.00  29.00      -6.00
+    Total          5        5      72.00  77.00       5.00
+
+    """
+  with_servers(() => { expect run_command("") == CommandResult { stdout: summary } })
+}
+
+test "with too few questions it gives ranges, which narrow as more are asked" {
+  with_servers(() => {
+    expect row(run_command("--daily-limit 0"), "Total")
+      == "Total 5 5 72.00 at least 0.00 at least -72.00"
+    expect row(run_command("--daily-limit 3"), "Total")
+      == "Total 5 5 72.00 57.00 to 85.00 -15.00 to 13.00"
+
+    run = run_command("--daily-limit 4")
+    expect row(run, "Total") == "Total 5 5 72.00 69.00 to 77.00 -3.00 to 5.00"
+    expect run.stdout.contains("exact price: 4 of 5.\nToday's questions are used up.")
+  })
+}
+
+test "a new edition is priced from its own quotes, even if it comes in the middle of a run" {
+  with_servers(() => {
+    Peers.next_terms = Terms { ..Peers.terms, edition: "fall", cubic_mm_per_gram: 6000 }
+    run = run_command("")
+    expect run.stdout.starts_with("Swift Post, edition fall:")
+
+    // Each parcel costs 1.50 more, and a game by itself is now billed a band lower.
+    expect row(run, "Total") == "Total 5 5 72.00 77.50 5.50"
+  })
+}
+
+test "yesterday's edition isn't used today" {
+  with_servers(() => {
+    expect run_command("").exit_code == 0
+    Peers.terms.edition = "fall"
+    expect run_command("--daily-limit 0").stdout.contains("exact price: 0 of 5.")
+  })
+}
+
+test "what can't be priced is listed, and kept out of the totals" {
+  with_servers(() => {
+    Peers.pledges.push(Pledge { id: "flo", reward: "Base", country: "AQ", shipping_paid: 9.00 })
+    Peers.extras.push(Extra { id: "3", pledge: "gus", sku: "dice", quantity: 1 })
+    run = run_command("")
+    expect run.exit_code == 1 and row(run, "Total") == "Total 5 5 72.00 77.00 5.00"
+    expect row(run, "flo") == "flo 9.00 the carrier doesn't ship to its country"
+    expect row(run, "gus") == "gus 0.00 there's no such pledge, but the extra 3 is for it"
+  })
+}
+
+test "prices that change within an edition spoil their zone until the user starts over" {
+  with_servers(() => {
+    expect run_command("--daily-limit 3").exit_code == 0
+    Peers.surcharge = 1.00
+    for _ in 0..2 {
+      run = run_command("")
+      expect run.exit_code == 1 and row(run, "Total") == "Total 2 1 35.00 29.00 -6.00"
+      expect row(run, "EU") == "EU ? DE FR (4400 g was quoted at 14.00, but 4301 g at 15.00)"
+    }
+
+    expect row(run_command("--start-over"), "Total") == "Total 5 5 72.00 82.00 10.00"
+  })
+}
+
+test "a campaign with no pledges has no shortfall" {
+  with_servers(() => {
+    Peers.pledges.clear()
+    Peers.extras.clear()
+    expect row(run_command(""), "Total") == "Total 0 0 0.00 0.00 0.00"
+  })
+}
+
+test "a server's control characters don't reach the terminal" {
+  with_servers(() => {
+    Peers.terms.carrier = "\u{1b}[2J"
+    Peers.pledges[0].reward = "\u{1b}[2J"
+    run = run_command("")
+    expect run.exit_code == 1 and not run.stdout.contains("\u{1b}")
   })
 }

@@ -1,0 +1,62 @@
+// The words that the summary and the spreadsheets share.
+import ./billing { Unpriced }
+import ./ladder { Ladder }
+import ./orders { Extra }
+import ./rates { Dispute, RateTable, Zone }
+import ./units { Money }
+
+pub fn zone_name(zone: Zone) -> Text {
+  match zone {
+    :named(name) => name
+    :alone(country) => "{country} alone"
+  }
+}
+
+pub fn ladders_by_name(known: RateTable) -> Map<Zone, Ladder> {
+  Map.of_pairs(
+    known.ladders.map((zone, steps) => (zone, steps)).sorted_by(pair => zone_name(pair.0))
+  )
+}
+
+pub fn countries_in(known: RateTable, zone: Zone) -> Text {
+  known.zones.keys().filter(country => known.zones.get(country) == zone).sorted().join(" ")
+}
+
+pub fn dispute(why: Dispute) -> Text {
+  match why {
+    :prices(earlier, later) => {
+      "{earlier.grams} g was quoted at {earlier.price}, but {later.grams} g at {later.price}"
+    }
+    :moved(country) => "{country} was quoted in two zones"
+  }
+}
+
+// Money that isn't in the shortfall.
+pub data Omission { pledge: Text, collected: Money, reason: Text }
+
+pub fn omissions(unpriced: [Unpriced], strays: [Extra]) -> List<Omission> {
+  pledges = unpriced.map(each => {
+    Omission { pledge: each.order.pledge.id, collected: each.order.collected, reason: reason(each) }
+  })
+
+  extras = strays.map(extra => Omission {
+    pledge: extra.pledge,
+    collected: extra.shipping_paid,
+    reason: "there's no such pledge, but the extra {extra.id} is for it",
+  })
+
+  pledges + extras
+}
+
+fn reason(unpriced: Unpriced) -> Text {
+  order = unpriced.order
+  match unpriced.problem {
+    :unpacked(:unknown_reward) => "the reward {order.pledge.reward} isn't in the catalog"
+    :unpacked(:unknown_item(sku)) => "the item {sku} isn't in the catalog"
+    :unpacked(:fits_no_box(sku)) => "the item {sku} fits in no box"
+    :no_country => "it has no two-letter country code"
+    :too_heavy(grams) => "a billable weight of {grams} g is over the carrier's limit"
+    :no_price(:not_served) => "the carrier doesn't ship to its country"
+    :no_price(:disputed) => "the quotes for its zone contradict each other"
+  }
+}
