@@ -11,6 +11,7 @@ import ./journal { Journal }
 import ./orders { Order }
 import ./pledge_server
 import ./rates { Terms }
+import ./sheets
 import ./summary
 import ./survey { Survey }
 import ./units { Name }
@@ -93,6 +94,10 @@ fn run(options: Options) -> u8 {
   found = survey_current_edition(server, "{dir}/quotes.json", gathered.all, currency, options)
   billed = billing.bill(gathered.all, found.terms, found.known)
   omissions = wording.omissions(billed.unpriced, gathered.strays)
+  io.save("{dir}/parcels.csv", sheets.parcels(billed.bills, found.known))
+  io.save("{dir}/shortfall.csv", sheets.shortfalls(billed.bills, found.known.edition))
+  io.save("{dir}/bands.csv", sheets.bands(found.known))
+  io.save("{dir}/left-out.csv", sheets.left_out(omissions))
   io.write_stdout(summary.text(found, billed.bills, omissions))
 
   if found.ending is :carrier_failed(reason) { fail Failure.server("the carrier failed: {reason}") }

@@ -1,4 +1,5 @@
 // These tests run the real main against fake servers, on a simulated network, disk and clock.
+import csv
 import tasks
 import server/scenarios {
   Behavior, CommandResult, Peers, peer_address, read_file, run_command, set_peer, set_peer_behavior,
@@ -262,6 +263,7 @@ test "prices that change within an edition spoil their zone until the user start
       run = run_command("")
       expect run.exit_code == 1 and row(run, "Total") == "Total 2 1 35.00 29.00 -6.00"
       expect row(run, "EU") == "EU ? DE FR (4400 g was quoted at 14.00, but 4301 g at 15.00)"
+      expect sheet("bands.csv")[1..] == ["Americas,US,4301,4301,29.00,spring"]
     }
 
     expect row(run_command("--start-over"), "Total") == "Total 5 5 72.00 82.00 10.00"
@@ -282,5 +284,58 @@ test "a server's control characters don't reach the terminal" {
     Peers.pledges[0].reward = "\u{1b}[2J"
     run = run_command("")
     expect run.exit_code == 1 and not run.stdout.contains("\u{1b}")
+  })
+}
+
+// ## The spreadsheets
+
+fn sheet(name: Str) -> List<Text> {
+  text = read_file("shipping/{name}") else panic("the run should have saved it")
+  csv.rows(text, ',').map(cells => cells.join(","))
+}
+
+test "the spreadsheets have each parcel, each reward in each country, and each band" {
+  with_servers(() => {
+    expect run_command("--daily-limit 4").exit_code == 0
+    expect sheet("parcels.csv") == [
+      "pledge,reward,country,zone,box,contents,grams,billable_grams,price,cost_low,cost_high,edition",
+      "ann,Base,DE,EU,large,2 x game,4400,4400,exact,14.00,14.00,spring",
+      "bob,Retail,FR,EU,large,2 x game,4400,4400,exact,14.00,14.00,spring",
+      "bob,Retail,FR,EU,large,1 x game,2400,4301,range,6.00,14.00,spring",
+      "cy,Base,US,Americas,large,1 x game,2400,4301,exact,29.00,29.00,spring",
+      "ed,PDF,DE,EU,small,3 x dice,350,350,exact,6.00,6.00,spring",
+    ]
+    expect sheet("shortfall.csv")[1..] == [
+      "Base,DE,1,1,12.00,14.00,14.00,2.00,2.00,spring",
+      "PDF,DE,1,1,5.00,6.00,6.00,1.00,1.00,spring",
+      "PDF,(none),1,0,0.00,0.00,0.00,0.00,0.00,spring",
+      "Retail,FR,1,2,20.00,20.00,28.00,0.00,8.00,spring",
+      "Base,US,1,1,35.00,29.00,29.00,-6.00,-6.00,spring",
+    ]
+    expect sheet("bands.csv")[1..] == [
+      "Americas,US,4301,4301,29.00,spring",
+      "EU,DE FR,350,350,6.00,spring",
+      "EU,DE FR,4400,4400,14.00,spring",
+    ]
+    expect sheet("left-out.csv") == ["pledge,collected,reason"]
+  })
+}
+
+test "a cost with no upper bound has a blank there" {
+  with_servers(() => {
+    expect run_command("--daily-limit 0").exit_code == 0
+    expect sheet("parcels.csv")[1] == "ann,Base,DE,,large,2 x game,4400,4400,range,0.00,,spring"
+  })
+}
+
+test "all that was left out is saved, and an id can't run as a formula" {
+  with_servers(() => {
+    for n in 0..12 {
+      Peers.pledges.push(Pledge { id: "=A{n}", reward: "Base", country: none, shipping_paid: 1.00 })
+    }
+
+    expect run_command("").stdout.ends_with("and 2 more in left-out.csv\n")
+    expect sheet("left-out.csv").size == 13
+    expect sheet("left-out.csv")[12] == "'=A11,1.00,it has no two-letter country code"
   })
 }

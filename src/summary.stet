@@ -93,5 +93,5 @@ fn omission_table(omissions: [Omission]) -> Text {
 
   more = omissions.size - max_omissions_shown
   unicode.format_table(rows, [:left, :right, :left])
-    + if more > 0 { "and {more} more\n" } else { "" }
+    + if more > 0 { "and {more} more in left-out.csv\n" } else { "" }
 }

@@ -1,0 +1,101 @@
+// The spreadsheets that a run saves. They're saved one at a time, so each row that has a price
+// names its edition.
+import csv
+import ./billing { Bill }
+import ./packing { Parcel }
+import ./rates { RateTable }
+import ./shortfall
+import ./units { Money }
+import ./wording { Omission }
+
+fn sheet(header: [Text]) -> csv.Writer {
+  var writer = csv.Writer.for_people(',')
+  writer.write_row(header)
+  writer
+}
+
+fn blank_if_none(amount: Money?) -> Text { amount.map(known => known.text()) else "" }
+
+fn contents(parcel: Parcel) -> Text {
+  parcel.items.group_by(item => item.sku).map((sku, items) => "{items.size} x {sku}").join("; ")
+}
+
+pub fn parcels(bills: [Bill], known: RateTable) -> Text {
+  var writer = sheet([
+    "pledge", "reward", "country", "zone", "box", "contents", "grams", "billable_grams", "price",
+    "cost_low", "cost_high", "edition",
+  ])
+  for bill in bills {
+    for charge in bill.charges {
+      writer.write_row([
+        bill.order.pledge.id,
+        bill.order.pledge.reward,
+        charge.question.country,
+        known.zones.get(charge.question.country).map(zone => wording.zone_name(zone)) else "",
+        charge.parcel.carton.name,
+        contents(charge.parcel),
+        "{charge.parcel.grams()}",
+        "{charge.question.grams}",
+        if charge.cost is :exact(_) { "exact" } else { "range" },
+        charge.cost.low().text(),
+        blank_if_none(charge.cost.high()),
+        known.edition,
+      ])
+    }
+  }
+
+  writer.take_text()
+}
+
+pub fn shortfalls(bills: [Bill], edition: Str) -> Text {
+  var writer = sheet([
+    "reward", "country", "pledges", "parcels", "collected", "cost_low", "cost_high",
+    "shortfall_low", "shortfall_high", "edition",
+  ])
+  for group in shortfall.groups(bills, :reward_and_country) {
+    tally = group.tally
+    writer.write_row(
+      group.labels + [
+        "{tally.pledges}",
+        "{tally.parcels}",
+        tally.collected.text(),
+        tally.cost.low.text(),
+        blank_if_none(tally.cost.high),
+        tally.shortfall().low.text(),
+        blank_if_none(tally.shortfall().high),
+        edition,
+      ]
+    )
+  }
+
+  writer.take_text()
+}
+
+pub fn bands(known: RateTable) -> Text {
+  var writer = sheet(["zone", "countries", "from_grams", "to_grams", "price", "edition"])
+  for zone, steps in wording.ladders_by_name(known) {
+    if known.disputes.has(zone) { continue }
+    countries = wording.countries_in(known, zone)
+    for band in steps.bands() {
+      writer.write_row([
+        wording.zone_name(zone),
+        countries,
+        "{band.from}",
+        "{band.to}",
+        band.price.text(),
+        known.edition,
+      ])
+    }
+  }
+
+  writer.take_text()
+}
+
+pub fn left_out(omissions: [Omission]) -> Text {
+  var writer = sheet(["pledge", "collected", "reason"])
+  for each in omissions {
+    writer.write_row([each.pledge, each.collected.text(), each.reason])
+  }
+
+  writer.take_text()
+}
