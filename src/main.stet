@@ -1,4 +1,4 @@
-// shiptable [--dir DIR] [--daily-limit N] [--start-over]
+// shiptable [--dir DIR] [--daily-limit N] [--find-edges] [--start-over]
 //
 // Fetches a campaign's pledges, packs them, asks the carrier about their prices and reports the
 // shortfall. PLEDGES_URL and CARRIER_URL say where the two servers are, and PLEDGES_TOKEN and
@@ -21,6 +21,7 @@ import ./wording
 data Options {
   dir: cli.File?,           // keep the quotes and reports here (default: shipping)
   daily_limit: Size = 300,  // ask the carrier at most N questions a day
+  find_edges: Bool,         // once every parcel is priced, find where each band ends
   start_over: Bool,         // forget the saved quotes
 }
 
@@ -62,11 +63,12 @@ fn survey_current_edition(
   currency: Name,
   options: Options,
 ) -> Survey {
+  goal = survey.Goal { daily_limit: options.daily_limit, finds_edges: options.find_edges }
   for changes in 0..=max_edition_changes {
     terms = current_terms(server, currency)
     var log = open_journal(file, terms)
     if options.start_over and changes == 0 { log.forget_quotes() }
-    found = survey.run(server, edit log, terms, all, options.daily_limit)
+    found = survey.run(server, edit log, terms, all, goal)
     if found.ending is not :new_edition { return found }
   }
 

@@ -339,3 +339,17 @@ test "all that was left out is saved, and an id can't run as a formula" {
     expect sheet("left-out.csv")[12] == "'=A11,1.00,it has no two-letter country code"
   })
 }
+
+test "spare questions can find where each band ends" {
+  with_servers(() => {
+    expect run_command("--find-edges").exit_code == 0
+    expect asked()[..5] == every_question
+    expect sheet("bands.csv")[2..] == [
+      "EU,DE FR,350,1000,6.00,spring",
+      "EU,DE FR,1001,2000,8.00,spring",
+      "EU,DE FR,2001,3000,10.00,spring",
+      "EU,DE FR,3001,4000,12.00,spring",
+      "EU,DE FR,4001,4400,14.00,spring",
+    ]
+  })
+}

@@ -3,6 +3,7 @@ import tasks
 import time
 import ./billing
 import ./carrier { Carrier, NoQuote }
+import ./edges
 import ./journal { Journal }
 import ./orders { Order }
 import ./planner
@@ -22,6 +23,8 @@ pub type Ending =
   | carrier_failed(LogLine)
   | new_edition
 
+pub data Goal { daily_limit: Size, finds_edges: Bool }
+
 pub data Survey { terms: Terms, known: RateTable, ending: Ending }
 
 // Returns none if the day's questions are used up.
@@ -35,20 +38,23 @@ fn ask(server: Carrier, edit log: Journal, question: Question, daily_limit: Size
   quote
 }
 
-pub fn run(
-  server: Carrier,
-  edit log: Journal,
-  terms: Terms,
-  all: [Order],
-  daily_limit: Size,
-) -> Survey {
+pub fn run(server: Carrier, edit log: Journal, terms: Terms, all: [Order], goal: Goal) -> Survey {
   claim if succeeds {
     result.terms == terms and result.known.edition == terms.edition
   }
 
   var known = RateTable(terms.edition, log.history.quotes)
-  ending = ask_about(server, edit log, edit known, billing.questions(all, terms), daily_limit)
+  ending = ask_about(server, edit log, edit known, billing.questions(all, terms), goal)
   Survey { terms, known, ending }
+}
+
+// The parcels come first, since that's where the money is.
+fn next_question(known: RateTable, parcels: [Question], goal: Goal) -> Question? {
+  claim if result is some(question) { known.is_open(question) }
+
+  if planner.next_question(known, parcels) is some(question) { return question }
+  if not goal.finds_edges { return none }
+  edges.next_question(known, Set.of(parcels.map(parcel => parcel.country)).keys())
 }
 
 fn ask_about(
@@ -56,13 +62,13 @@ fn ask_about(
   edit log: Journal,
   edit known: RateTable,
   take parcels: List<Question>,
-  daily_limit: Size,
+  goal: Goal,
 ) -> Ending {
   var failures = Map<Country, Int>(), failures_in_a_row = 0
   var ending = Ending.settled
   loop {
-    question = planner.next_question(known, parcels) else return ending
-    answer = ask(server, edit log, question, daily_limit) catch NoQuote(refusal) {
+    question = next_question(known, parcels, goal) else return ending
+    answer = ask(server, edit log, question, goal.daily_limit) catch NoQuote(refusal) {
       reason = match refusal {
         :over_quota => return :over_quota
         :denied => return :carrier_failed("it refused CARRIER_TOKEN")
