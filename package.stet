@@ -4,3 +4,4 @@ stet 55 sha384:26ddffcae810c9e652173bd82c143449b901fbec22662ef3d37be99e9c436ea6b
 limits src/main.stet
   may connect to $PLEDGES_URL with PLEDGES_TOKEN, $CARRIER_URL with CARRIER_TOKEN
   may edit $--dir, shipping
+  only src/survey may use src/carrier.Carrier.quote
