@@ -30,3 +30,6 @@ SPEC.md is a short brief, so these were decided without the owner.
 - If a quote is from another edition, the run starts on the edition that the carrier now announces. The third such change in one run stops it with no report.
 - If the carrier can't say which edition is current, there's no report, since the saved quotes might be stale.
 - `--find-edges` looks only between a zone's lightest and heaviest quotes, and only in zones that a parcel goes to.
+- A server's answer is refused if it has a quantity over 10,000, a side over 10 m, a weight under 1 g or over 1,000 tonnes, or an amount that's negative or over a billion. Those limits keep the arithmetic from overflowing.
+- A run stops if the carrier quotes in another currency than the campaign collected. Nothing is converted.
+- A second run in the same folder is refused while the first is going.
