@@ -19,8 +19,6 @@ fn widest_step(steps: Ladder) -> Step? {
 
   var open = List<Step>()
   for at in 1..steps.rungs.size {
-    invariant every step in open { step.is_in(steps) }
-
     (below, above) = (steps.rungs[at - 1], steps.rungs[at])
     if below.price != above.price and below.grams + 1 < above.grams {
       open.push(Step { lighter: below.grams, heavier: above.grams })

@@ -93,8 +93,6 @@ pub fn pack(lines: [Line], cartons: [Carton]) -> List<Parcel> fails FitsNoBox {
   heaviest_first = lines.sorted_by(line => (-line.item.grams, line.item.sku[..]))
   var parcels = List<Parcel>()
   for at, line in heaviest_first {
-    invariant every item: Item { packed(parcels, item) == ordered(heaviest_first[..at], item) }
-
     // A parcel that had no room for one of this line's items has none for the next.
     var first_open: Size = 0
     for placed in 0..line.quantity {

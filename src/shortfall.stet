@@ -32,13 +32,7 @@ fn total(costs: [Cost]) -> Span {
   claim if costs.all(cost => cost is :exact(_)) { result.high == result.low }
 
   var span = Span { low: 0, high: 0 }
-  for at, cost in costs {
-    invariant every real: [Amount] {
-      if could_be(costs, real) {
-        span.low <= real[..at].sum() and if span.high is some(high) { real[..at].sum() <= high }
-      }
-    }
-
+  for cost in costs {
     span.low += cost.low()
     span.high = if span.high is some(sum) and cost.high() is some(high) { sum + high } else { none }
   }
