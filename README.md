@@ -57,15 +57,15 @@ Ids are strings. Unless `next` is null, the next page is at `?cursor=NEXT`.
 A parcel's billable weight is its real weight or, if that's more, its outside volume divided by `cubic_mm_per_gram` and rounded up. The usual 5,000 cm³ to a kilogram is 5000.
 
 ## What's proved
-These hold for every input. The prices assume that the carrier keeps to its own rule, and a zone whose quotes are seen to break it gets no prices.
+These hold for every input. The prices assume that the carrier keeps to its own rule. That a zone whose quotes are seen to break it gets no prices is only tested.
 
 - An exact price has a quote of that price, zone and edition on each side of its weight, or at it. A range covers every price that the zone's quotes leave possible.
 - Every price and zone in a table comes from a quote of that table's edition. Following the carrier to a new edition is only tested.
-- Packing puts each item that it's given into exactly one of the standard boxes, and no box is over its weight limit. It only refuses an item that no box holds by itself. Matching a pledge with its reward and extras, and whether items fit by size, are only tested.
+- Packing puts each item that it's given into exactly one of the standard boxes, and no box is over its weight limit. Matching a pledge with its reward and extras, fitting items by size and choosing the smallest box are only tested.
 - Each pledge becomes one order, which is either billed or listed with a problem. Each of a billed order's parcels gets the table's cost for its country and billable weight.
 - If each cost is within its range, their real total is within the total's. The groups by reward and country add up to all the billed pledges and all that those paid. Collecting a group's costs is only tested.
-- A question is sent only after it has been counted within the day's limit and that count has been saved. That the count survives crashes and two runs at once is only tested.
-- The question that's chosen never has a price that's already known, and there's always one while a parcel has a range. How few questions it takes is only tested.
+- The one function that asks the carrier does so only after it has counted the question within the limit, and saved that count. Telling the day, and keeping the count through crashes and two runs at once, are only tested.
+- The question that's chosen never has a price that's already known, and the planner always has one while a parcel that it's given has a range. How few questions it takes, and what happens when they fail, are only tested.
 
 Reading the servers' answers, and writing the summary and spreadsheets, are only tested. The tests run the whole command against fake servers that fail, and test/campaign.py checks the built program's spreadsheets against the demo carrier's hidden prices.
 

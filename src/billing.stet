@@ -67,6 +67,8 @@ pub fn bill(all: [Order], terms: Terms, known: RateTable) -> Billing {
       == all.count(each => each == order)
   }
 
+  claim every each in result.bills { each.charges == charges(each.order, terms, known) }
+
   var billing = Billing {}
   for order in all {
     priced = charges(order, terms, known) catch problem {

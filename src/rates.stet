@@ -138,6 +138,10 @@ pub fn RateTable.cost(self, country: Country, grams: Grams) -> Cost fails NoPric
 
 // Whether the answer to this question would tell us something new.
 pub fn RateTable.is_open(self, question: Question) -> Bool {
+  claim result
+    == (@obstacle(question.country) is none
+      and @cost(question.country, question.grams) is :range(_, _))
+
   cost = @cost(question.country, question.grams) catch _ { return false }
   cost is not :exact(_)
 }

@@ -29,7 +29,10 @@ pub data Survey { terms: Terms, known: RateTable, ending: Ending }
 
 // Returns none if the day's questions are used up.
 fn ask(server: Carrier, edit log: Journal, question: Question, daily_limit: Size) -> Quote? {
-  claim before Carrier.quote(_, _) { Journal.reserve_question returned true }
+  claim before Carrier.quote(_, _) {
+    Journal.reserve_question(daily_limit: daily_limit) returned true
+  }
+
   claim Carrier.quote.calls.size <= 1
 
   if not log.reserve_question(time.date(Clock.now()), daily_limit) { return none }
