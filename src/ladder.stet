@@ -32,6 +32,12 @@ pub spec fn Cost.allows(self, price: Amount) -> Bool {
   }
 }
 
+// The two figures that are reported for a cost say just what the cost does.
+pub proof fn bounds_are_the_cost(cost: Cost, price: Amount) {
+  claim cost.allows(price)
+    == (cost.low() <= price and if cost.high() is some(high) { price <= high })
+}
+
 pub type Ladder { pub readonly rungs: List<Rung> = [] }
   // The rungs go up in weight, and never down in price.
   claim every j in 0..@rungs.size {
