@@ -41,8 +41,28 @@ pub data Orders { all: List<Order>, strays: List<Extra> }
 pub data Duplicate { kind: Text, id: Name }
 
 fn index_by<T: Copy + Owned>(kind: Str, records: [T], id_of: fn(T) -> Name) -> Map<Name, T> {
+  claim succeeds == records.all_distinct(id_of)
+  claim if succeeds {
+    every record in records { identical(result.get(id_of(record)), some(record)) }
+  }
+
+  claim if succeeds {
+    every id, _ in result {
+      any record in records { id_of(record) == id }
+    }
+  }
+
   var index = Map<Name, T>()
-  for record in records {
+  for at, record in records {
+    invariant records[..at].all_distinct(id_of)
+    invariant every id, _ in index {
+      any earlier in 0..at { id_of(records[earlier]) == id }
+    }
+
+    invariant every earlier in 0..at {
+      identical(index.get(id_of(records[earlier])), some(records[earlier]))
+    }
+
     id = id_of(record)
     if index.has(id) { fail Duplicate { kind, id } }
     index[id] = record
@@ -51,19 +71,122 @@ fn index_by<T: Copy + Owned>(kind: Str, records: [T], id_of: fn(T) -> Name) -> M
   index
 }
 
-type Stock { items: Map<Name, Item>, rewards: Map<Name, Reward>, boxes: List<Carton> }
+// ## What each backer is owed, in terms of the servers' own records
 
-fn Stock.pack(self, reward_name: Name, extras: [Extra]) -> Contents {
-  reward = @rewards.get(reward_name) else return :unpacked(:unknown_reward)
-  added = extras.map(extra => Portion { sku: extra.sku, quantity: extra.quantity })
+spec fn Campaign.extras_for(self, pledge: Pledge) -> [Extra] {
+  @extras.filter(extra => extra.pledge == pledge.id)
+}
+
+spec fn Catalog.has_item(self, sku: Name) -> Bool {
+  any item in @items { item.sku == sku }
+}
+
+spec fn quantity_of(sku: Name, portions: [Portion]) -> Int {
+  portions.sum(portion => if portion.sku == sku { portion.quantity } else { 0 })
+}
+
+spec fn wanted(sku: Name, reward: Reward, extras: [Extra]) -> Int {
+  quantity_of(sku, reward.items)
+    + extras.sum(extra => if extra.sku == sku { extra.quantity } else { 0 })
+}
+
+// The parcels hold all that was ordered and nothing else, or else the snag is a real one.
+spec fn Contents.is_right_for(self, catalog: Catalog, reward_name: Name, extras: [Extra]) -> Bool {
+  opaque
+  if self is :unpacked(:unknown_reward) {
+    return every reward in catalog.rewards { reward.name != reward_name }
+  }
+
+  any reward in catalog.rewards {
+    reward.name == reward_name and @fills(catalog, reward, extras)
+  }
+}
+
+spec fn Contents.fills(self, catalog: Catalog, reward: Reward, extras: [Extra]) -> Bool {
+  match self {
+    :packed(parcels) => {
+      (every item: Item {
+        packing.packed(parcels, item)
+          == if catalog.items.has(item) { wanted(item.sku, reward, extras) } else { 0 }
+      })
+        and (every sku: Name { catalog.has_item(sku) or wanted(sku, reward, extras) == 0 })
+        and (every parcel in parcels { parcel.is_in_smallest(catalog.boxes) })
+        and packing.is_first_fit(parcels, catalog.boxes)
+    }
+    :unpacked(:unknown_item(sku)) => wanted(sku, reward, extras) > 0 and not catalog.has_item(sku)
+    :unpacked(:fits_no_box(sku)) => wanted(sku, reward, extras) > 0
+      and any item in catalog.items { item.sku == sku and item.fits_none_of(catalog.boxes) }
+    :unpacked(:unknown_reward) => false
+  }
+}
+
+// ## Putting the orders together
+
+// A catalog, with an index of its items and one of its rewards.
+type Stock { catalog: Catalog, items: Map<Name, Item>, rewards: Map<Name, Reward> }
+  claim every item in @catalog.items { @items.get(item.sku) == item }
+  claim every sku, item in @items { item.sku == sku and @catalog.items.has(item) }
+  claim every reward in @catalog.rewards { @rewards.get(reward.name) == reward }
+  claim every name, reward in @rewards { reward.name == name and @catalog.rewards.has(reward) }
+
+fn Stock.new(catalog: Catalog) -> Stock {
+  claim succeeds
+    == (catalog.items.all_distinct(item => item.sku)
+      and catalog.rewards.all_distinct(reward => reward.name))
+  claim if succeeds { result.catalog == catalog }
+
+  Stock {
+    catalog,
+    items: index_by("item", catalog.items, item => item.sku),
+    rewards: index_by("reward", catalog.rewards, reward => reward.name),
+  }
+}
+
+data UnknownItem { sku: Name }
+
+fn Stock.lines(self, portions: [Portion]) -> List<Line> fails UnknownItem {
+  claim if succeeds {
+    every item: Item {
+      packing.ordered(result, item)
+        == if @catalog.items.has(item) { quantity_of(item.sku, portions) } else { 0 }
+    }
+  }
+
+  claim if succeeds {
+    every sku: Name { @catalog.has_item(sku) or quantity_of(sku, portions) == 0 }
+  }
+
+  claim if succeeds {
+    every line in result {
+      @catalog.items.has(line.item) and quantity_of(line.item.sku, portions) > 0
+    }
+  }
+
+  claim if fails UnknownItem { sku } {
+    quantity_of(sku, portions) > 0 and not @catalog.has_item(sku)
+  }
+
   var lines = List<Line>()
-  for portion in reward.items + added {
+  for portion in portions {
     if portion.quantity == 0 { continue }
-    item = @items.get(portion.sku) else return :unpacked(:unknown_item(portion.sku))
+    item = @items.get(portion.sku) else fail UnknownItem { sku: portion.sku }
     lines.push(Line { item, quantity: portion.quantity })
   }
 
-  parcels = packing.pack(lines, @boxes) catch e { return :unpacked(:fits_no_box(e.sku)) }
+  lines
+}
+
+fn Stock.pack(self, reward_name: Name, extras: [Extra]) -> Contents {
+  claim result.is_right_for(@catalog, reward_name, extras)
+
+  reward = @rewards.get(reward_name) else return :unpacked(:unknown_reward)
+  added = extras.map(extra => Portion { sku: extra.sku, quantity: extra.quantity })
+  prove every sku: Name {
+    quantity_of(sku, reward.items + added) == wanted(sku, reward, extras)
+  }
+
+  lines = @lines(reward.items + added) catch e { return :unpacked(:unknown_item(e.sku)) }
+  parcels = packing.pack(lines, @catalog.boxes) catch e { return :unpacked(:fits_no_box(e.sku)) }
   :packed(parcels)
 }
 
@@ -83,12 +206,25 @@ pub fn gather(campaign: Campaign) -> Orders fails Duplicate {
       and every at, order in result.all { order.pledge == campaign.pledges[at] }
   }
 
-  stock = Stock {
-    items: index_by("item", campaign.catalog.items, item => item.sku),
-    rewards: index_by("reward", campaign.catalog.rewards, reward => reward.name),
-    boxes: campaign.catalog.boxes,
+  // Every item that a backer ordered, in the reward or as an extra, goes into exactly one box.
+  claim if succeeds {
+    every order in result.all {
+      order.contents.is_right_for(
+        campaign.catalog,
+        order.pledge.reward,
+        campaign.extras_for(order.pledge),
+      )
+    }
   }
 
+  // A campaign is only refused for a repeated id.
+  claim succeeds
+    == (campaign.catalog.items.all_distinct(item => item.sku)
+      and campaign.catalog.rewards.all_distinct(reward => reward.name)
+      and campaign.pledges.all_distinct(pledge => pledge.id)
+      and campaign.extras.all_distinct(extra => extra.id))
+
+  stock = Stock(campaign.catalog)
   pledges = index_by("pledge", campaign.pledges, pledge => pledge.id)
   _ = index_by("extra", campaign.extras, extra => extra.id)
 

@@ -123,7 +123,7 @@ spec fn Parcel.is_too_full_for(self, item: Item, cartons: [Carton]) -> Bool {
 }
 
 // No item could have gone into an earlier parcel, so no box is paid for while another has room.
-spec fn is_first_fit(parcels: [Parcel], cartons: [Carton]) -> Bool {
+pub spec fn is_first_fit(parcels: [Parcel], cartons: [Carton]) -> Bool {
   every later in 0..parcels.size {
     every earlier in 0..later {
       every item in parcels[later].items { parcels[earlier].is_too_full_for(item, cartons) }
