@@ -77,6 +77,11 @@ spec fn Campaign.extras_for(self, pledge: Pledge) -> [Extra] {
   @extras.filter(extra => extra.pledge == pledge.id)
 }
 
+// All the shipping that backers paid.
+pub spec fn Campaign.paid(self) -> Money {
+  @pledges.sum(pledge => pledge.shipping_paid) + @extras.sum(extra => extra.shipping_paid)
+}
+
 spec fn Catalog.has_item(self, sku: Name) -> Bool {
   any item in @items { item.sku == sku }
 }
@@ -88,6 +93,16 @@ spec fn quantity_of(sku: Name, portions: [Portion]) -> Int {
 spec fn wanted(sku: Name, reward: Reward, extras: [Extra]) -> Int {
   quantity_of(sku, reward.items)
     + extras.sum(extra => if extra.sku == sku { extra.quantity } else { 0 })
+}
+
+spec fn Order.is_addressed_as_given(self) -> Bool {
+  given = @pledge.country else return @country is none
+  code = given.trim().upper_ascii()
+  if @country is some(country) {
+    country == code
+  } else {
+    not (code.size == 2 and every letter in code.bytes { letter is 'A'..='Z' })
+  }
 }
 
 // The parcels hold all that was ordered and nothing else, or else the snag is a real one.
@@ -191,6 +206,8 @@ fn Stock.pack(self, reward_name: Name, extras: [Extra]) -> Contents {
 }
 
 fn Stock.order(self, pledge: Pledge, extras: [Extra]) -> Order {
+  claim result.is_addressed_as_given()
+
   Order {
     pledge,
     country: Country.of((pledge.country else "").trim().upper_ascii()),
@@ -217,6 +234,32 @@ pub fn gather(campaign: Campaign) -> Orders fails Duplicate {
     }
   }
 
+  // It goes to the country that its backer gave, and only has none if that isn't a code.
+  claim if succeeds {
+    every order in result.all { order.is_addressed_as_given() }
+  }
+
+  // It has collected what was paid for its pledge and its extras. Any other extra is a stray.
+  claim if succeeds {
+    every order in result.all {
+      order.collected
+        == order.pledge.shipping_paid
+          + campaign.extras_for(order.pledge).sum(extra => extra.shipping_paid)
+    }
+  }
+
+  claim if succeeds {
+    result.strays == campaign.extras.filter(
+      extra => not campaign.pledges.any(pledge => pledge.id == extra.pledge)
+    )
+  }
+
+  // So no payment is lost or counted twice.
+  claim if succeeds {
+    result.all.sum(order => order.collected) + result.strays.sum(extra => extra.shipping_paid)
+      == campaign.paid()
+  }
+
   // A campaign is only refused for a repeated id.
   claim succeeds
     == (campaign.catalog.items.all_distinct(item => item.sku)
@@ -229,8 +272,38 @@ pub fn gather(campaign: Campaign) -> Orders fails Duplicate {
   _ = index_by("extra", campaign.extras, extra => extra.id)
 
   extras = campaign.extras.group_by(extra => extra.pledge)
-  Orders {
-    all: campaign.pledges.map(pledge => stock.order(pledge, extras.get(pledge.id) else [])),
-    strays: campaign.extras.filter(extra => not pledges.has(extra.pledge)),
+  proof extras_add_up(campaign.pledges, campaign.extras)
+  proof filter_same(
+    campaign.extras,
+    extra => not pledges.has(extra.pledge),
+    extra => not campaign.pledges.any(pledge => pledge.id == extra.pledge),
+  )
+  all = campaign.pledges.map(pledge => stock.order(pledge, extras.get(pledge.id) else []))
+  prove every at, pledge in campaign.pledges {
+    all[at].collected
+      == pledge.shipping_paid + campaign.extras_for(pledge).sum(extra => extra.shipping_paid)
   }
+
+  prove all.sum(order => order.collected) == campaign.pledges.sum(
+    pledge => pledge.shipping_paid + campaign.extras_for(pledge).sum(extra => extra.shipping_paid)
+  )
+  prove all.sum(order => order.collected)
+    == campaign.pledges.sum(pledge => pledge.shipping_paid) + campaign.pledges.sum(
+      pledge => campaign.extras_for(pledge).sum(extra => extra.shipping_paid)
+    )
+  Orders { all, strays: campaign.extras.filter(extra => not pledges.has(extra.pledge)) }
+}
+
+// Each extra belongs to one pledge or to none.
+proof fn extras_add_up(pledges: [Pledge], extras: [Extra]) {
+  require pledges.all_distinct(pledge => pledge.id)
+  claim pledges.sum(
+    pledge => extras.filter(extra => extra.pledge == pledge.id).sum(extra => extra.shipping_paid)
+  )
+      + extras
+        .filter(extra => not pledges.any(pledge => pledge.id == extra.pledge))
+        .sum(extra => extra.shipping_paid)
+    == extras.sum(extra => extra.shipping_paid)
+
+  if pledges.size > 0 { extras_add_up(pledges[..pledges.size - 1], extras) }
 }
