@@ -8,9 +8,44 @@ import ./units { Grams }
 // Why an order can't be given even a range.
 pub type Problem = unpacked(Snag) | no_country | too_heavy(billable_grams: Int) | no_price(NoPrice)
 
+// Whether the order really has this problem. One with nothing to ship has none.
+pub spec fn Problem.is_true_of(self, order: Order, terms: Terms, known: RateTable) -> Bool {
+  if self is :unpacked(snag) { return order.contents == :unpacked(snag) }
+  :packed(parcels) = order.contents else return false
+  any parcel in parcels {
+    match self {
+      :no_country => order.country is none
+      :too_heavy(grams) =>
+        grams == parcel.billable_grams(terms.cubic_mm_per_gram) and grams > terms.max_billable_grams
+      :no_price(reason) => order.country is some(country) and known.obstacle(country) == reason
+      :unpacked(_) => false
+    }
+  }
+}
+
+// Whether it's packed and addressed, and the carrier would take each of its parcels.
+spec fn can_ship(order: Order, terms: Terms) -> Bool {
+  order.contents is :packed(parcels) and every parcel in parcels {
+    order.country is not none
+      and parcel.billable_grams(terms.cubic_mm_per_gram) <= terms.max_billable_grams
+  }
+}
+
+// Whether the answer to this question is the price of one of the order's parcels.
+pub spec fn is_needed_by(question: Question, order: Order, terms: Terms) -> Bool {
+  can_ship(order, terms)
+    and order.country == question.country
+    and order.contents is :packed(parcels)
+    and any parcel in parcels {
+      parcel.billable_grams(terms.cubic_mm_per_gram) == question.grams
+    }
+}
+
 pub data Shipment { parcel: Parcel, question: Question }
 
 fn shipments(order: Order, terms: Terms) -> List<Shipment> fails Problem {
+  claim succeeds == can_ship(order, terms)
+
   parcels = match order.contents {
     :packed(packed) => packed
     :unpacked(snag) => fail Problem.unpacked(snag)
@@ -26,6 +61,10 @@ fn shipments(order: Order, terms: Terms) -> List<Shipment> fails Problem {
 
 // Returns a question for each parcel. An order that can't be shipped has none, and `bill` says why.
 pub fn questions(all: [Order], terms: Terms) -> List<Question> {
+  claim every question: Question {
+    result.has(question) == any order in all { is_needed_by(question, order, terms) }
+  }
+
   all.flat_map(order => (shipments(order, terms) catch _ { [] }).map(each => each.question))
 }
 
@@ -35,6 +74,9 @@ pub data Unpriced { order: Order, problem: Problem }
 pub data Billing { bills: List<Bill> = [], unpriced: List<Unpriced> = [] }
 
 fn charges(order: Order, terms: Terms, known: RateTable) -> List<Charge> fails Problem {
+  claim if fails problem { problem.is_true_of(order, terms, known) }
+  claim if succeeds { can_ship(order, terms) }
+
   // Each of the order's parcels is charged once.
   claim if succeeds {
     order.contents == :packed(result.map(charge => charge.parcel))
@@ -59,6 +101,7 @@ fn charges(order: Order, terms: Terms, known: RateTable) -> List<Charge> fails P
 pub fn bill(all: [Order], terms: Terms, known: RateTable) -> Billing {
   // The billable weights and the prices have to be from one edition.
   require terms.edition == known.edition
+  proved require terms.edition == known.edition
 
   // Each order is either billed or listed with its problem, once.
   claim every order: Order {
@@ -68,6 +111,15 @@ pub fn bill(all: [Order], terms: Terms, known: RateTable) -> Billing {
   }
 
   claim every each in result.bills { each.charges == charges(each.order, terms, known) }
+
+  // An order is only left out for a problem that it really has.
+  claim every each in result.unpriced { each.problem.is_true_of(each.order, terms, known) }
+
+  // What it paid goes with it.
+  claim result.bills.sum(each => each.order.collected)
+      + result.unpriced.sum(each => each.order.collected)
+    == all.sum(order => order.collected)
+  claim result.bills.size + result.unpriced.size == all.size
 
   var billing = Billing {}
   for order in all {
