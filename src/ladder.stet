@@ -70,6 +70,12 @@ pub data Contradiction { earlier: Rung }
 pub fn Ladder.add(edit self, rung: Rung) {
   claim succeeds == (old self).is_possible(rung.grams, rung.price)
   claim if fails { self == old self }
+  claim if fails Contradiction { earlier } {
+    @rungs.has(earlier)
+      and ((earlier.grams <= rung.grams and earlier.price > rung.price)
+        or (earlier.grams >= rung.grams and earlier.price < rung.price))
+  }
+
   claim if succeeds { @rungs.has(rung) }
   claim every kept in old @rungs { @rungs.has(kept) }
   claim every kept in @rungs { kept == rung or (old @rungs).has(kept) }

@@ -29,6 +29,11 @@ pub fn Quote.its_zone(self) -> Zone {
   if @zone is some(name) { :named(name) } else { :alone(@country) }
 }
 
+pub proof fn only_a_name_joins_countries(first: Quote, second: Quote) {
+  claim (first.its_zone() == second.its_zone())
+    == (first.zone == second.zone and (first.zone is not none or first.country == second.country))
+}
+
 // Why a zone's quotes can't all be true.
 pub type Dispute = prices(earlier: Rung, later: Rung) | moved(Country)
 
@@ -48,8 +53,49 @@ pub type RateTable {
     }
   }
   claim every country, zone in @zones {
-    any quote in @quotes { quote.country == country and quote.its_zone() == zone }
+    any quote in @quotes {
+      quote.country == country and quote.its_zone() == zone and quote.price is not none
+    }
   }
+  claim every _, zone in @zones { @ladders.has(zone) }
+
+  // No quote is ignored, unless its zone is disputed.
+  claim every quote in @quotes { is_heeded(quote, @zones, @ladders, @disputes) }
+
+  // No country is given up on, and no zone disputed, without quotes that show why.
+  claim every country: Country { @unserved.has(country) == is_refused(@quotes, country) }
+  claim every zone, _ in @disputes { is_contradicted(@quotes, zone) }
+
+spec fn is_heeded(
+  quote: Quote,
+  zones: Map<Country, Zone>,
+  ladders: Map<Zone, Ladder>,
+  disputes: Map<Zone, Dispute>,
+) -> Bool {
+  price = quote.price else return true
+  zone = zones.get(quote.country) else return false
+  if zone != quote.its_zone() { return disputes.has(zone) and disputes.has(quote.its_zone()) }
+  disputes.has(zone)
+    or (ladders.get(zone) is some(steps) and steps.rungs.has(Rung { grams: quote.grams, price }))
+}
+
+spec fn is_refused(quotes: [Quote], country: Country) -> Bool {
+  any quote in quotes { quote.country == country and quote.price is none }
+}
+
+spec fn is_contradicted(quotes: [Quote], zone: Zone) -> Bool {
+  any first in quotes {
+    first.its_zone() == zone and any second in quotes { contradicts(first, second) }
+  }
+}
+
+// Within a zone, a price falls or a weight has two. Or else one country is in two zones.
+spec fn contradicts(first: Quote, second: Quote) -> Bool {
+  first_price = first.price else return false
+  second_price = second.price else return false
+  if first.its_zone() != second.its_zone() { return first.country == second.country }
+  first.grams <= second.grams and first_price > second_price
+}
 
 spec fn is_source(quote: Quote, zone: Zone, rung: Rung) -> Bool {
   quote.its_zone() == zone and quote.grams == rung.grams and quote.price == rung.price
@@ -103,12 +149,22 @@ pub fn RateTable.learn(edit self, quote: Quote) {
 pub type NoPrice = not_served | disputed
 
 pub fn RateTable.obstacle(self, country: Country) -> NoPrice? {
+  claim (result == :not_served) == is_refused(@quotes, country)
+  claim if not is_refused(@quotes, country) {
+    (result == :disputed) == any quote in @quotes {
+      quote.country == country
+        and quote.price is not none
+        and is_contradicted(@quotes, quote.its_zone())
+    }
+  }
+
   if @unserved.has(country) { return :not_served }
   if @zones.get(country) is some(zone) and @disputes.has(zone) { :disputed } else { none }
 }
 
 pub fn RateTable.cost(self, country: Country, grams: Grams) -> Cost fails NoPrice {
   claim fails == (@obstacle(country) is not none)
+  claim if fails reason { @obstacle(country) == reason }
 
   // An exact price has a quote of this edition and this zone on each side, or at this very weight.
   claim if succeeds and result is :exact(price) {
@@ -121,14 +177,31 @@ pub fn RateTable.cost(self, country: Country, grams: Grams) -> Cost fails NoPric
       })
   }
 
-  // The answer covers every price that this edition's quotes for the zone leave possible.
+  // And it's exact whenever there are two such quotes.
   claim if succeeds and @zones.get(country) is some(zone) {
-    every price: Amount {
-      if every quote in @quotes { permits(quote, zone, grams, price) } { result.allows(price) }
+    every lighter in @quotes {
+      every heavier in @quotes {
+        if lighter.price is some(price)
+            and is_quoted(lighter, @edition, zone, price)
+            and is_quoted(heavier, @edition, zone, price)
+            and lighter.grams <= grams <= heavier.grams {
+          result == :exact(price)
+        }
+      }
     }
   }
 
-  claim if succeeds and not @zones.has(country) { result == :range(0, none) }
+  // The answer covers just the prices that this edition's quotes for the zone leave possible.
+  claim if succeeds and @zones.get(country) is some(zone) {
+    every price: Amount {
+      result.allows(price) == every quote in @quotes { permits(quote, zone, grams, price) }
+    }
+  }
+
+  // Only a country that has no quote yet could cost anything.
+  claim if succeeds and not @zones.has(country) {
+    result == :range(0, none) and every quote in @quotes { quote.country != country }
+  }
 
   if @obstacle(country) is some(reason) { fail reason }
   zone = @zones.get(country) else return ladder.unknown_cost
