@@ -9,7 +9,7 @@ import ./billing
 import ./carrier { Carrier }
 import ./journal { Journal }
 import ./orders { Order }
-import ./pledge_server
+import ./pledge_server { PledgeServer }
 import ./rates { Terms }
 import ./sheets
 import ./summary
@@ -75,8 +75,48 @@ fn survey_current_edition(
   fail Failure.server("the carrier's quotes keep coming from another edition than it announces")
 }
 
+spec fn is_saved(text: Str) -> Bool {
+  any io.save(_, contents, _) returned _ { contents == text.bytes }
+}
+
 // Returns 1 if anything had to be left out of the report.
 fn run(options: Options) -> u8 {
+  // The report and the list of what's left out together hold every payment once.
+  claim before summary.text(_, bills, omissions) {
+    any PledgeServer.campaign(_) returned campaign {
+      bills.sum(bill => bill.order.collected) + omissions.sum(each => each.collected)
+        == campaign.paid()
+    }
+  }
+
+  // They're the bills for all of the campaign's orders, at the prices that the survey found.
+  claim before summary.text(found, bills, omissions) {
+    any orders.gather(campaign) returned gathered {
+      any billing.bill(all, terms, known) returned billed {
+        (any PledgeServer.campaign(_) returned fetched { fetched == campaign })
+          and all == gathered.all
+          and terms == found.terms
+          and identical(known, found.known)
+          and bills == billed.bills
+          and omissions == wording.omissions(billed.unpriced, gathered.strays)
+      }
+    }
+  }
+
+  // The spreadsheets were made from the same bills and the same list, and saved.
+  claim before summary.text(_, bills, omissions) {
+    (any sheets.parcels(listed, _) returned text { listed == bills and is_saved(text) })
+      and (any sheets.shortfalls(listed, _) returned text { listed == bills and is_saved(text) })
+      and (any sheets.left_out(listed) returned text { listed == omissions and is_saved(text) })
+  }
+
+  // It only exits with 0 or 1 after a report, and with 0 just when that leaves nothing out.
+  claim if succeeds {
+    any summary.text(_, _, omissions) returned text {
+      io.printed() == text.bytes and result == if omissions.is_empty() { 0 } else { 1 }
+    }
+  }
+
   (pledges, server) = (pledge_server.configured(), carrier.configured()) catch e {
     fail Failure.bad_setting("{e}")
   }

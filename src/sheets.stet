@@ -1,5 +1,5 @@
 // The spreadsheets that a run saves. They're saved one at a time, so each row that has a price
-// names its edition.
+// names its edition. Each has a header, and then a row for each thing that it lists.
 import csv
 import ./billing { Bill }
 import ./packing { Parcel }
@@ -21,11 +21,17 @@ fn contents(parcel: Parcel) -> Text {
 }
 
 pub fn parcels(bills: [Bill], known: RateTable) -> Text {
+  claim if succeeds {
+    csv.Writer.write_row.calls.size == 1 + bills.sum(bill => bill.charges.size)
+  }
+
   var writer = sheet([
     "pledge", "reward", "country", "zone", "box", "contents", "grams", "billable_grams", "price",
     "cost_low", "cost_high", "edition",
   ])
-  for bill in bills {
+  for done, bill in bills {
+    invariant csv.Writer.write_row.calls.size == 1 + bills[..done].sum(each => each.charges.size)
+
     for charge in bill.charges {
       writer.write_row([
         bill.order.pledge.id,
@@ -48,6 +54,8 @@ pub fn parcels(bills: [Bill], known: RateTable) -> Text {
 }
 
 pub fn shortfalls(bills: [Bill], edition: Str) -> Text {
+  claim csv.Writer.write_row.calls.size == 1 + shortfall.groups(bills, :reward_and_country).size
+
   var writer = sheet([
     "reward", "country", "pledges", "parcels", "collected", "cost_low", "cost_high",
     "shortfall_low", "shortfall_high", "edition",
@@ -92,6 +100,8 @@ pub fn bands(known: RateTable) -> Text {
 }
 
 pub fn left_out(omissions: [Omission]) -> Text {
+  claim csv.Writer.write_row.calls.size == 1 + omissions.size
+
   var writer = sheet(["pledge", "collected", "reason"])
   for each in omissions {
     writer.write_row([each.pledge, each.collected.text(), each.reason])

@@ -35,6 +35,20 @@ pub fn dispute(why: Dispute) -> Text {
 pub data Omission { pledge: Text, collected: Money, reason: Text }
 
 pub fn omissions(unpriced: [Unpriced], strays: [Extra]) -> List<Omission> {
+  // Each is listed once, under its own pledge, with all that it paid.
+  claim result.size == unpriced.size + strays.size
+  claim every at, each in unpriced {
+    result[at].pledge == each.order.pledge.id and result[at].collected == each.order.collected
+  }
+
+  claim every at, extra in strays {
+    result[unpriced.size + at].pledge == extra.pledge
+      and result[unpriced.size + at].collected == extra.shipping_paid
+  }
+
+  claim result.sum(each => each.collected)
+    == unpriced.sum(each => each.order.collected) + strays.sum(extra => extra.shipping_paid)
+
   pledges = unpriced.map(each => {
     Omission { pledge: each.order.pledge.id, collected: each.order.collected, reason: reason(each) }
   })
