@@ -5,10 +5,11 @@ import ./rates { Question, Quote, Terms }
 import ./units { Amount, Country, Grams, Name }
 
 pub type Carrier { api: web.Client }
+  claim @api.retry is none
 
 pub fn configured() -> Carrier {
   api = web.from_env(url: "CARRIER_URL", bearer: "CARRIER_TOKEN")
-  Carrier { api: web.Client { ..api, timeout: 30s } }
+  Carrier { api: web.Client { ..api, timeout: 30s, retry: none } }
 }
 
 // This isn't a price question, so it's free to try again.
@@ -28,6 +29,15 @@ pub type NoQuote = over_quota | denied | failed(LogLine)
 // Each try uses up a question, so the client mustn't send one again by itself. That's why this has
 // no `retry`, and doesn't say that it only reads.
 pub fn Carrier.quote(self, question: Question) -> Quote fails NoQuote {
+  claim web.Client.send.calls.size <= 1
+  claim before web.Client.send(api, _, request) { api.retry is none and request.max_redirects == 0 }
+  claim never uses network except [web.Client.send]
+
+  // The answer is filed under the question that was asked.
+  claim if succeeds {
+    result.country == question.country and result.grams == question.grams
+  }
+
   Question { country, grams } = question
   body = json.encode(QuoteRequest { country, billable_grams: grams })
   sent = @api.send("/quotes", web.Request { method: "POST", body: :json(body) })

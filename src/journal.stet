@@ -36,6 +36,18 @@ pub type Unusable = damaged(json.Error) | other_carrier(carrier: Name, currency:
 
 // The caller has to keep other runs out for as long as it uses the result.
 pub fn open(file: Path, terms: Terms) -> Journal {
+  claim if succeeds {
+    result.file.display() == file.display()
+      and result.history.carrier == terms.carrier
+      and result.history.currency == terms.currency
+  }
+
+  // The counts only start afresh if there's no file.
+  claim if succeeds {
+    io.read failed io.Error { reason: :missing, .. }
+      or any json.decode_saved<History>(_) returned history { identical(history, result.history) }
+  }
+
   saved = io.read(file) catch io.Error { reason: :missing, .. } {
     return Journal { file, history: History { carrier: terms.carrier, currency: terms.currency } }
   }
@@ -50,6 +62,11 @@ pub fn open(file: Path, terms: Terms) -> Journal {
   Journal { file, history }
 }
 
+// Whether its file was saved with all that it now holds.
+spec fn Journal.is_saved(self) -> Bool {
+  any io.save(path, contents, _) returned _ { path == @file and json.spells(contents, @history) }
+}
+
 fn Journal.save(self) { io.save(@file, json.encode(@history)) }
 
 // The count is saved before the question is sent, so a crash can waste one but never add one.
@@ -57,8 +74,16 @@ pub fn Journal.reserve_question(edit self, day: time.Date, daily_limit: Size) ->
   claim if succeeds and result {
     @history.asked_on(day) == (old @history).asked_on(day) + 1
       and @history.asked_on(day) <= daily_limit
-      and io.save returned _
+      and @is_saved()
   }
+
+  // A question is only refused at the limit. The quotes and the other days' counts stay.
+  claim if succeeds { result == ((old @history).asked_on(day) < daily_limit) }
+  claim every other: time.Date {
+    other == day or @history.asked_on(other) == (old @history).asked_on(other)
+  }
+
+  claim @history.quotes == old @history.quotes
 
   if not @history.spend(day, daily_limit) { return false }
   @save()
@@ -66,12 +91,20 @@ pub fn Journal.reserve_question(edit self, day: time.Date, daily_limit: Size) ->
 }
 
 pub fn Journal.record(edit self, quote: Quote) {
+  claim @history.quotes == old @history.quotes + [quote]
+  claim identical(@history.asked, old @history.asked)
+  claim if succeeds { @is_saved() }
+
   @history.quotes.push(quote)
   @save()
 }
 
 // The day's count stays, since the carrier won't forget it.
 pub fn Journal.forget_quotes(edit self) {
+  claim @history.quotes.is_empty()
+  claim identical(@history.asked, old @history.asked)
+  claim if succeeds { @is_saved() }
+
   @history.quotes.clear()
   @save()
 }

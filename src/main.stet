@@ -27,6 +27,15 @@ data Options {
 
 Options is cli.Cli { dir as "--dir DIR" }
 
+// Wherever a question is sent from, it was counted against the user's own limit.
+claim before Carrier.quote(_, _) {
+  any cli.read<Options>(_, _, _, _, _) returned options {
+    last Journal.reserve_question(_, _, limit) returned true and limit == options.daily_limit
+  }
+}
+
+claim never uses Carrier.quote except [survey.ask]
+
 // The ways that a run can fail. Each one holds the message for the user.
 type Failure = bad_setting(LogLine) | server(LogLine) | files(LogLine)
 

@@ -28,12 +28,29 @@ pub data Goal { daily_limit: Size, finds_edges: Bool }
 pub data Survey { terms: Terms, known: RateTable, ending: Ending }
 
 // Returns none if the day's questions are used up.
-fn ask(server: Carrier, edit log: Journal, question: Question, daily_limit: Size) -> Quote? {
+fn ask(
+  server: Carrier,
+  edit log: Journal,
+  question: Question,
+  daily_limit: Size,
+  known: ProofOnly<RateTable>,
+) -> Quote? {
+  // No question is spent on a price that the saved quotes already give.
+  proved require is_up_to_date(known, log) and known.is_open(question)
+
   claim before Carrier.quote(_, _) {
     Journal.reserve_question(daily_limit: daily_limit) returned true
   }
 
+  claim before Carrier.quote(_, sent) { sent == question }
   claim Carrier.quote.calls.size <= 1
+
+  // The answer is kept, and nothing else is.
+  claim if succeeds {
+    log.history.quotes == old log.history.quotes + if result is some(quote) { [quote] } else { [] }
+  }
+
+  claim if fails NoQuote(_) { log.history.quotes == old log.history.quotes }
 
   if not log.reserve_question(time.date(Clock.now()), daily_limit) { return none }
   quote = server.quote(question)
@@ -41,9 +58,25 @@ fn ask(server: Carrier, edit log: Journal, question: Question, daily_limit: Size
   quote
 }
 
+spec fn is_up_to_date(known: RateTable, log: Journal) -> Bool {
+  known.quotes == log.history.quotes.filter(quote => quote.edition == known.edition)
+}
+
 pub fn run(server: Carrier, edit log: Journal, terms: Terms, all: [Order], goal: Goal) -> Survey {
   claim if succeeds {
     result.terms == terms and result.known.edition == terms.edition
+  }
+
+  // The prices come from all of the edition's saved quotes, old and new.
+  claim if succeeds { is_up_to_date(result.known, log) }
+
+  // It only says that it's finished when no parcel is left with a range.
+  claim if succeeds and result.ending is :settled {
+    every question: Question {
+      if any order in all { billing.is_needed_by(question, order, terms) } {
+        not result.known.is_open(question)
+      }
+    }
   }
 
   var known = RateTable(terms.edition, log.history.quotes)
@@ -54,6 +87,9 @@ pub fn run(server: Carrier, edit log: Journal, terms: Terms, all: [Order], goal:
 // The parcels come first, since that's where the money is.
 fn next_question(known: RateTable, parcels: [Question], goal: Goal) -> Question? {
   claim if result is some(question) { known.is_open(question) }
+  claim if result is none {
+    every parcel in parcels { not known.is_open(parcel) }
+  }
 
   if planner.next_question(known, parcels) is some(question) { return question }
   if not goal.finds_edges { return none }
@@ -67,11 +103,26 @@ fn ask_about(
   take parcels: List<Question>,
   goal: Goal,
 ) -> Ending {
+  proved require is_up_to_date(known, log)
+  claim if succeeds { is_up_to_date(known, log) }
+  claim if succeeds and result is :settled {
+    every parcel in old parcels { not known.is_open(parcel) }
+  }
+
   var failures = Map<Country, Int>(), failures_in_a_row = 0
   var ending = Ending.settled
   loop {
+    invariant is_up_to_date(known, log)
+    invariant if ending is :settled { parcels == old parcels }
+
     question = next_question(known, parcels, goal) else return ending
-    answer = ask(server, edit log, question, goal.daily_limit) catch NoQuote(refusal) {
+    answer = ask(
+      server,
+      edit log,
+      question,
+      goal.daily_limit,
+      proof_only(known),
+    ) catch NoQuote(refusal) {
       reason = match refusal {
         :over_quota => return :over_quota
         :denied => return :carrier_failed("it refused CARRIER_TOKEN")
