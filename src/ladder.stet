@@ -112,8 +112,32 @@ pub fn Ladder.cost(self, grams: Grams) -> Cost {
 pub data Band { from: Grams, to: Grams, price: Amount }
 
 pub fn Ladder.bands(self) -> List<Band> {
+  // Both ends of a band were quoted at its price, so every weight in it has that price.
+  claim every band in result {
+    band.from <= band.to
+      and @rungs.has(Rung { grams: band.from, price: band.price })
+      and @rungs.has(Rung { grams: band.to, price: band.price })
+  }
+
+  // Every quote is in a band, and no price has two.
+  claim every rung in @rungs {
+    any band in result {
+      band.price == rung.price and band.from <= rung.grams <= band.to
+    }
+  }
+
+  claim every at in 1..result.size { result[at - 1].price < result[at].price }
+
   var bands = List<Band>()
-  for rung in @rungs {
+  for at, rung in @rungs {
+    invariant if at == 0 {
+      bands.is_empty()
+    } else {
+      bands.last() is some(last)
+        and last.to == @rungs[at - 1].grams
+        and last.price == @rungs[at - 1].price
+    }
+
     if edit bands.last() is some(band) and band.price == rung.price {
       band.to = rung.grams
     } else {
