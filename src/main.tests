@@ -264,6 +264,7 @@ test "prices that change within an edition spoil their zone until the user start
       expect run.exit_code == 1 and row(run, "Total") == "Total 2 1 35.00 29.00 -6.00"
       expect row(run, "EU") == "EU ? DE FR (4400 g was quoted at 14.00, but 4301 g at 15.00)"
       expect sheet("bands.csv")[1..] == ["Americas,US,4301,4301,29.00,spring"]
+      expect row(run, "bob") == "bob 20.00 the quotes for its zone contradict each other"
     }
 
     expect row(run_command("--start-over"), "Total") == "Total 5 5 72.00 82.00 10.00"
@@ -337,6 +338,32 @@ test "all that was left out is saved, and an id can't run as a formula" {
     expect run_command("").stdout.ends_with("and 2 more in left-out.csv\n")
     expect sheet("left-out.csv").size == 13
     expect sheet("left-out.csv")[12] == "'=A11,1.00,it has no two-letter country code"
+  })
+}
+
+test "each reason for leaving a pledge out is worded, beside all that it paid" {
+  with_servers(() => {
+    Peers.terms.max_billable_grams = 4399
+    Peers.pledges.push(Pledge { id: "flo", reward: "Gold", country: "DE", shipping_paid: 7.00 })
+    Peers.extras.push(Extra { id: "3", pledge: "cy", sku: "mat", quantity: 1, shipping_paid: 0.25 })
+    Peers.extras.push(Extra { id: "4", pledge: "di", sku: "hat", quantity: 1, shipping_paid: 0.50 })
+    Peers.extras.push(Extra {
+      id: "5",
+      pledge: "gus",
+      sku: "dice",
+      quantity: 1,
+      shipping_paid: 3.00,
+    })
+
+    expect row(run_command(""), "Total") == "Total 1 1 5.00 6.00 1.00"
+    expect sheet("left-out.csv")[1..] == [
+      "ann,12.00,a billable weight of 4400 g is over the carrier's limit",
+      "bob,20.00,a billable weight of 4400 g is over the carrier's limit",
+      "cy,35.25,the item mat fits in no box",
+      "di,0.50,the item hat isn't in the catalog",
+      "flo,7.00,the reward Gold isn't in the catalog",
+      "gus,3.00,there's no such pledge, but the extra 5 is for it",
+    ]
   })
 }
 

@@ -1,11 +1,12 @@
 #!/usr/bin/env python3
 # Runs the built program, $PROGRAM, on the demo's 4,000 backers over real sockets, and checks its
-# spreadsheets against the orders and the carrier's hidden prices.
+# spreadsheets and summary against the orders and the carrier's hidden prices.
 import collections
 import csv
 import math
 import os
 import pathlib
+import re
 import subprocess
 import sys
 from decimal import Decimal
@@ -29,15 +30,73 @@ def assert_within(amount, row, column):
     assert Decimal(low) <= amount and (high == "" or amount <= Decimal(high)), (amount, row)
 
 
-def check_sheets(world):
+def payments(world):
+    """Returns what was paid under each pledge id, whether or not there's such a pledge."""
+    paid = collections.Counter({pledge["id"]: Decimal(str(pledge["shipping_paid"])) for pledge in world.pledges})
+    for extra in world.extras:
+        paid[extra["pledge"]] += Decimal(str(extra["shipping_paid"]))
+    return paid
+
+
+def figures(pledges, parcels, paid):
+    """Returns the counts and amounts that a row about these pledges should have, from parcels.csv."""
+    theirs = [parcel for pledge in pledges for parcel in parcels[pledge["id"]]]
+    collected = sum(paid[pledge["id"]] for pledge in pledges)
+    low = sum(Decimal(parcel["cost_low"]) for parcel in theirs)
+    if any(parcel["cost_high"] == "" for parcel in theirs):
+        return [len(pledges), len(theirs), collected, low, None, low - collected, None]
+    high = sum(Decimal(parcel["cost_high"]) for parcel in theirs)
+    return [len(pledges), len(theirs), collected, low, high, low - collected, high - collected]
+
+
+def printed_span(low, high):
+    if high is None:
+        return f"at least {low:,.2f}"
+    return f"{low:,.2f}" if low == high else f"{low:,.2f} to {high:,.2f}"
+
+
+def check_totals(world, left_out, summary):
+    """Every figure is just the sum of its parcels and payments, and every payment is somewhere."""
+    paid = payments(world)
+    assert sorted((row["pledge"], Decimal(row["collected"])) for row in sheet("left-out.csv")) == sorted(
+        (id, paid[id]) for id in left_out
+    )
+
+    parcels = collections.defaultdict(list)
+    for parcel in sheet("parcels.csv"):
+        parcels[parcel["pledge"]].append(parcel)
+    billed = [pledge for pledge in world.pledges if pledge["id"] not in left_out]
+
+    columns = "pledges parcels collected cost_low cost_high shortfall_low shortfall_high".split()
+    for row in sheet("shortfall.csv"):
+        group = [pledge for pledge in billed if (pledge["reward"], pledge["country"]) == (row["reward"], row["country"])]
+        assert [Decimal(row[column]) if row[column] else None for column in columns] == figures(group, parcels, paid), row
+
+    for field in ("reward", "country"):
+        groups = {"Total": billed}
+        for pledge in billed:
+            groups.setdefault(pledge[field], []).append(pledge)
+        expected = []
+        for label, group in groups.items():
+            count, boxes, collected, *spans = figures(group, parcels, paid)
+            expected.append(
+                [label, f"{count:,}", f"{boxes:,}", f"{collected:,.2f}", printed_span(*spans[:2]), printed_span(*spans[2:])]
+            )
+        [table] = [section for section in summary.split("\n\n") if section.startswith(field.title())]
+        assert sorted(re.split("  +", line) for line in table.splitlines()[1:]) == sorted(expected), table
+
+
+def check_sheets(world, left_out):
     """Returns how many parcels have only a range."""
-    pledges = {pledge["id"]: pledge for pledge in world.pledges}
+    pledges = {pledge["id"]: pledge for pledge in world.pledges if pledge["id"] not in left_out}
     group_of = {id: (pledge["reward"], pledge["country"]) for id, pledge in pledges.items()}
     ordered, packed, shortfalls = collections.Counter(), collections.Counter(), collections.Counter()
     for id, pledge in pledges.items():
         ordered.update({(id, sku): count for sku, count in demo.REWARDS[pledge["reward"]].items()})
         shortfalls[group_of[id]] -= Decimal(str(pledge["shipping_paid"]))
     for extra in world.extras:
+        if extra["pledge"] in left_out:
+            continue
         ordered[extra["pledge"], extra["sku"]] += extra["quantity"]
         shortfalls[group_of[extra["pledge"]]] -= Decimal(str(extra["shipping_paid"]))
 
@@ -73,12 +132,19 @@ def check_sheets(world):
 world = demo.World()
 world.add_extra("P0", "sleeves", 10_000)  # the largest quantity that's accepted
 world.add_extra("P1", "game", 10_000)
+for number in range(600):  # more extras for one backer than a page holds
+    world.add_extra("P2", list(demo.ITEMS)[number % len(demo.ITEMS)], 1)
+for games in range(1, 61):  # orders of one parcel, of two, and so on up to twelve
+    world.pledges.append({"id": f"G{games}", "reward": "Print and play", "country": "NZ", "shipping_paid": games})
+    world.add_extra(f"G{games}", "game", games)
 
 with demo.serving(world) as environment:
 
-    def run(*options):
-        subprocess.run([os.environ["PROGRAM"], *options], env=environment, check=True, stdout=subprocess.DEVNULL)
-        return check_sheets(world)
+    def run(*options, left_out=()):
+        ran = subprocess.run([os.environ["PROGRAM"], *options], env=environment, stdout=subprocess.PIPE, text=True)
+        assert ran.returncode == (1 if left_out else 0)
+        check_totals(world, left_out, ran.stdout)
+        return check_sheets(world, left_out)
 
     assert run("--daily-limit", "5") > 0 and len(world.questions) == 5
     assert run("--daily-limit", "40") > 0
@@ -89,5 +155,17 @@ with demo.serving(world) as environment:
     for band, heavier in zip(bands, bands[1:]):
         if band["zone"] == heavier["zone"]:
             assert int(band["to_grams"]) in demo.BAND_ENDS and int(heavier["from_grams"]) == int(band["to_grams"]) + 1
+
+    spoiled = world.pledges[100:400]
+    for pledge in spoiled[:100]:
+        pledge["reward"] = "Withdrawn"
+    for pledge in spoiled[100:200]:
+        world.add_extra(pledge["id"], "hat", 1)
+    for pledge in spoiled[200:]:
+        pledge.update(reward="Base game", country="Germany")
+    strays = {f"Gone{number}" for number in range(100)}
+    for id in strays:
+        world.add_extra(id, "dice", 1)
+    assert run(left_out={pledge["id"] for pledge in spoiled} | strays) == 0
 
     assert len(set(world.questions)) == len(world.questions), "a question was asked twice"
