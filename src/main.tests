@@ -1,6 +1,7 @@
 // These tests run the real main against fake servers, on a simulated network, disk and clock.
 import csv
 import tasks
+import time
 import server/scenarios {
   Behavior, CommandResult, Peers, peer_address, read_file, run_command, set_peer, set_peer_behavior,
   wait, write_file,
@@ -123,6 +124,23 @@ test "a refused token isn't tried again" {
   })
 }
 
+test "a refusal for some other reason doesn't mean that the country isn't served" {
+  with_servers(() => {
+    body = `{"edition":"spring","reason":"try_later"}`
+    set_peer_behavior("carrier", Behavior { path: "/quotes", response: :status(422), body })
+    expect run_command("").exit_code == 3
+    expect sheet("left-out.csv") == ["pledge,collected,reason"]
+  })
+}
+
+test "there's no report from the saved quotes if the carrier can't say that they're current" {
+  with_servers(() => {
+    expect run_command("").exit_code == 0
+    set_peer("carrier", each(:down, :status(500)))
+    expect_failure(run_command(""), 3, "can't get the carrier's rates")
+  })
+}
+
 test "nothing is asked if the currencies differ" {
   with_servers(() => {
     Peers.terms.currency = "EUR"
@@ -163,6 +181,51 @@ test "two runs at once share the day's limit" {
     runs = simulate(only: [], () => tasks.map_index(2, _ => run_command("--daily-limit 3")))
     expect runs.all(run => run.exit_code == 0 or run.stderr.contains("another run is using"))
     expect asked() == every_question[..3]
+  })
+}
+
+test "a run keeps the folder to itself until it ends" {
+  with_servers(() => {
+    set_peer_behavior("carrier", Behavior { path: "/quotes", delay: 10s })
+    head_start = each(5s, 45s)
+    runs = tasks.map([0s, head_start], pause => {
+      _ = tasks.sleep(pause)
+      run_command("")
+    })
+
+    expect runs[0].exit_code == 0 and asked() == every_question
+    expect_failure(runs[1], 4, "another run is using")
+  })
+}
+
+test "a run that goes past midnight UTC counts each question toward its own day" {
+  with_servers(() => {
+    set_peer_behavior("carrier", Behavior { path: "/quotes", delay: 10s })
+    midnight = time.parse("2027-03-02T00:00:00Z") else panic("that's a time")
+    wait(midnight - 15s - Clock.now())
+    for _ in 0..2 { expect run_command("--daily-limit 2").exit_code == 0 }
+    expect Peers.questions.map(each => "{each.day}")
+      == ["2027-03-01", "2027-03-01", "2027-03-02", "2027-03-02"]
+  })
+}
+
+test "neither starting over nor a new edition gives the day more questions" {
+  with_servers(() => {
+    expect run_command("--daily-limit 3").exit_code == 0
+    expect run_command("--daily-limit 3 --start-over").exit_code == 0
+    Peers.terms.edition = "fall"
+    expect run_command("--daily-limit 3").exit_code == 0 and asked().size == 3
+  })
+}
+
+test "an edition that comes back has its own quotes again" {
+  with_servers(() => {
+    first = run_command("")
+    Peers.terms.edition = "fall"
+    expect row(run_command(""), "Total") == "Total 5 5 72.00 84.50 12.50"
+
+    Peers.terms.edition = "spring"
+    expect run_command("") == first and asked() == every_question + every_question
   })
 }
 
@@ -268,6 +331,19 @@ test "prices that change within an edition spoil their zone until the user start
     }
 
     expect row(run_command("--start-over"), "Total") == "Total 5 5 72.00 82.00 10.00"
+  })
+}
+
+test "a country with no zone is priced alone, and one that changes zone isn't priced" {
+  with_servers(() => {
+    Peers.pledges.push(Pledge { id: "flo", reward: "Base", country: "JP", shipping_paid: 0 })
+    expect row(run_command("--daily-limit 4"), "JP") == "JP alone 1 JP"
+
+    body = `{"edition":"spring","zone":"Alps","price":6}`
+    set_peer_behavior("carrier", Behavior { path: "/quotes", body })
+    run = run_command("")
+    expect run.exit_code == 1 and row(run, "EU") == "EU ? DE FR (DE was quoted in two zones)"
+    expect row(run, "Total") == "Total 3 2 35.00 58.00 23.00"
   })
 }
 
