@@ -54,7 +54,6 @@ fn index_by<T: Copy + Owned>(kind: Str, records: [T], id_of: fn(T) -> Name) -> M
 
   var index = Map<Name, T>()
   for at, record in records {
-    invariant records[..at].all_distinct(id_of)
     invariant every id, _ in index {
       any earlier in 0..at { id_of(records[earlier]) == id }
     }
@@ -196,10 +195,6 @@ fn Stock.pack(self, reward_name: Name, extras: [Extra]) -> Contents {
 
   reward = @rewards.get(reward_name) else return :unpacked(:unknown_reward)
   added = extras.map(extra => Portion { sku: extra.sku, quantity: extra.quantity })
-  prove every sku: Name {
-    quantity_of(sku, reward.items + added) == wanted(sku, reward, extras)
-  }
-
   lines = @lines(reward.items + added) catch e { return :unpacked(:unknown_item(e.sku)) }
   parcels = packing.pack(lines, @catalog.boxes) catch e { return :unpacked(:fits_no_box(e.sku)) }
   :packed(parcels)

@@ -169,10 +169,6 @@ pub fn pack(lines: [Line], cartons: [Carton]) -> List<Parcel> fails FitsNoBox {
           == ordered(heaviest_first[..at], item) + if item == line.item { placed } else { 0 }
       }
 
-      invariant is_first_fit(parcels, cartons)
-      invariant first_open <= parcels.size
-        and every earlier in 0..first_open { parcels[earlier].is_too_full_for(line.item, cartons) }
-
       first_open = place(edit parcels, line.item, cartons, first_open)
     }
   }

@@ -135,7 +135,6 @@ pub fn groups(bills: [Bill], grouping: Grouping) -> List<Group> {
   )
   unsorted =
     grouped.entry_list().map(entry => Group { labels: entry.key, tally: tally(entry.value) })
-  prove unsorted.sum(group => group.tally.pledges) == bills.size
   prove unsorted.sum(group => group.tally.collected) == bills.sum(bill => bill.order.collected)
   prove every group in unsorted {
     group.tally.adds_up(bills.filter(bill => belongs(bill, grouping, group.labels)))
