@@ -72,6 +72,15 @@ fn survey_current_edition(
   currency: Name,
   options: Options,
 ) -> Survey {
+  // The prices are from the edition that the carrier announced last, in the campaign's currency.
+  claim if succeeds {
+    result.known.edition == result.terms.edition
+      and result.terms.currency == currency
+      and result.ending is not :new_edition
+      and last Carrier.terms(_) returned announced
+      and announced == result.terms
+  }
+
   goal = survey.Goal { daily_limit: options.daily_limit, finds_edges: options.find_edges }
   for changes in 0..=max_edition_changes {
     terms = current_terms(server, currency)

@@ -24,6 +24,8 @@ pub spec fn Tally.adds_up(self, bills: [Bill]) -> Bool {
 
 pub fn tally(bills: [Bill]) -> Tally {
   claim result.adds_up(bills)
+
+  // `adds_up` is opaque, to keep proofs quick, so these repeat the parts that `groups` needs.
   claim result.pledges == bills.size
   claim result.collected == bills.sum(bill => bill.order.collected)
 
