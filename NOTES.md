@@ -15,12 +15,15 @@ SPEC.md is a short brief, so these were decided without the owner.
 3. Every item that a backer ordered goes into exactly one box.
 4. No box is over its weight limit.
 5. The carrier is never asked more questions in a day than I allow, even after a crash or with two runs at once, and no question is spent on a price that's already known.
-6. Every pledge counts once in the shortfall, or else is listed with the reason why it can't be priced.
+6. Every pledge counts once in the shortfall, or else is listed with the reason why it can't be priced. That reason is true.
+7. Every payment for shipping is in the shortfall or in left-out.csv, once.
+8. A total's cost is the sum of its parcels' costs, and its range is no wider than theirs make it.
 
 ## Other rules
 - Items are packed heaviest first, each into the first parcel that has room, and a parcel uses the smallest box that holds it. That isn't always the cheapest way.
 - A box holds a set of items if each fits by its sides, their volumes add up to no more than its inside, and their weight with its own is within its limit. Nothing checks how they'd be arranged, so give a box a smaller inside to leave some slack.
 - Two pledges never share a box.
+- An extra that has no `shipping_paid` paid nothing. An extra whose pledge doesn't exist is listed in left-out.csv, with what it paid.
 - An id, SKU or reward name that appears twice stops the run, since either record might be the right one.
 - A backer's country is two letters, in either case. A pledge with nothing to ship needs none.
 - If one of a pledge's parcels can't be priced, the whole pledge is left out of the shortfall, along with what it paid.

@@ -57,16 +57,38 @@ Ids are strings. Unless `next` is null, the next page is at `?cursor=NEXT`.
 A parcel's billable weight is its real weight or, if that's more, its outside volume divided by `cubic_mm_per_gram` and rounded up. The usual 5,000 cm³ to a kilogram is 5000.
 
 ## What's proved
-These hold for every input. The prices assume that the carrier keeps to its own rule. That a zone whose quotes are seen to break it gets no prices is only tested.
+These hold for every input. The proofs start at the records that were read from the servers, and end at the figures that are handed to the summary and the spreadsheets. They don't say that a run finishes. The prices assume that the carrier keeps to its own rule.
 
-- An exact price has a quote of that price, zone and edition on each side of its weight, or at it. A range covers every price that the zone's quotes leave possible.
-- Every price and zone in a table comes from a quote of that table's edition. Following the carrier to a new edition is only tested.
-- Packing puts each item that it's given into exactly one of the standard boxes, and no box is over its weight limit. Matching a pledge with its reward and extras, fitting items by size and choosing the smallest box are only tested.
-- Each pledge becomes one order, which is either billed or listed with a problem. Each of a billed order's parcels gets the table's cost for its country and billable weight.
-- If each cost is within its range, their real total is within the total's. The groups by reward and country add up to all the billed pledges and all that those paid. Collecting a group's costs is only tested.
-- The one function that asks the carrier does so only after it has counted the question within the limit, and saved that count. Telling the day, and keeping the count through crashes and two runs at once, are only tested.
-- The question that's chosen never has a price that's already known, and the planner always has one while a parcel that it's given has a range. How few questions it takes, and what happens when they fail, are only tested.
+**Prices**
+- A price is exact just when there's a quote of that price, zone and edition on each side of its weight, or at it. A range covers the prices that the zone's quotes leave possible, and no others.
+- A report's prices come from all the saved quotes of the edition that the carrier announced last, and from no other edition's. Noticing that the edition has changed during a run is only tested.
+- Two countries share prices only if the carrier names the same zone for both. A country goes without prices just when a quote refuses it, or its zone's quotes contradict each other.
+- Each band was quoted at its price at both ends. Keeping a contradicted zone's bands out of bands.csv is only tested.
 
-Reading the servers' answers, and writing the summary and spreadsheets, are only tested. The tests run the whole command against fake servers that fail, and test/campaign.py checks the built program's spreadsheets against the demo carrier's hidden prices.
+**Packing**
+- Each pledge becomes one order, for the country that its backer gave. A packed order has every item of its reward and its extras in exactly one box, and nothing else.
+- No box is over its weight limit or its volume, and each item fits its box by its sides. Each box is the smallest standard one that holds its items, and no item could have gone into one of the order's earlier boxes. Packing the heaviest first is only tested.
+
+**Money**
+- Each order is either billed or left out, once. It's only left out for a problem that it really has, and that's the problem recorded. The wording of the reason is only tested.
+- Each of a billed order's parcels gets the table's cost for its country and billable weight.
+- An order has collected just what was paid for its pledge and its extras. The bills and the list of what's left out together hold every payment once.
+- Each bill is in one group by reward, one by country and one by both. A group's or a total's pledges, parcels, payments and cost are just the sums for its bills. So the real cost is within its range, which is no wider than its parcels make it. Its shortfall is that cost less those payments.
+- The summary and the spreadsheets are made from the same bills and the same list. A spreadsheet has as many rows as there are parcels, groups or things left out. Exit code 0 after a report means that nothing was left out of it.
+
+**Questions**
+- A question is only sent after it has been counted within `--daily-limit`, and that count saved. Each count pays for one call of the HTTP client, with retries and redirects off. Saving or forgetting quotes leaves the counts alone.
+- No question is asked whose price the edition's saved quotes already make exact, and the survey only ends as finished when no parcel that can be shipped has a range.
+
+## What's only tested
+- Reading the servers' answers and their pages, writing the body of a question, and reading the saved file back.
+- Which figure goes into which cell of the summary and the spreadsheets, the order of the rows, and the files' names.
+- Telling the day, and keeping its count through crashes and two runs at once.
+- How few questions it takes, whether `--find-edges` finds every edge, and what happens when questions fail.
+
+The tests run the whole command against fake servers that fail. test/campaign.py runs the built program on over 4,000 backers, and checks its parcels, totals and left-out payments against the orders and the demo carrier's hidden prices.
+
+## What's checked as it runs
+A server's numbers are checked against their limits as they're read, and the folder's lock keeps a second run out. A sum that overflowed would stop the run.
 
 NOTES.md has the open questions and the smaller rules.
