@@ -74,7 +74,7 @@ These hold for every input. The proofs start at the records that were read from 
 - Each of a billed order's parcels gets the table's cost for its country and billable weight.
 - An order has collected just what was paid for its pledge and its extras. The bills and the list of what's left out together hold every payment once.
 - Each bill is in one group by reward, one by country and one by both. A group's or a total's pledges, parcels, payments and cost are just the sums for its bills. So the real cost is within its range, which is no wider than its parcels make it. Its shortfall is that cost less those payments.
-- The summary and the spreadsheets are made from the same bills and the same list. A spreadsheet has as many rows as there are parcels, groups or things left out. Exit code 0 after a report means that nothing was left out of it.
+- The summary and the spreadsheets are made from the same bills and the same list. parcels.csv, shortfall.csv and left-out.csv have as many rows as there are parcels, groups and things left out.
 
 **Questions**
 - A question is only sent after it has been counted within `--daily-limit`, and that count saved. Each count pays for one call of the HTTP client, with retries and redirects off. Saving or forgetting quotes leaves the counts alone.
@@ -82,7 +82,7 @@ These hold for every input. The proofs start at the records that were read from 
 
 ## What's only tested
 - Reading the servers' answers and their pages, writing the body of a question, and reading the saved file back.
-- Which figure goes into which cell of the summary and the spreadsheets, the order of the rows, and the files' names.
+- Which figure goes into which cell of the summary and the spreadsheets, the order of the rows, the files' names and the exit codes.
 - Telling the day, and keeping its count through crashes and two runs at once.
 - How few questions it takes, whether `--find-edges` finds every edge, and what happens when questions fail.
 

@@ -81,6 +81,13 @@ fn survey_current_edition(
       and announced == result.terms
   }
 
+  // They're just what the last survey of these orders found.
+  claim if succeeds {
+    last survey.run(_, _, _, surveyed, _) returned found
+      and surveyed == all
+      and identical(found, result)
+  }
+
   goal = survey.Goal { daily_limit: options.daily_limit, finds_edges: options.find_edges }
   for changes in 0..=max_edition_changes {
     terms = current_terms(server, currency)
@@ -119,6 +126,10 @@ fn run(options: Options) -> u8 {
           and omissions == wording.omissions(billed.unpriced, gathered.strays)
       }
     }
+  }
+
+  claim before summary.text(reported, _, _) {
+    any survey_current_edition(_, _, _, _, _) returned found { identical(found, reported) }
   }
 
   // The spreadsheets were made from the same bills and the same list, and saved.
