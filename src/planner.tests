@@ -3,7 +3,7 @@ import ./rates { Quote }
 import ./units { Amount, Country, Grams, Name }
 
 // A carrier with two zones. `edges` has the last gram of each band.
-data Tariff { edges: List<Int> }
+data Tariff { edges: List<Int>, lowest_cents: Int = 500 }
 
 fn zone_of(country: Country) -> Name {
   if country < "M" { "near" } else { "far" }
@@ -11,7 +11,7 @@ fn zone_of(country: Country) -> Name {
 
 fn Tariff.price(self, question: Question) -> Amount {
   step = if zone_of(question.country) == "near" { 150 } else { 400 }
-  Amount.units(500 + step * @edges.count(edge => edge < question.grams))
+  Amount.units(@lowest_cents + step * @edges.count(edge => edge < question.grams))
 }
 
 fn Tariff.quote(self, question: Question) -> Quote {
@@ -58,6 +58,12 @@ test "the gap with the most money in doubt comes next" {
   expect next_question(known, parcels_to("DE", [500, 600]) + far) == far[0]
   expect next_question(known, parcels_to("DE", [700, 500, 600]) + far)
     == Question { country: "DE", grams: 600 }
+}
+
+test "the end of a free band is found by halving too" {
+  parcels = parcels_to("DE", [100, 200, 300, 400, 500, 600, 700, 800, 900])
+  known = Tariff { edges: [850], lowest_cents: 0 }.survey(parcels, 99)
+  expect known.quotes.map(quote => quote.grams) == [900, 100, 500, 700, 800]
 }
 
 test "at any point the real price is in each range, and in the end each price is exact" (
