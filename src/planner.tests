@@ -86,6 +86,15 @@ test "at any point the real price is in each range, and in the end each price is
   }
 }
 
+test "whatever the prices, it takes the two ends and a binary search for each step" (
+  edges: List<u8>,
+  lowest_cents: u16,
+) {
+  tariff = Tariff { edges: edges.map(edge => Int(edge)), lowest_cents }
+  parcels = List.filled_by(256, at => Question { country: "DE", grams: at + 1 })
+  expect next_question(tariff.survey(parcels, 2 + 8 * Set.of(edges).size), parcels) is none
+}
+
 test "4,000 parcels of any weight, in two zones of 12 bands, take under 250 questions" {
   tariff = Tariff { edges: List.filled_by(11, band => 500 * (band + 1)) }
   var rng = random.new(1)
