@@ -5,11 +5,17 @@ import ./rates { Question, RateTable, Zone }
 
 // The weights between two neighboring quotes of a zone, or beyond its last or its first. A country
 // that hasn't been placed in a zone is one gap by itself.
-data Gap { zone: Zone, cost: Cost }
+data Gap { zone: Zone, lighter_quotes: Size, cost: Cost }
 
 fn gap_of(known: RateTable, parcel: Question) -> Gap {
+  zone: Zone = known.zones.get(parcel.country) else :alone(parcel.country)
   Gap {
-    zone: known.zones.get(parcel.country) else :alone(parcel.country),
+    zone,
+    lighter_quotes: if known.ladders.get(zone) is some(steps) {
+      steps.position(parcel.grams)
+    } else {
+      0
+    },
     cost: known.cost(parcel.country, parcel.grams) catch _ {
       panic("an open question has a range")
     },
@@ -30,7 +36,7 @@ fn Gap.best_question(self, parcels: [Question]) -> Question {
   // parcel settles half of them if its price matches a neighbor's.
   by_weight = parcels.sorted_by(parcel => parcel.grams)
   if @cost.high() is none { return by_weight[by_weight.size - 1] }
-  if @cost.low() == 0 { return by_weight[0] }
+  if @lighter_quotes == 0 { return by_weight[0] }
   by_weight[by_weight.size / 2]
 }
 
