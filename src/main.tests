@@ -102,6 +102,14 @@ test "a country that always fails doesn't hold up the others" {
   })
 }
 
+test "a failure is still reported if the day's questions run out after it" {
+  with_servers(() => {
+    Peers.broken_country = "FR"
+    run = run_command("--daily-limit {each(2, 4, 5)}")
+    expect run.exit_code == 3 and run.stderr.contains("for FR, it responded with 500")
+  })
+}
+
 test "a carrier that gives no usable quote gets ten questions at most" {
   with_servers(() => {
     for country in ["CA", "JP", "NZ"] {
