@@ -23,7 +23,7 @@ pub shared type Servers {
   pub terms: Terms = samples.terms,
   pub next_terms: Terms? = none,  // They take effect at the third question.
   pub daily_quota: Int = 300,
-  pub broken_country: Text? = none,
+  pub broken_countries: List<Text> = [],
   pub surcharge: Money = 0,
   pub questions: List<Asked> = [],
 }
@@ -52,7 +52,7 @@ fn Servers.quote(edit self, asked: Asked) -> FakeResponse {
   }
 
   if @questions.size == 3 and @next_terms is some(terms) { @terms = terms }
-  if asked.country == @broken_country { return FakeResponse { status: 500 } }
+  if @broken_countries.has(asked.country) { return FakeResponse { status: 500 } }
   edition = "\"edition\":\"{@terms.edition}\""
   if asked.country == "AQ" {
     return FakeResponse { status: 422, body: "\{{edition},\"reason\":\"not_served\"\}" }

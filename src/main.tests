@@ -95,7 +95,7 @@ test "it stops asking when the carrier says that's enough" {
 
 test "a country that always fails doesn't hold up the others" {
   with_servers(() => {
-    Peers.broken_country = "FR"
+    Peers.broken_countries = ["FR"]
     run = run_command("")
     expect run.exit_code == 3 and run.stderr.contains("for FR, it responded with 500")
     expect asked() == ["DE 4400", "FR 4400", "FR 4400", "FR 4400", "US 4301", "DE 350"]
@@ -104,9 +104,44 @@ test "a country that always fails doesn't hold up the others" {
 
 test "a failure is still reported if the day's questions run out after it" {
   with_servers(() => {
-    Peers.broken_country = "FR"
+    Peers.broken_countries = ["FR"]
     run = run_command("--daily-limit {each(2, 4, 5)}")
     expect run.exit_code == 3 and run.stderr.contains("for FR, it responded with 500")
+  })
+}
+
+type FewQuestions = Int where 0 <= it <= 12
+
+test "however the asking ends, it exits with 3 just when the carrier failed" (
+  is_broken: [Bool; 3],
+  limit: FewQuestions,
+  quota: FewQuestions,
+) {
+  with_servers(() => {
+    for at, country in ["DE", "FR", "US"] {
+      if is_broken[at] { Peers.broken_countries.push(country) }
+    }
+
+    Peers.daily_quota = quota
+    run = run_command("--daily-limit {limit}")
+    has_failed =
+      Peers.questions.first_items(quota).any(each => Peers.broken_countries.has(each.country))
+    expect run.exit_code == if has_failed { 3 } else { 0 }
+    expect run.stderr.contains("it responded with 500") == has_failed
+  })
+}
+
+test "a failure that the next try makes good isn't reported" {
+  with_servers(() => {
+    Peers.broken_countries = ["DE"]
+    runs = tasks.map_index(2, task => {
+      if task == 0 { return some(run_command("--daily-limit 3")) }
+      _ = tasks.sleep(1s)
+      Peers.broken_countries.clear()
+      none
+    })
+
+    expect runs[0]?.exit_code == 0 and asked() == ["DE 4400", "DE 4400", "FR 4400"]
   })
 }
 
