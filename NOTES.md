@@ -30,6 +30,7 @@ SPEC.md is a short brief, so these were decided without the owner.
 - A question counts toward the day's limit just before it's sent, whether or not it's answered.
 - A folder belongs to one carrier and one currency. Quotes from its earlier editions are kept, and used again only if the carrier goes back to that edition.
 - A question that fails is tried again after two seconds. Three failures in a row for a country put it aside until the next run, and ten in a row end the asking, as a 429 or a refused token does at once.
+- If the day's questions run out while a country's last question has failed, the run exits with 3 and names that country. A failure that a later try makes good isn't reported.
 - If a quote is from another edition, the run starts on the edition that the carrier now announces. The third such change in one run stops it with no report.
 - If the carrier can't say which edition is current, there's no report, since the saved quotes might be stale.
 - `--find-edges` looks only between a zone's lightest and heaviest quotes, and only in zones that a parcel goes to.

@@ -96,6 +96,15 @@ fn next_question(known: RateTable, parcels: [Question], goal: Goal) -> Question?
   edges.next_question(known, Set.of(parcels.map(parcel => parcel.country)).keys())
 }
 
+// The questions about one country that have failed since its last answer, and why the latest did.
+data Failures { count: Int, reason: LogLine }
+
+// Running out of questions doesn't excuse the ones that failed.
+fn unless_failed(ending: Ending, failures: Map<Country, Failures>) -> Ending {
+  for country, failed in failures { return :carrier_failed("for {country}, {failed.reason}") }
+  ending
+}
+
 fn ask_about(
   server: Carrier,
   edit log: Journal,
@@ -109,7 +118,7 @@ fn ask_about(
     every parcel in old parcels { not known.is_open(parcel) }
   }
 
-  var failures = Map<Country, Int>(), failures_in_a_row = 0
+  var failures = Map<Country, Failures>(), failures_in_a_row = 0
   var ending = Ending.settled
   loop {
     invariant is_up_to_date(known, log)
@@ -124,15 +133,16 @@ fn ask_about(
       proof_only(known),
     ) catch NoQuote(refusal) {
       reason = match refusal {
-        :over_quota => return :over_quota
+        :over_quota => return unless_failed(:over_quota, failures)
         :denied => return :carrier_failed("it refused CARRIER_TOKEN")
         :failed(reason) => reason
       }
 
       failures_in_a_row += 1
       if failures_in_a_row == max_failures_in_a_row { return :carrier_failed(reason) }
-      failures.increment(question.country)
-      if failures.get(question.country) == max_failures_for_a_country {
+      count = (failures.get(question.country)?.count else 0) + 1
+      failures[question.country] = Failures { count, reason }
+      if count == max_failures_for_a_country {
         parcels.retain(parcel => parcel.country != question.country)
         ending = :carrier_failed("for {question.country}, {reason}")
       }
@@ -141,10 +151,10 @@ fn ask_about(
       continue
     }
 
-    quote = answer else return :reached_daily_limit
+    quote = answer else return unless_failed(:reached_daily_limit, failures)
     if quote.edition != known.edition { return :new_edition }
     known.learn(quote)
-    failures[question.country] = 0
+    _ = failures.swap_remove(question.country)
     failures_in_a_row = 0
   }
 }
