@@ -102,6 +102,33 @@ test "a country that always fails doesn't hold up the others" {
   })
 }
 
+// The carrier responds with 500 to every question about these backers' countries.
+fn add_backers_in_broken(countries: [Str], backers_each: Int) {
+  for country in countries {
+    Peers.broken_countries.push(country)
+    for n in 0..backers_each {
+      Peers.pledges.push(Pledge { id: "{country}{n}", reward: "Base", country, shipping_paid: 0 })
+    }
+  }
+}
+
+// Runs it once a day, and returns whether the five other parcels ever have exact prices.
+fn prices_the_others_within(days: Int) -> Bool {
+  for _ in 0..days {
+    if run_command("").stdout.contains("exact price: 5 of ") { return true }
+    wait(24h)
+  }
+
+  false
+}
+
+test "nor do four countries that always fail" {
+  with_servers(() => {
+    add_backers_in_broken(["UK", "EU", "XX", "ZZ"], 1)
+    expect prices_the_others_within(days: 7)
+  })
+}
+
 test "a failure is still reported if the day's questions run out after it" {
   with_servers(() => {
     Peers.broken_countries = ["FR"]
