@@ -129,6 +129,22 @@ test "nor do four countries that always fail" {
   })
 }
 
+type FewCountries = Int where 0 <= it <= 12
+type FewBackers = Int where 1 <= it <= 3
+
+test "however many countries fail, and however busy they are, the others get their prices" (
+  broken: FewCountries,
+  backers_each: FewBackers,
+) {
+  with_servers(() => {
+    add_backers_in_broken(
+      "XA XB XC XD XE XF XG XH XI XJ XK XL".words().list()[..broken],
+      backers_each,
+    )
+    expect prices_the_others_within(days: 60)
+  })
+}
+
 test "a failure is still reported if the day's questions run out after it" {
   with_servers(() => {
     Peers.broken_countries = ["FR"]
