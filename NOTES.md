@@ -29,7 +29,7 @@ SPEC.md is a short brief, so these were decided without the owner.
 - If one of a pledge's parcels can't be priced, the whole pledge is left out of the shortfall, along with what it paid.
 - A question counts toward the day's limit just before it's sent, whether or not it's answered.
 - A folder belongs to one carrier and one currency. Quotes from its earlier editions are kept, and used again only if the carrier goes back to that edition.
-- A question that fails is tried again after two seconds. Three failures in a row for a country put it aside until the next run, and ten in a row end the asking, as a 429 or a refused token does at once.
+- A question that fails is tried again after two seconds. Three failures in a row for a country put it aside until the next run, and ten in a row end the asking, as a 429 or a refused token does at once. From the fourth failure in a row until the next answer, each question's country is drawn at random, so that failing countries can't hold up the others in every run.
 - If the day's questions run out while a country's last question has failed, the run exits with 3 and names that country. A failure that a later try makes good isn't reported.
 - If a quote is from another edition, the run starts on the edition that the carrier now announces. The third such change in one run stops it with no report.
 - If the carrier can't say which edition is current, there's no report, since the saved quotes might be stale.

@@ -145,6 +145,16 @@ test "however many countries fail, and however busy they are, the others get the
   })
 }
 
+test "countries that fail while it looks for edges are put aside too" {
+  with_servers(() => {
+    expect run_command("").exit_code == 0
+    Peers.broken_countries = ["DE", "FR"]
+    run = run_command("--find-edges")
+    expect run.exit_code == 3 and run.stdout.contains("exact price: 5 of 5.")
+    expect asked().size == every_question.size + 6
+  })
+}
+
 test "a failure is still reported if the day's questions run out after it" {
   with_servers(() => {
     Peers.broken_countries = ["FR"]

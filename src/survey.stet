@@ -96,6 +96,17 @@ fn next_question(known: RateTable, parcels: [Question], goal: Goal) -> Question?
   edges.next_question(known, Set.of(parcels.map(parcel => parcel.country)).keys())
 }
 
+// The countries that the planner puts first may be just the ones that fail, and it would put them
+// first in every run. So this gives each country that has a question left the same chance.
+fn question_by_lot(known: RateTable, parcels: [Question], goal: Goal) -> Question {
+  claim known.is_open(result)
+
+  open = parcels.filter(parcel => known.is_open(parcel))
+  by_country = (if open.is_empty() { parcels } else { open }).group_by(parcel => parcel.country)
+  choices = by_country.values().filter_map(theirs => next_question(known, theirs, goal))
+  choices.get(Random.below(choices.size)) else panic("the next question is some country's")
+}
+
 // The questions about one country that have failed since its last answer, and why the latest did.
 data Failures { count: Int, reason: LogLine }
 
@@ -124,7 +135,11 @@ fn ask_about(
     invariant is_up_to_date(known, log)
     invariant if ending is :settled { parcels == old parcels }
 
-    question = next_question(known, parcels, goal) else return ending
+    var question = next_question(known, parcels, goal) else return ending
+    if failures_in_a_row > max_failures_for_a_country {
+      question = question_by_lot(known, parcels, goal)
+    }
+
     answer = ask(
       server,
       edit log,
