@@ -297,12 +297,33 @@ test "a run keeps the folder to itself until it ends" {
 test "a run that goes past midnight UTC counts each question toward its own day" {
   with_servers(() => {
     set_peer_behavior("carrier", Behavior { path: "/quotes", delay: 10s })
-    midnight = time.parse("2027-03-02T00:00:00Z") else panic("that's a time")
-    wait(midnight - 15s - Clock.now())
+    wait_until_before_midnight(15s)
     for _ in 0..2 { expect run_command("--daily-limit 2").exit_code == 0 }
     expect Peers.questions.map(each => "{each.day}")
       == ["2027-03-01", "2027-03-01", "2027-03-02", "2027-03-02"]
   })
+}
+
+fn wait_until_before_midnight(time_left: Duration) {
+  midnight = time.parse("2027-03-02T00:00:00Z") else panic("that's a time")
+  wait(midnight - time_left - Clock.now())
+}
+
+// Starts one run before midnight, whose questions are delayed, and one after it. Returns the most
+// questions that reached the carrier in one day.
+fn busiest_day(time_left: Duration, delay: Duration) -> Int {
+  wait_until_before_midnight(time_left)
+  set_peer_behavior("carrier", Behavior { path: "/quotes", response: :late(delay) })
+  _ = run_command("--daily-limit 2")
+
+  wait(5m)
+  set_peer_behavior("carrier", Behavior { path: "/quotes" })
+  _ = run_command("--daily-limit 2")
+  Peers.questions.group_by(each => each.day).values().map(day => day.size).max() else 0
+}
+
+test "a question that's slow to arrive doesn't put the next day over its limit" {
+  with_servers(() => { expect busiest_day(time_left: 10s, delay: 20s) == 2 })
 }
 
 test "neither starting over nor a new edition gives the day more questions" {
