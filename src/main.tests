@@ -326,6 +326,18 @@ test "a question that's slow to arrive doesn't put the next day over its limit" 
   with_servers(() => { expect busiest_day(time_left: 10s, delay: 20s) == 2 })
 }
 
+type UpToTimeout = Int where 0 <= it <= 30
+
+test "no day is over its limit, whenever a run starts and however late its questions arrive" (
+  seconds_left: u8,
+  seconds_late: UpToTimeout,
+) {
+  with_servers(() => {
+    expect busiest_day(Duration.from_seconds(seconds_left), Duration.from_seconds(seconds_late))
+      == 2
+  })
+}
+
 test "neither starting over nor a new edition gives the day more questions" {
   with_servers(() => {
     expect run_command("--daily-limit 3").exit_code == 0
