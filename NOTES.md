@@ -27,7 +27,7 @@ SPEC.md is a short brief, so these were decided without the owner.
 - An id, SKU or reward name that appears twice stops the run, since either record might be the right one.
 - A backer's country is two letters, in either case. A pledge with nothing to ship needs none.
 - If one of a pledge's parcels can't be priced, the whole pledge is left out of the shortfall, along with what it paid.
-- A question counts toward the day's limit just before it's sent, whether or not it's answered.
+- A question counts toward the day's limit just before it's sent, whether or not it's answered. None is sent in a day's last minute, since it might arrive on the next. The run waits a minute instead.
 - A folder belongs to one carrier and one currency. Quotes from its earlier editions are kept, and used again only if the carrier goes back to that edition.
 - A question that fails is tried again after two seconds. Three failures in a row for a country put it aside until the next run, and ten in a row end the asking, as a 429 or a refused token does at once. From the fourth failure in a row until the next answer, each question's country is drawn at random, so that failing countries can't hold up the others in every run.
 - If the day's questions run out while a country's last question has failed, the run exits with 3 and names that country. A failure that a later try makes good isn't reported.

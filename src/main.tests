@@ -297,7 +297,7 @@ test "a run keeps the folder to itself until it ends" {
 test "a run that goes past midnight UTC counts each question toward its own day" {
   with_servers(() => {
     set_peer_behavior("carrier", Behavior { path: "/quotes", delay: 10s })
-    wait_until_before_midnight(15s)
+    wait_until_before_midnight(75s)
     for _ in 0..2 { expect run_command("--daily-limit 2").exit_code == 0 }
     expect Peers.questions.map(each => "{each.day}")
       == ["2027-03-01", "2027-03-01", "2027-03-02", "2027-03-02"]

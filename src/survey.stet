@@ -16,6 +16,9 @@ const max_failures_for_a_country = 3
 const max_failures_in_a_row = 10
 const pause_after_failure = 2s
 
+// Twice as long as a question is given to be answered.
+const max_time_on_the_way = 1m
+
 pub type Ending =
   | settled
   | reached_daily_limit
@@ -26,6 +29,14 @@ pub type Ending =
 pub data Goal { daily_limit: Size, finds_edges: Bool }
 
 pub data Survey { terms: Terms, known: RateTable, ending: Ending }
+
+// Returns the day on which the carrier will get the next question. Just before midnight that could
+// be either, so this waits for the new one.
+fn day_of_next_question() -> time.Date {
+  now = Clock.now()
+  if time.date(now + max_time_on_the_way) != time.date(now) { _ = tasks.sleep(max_time_on_the_way) }
+  time.date(Clock.now())
+}
 
 // Returns none if the day's questions are used up.
 fn ask(
@@ -52,7 +63,7 @@ fn ask(
 
   claim if fails NoQuote(_) { log.history.quotes == old log.history.quotes }
 
-  if not log.reserve_question(time.date(Clock.now()), daily_limit) { return none }
+  if not log.reserve_question(day_of_next_question(), daily_limit) { return none }
   quote = server.quote(question)
   log.record(quote)
   quote
