@@ -26,4 +26,7 @@ def check(sku, extras, quantity):
     assert packed == extras * quantity
 
 
-check("card", extras=40, quantity=10_000)
+# Thousands to a box or only a few, and ordered all at once or a few at a time.
+for sku in ("card", "game"):
+    check(sku, extras=40, quantity=10_000)
+    check(sku, extras=80_000, quantity=5)
