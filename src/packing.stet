@@ -57,16 +57,40 @@ spec fn Carton.weight_with(self, items: [Item]) -> Int {
 
 spec fn space(sides: Sides) -> Int { sides[0] * sides[1] * sides[2] }
 
-fn Carton.holds(self, items: [Item]) -> Bool {
-  claim result == @has_room_for(items)
+// All that decides which boxes hold some items, so that adding one needn't go through the others.
+// `sides` is the least that a box's shortest, middle and longest sides can be.
+data Load { grams: Int = 0, volume: Int = 0, sides: Sides = [1, 1, 1] }
 
-  @empty_grams + items.sum(item => item.grams) <= @max_grams
-    and items.sum(item => volume(item.sides_mm)) <= volume(@inside_mm)
-    and items.all(item => fits_through(item.sides_mm, @inside_mm))
+spec fn Load.is_of(self, items: [Item]) -> Bool {
+  @grams == items.sum(item => item.grams)
+    and @volume == items.sum(item => space(item.sides_mm))
+    and @sides[0] <= @sides[1] <= @sides[2]
+    and every inside: Sides {
+      fits_some_way(@sides, inside) == every item in items { fits_some_way(item.sides_mm, inside) }
+    }
 }
 
-pub type Parcel { pub readonly carton: Carton, pub readonly items: List<Item> }
+fn Load.plus(self, item: Item, items: ProofOnly<List<Item>>) -> Load {
+  proved require @is_of(items)
+  claim result.is_of(items + [item])
+
+  needed = item.sides_mm.sorted()
+  Load {
+    grams: @grams + item.grams,
+    volume: @volume + volume(item.sides_mm),
+    sides: [max(@sides[0], needed[0]), max(@sides[1], needed[1]), max(@sides[2], needed[2])],
+  }
+}
+
+fn Carton.holds(self, load: Load) -> Bool {
+  @empty_grams + load.grams <= @max_grams
+    and load.volume <= volume(@inside_mm)
+    and fits_through(load.sides, @inside_mm)
+}
+
+pub type Parcel { pub readonly carton: Carton, pub readonly items: List<Item>, load: Load }
   claim not @items.is_empty()
+  claim @load.is_of(@items)
 
   // No box is over its weight limit.
   claim @carton.empty_grams + @items.sum(item => item.grams) <= @carton.max_grams
@@ -83,20 +107,47 @@ pub spec fn Item.fits_none_of(self, cartons: [Carton]) -> Bool {
   every carton in cartons { not carton.has_room_for([self]) }
 }
 
-// Puts the items into the smallest box that holds them all. The one that's listed first wins a tie.
-fn boxed(items: [Item], cartons: [Carton]) -> Parcel? {
-  proved require not items.is_empty()
+// The one that's listed first wins a tie.
+fn smallest_for(load: Load, cartons: [Carton], items: ProofOnly<List<Item>>) -> Carton? {
+  proved require load.is_of(items)
   claim (result is none) == every carton in cartons { not carton.has_room_for(items) }
-  claim if result is some(parcel) { parcel.items == items and parcel.is_in_smallest(cartons) }
+  claim if result is some(carton) {
+    cartons.has(carton) and carton.has_room_for(items) and every other in cartons {
+      if other.has_room_for(items) { space(carton.outside_mm) <= space(other.outside_mm) }
+    }
+  }
 
-  suitable = cartons.filter(carton => carton.holds(items))
-  Parcel { carton: try suitable.min_by(carton => volume(carton.outside_mm)), items }
+  cartons.filter(carton => carton.holds(load)).min_by(carton => volume(carton.outside_mm))
+}
+
+fn boxed(item: Item, cartons: [Carton]) -> Parcel? {
+  claim (result is none) == item.fits_none_of(cartons)
+  claim if result is some(parcel) { parcel.items == [item] and parcel.is_in_smallest(cartons) }
+
+  load = Load {}.plus(item, proof_only([]))
+  Parcel { carton: try smallest_for(load, cartons, proof_only([item])), items: [item], load }
+}
+
+// Returns false if no box holds the item as well.
+fn Parcel.add(edit self, item: Item, cartons: [Carton]) -> Bool {
+  claim result == not (old self).is_too_full_for(item, cartons)
+  claim if result {
+    @items == old @items + [item] and @is_in_smallest(cartons)
+  } else {
+    self == old self
+  }
+
+  load = @load.plus(item, proof_only(@items))
+  @carton = smallest_for(load, cartons, proof_only(@items + [item])) else return false
+  @items.push(item)
+  @load = load
+  true
 }
 
 pub fn Parcel.grams(self) -> Grams {
   claim result == @carton.weight_with(@items)
 
-  @carton.empty_grams + @items.sum(item => item.grams)
+  @carton.empty_grams + @load.grams
 }
 
 // What the carrier charges for: the parcel's weight, or its bulk if that counts for more.
@@ -159,10 +210,10 @@ pub fn pack(lines: [Line], cartons: [Carton]) -> List<Parcel> fails FitsNoBox {
   }
 
   heaviest_first = lines.sorted_by(line => (-line.item.grams, line.item.sku[..]))
-  var parcels = List<Parcel>()
+  var parcels = List<Parcel>(), first_open: Size = 0
   for at, line in heaviest_first {
-    // A parcel that had no room for one of this line's items has none for the next.
-    var first_open: Size = 0
+    // A parcel that had no room for an item has none for another of the same.
+    if at > 0 and line.item != heaviest_first[at - 1].item { first_open = 0 }
     for placed in 0..line.quantity {
       invariant every item: Item {
         packed(parcels, item)
@@ -201,13 +252,13 @@ fn place(edit parcels: List<Parcel>, item: Item, cartons: [Carton], first_open: 
   for at in first_open..parcels.size {
     invariant every earlier in 0..at { parcels[earlier].is_too_full_for(item, cartons) }
 
-    if boxed(parcels[at].items + [item], cartons) is some(fuller) {
-      proof stays_too_full(parcels[at], fuller, item, cartons)
-      parcels[at] = fuller
+    spec before = parcels[at]
+    if parcels[at].add(item, cartons) {
+      proof stays_too_full(before, parcels[at], item, cartons)
       return at
     }
   }
 
-  parcels.push(boxed([item], cartons) else fail FitsNoBox { sku: item.sku })
+  parcels.push(boxed(item, cartons) else fail FitsNoBox { sku: item.sku })
   parcels.size - 1
 }
