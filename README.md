@@ -61,7 +61,8 @@ These hold for every input. The proofs start at the records that were read from 
 
 **Prices**
 - A price is exact just when there's a quote of that price, zone and edition on each side of its weight, or at it. A range covers the prices that the zone's quotes leave possible, and no others.
-- A report's prices come from all the saved quotes of the edition that the carrier announced last, and from no other edition's. Noticing that the edition has changed during a run is only tested.
+- A report's prices come from all the saved quotes of the edition that the carrier announced last, and from no other edition's. A survey that gets a quote from another edition isn't reported.
+- Each quote is saved just as it was read, and is only forgotten with `--start-over`.
 - Two countries share prices only if the carrier names the same zone for both. A country goes without prices just when a quote refuses it, or its zone's quotes contradict each other.
 - Each band was quoted at its price at both ends. Keeping a contradicted zone's bands out of bands.csv is only tested.
 
@@ -78,7 +79,7 @@ These hold for every input. The proofs start at the records that were read from 
 
 **Questions**
 - A question is only sent after it has been counted within `--daily-limit`, and that count saved. Each count pays for one call of the HTTP client, with retries and redirects off. Saving or forgetting quotes leaves the counts alone.
-- No question is asked whose price the edition's saved quotes already make exact, and the survey only ends as finished when no parcel that can be shipped has a range.
+- No question is asked whose price the edition's saved quotes already make exact, and the survey only ends as finished when no parcel that can be shipped has a range. It only ends at the day's limit if that limit refused a question.
 
 ## What's only tested
 - Reading the servers' answers and their pages, writing the body of a question, and reading the saved file back.

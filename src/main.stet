@@ -88,6 +88,9 @@ fn survey_current_edition(
       and identical(found, result)
   }
 
+  // Saved quotes are only forgotten at the user's word.
+  claim if not options.start_over { Journal.forget_quotes never called }
+
   goal = survey.Goal { daily_limit: options.daily_limit, finds_edges: options.find_edges }
   for changes in 0..=max_edition_changes {
     terms = current_terms(server, currency)

@@ -55,8 +55,13 @@ fn ask(
 
   claim before Carrier.quote(_, sent) { sent == question }
   claim Carrier.quote.calls.size <= 1
+  claim if succeeds and result is none { Journal.reserve_question returned false }
 
-  // The answer is kept, and nothing else is.
+  // The answer is kept as the carrier gave it, and nothing else is.
+  claim if succeeds and result is some(quote) {
+    any Carrier.quote(_, _) returned given { given == quote }
+  }
+
   claim if succeeds {
     log.history.quotes == old log.history.quotes + if result is some(quote) { [quote] } else { [] }
   }
@@ -88,6 +93,16 @@ pub fn run(server: Carrier, edit log: Journal, terms: Terms, all: [Order], goal:
         not result.known.is_open(question)
       }
     }
+  }
+
+  // It only blames the day's limit for a question that the limit refused.
+  claim if succeeds and result.ending is :reached_daily_limit {
+    Journal.reserve_question returned false
+  }
+
+  // A quote from another edition is always noticed.
+  claim if succeeds and result.ending is not :new_edition {
+    every Carrier.quote(_, _) returned quote { quote.edition == terms.edition }
   }
 
   var known = RateTable(terms.edition, log.history.quotes)
