@@ -263,6 +263,23 @@ test "a damaged file is left as it is" {
   })
 }
 
+test "a file that an earlier release saved is read" {
+  saved = """
+    \{"carrier":"Swift Post","currency":"USD","asked":\{"2027-02-28":1,"2027-03-01":3\},"quotes":[
+    \{"edition":"winter","country":"DE","grams":350,"zone":"EU","price":5.50\},
+    \{"edition":"spring","country":"DE","grams":4400,"zone":"EU","price":14.00\},
+    \{"edition":"spring","country":"US","grams":4301,"price":29.00\},
+    \{"edition":"spring","country":"FR","grams":4400\}]\}
+    """
+  with_servers(() => {
+    write_file("shipping/quotes.json", saved)
+    run = run_command("--daily-limit 3")
+    expect asked().is_empty()
+      and row(run, "Total") == "Total 4 3 52.00 43.00 to 57.00 -9.00 to 5.00"
+    expect row(run, "bob") == "bob 20.00 the carrier doesn't ship to its country"
+  })
+}
+
 test "another carrier needs another folder" {
   with_servers(() => {
     expect run_command("").exit_code == 0
