@@ -36,7 +36,7 @@ It prints the shortfall by reward and by country, where a negative one is a surp
 | bands.csv | run of weights in a zone that's known to have one price |
 | left-out.csv | pledge or extra that can't be priced, with the reason |
 
-It exits with 0 after a report, even one with ranges, and with 1 if the report leaves something out. 2 means a wrong option or setting, 3 that a server failed, and 4 trouble with the folder. If only price questions failed, it still reports what it knows before it exits with 3.
+It exits with 0 after a report, even one with ranges, and with 1 if the report leaves something out. 2 means a wrong option or setting, 3 that a server failed, and 4 trouble with the folder or with printing. If only price questions failed, it still reports what it knows before it exits with 3.
 
 ## What the servers have to offer
 Each gets its token as `Authorization: Bearer`. Money is a number with at most two decimal places.
@@ -68,7 +68,7 @@ These hold for every input. The proofs start at the records that were read from 
 
 **Packing**
 - Each pledge becomes one order, for the country that its backer gave. A packed order has every item of its reward and its extras in exactly one box, and nothing else.
-- No box is over its weight limit or its volume, and each item fits its box by its sides. Each box is the smallest standard one that holds its items, and no item could have gone into one of the order's earlier boxes. Packing the heaviest first is only tested.
+- No box is over its weight limit or its volume, and each item fits its box by its sides. Each box is the smallest standard one that holds its items, and no item could have gone into one of the order's earlier boxes. Packing the heaviest first is only tested, and nothing checks that a box's items can be arranged in it.
 
 **Money**
 - Each order is either billed or left out, once. It's only left out for a problem that it really has, and that's the problem recorded. The wording of the reason is only tested.
@@ -84,10 +84,10 @@ These hold for every input. The proofs start at the records that were read from 
 ## What's only tested
 - Reading the servers' answers and their pages, writing the body of a question, and reading the saved file back.
 - Which figure goes into which cell of the summary and the spreadsheets, the order of the rows, the files' names and the exit codes.
-- Telling the day, and keeping its count through crashes and two runs at once.
+- Telling the day on which a question will arrive, and keeping its count through crashes and two runs at once.
 - How few questions it takes, whether `--find-edges` finds every edge, and what happens when questions fail.
 
-The tests run the whole command against fake servers that fail. test/campaign.py runs the built program on over 4,000 backers, and checks its parcels, totals and left-out payments against the orders and the demo carrier's hidden prices.
+The tests run the whole command against fake servers that fail. test/campaign.py runs the built program on over 4,000 backers, and checks its parcels, totals and left-out payments against the orders and the demo carrier's hidden prices. test/large_orders.py limits how long very large orders take.
 
 ## What's checked as it runs
 A server's numbers are checked against their limits as they're read, and the folder's lock keeps a second run out. A sum that overflowed would stop the run.
