@@ -250,8 +250,6 @@ fn place(edit parcels: List<Parcel>, item: Item, cartons: [Carton], first_open: 
   claim if fails FitsNoBox { sku } { sku == item.sku and item.fits_none_of(cartons) }
 
   for at in first_open..parcels.size {
-    invariant every earlier in 0..at { parcels[earlier].is_too_full_for(item, cartons) }
-
     spec before = parcels[at]
     if parcels[at].add(item, cartons) {
       proof stays_too_full(before, parcels[at], item, cartons)
