@@ -2,7 +2,6 @@
 # Runs the built program, $PROGRAM, on very large orders. Each takes about a second at most, but
 # would take minutes if the work of packing grew with the square of its size.
 import csv
-import os
 import pathlib
 import subprocess
 import sys
@@ -20,7 +19,8 @@ def check(sku, extras, quantity):
     for _ in range(extras):
         world.add_extra("shop", sku, quantity)
     with demo.serving(world) as environment:
-        subprocess.run([os.environ["PROGRAM"]], env=environment, stdout=subprocess.DEVNULL, check=True, timeout=30)
+        limited = 'ulimit -t 30 && exec "$PROGRAM"'  # seconds of processor time
+        subprocess.run(limited, shell=True, env=environment, stdout=subprocess.DEVNULL, check=True)
     with open("shipping/parcels.csv", newline="") as file:
         packed = sum(int(parcel["contents"].removesuffix(f" x {sku}")) for parcel in csv.DictReader(file))
     assert packed == extras * quantity
