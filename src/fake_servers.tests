@@ -2,6 +2,7 @@
 import json { Json }
 import time
 import server/scenarios { FakeResponse, PeerRequest, Peers }
+import ./demo
 import ./orders { Catalog, Extra, Pledge }
 import ./rates { Terms }
 import ./samples
@@ -25,6 +26,7 @@ pub shared type Servers {
   pub daily_quota: Int = 300,
   pub broken_countries: List<Text> = [],
   pub surcharge: Money = 0,
+  pub has_demo_prices: Bool = false,
   pub questions: List<Asked> = [],
 }
 
@@ -32,7 +34,7 @@ pub data Asked { day: time.Date, country: Text, grams: Int }
 
 pub fn zone_of(country: Str) -> Text? {
   match country {
-    "DE" | "FR" => "EU"
+    "DE" | "FR" | "GB" => "EU"
     "US" | "CA" => "Americas"
     else => none
   }
@@ -58,7 +60,12 @@ fn Servers.quote(edit self, asked: Asked) -> FakeResponse {
     return FakeResponse { status: 422, body: "\{{edition},\"reason\":\"not_served\"\}" }
   }
 
-  price = real_price(@terms.edition, asked.country, asked.grams) + @surcharge
+  price = if @has_demo_prices {
+    demo.price(asked.country, asked.grams)
+  } else {
+    real_price(@terms.edition, asked.country, asked.grams) + @surcharge
+  }
+
   zone = json.encode(zone_of(asked.country))
   FakeResponse { body: "\{{edition},\"zone\":{zone},\"price\":{price}\}" }
 }

@@ -6,8 +6,10 @@ import server/scenarios {
   Behavior, CommandResult, Peers, peer_address, read_file, run_command, set_peer, set_peer_behavior,
   wait, write_file,
 }
+import ./demo
 import ./fake_servers { Servers }
 import ./orders { Extra, Pledge }
+import ./packing { Quantity }
 
 with scenarios
 with Peers = Servers {}
@@ -600,5 +602,64 @@ test "spare questions can find where each band ends" {
       "EU,DE FR,3001,4000,12.00,spring",
       "EU,DE FR,4001,4400,14.00,spring",
     ]
+  })
+}
+
+// ## The owner's cases, with the demo's catalog and prices
+
+fn with_demo(story: fn()) {
+  with_servers(() => {
+    Peers.catalog = demo.catalog()
+    Peers.has_demo_prices = true
+    Peers.pledges.clear()
+    Peers.extras.clear()
+    story()
+  })
+}
+
+// The pledge pays 10.00, and each extra 0.50.
+fn add_backer(id: Name, country: Str, reward: Name, extras: [(Name, Quantity)] = []) {
+  Peers.pledges.push(Pledge { id, reward, country, shipping_paid: 10.00 })
+  for (sku, quantity) in extras {
+    Peers.extras.push(Extra { id: "{id} {sku}", pledge: id, sku, quantity, shipping_paid: 0.50 })
+  }
+}
+
+// Returns each of the pledge's parcels as its box, real weight, billable weight and cost.
+fn parcels_of(pledge: Str) -> List<Text> {
+  sheet("parcels.csv").filter_map(line => {
+    [id, _, _, _, box, _, grams, billable, _, low, high, _] = line.split(',').list() else {
+      panic("a parcel has twelve cells")
+    }
+
+    if id != pledge { return none }
+    cost = if high == low {
+      "{low}"
+    } else if high == "" {
+      "{low} or more"
+    } else {
+      "{low} to {high}"
+    }
+
+    "{box} {grams} {billable} {cost}"
+  })
+}
+
+test "a game and an expansion don't go into a box that's too shallow for both" {
+  with_demo(() => {
+    add_backer("ann", "US", "Base game", [("expansion", 1)])
+    expect run_command("").exit_code == 0 and parcels_of("ann") == ["double 3380 5252 16.00"]
+  })
+}
+
+test "small things go side by side" {
+  with_demo(() => {
+    add_backer("ann", "US", "Base game", [("dice", 1), ("sleeves", 6)])
+    add_backer("bob", "US", "All in")
+    add_backer("cy", "US", "Print and play", [("sleeves", 30)])
+    expect run_command("").exit_code == 0
+    expect parcels_of("ann") == ["single 2783 2783 12.40"]
+    expect parcels_of("bob") == ["double 5960 5960 16.00"]
+    expect parcels_of("cy") == ["mailer 1500 1500 9.70"]
   })
 }
