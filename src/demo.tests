@@ -1,6 +1,7 @@
 // The catalog and the prices that demo/demo.py serves, for the cases that the owner gave with them.
+import ./arrangement { Sides }
 import ./orders { Catalog, Portion, Reward }
-import ./packing { Carton, Item, Sides }
+import ./packing { Carton, Item }
 import ./units { Grams, Money, Name }
 
 pub fn catalog() -> Catalog {

@@ -1,9 +1,7 @@
 // Packs one backer's items into the standard boxes.
 import json { Json }
+import ./arrangement { Sides }
 import ./units { Grams, Name }
-
-pub type Millimeters = Int where 1 <= it <= 10_000
-pub type Sides = [Millimeters; 3]
 
 pub data Item is Json { sku: Name, grams: Grams, sides_mm: Sides }
 
@@ -95,6 +93,9 @@ pub type Parcel { pub readonly carton: Carton, pub readonly items: List<Item>, l
   // No box is over its weight limit.
   claim @carton.empty_grams + @items.sum(item => item.grams) <= @carton.max_grams
   claim @carton.has_room_for(@items)
+
+  // It can really be packed.
+  claim arrangement.is_possible(@items.map(item => item.sides_mm), @carton.inside_mm)
 
 // Whether it's in one of these boxes, and no smaller one would do.
 pub spec fn Parcel.is_in_smallest(self, cartons: [Carton]) -> Bool {
