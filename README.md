@@ -4,7 +4,7 @@ Works out what a crowdfunding campaign's shipping will really cost, from a carri
 A price never falls as billable weight rises within a zone. So a weight between two quotes that agree has that exact price, and any other weight that wasn't quoted has a range. Quotes are saved, and each run goes on from the last.
 
 ## Try it
-The demo serves a made-up campaign of 4,000 backers, and a carrier. After 40 questions the shortfall is a range, and after 176 every parcel has an exact price.
+The demo serves a made-up campaign of 4,000 backers, and a carrier. After 40 questions the shortfall is a range, and after 130 every parcel has an exact price.
 
     stet release -o out/shiptable
     python3 demo/demo.py out/shiptable --dir demo-shipping --daily-limit 40
@@ -12,10 +12,10 @@ The demo serves a made-up campaign of 4,000 backers, and a carrier. After 40 que
 
 The first run's summary includes:
 
-    Reward          Pledges  Parcels  Collected                     Cost              Shortfall
-    Base game         1,788    1,788  33,476.00   37,242.20 to 39,057.45   3,766.20 to 5,581.45
+    Reward          Pledges  Parcels  Collected                     Cost               Shortfall
+    Base game         1,788    1,788  33,476.00   39,064.35 to 40,273.70    5,588.35 to 6,797.70
     …
-    Total             4,000    4,055  88,499.00  96,155.70 to 100,349.25  7,656.70 to 11,850.25
+    Total             4,000    4,057  88,499.00  98,972.30 to 101,592.35  10,473.30 to 13,093.35
 
 ## Run it
 Set `PLEDGES_URL`, `PLEDGES_TOKEN`, `CARRIER_URL` and `CARRIER_TOKEN`, and run `out/shiptable`.
@@ -37,6 +37,20 @@ It prints the shortfall by reward and by country, where a negative one is a surp
 | left-out.csv | pledge or extra that can't be priced, with the reason |
 
 It exits with 0 after a report, even one with ranges, and with 1 if the report leaves something out. 2 means a wrong option or setting, 3 that a server failed, and 4 trouble with the folder or with printing. If only price questions failed, it still reports what it knows before it exits with 3.
+
+## How an order is packed
+Items go heaviest first, and in order of SKU if they weigh the same. Each goes into the first parcel for which some box would hold it as well, or else starts a new one. A parcel uses the box with the smallest outside volume that holds its items, and the one that's listed first wins a tie.
+
+A box holds some items if their weight with its own is within `max_grams`, and they can be laid out in rows and layers:
+
+1. Stand the box so that one of its inside sides runs from left to right, one from front to back and one upward. There are six ways, and any one that works will do.
+2. Take the items in the order above, which is also their order in parcels.csv. Each lies flat, with its longest side from left to right and its shortest upward. The first goes in the front left corner of the floor.
+3. Put each further item in the first of these places where it doesn't stick out of the box. If there's none, this way doesn't work.
+   - In the same row, just right of the last item, and in line with the row's front.
+   - At the left of a new row, just behind the item of the last row that reaches farthest back.
+   - In the front left corner of a new layer, level with the top of the last layer's tallest item.
+
+Earlier rows and layers are never gone back to, so the rule can miss a clever arrangement.
 
 ## What the servers have to offer
 Each gets its token as `Authorization: Bearer`. Money is a number with at most two decimal places.
@@ -68,7 +82,9 @@ These hold for every input. The proofs start at the records that were read from 
 
 **Packing**
 - Each pledge becomes one order, for the country that its backer gave. A packed order has every item of its reward and its extras in exactly one box, and nothing else.
-- No box is over its weight limit or its volume, and each item fits its box by its sides. Each box is the smallest standard one that holds its items, and no item could have gone into one of the order's earlier boxes. Packing the heaviest first is only tested, and nothing checks that a box's items can be arranged in it.
+- Every parcel can really be packed: its items can all lie inside its box, square to the walls and without overlapping. No box is over its weight limit.
+- An item is only said to fit no box if, for each box, it's too heavy or too large however it's turned.
+- By the program's rule of rows and layers, each box is the smallest standard one that holds its items, and no item could have been added to one of the order's earlier boxes. That this rule is the one given above, and that the heaviest go first, is only tested.
 
 **Money**
 - Each order is either billed or left out, once. It's only left out for a problem that it really has, and that's the problem recorded. The wording of the reason is only tested.

@@ -1,6 +1,6 @@
 // Packs one backer's items into the standard boxes.
 import json { Json }
-import ./arrangement { Sides }
+import ./arrangement { Layout, Sides }
 import ./units { Grams, Name }
 
 pub data Item is Json { sku: Name, grams: Grams, sides_mm: Sides }
@@ -21,33 +21,12 @@ pub data Line { item: Item, quantity: Quantity }
 // In cubic millimeters.
 pub fn volume(sides: Sides) -> Int { sides[0] * sides[1] * sides[2] }
 
-// Whether the item goes into the box when it's turned the best way.
-fn fits_through(item: Sides, inside: Sides) -> Bool {
-  claim result == fits_some_way(item, inside)
-
-  (needed, room) = (item.sorted(), inside.sorted())
-  needed[0] <= room[0] and needed[1] <= room[1] and needed[2] <= room[2]
-}
-
-spec fn fits_some_way(item: Sides, inside: Sides) -> Bool {
-  fits_as(item[0], item[1], item[2], inside)
-    or fits_as(item[0], item[2], item[1], inside)
-    or fits_as(item[1], item[0], item[2], inside)
-    or fits_as(item[1], item[2], item[0], inside)
-    or fits_as(item[2], item[0], item[1], inside)
-    or fits_as(item[2], item[1], item[0], inside)
-}
-
-spec fn fits_as(length: Int, width: Int, height: Int, inside: Sides) -> Bool {
-  length <= inside[0] and width <= inside[1] and height <= inside[2]
-}
-
-// The rule for what a box holds. The claims use this, so that they don't share a slip in `holds`.
+// The rule for what a box holds, when the items go in in this order.
 pub spec fn Carton.has_room_for(self, items: [Item]) -> Bool {
-  @weight_with(items) <= @max_grams
-    and items.sum(item => space(item.sides_mm)) <= space(@inside_mm)
-    and every item in items { fits_some_way(item.sides_mm, @inside_mm) }
+  @weight_with(items) <= @max_grams and arrangement.fits_in_rows(shapes(items), @inside_mm)
 }
+
+spec fn shapes(items: [Item]) -> [Sides] { items.map(item => item.sides_mm) }
 
 spec fn Carton.weight_with(self, items: [Item]) -> Int {
   @empty_grams + items.sum(item => item.grams)
@@ -55,47 +34,71 @@ spec fn Carton.weight_with(self, items: [Item]) -> Int {
 
 spec fn space(sides: Sides) -> Int { sides[0] * sides[1] * sides[2] }
 
+// One way to hold some items: a box, by its position in the list, and how they lie in it.
+data Way { box: Size, layout: Layout }
+
+spec fn Way.holds(self, items: [Item], cartons: [Carton]) -> Bool {
+  @box < cartons.size
+    and cartons[@box].weight_with(items) <= cartons[@box].max_grams
+    and arrangement.is_turn_of(@layout.room, cartons[@box].inside_mm)
+    and arrangement.laid_out(shapes(items), @layout.room) == @layout
+}
+
 // All that decides which boxes hold some items, so that adding one needn't go through the others.
-// `sides` is the least that a box's shortest, middle and longest sides can be.
-data Load { grams: Int = 0, volume: Int = 0, sides: Sides = [1, 1, 1] }
+// It's much larger than most parcels, so it's only kept while their order is packed.
+data Load { grams: Int, ways: List<Way> }
 
-spec fn Load.is_of(self, items: [Item]) -> Bool {
+spec fn Load.is_of(self, items: [Item], cartons: [Carton]) -> Bool {
   @grams == items.sum(item => item.grams)
-    and @volume == items.sum(item => space(item.sides_mm))
-    and @sides[0] <= @sides[1] <= @sides[2]
-    and every inside: Sides {
-      fits_some_way(@sides, inside) == every item in items { fits_some_way(item.sides_mm, inside) }
+    and every way: Way { @ways.has(way) == way.holds(items, cartons) }
+}
+
+fn Load.empty(cartons: [Carton]) -> Load {
+  claim result.is_of([], cartons)
+
+  var ways = List<Way>()
+  for box, carton in cartons {
+    invariant every way: Way { ways.has(way) == (way.box < box and way.holds([], cartons)) }
+
+    if carton.empty_grams > carton.max_grams { continue }
+    for room in arrangement.turns(carton.inside_mm) {
+      ways.push(Way { box, layout: Layout { room } })
     }
-}
-
-fn Load.plus(self, item: Item, items: ProofOnly<List<Item>>) -> Load {
-  proved require @is_of(items)
-  claim result.is_of(items + [item])
-
-  needed = item.sides_mm.sorted()
-  Load {
-    grams: @grams + item.grams,
-    volume: @volume + volume(item.sides_mm),
-    sides: [max(@sides[0], needed[0]), max(@sides[1], needed[1]), max(@sides[2], needed[2])],
   }
+
+  Load { grams: 0, ways }
 }
 
-fn Carton.holds(self, load: Load) -> Bool {
-  @empty_grams + load.grams <= @max_grams
-    and load.volume <= volume(@inside_mm)
-    and fits_through(load.sides, @inside_mm)
+fn Load.plus(self, item: Item, cartons: [Carton], items: ProofOnly<List<Item>>) -> Load {
+  proved require @is_of(items, cartons)
+  claim result.is_of(items + [item], cartons)
+
+  grams = @grams + item.grams
+  ways = @ways.filter_map(way => {
+    if cartons[way.box].empty_grams + grams > cartons[way.box].max_grams { return none }
+    Way { box: way.box, layout: try way.layout.plus(item.sides_mm) }
+  })
+
+  prove every way: Way {
+    if way.holds(items + [item], cartons) { ways.has(way) }
+  } by {
+    prove arrangement.laid_out(shapes(items), way.layout.room) is some(layout)
+      and Way { box: way.box, layout }.holds(items, cartons)
+      and layout.plus(item.sides_mm) == way.layout
+  }
+
+  Load { grams, ways }
 }
 
-pub type Parcel { pub readonly carton: Carton, pub readonly items: List<Item>, load: Load }
+pub type Parcel { pub readonly carton: Carton, pub readonly items: List<Item> }
   claim not @items.is_empty()
-  claim @load.is_of(@items)
 
   // No box is over its weight limit.
   claim @carton.empty_grams + @items.sum(item => item.grams) <= @carton.max_grams
   claim @carton.has_room_for(@items)
 
   // It can really be packed.
-  claim arrangement.is_possible(@items.map(item => item.sides_mm), @carton.inside_mm)
+  claim arrangement.is_possible(shapes(@items), @carton.inside_mm)
 
 // Whether it's in one of these boxes, and no smaller one would do.
 pub spec fn Parcel.is_in_smallest(self, cartons: [Carton]) -> Bool {
@@ -104,13 +107,17 @@ pub spec fn Parcel.is_in_smallest(self, cartons: [Carton]) -> Bool {
   }
 }
 
+// This doesn't go by the rule of rows, which mustn't be why an order is refused.
 pub spec fn Item.fits_none_of(self, cartons: [Carton]) -> Bool {
-  every carton in cartons { not carton.has_room_for([self]) }
+  every carton in cartons {
+    carton.weight_with([self]) > carton.max_grams
+      or not arrangement.fits_some_way(@sides_mm, carton.inside_mm)
+  }
 }
 
 // The one that's listed first wins a tie.
 fn smallest_for(load: Load, cartons: [Carton], items: ProofOnly<List<Item>>) -> Carton? {
-  proved require load.is_of(items)
+  proved require load.is_of(items, cartons)
   claim (result is none) == every carton in cartons { not carton.has_room_for(items) }
   claim if result is some(carton) {
     cartons.has(carton) and carton.has_room_for(items) and every other in cartons {
@@ -118,19 +125,43 @@ fn smallest_for(load: Load, cartons: [Carton], items: ProofOnly<List<Item>>) -> 
     }
   }
 
-  cartons.filter(carton => carton.holds(load)).min_by(carton => volume(carton.outside_mm))
+  prove every box, carton in cartons {
+    every room: Sides {
+      if carton.weight_with(items) <= carton.max_grams
+          and arrangement.is_turn_of(room, carton.inside_mm)
+          and arrangement.laid_out(shapes(items), room) is some(layout) {
+        load.ways.has(Way { box, layout })
+      }
+    }
+  }
+
+  smallest = try load.ways.min_by(way => volume(cartons[way.box].outside_mm))
+  cartons[smallest.box]
 }
 
-fn boxed(item: Item, cartons: [Carton]) -> Parcel? {
+fn boxed(item: Item, cartons: [Carton]) -> (Parcel, Load)? {
   claim (result is none) == item.fits_none_of(cartons)
-  claim if result is some(parcel) { parcel.items == [item] and parcel.is_in_smallest(cartons) }
+  claim if result is some((parcel, load)) {
+    parcel.items == [item] and parcel.is_in_smallest(cartons) and load.is_of([item], cartons)
+  }
 
-  load = Load {}.plus(item, proof_only([]))
-  Parcel { carton: try smallest_for(load, cartons, proof_only([item])), items: [item], load }
+  load = Load.empty(cartons).plus(item, cartons, proof_only([]))
+  prove every carton in cartons {
+    arrangement.fits_in_rows(shapes([item]), carton.inside_mm)
+      == arrangement.fits_some_way(item.sides_mm, carton.inside_mm)
+  } by {
+    arrangement.one_item_fits(item.sides_mm, carton.inside_mm)
+  }
+
+  carton = try smallest_for(load, cartons, proof_only([item]))
+  proof arrangement.rows_are_possible(shapes([item]), carton.inside_mm)
+  (Parcel { carton, items: [item] }, load)
 }
 
 // Returns false if no box holds the item as well.
-fn Parcel.add(edit self, item: Item, cartons: [Carton]) -> Bool {
+fn Parcel.add(edit self, edit load: Load, item: Item, cartons: [Carton]) -> Bool {
+  proved require load.is_of(@items, cartons)
+  claim load.is_of(@items, cartons)
   claim result == not (old self).is_too_full_for(item, cartons)
   claim if result {
     @items == old @items + [item] and @is_in_smallest(cartons)
@@ -138,17 +169,18 @@ fn Parcel.add(edit self, item: Item, cartons: [Carton]) -> Bool {
     self == old self
   }
 
-  load = @load.plus(item, proof_only(@items))
-  @carton = smallest_for(load, cartons, proof_only(@items + [item])) else return false
+  fuller = load.plus(item, cartons, proof_only(@items))
+  @carton = smallest_for(fuller, cartons, proof_only(@items + [item])) else return false
   @items.push(item)
-  @load = load
+  load = fuller
+  proof arrangement.rows_are_possible(shapes(@items), @carton.inside_mm)
   true
 }
 
 pub fn Parcel.grams(self) -> Grams {
   claim result == @carton.weight_with(@items)
 
-  @carton.empty_grams + @load.grams
+  @carton.empty_grams + @items.sum(item => Int(item.grams))
 }
 
 // What the carrier charges for: the parcel's weight, or its bulk if that counts for more.
@@ -188,6 +220,19 @@ proof fn stays_too_full(parcel: Parcel, fuller: Parcel, added: Item, cartons: [C
   claim every item: Item {
     if parcel.is_too_full_for(item, cartons) { fuller.is_too_full_for(item, cartons) }
   }
+
+  prove every item: Item {
+    every carton in cartons {
+      if carton.has_room_for(fuller.items + [item]) { carton.has_room_for(parcel.items + [item]) }
+    }
+  } by {
+    arrangement.fuller_has_less_room(
+      shapes(parcel.items),
+      added.sides_mm,
+      item.sides_mm,
+      carton.inside_mm,
+    )
+  }
 }
 
 // Takes the heaviest items first, and adds each to the first parcel that a box can still hold.
@@ -211,7 +256,7 @@ pub fn pack(lines: [Line], cartons: [Carton]) -> List<Parcel> fails FitsNoBox {
   }
 
   heaviest_first = lines.sorted_by(line => (-line.item.grams, line.item.sku[..]))
-  var parcels = List<Parcel>(), first_open: Size = 0
+  var parcels = List<Parcel>(), loads = List<Load>(), first_open: Size = 0
   for at, line in heaviest_first {
     // A parcel that had no room for an item has none for another of the same.
     if at > 0 and line.item != heaviest_first[at - 1].item { first_open = 0 }
@@ -221,18 +266,30 @@ pub fn pack(lines: [Line], cartons: [Carton]) -> List<Parcel> fails FitsNoBox {
           == ordered(heaviest_first[..at], item) + if item == line.item { placed } else { 0 }
       }
 
-      first_open = place(edit parcels, line.item, cartons, first_open)
+      first_open = place(edit parcels, edit loads, line.item, cartons, first_open)
     }
   }
 
   parcels
 }
 
+spec fn are_loads_of(loads: [Load], parcels: [Parcel], cartons: [Carton]) -> Bool {
+  loads.size == parcels.size and every at, load in loads { load.is_of(parcels[at].items, cartons) }
+}
+
 // Adds the item to a parcel from `first_open` on, or to a new one, and returns that one's position.
-fn place(edit parcels: List<Parcel>, item: Item, cartons: [Carton], first_open: Size) -> Size {
+fn place(
+  edit parcels: List<Parcel>,
+  edit loads: List<Load>,
+  item: Item,
+  cartons: [Carton],
+  first_open: Size,
+) -> Size {
+  proved require are_loads_of(loads, parcels, cartons)
   proved require is_first_fit(parcels, cartons)
   proved require first_open <= parcels.size
     and every at in 0..first_open { parcels[at].is_too_full_for(item, cartons) }
+  claim are_loads_of(loads, parcels, cartons)
   claim is_first_fit(parcels, cartons)
   claim if succeeds {
     result < parcels.size and every at in 0..result { parcels[at].is_too_full_for(item, cartons) }
@@ -252,12 +309,14 @@ fn place(edit parcels: List<Parcel>, item: Item, cartons: [Carton], first_open: 
 
   for at in first_open..parcels.size {
     spec before = parcels[at]
-    if parcels[at].add(item, cartons) {
+    if parcels[at].add(edit loads[at], item, cartons) {
       proof stays_too_full(before, parcels[at], item, cartons)
       return at
     }
   }
 
-  parcels.push(boxed(item, cartons) else fail FitsNoBox { sku: item.sku })
+  (parcel, load) = boxed(item, cartons) else fail FitsNoBox { sku: item.sku }
+  parcels.push(parcel)
+  loads.push(load)
   parcels.size - 1
 }

@@ -37,3 +37,101 @@ test "the order of the lines makes no difference" (picks: [u8; 5]) {
   lines: List<(Item, Quantity)> = picks.map(pick => ([game, dice, plush][pick % 3], pick % 4))
   expect contents(lines) == contents(lines.reversed())
 }
+
+test "a box stands whichever way holds its items" {
+  tall = Carton { ..large, max_grams: 30_000, inside_mm: each([400, 300, 300], [300, 400, 300]) }
+  expect pack([Line { item: game, quantity: 6 }], [tall]).map(parcel => parcel.items.size) == [5, 1]
+}
+
+// ## README.md's rule, followed by hand
+
+// A row is its items from left to right, and a layer is its rows from front to back. An item is
+// its height, width and length.
+type Row = List<List<Int>>
+type Layer = List<Row>
+
+fn is_within(layers: [Layer], length: Int, width: Int, height: Int) -> Bool {
+  depth = layers.sum(layer => layer.flat_map(row => row.map(item => item[0])).max() else 0)
+  depth <= height and layers.all(layer => {
+    layer.sum(row => row.map(item => item[1]).max() else 0) <= width
+      and layer.all(row => row.sum(item => item[2]) <= length)
+  })
+}
+
+fn fits_by_hand(items: [Item], length: Int, width: Int, height: Int) -> Bool {
+  var layers: List<Layer> = [[[]]]
+  for item in items {
+    sides = item.sides_mm.map(side => Int(side)).sorted()
+    top = layers.size - 1
+    var same_row = copy layers, new_row = copy layers, new_layer = copy layers
+    same_row[top][layers[top].size - 1].push(sides)
+    new_row[top].push([sides])
+    new_layer.push([[sides]])
+    choices = [same_row, new_row, new_layer]
+    layers = choices.first_where(each => is_within(each, length, width, height)) else return false
+  }
+
+  true
+}
+
+fn box_by_hand(items: [Item], cartons: [Carton]) -> Carton? {
+  roomy = cartons.filter(carton => {
+    inside = carton.inside_mm
+    carton.empty_grams + items.sum(item => Int(item.grams)) <= carton.max_grams
+      and [(0, 1, 2), (0, 2, 1), (1, 0, 2), (1, 2, 0), (2, 0, 1), (2, 1, 0)].any(
+        ((x, y, z)) => fits_by_hand(items, inside[x], inside[y], inside[z])
+      )
+  })
+
+  roomy.min_by(carton => carton.outside_mm[0] * carton.outside_mm[1] * carton.outside_mm[2])
+}
+
+fn pack_by_hand(lines: [Line], cartons: [Carton]) -> List<(Carton, List<Item>)> {
+  var parcels = List<(Carton, List<Item>)>()
+  items = lines.flat_map(line => List.filled(line.quantity, line.item))
+  for item in items.sorted_by(each => (-each.grams, each.sku[..])) {
+    at = parcels.find_where(parcel => box_by_hand(parcel.1 + [item], cartons) is not none)
+    together: List<Item> = if at is some(open) { parcels[open].1 + [item] } else { [item] }
+    carton = box_by_hand(together, cartons) else fail FitsNoBox { sku: item.sku }
+    if at is some(open) {
+      parcels[open] = (carton, together)
+    } else {
+      parcels.push((carton, together))
+    }
+  }
+
+  parcels
+}
+
+// Small numbers, so that ties and exact fits are common.
+fn drawn_sides(picks: [u8; 3], least: Int) -> Sides {
+  [least + picks[0] % 6, least + picks[1] % 6, least + picks[2] % 6]
+}
+
+test "an order is packed just as README.md says" (
+  goods: [(u8, [u8; 3], u8); 4],
+  boxes: [(u8, u8, [u8; 3]); 3],
+) {
+  var lines = List<Line>(), cartons = List<Carton>()
+  for at, (grams, sides, quantity) in goods {
+    item = Item { sku: "item {3 - at}", grams: 1 + grams % 8, sides_mm: drawn_sides(sides, 1) }
+    lines.push(Line { item, quantity: quantity % 6 })
+  }
+
+  for at, (empty, most, sides) in boxes {
+    cartons.push(Carton {
+      name: "box {at}",
+      empty_grams: 1 + empty % 4,
+      max_grams: 64 - most % 64,
+      inside_mm: drawn_sides(sides, 4),
+      outside_mm: drawn_sides(sides, 5),
+    })
+  }
+
+  expected = pack_by_hand(lines, cartons) catch e {
+    expect pack(lines, cartons) fails FitsNoBox { sku } and sku == e.sku
+    return
+  }
+
+  expect pack(lines, cartons).map(parcel => (parcel.carton, parcel.items)) == expected
+}

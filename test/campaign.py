@@ -7,6 +7,7 @@ import math
 import os
 import pathlib
 import re
+import shutil
 import subprocess
 import sys
 from decimal import Decimal
@@ -129,6 +130,16 @@ def check_sheets(world, left_out):
     return sum(parcel["price"] == "range" for parcel in parcels)
 
 
+def run_afresh(world, exit_code=0):
+    """Returns the rows of parcels.csv and left-out.csv, from a run that has no saved quotes."""
+    shutil.rmtree("shipping", ignore_errors=True)
+    with demo.serving(world) as environment:
+        assert subprocess.run([os.environ["PROGRAM"]], env=environment, stdout=subprocess.DEVNULL).returncode == exit_code
+    parcels, left_out = sheet("parcels.csv"), sheet("left-out.csv")
+    assert check_sheets(world, {row["pledge"] for row in left_out}) == 0
+    return parcels, left_out
+
+
 world = demo.World()
 world.add_extra("P0", "sleeves", 10_000)  # the largest quantity that's accepted
 world.add_extra("P1", "game", 10_000)
@@ -169,3 +180,6 @@ with demo.serving(world) as environment:
     assert run(left_out={pledge["id"] for pledge in spoiled} | strays) == 0
 
     assert len(set(world.questions)) == len(world.questions), "a question was asked twice"
+
+parcels, _ = run_afresh(demo.World())
+assert sum(Decimal(parcel["cost_high"]) for parcel in parcels) <= 101_000, "small things should go side by side"
