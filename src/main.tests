@@ -663,3 +663,38 @@ test "small things go side by side" {
     expect parcels_of("cy") == ["mailer 1500 1500 9.70"]
   })
 }
+
+test "an order is packed again for an edition with a lower weight limit" {
+  with_demo(() => {
+    add_backer("ann", "US", "Retailer")
+    expect run_command("").exit_code == 0
+    expect parcels_of("ann") == ["case 11550 11550 19.60", "single 2430 2430 11.50"]
+
+    Peers.terms = Terms { ..Peers.terms, edition: "fall", max_billable_grams: 6900 }
+    expect run_command("").exit_code == 0
+    expect parcels_of("ann") == ["double 6900 6900 16.90", "double 6900 6900 16.90"]
+  })
+}
+
+test "and so it is if that edition comes in the middle of a run" {
+  with_demo(() => {
+    add_backer("ann", "US", "Retailer")
+    add_backer("bob", "DE", "Retailer")
+    Peers.next_terms = Terms { ..Peers.terms, edition: "fall", max_billable_grams: 6900 }
+    expect run_command("").exit_code == 0
+    expect parcels_of("ann") == ["double 6900 6900 16.90", "double 6900 6900 16.90"]
+  })
+}
+
+test "the carrier's limit only leaves a pledge out for an item that can't go alone" {
+  with_demo(() => {
+    Peers.terms.max_billable_grams = 5000
+    add_backer("ann", "US", "Base game", [("expansion", 1)])
+    add_backer("bob", "US", "Base game", [("miniatures", 1)])
+    expect run_command("").exit_code == 1
+    expect parcels_of("ann") == ["single 2430 2430 11.50", "mailer 840 851 8.80"]
+    expect sheet("left-out.csv")[1..] == [
+      "bob,10.50,the item miniatures is over the carrier's limit of 5000 g in any box that holds it",
+    ]
+  })
+}
