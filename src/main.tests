@@ -698,3 +698,23 @@ test "the carrier's limit only leaves a pledge out for an item that can't go alo
     ]
   })
 }
+
+type DemoLimit = Int where 800 <= it <= 12_000
+
+test "whatever the limit, an order is sent within it, unless one of its items can't be" (
+  limit: DemoLimit,
+  quantities: [u8; 4],
+) {
+  // The least that each can be billed at, in a box by itself.
+  goods: [(Name, Int)] = [("game", 2430), ("miniatures", 5252), ("artbook", 970), ("coins", 851)]
+  extras: List<(Name, Quantity)> = List.filled_by(4, at => (goods[at].0, quantities[at] % 8))
+  can_be_sent = List.filled_by(4, at => extras[at].1 == 0 or goods[at].1 <= limit).all(each => each)
+  with_demo(() => {
+    Peers.terms.max_billable_grams = limit
+    add_backer("ann", "US", "Print and play", extras)
+    expect run_command("").exit_code == if can_be_sent { 0 } else { 1 }
+    for parcel in parcels_of("ann") {
+      expect parcel.words().get(2)?.to_int() is some(billable) and billable <= limit
+    }
+  })
+}
