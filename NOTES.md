@@ -8,18 +8,18 @@ SPEC.md is a short brief, so these were decided without the owner.
 3. **What is the "expected" shortfall?** It's the cost less the shipping collected, and it's a range whenever a parcel's cost is. No figure is guessed from inside a range. One backer's surplus offsets another's shortfall.
 4. **What if a price does fall as weight rises?** The brief rules that out, so the zone's quotes can't be trusted. Its parcels get no price, and the report says why.
 5. **When does the carrier's day begin?** At midnight UTC. If it begins at another hour, one of its days can get up to twice `--daily-limit`.
-7. **Should an order be split to suit the carrier?** Packing only knows the boxes' limits. If a parcel is over the carrier's, its pledge is left out, even where two lighter parcels would be taken. For now, lower the boxes' `max_grams`, and drop any box whose bulk alone is over. Packing for the carrier would mean packing again for each edition.
 8. **Does the carrier have a lower weight limit for some countries?** It's taken not to. One `not_served` leaves out all of that country's pledges, even those that have a quote, and one weight that always fails holds up the rest of its country. The heaviest parcel is asked about first, so one large order is enough. The alternative is to give up only on that weight and heavier ones.
 9. **Is a page with no `next` the last one?** It's taken to be, as one with null is. A server that calls the field something else would have only its first page priced, with no error. Requiring the field would refuse servers that leave it off their last page.
 
 ## Settled questions
 6. **Should packing check that the items can be arranged?** Yes, by the rule of rows and layers in README.md. It may miss a clever arrangement, but never accepts an impossible one.
+7. **Should an order be split to suit the carrier?** Yes. Orders are packed within the current edition's `max_billable_grams`, and again if the edition changes. That limit only leaves a pledge out for an item that can't go even alone.
 
 ## Rules that must always hold
 1. A weight that wasn't quoted gets an exact price only when the quotes on both sides of it agree. Otherwise it gets a range, and the real price is in that range.
 2. Quotes from different rate editions are never combined.
 3. Every item that a backer ordered goes into exactly one box.
-4. Every parcel that's reported can really be packed, within its box's weight limit.
+4. Every parcel that's reported can really be packed, within its box's weight limit and the carrier's.
 5. The carrier is never asked more questions in a day than I allow, even after a crash or with two runs at once, and no question is spent on a price that's already known.
 6. Every pledge counts once in the shortfall, or else is listed with the reason why it can't be priced. That reason is true.
 7. Every payment for shipping is in the shortfall or in left-out.csv, once.
@@ -27,6 +27,7 @@ SPEC.md is a short brief, so these were decided without the owner.
 
 ## Other rules
 - README.md's way of packing isn't always the cheapest. It leaves no slack, so give a box a smaller inside to allow for padding. It doesn't ask what holds an item up.
+- If several of a pledge's items can't be sent, its reason names one: the heaviest that fits no box, or else the heaviest that's over the carrier's limit.
 - Two pledges never share a box.
 - An extra that has no `shipping_paid` paid nothing, but a null there stops the run. An extra whose pledge doesn't exist is listed in left-out.csv, with what it paid.
 - An id, SKU or reward name that appears twice stops the run, since either record might be the right one. Two boxes may share a name, and a box's outside isn't checked against its inside.

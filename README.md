@@ -41,7 +41,7 @@ It exits with 0 after a report, even one with ranges, and with 1 if the report l
 ## How an order is packed
 Items go heaviest first, and in order of SKU if they weigh the same. Each goes into the first parcel for which some box would hold it as well, or else starts a new one. A parcel uses the box with the smallest outside volume that holds its items, and the one that's listed first wins a tie.
 
-A box holds some items if their weight with its own is within `max_grams`, and they can be laid out in rows and layers:
+A box holds some items if their weight with its own is within `max_grams`, the parcel's billable weight is within the current edition's `max_billable_grams`, and they can be laid out in rows and layers:
 
 1. Stand the box so that one of its inside sides runs from left to right, one from front to back and one upward. There are six ways, and any one that works will do.
 2. Take the items in the order above, which is also their order in parcels.csv. Each lies flat, with its longest side from left to right and its shortest upward. The first goes in the front left corner of the floor.
@@ -82,9 +82,9 @@ These hold for every input. The proofs start at the records that were read from 
 
 **Packing**
 - Each pledge becomes one order, for the country that its backer gave. A packed order has every item of its reward and its extras in exactly one box, and nothing else.
-- Every parcel can really be packed: its items can all lie inside its box, square to the walls and without overlapping. No box is over its weight limit.
-- An item is only said to fit no box if, for each box, it's too heavy or too large however it's turned.
-- By the program's rule of rows and layers, each box is the smallest standard one that holds its items, and no item could have been added to one of the order's earlier boxes. That this rule is the one given above, and that the heaviest go first, is only tested.
+- Every parcel can really be packed: its items can all lie inside its box, square to the walls and without overlapping. No box is over its weight limit, and no parcel is billed at more than the carrier's. The orders were packed for the edition that prices them.
+- An item is only said to fit no box if, for each box, it's too heavy or too large however it's turned. The carrier's limit only leaves an order out for an item that's over it in every box that holds that item alone.
+- By the program's rule of rows and layers, each box is the smallest standard one that holds its items within both limits, and no item could have been added to one of the order's earlier boxes. That this rule is the one given above, and that the heaviest go first, is only tested.
 
 **Money**
 - Each order is either billed or left out, once. It's only left out for a problem that it really has, and that's the problem recorded. The wording of the reason is only tested.

@@ -52,6 +52,7 @@ class World:
     def __init__(self, backers=4000):
         rng = random.Random(1)
         self.pledges, self.extras, self.questions = [], [], []
+        self.max_billable_grams = 30000
         for number in range(backers):
             tier = rng.choices(range(len(REWARDS)), [3, 45, 32, 18, 2])[0]
             country = "US" if rng.random() < 0.45 else rng.choice(list(ZONE_OF))
@@ -71,7 +72,7 @@ class World:
     def get(self, path, query):
         if path == "/rates":
             return {"carrier": "Swift Post", "edition": "2027-01", "currency": "USD",
-                    "cubic_mm_per_gram": 5000, "max_billable_grams": 30000}
+                    "cubic_mm_per_gram": 5000, "max_billable_grams": self.max_billable_grams}
         if path == "/catalog":
             return {
                 "currency": "USD",

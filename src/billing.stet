@@ -6,34 +6,27 @@ import ./rates { NoPrice, Question, RateTable, Terms }
 import ./units { Grams }
 
 // Why an order can't be given even a range.
-pub type Problem = unpacked(Snag) | no_country | too_heavy(billable_grams: Int) | no_price(NoPrice)
+pub type Problem = unpacked(Snag) | no_country | no_price(NoPrice)
 
 // Whether the order really has this problem. One with nothing to ship has none.
-pub spec fn Problem.is_true_of(self, order: Order, terms: Terms, known: RateTable) -> Bool {
+pub spec fn Problem.is_true_of(self, order: Order, known: RateTable) -> Bool {
   if self is :unpacked(snag) { return order.contents == :unpacked(snag) }
   :packed(parcels) = order.contents else return false
-  any parcel in parcels {
-    match self {
-      :no_country => order.country is none
-      :too_heavy(grams) =>
-        grams == parcel.billable_grams(terms.cubic_mm_per_gram) and grams > terms.max_billable_grams
-      :no_price(reason) => order.country is some(country) and known.obstacle(country) == reason
-      :unpacked(_) => false
-    }
+  not parcels.is_empty() and match self {
+    :no_country => order.country is none
+    :no_price(reason) => order.country is some(country) and known.obstacle(country) == reason
+    :unpacked(_) => false
   }
 }
 
-// Whether it's packed and addressed, and the carrier would take each of its parcels.
-spec fn can_ship(order: Order, terms: Terms) -> Bool {
-  order.contents is :packed(parcels) and every parcel in parcels {
-    order.country is not none
-      and parcel.billable_grams(terms.cubic_mm_per_gram) <= terms.max_billable_grams
-  }
+// Whether it's packed, and addressed if it has anything to send.
+spec fn can_ship(order: Order) -> Bool {
+  order.contents is :packed(parcels) and (parcels.is_empty() or order.country is not none)
 }
 
 // Whether the answer to this question is the price of one of the order's parcels.
 pub spec fn is_needed_by(question: Question, order: Order, terms: Terms) -> Bool {
-  can_ship(order, terms)
+  can_ship(order)
     and order.country == question.country
     and order.contents is :packed(parcels)
     and any parcel in parcels {
@@ -44,7 +37,7 @@ pub spec fn is_needed_by(question: Question, order: Order, terms: Terms) -> Bool
 pub data Shipment { parcel: Parcel, question: Question }
 
 fn shipments(order: Order, terms: Terms) -> List<Shipment> fails Problem {
-  claim succeeds == can_ship(order, terms)
+  claim succeeds == can_ship(order)
 
   parcels = match order.contents {
     :packed(packed) => packed
@@ -54,7 +47,6 @@ fn shipments(order: Order, terms: Terms) -> List<Shipment> fails Problem {
   parcels.map(parcel => {
     country = order.country else fail Problem.no_country
     grams = parcel.billable_grams(terms.cubic_mm_per_gram)
-    if grams > terms.max_billable_grams { fail Problem.too_heavy(grams) }
     Shipment { parcel, question: Question { country, grams: Grams(grams) } }
   })
 }
@@ -74,12 +66,16 @@ pub data Unpriced { order: Order, problem: Problem }
 pub data Billing { bills: List<Bill> = [], unpriced: List<Unpriced> = [] }
 
 fn charges(order: Order, terms: Terms, known: RateTable) -> List<Charge> fails Problem {
-  claim if fails problem { problem.is_true_of(order, terms, known) }
-  claim if succeeds { can_ship(order, terms) }
+  claim if fails problem { problem.is_true_of(order, known) }
+  claim if succeeds { can_ship(order) }
 
   // Each of the order's parcels is charged once.
   claim if succeeds {
     order.contents == :packed(result.map(charge => charge.parcel))
+  }
+
+  claim if succeeds and order.contents.is_within(terms) {
+    every charge in result { charge.question.grams <= terms.max_billable_grams }
   }
 
   // The charge is the table's, for the backer's country and that parcel's billable weight.
@@ -112,8 +108,15 @@ pub fn bill(all: [Order], terms: Terms, known: RateTable) -> Billing {
 
   claim every each in result.bills { each.charges == charges(each.order, terms, known) }
 
+  // If the orders were packed for this edition, no parcel is charged at more than its limit.
+  claim if every order in all { order.contents.is_within(terms) } {
+    every each in result.bills {
+      every charge in each.charges { charge.question.grams <= terms.max_billable_grams }
+    }
+  }
+
   // An order is only left out for a problem that it really has.
-  claim every each in result.unpriced { each.problem.is_true_of(each.order, terms, known) }
+  claim every each in result.unpriced { each.problem.is_true_of(each.order, known) }
 
   // What it paid goes with it.
   claim result.bills.sum(each => each.order.collected)

@@ -1,11 +1,12 @@
-import ./orders { Campaign, Pledge }
+import ./orders { Campaign, Pledge, Roster }
 import ./rates { Quote }
 import ./samples { terms }
 import ./units { Name }
 
-fn order(reward: Name, country: Text?) -> Order {
+fn order(reward: Name, country: Text?, edition: Terms = terms) -> Order {
   pledge = Pledge { id: "a", reward, country, shipping_paid: 10.00 }
-  orders.gather(Campaign { catalog: samples.catalog(), pledges: [pledge], extras: [] }).all[0]
+  campaign = Campaign { catalog: samples.catalog(), pledges: [pledge], extras: [] }
+  orders.gather(Roster(campaign), edition).all[0]
 }
 
 fn known() -> RateTable {
@@ -32,11 +33,12 @@ test "an order that can't be priced is listed with the reason" {
     == [:unpacked(:unknown_reward), :no_country, :no_price(:not_served)]
 }
 
-test "no question is spent on an order with a parcel that the carrier wouldn't take" {
+test "no question is spent on an order with an item that the carrier wouldn't take" {
   retail = [order("Retail", "DE")]
   expect questions(retail, Terms { ..terms, max_billable_grams: 4400 }).size == 2
 
-  strict = Terms { ..terms, max_billable_grams: 4399 }
-  expect questions(retail, strict).is_empty()
-  expect bill(retail, strict, known()).unpriced[0].problem == :too_heavy(4400)
+  strict = Terms { ..terms, max_billable_grams: 4300 }
+  unsent = [order("Retail", "DE", strict)]
+  expect questions(unsent, strict).is_empty()
+  expect bill(unsent, strict, known()).unpriced[0].problem == :unpacked(:over_limit("game", 4300))
 }

@@ -8,7 +8,7 @@ import io
 import ./billing
 import ./carrier { Carrier }
 import ./journal { Journal }
-import ./orders { Order }
+import ./orders { Orders, Roster }
 import ./pledge_server { PledgeServer }
 import ./rates { Terms }
 import ./sheets
@@ -64,28 +64,28 @@ fn open_journal(file: Path, terms: Terms) -> Journal {
   }
 }
 
-// A new edition may have new terms, so the parcels' billable weights are worked out again too.
+// A new edition may have new terms, so the orders are packed for each.
 fn survey_current_edition(
   server: Carrier,
   file: Path,
-  all: [Order],
-  currency: Name,
+  roster: Roster,
   options: Options,
-) -> Survey {
+) -> (Orders, Survey) {
   // The prices are from the edition that the carrier announced last, in the campaign's currency.
-  claim if succeeds {
-    result.known.edition == result.terms.edition
-      and result.terms.currency == currency
-      and result.ending is not :new_edition
+  claim if succeeds and result is (_, found) {
+    found.known.edition == found.terms.edition
+      and found.terms.currency == roster.campaign.catalog.currency
+      and found.ending is not :new_edition
       and last Carrier.terms(_) returned announced
-      and announced == result.terms
+      and announced == found.terms
   }
 
-  // They're just what the last survey of these orders found.
-  claim if succeeds {
-    last survey.run(_, _, _, surveyed, _) returned found
-      and surveyed == all
-      and identical(found, result)
+  // The orders were packed for that edition, and the prices are just what their survey found.
+  claim if succeeds and result is (gathered, found) {
+    gathered == orders.gather(roster, found.terms)
+      and last survey.run(_, _, _, surveyed, _) returned latest
+      and surveyed == gathered.all
+      and identical(latest, found)
   }
 
   // Saved quotes are only forgotten at the user's word.
@@ -93,11 +93,12 @@ fn survey_current_edition(
 
   goal = survey.Goal { daily_limit: options.daily_limit, finds_edges: options.find_edges }
   for changes in 0..=max_edition_changes {
-    terms = current_terms(server, currency)
+    terms = current_terms(server, roster.campaign.catalog.currency)
     var log = open_journal(file, terms)
     if options.start_over and changes == 0 { log.forget_quotes() }
-    found = survey.run(server, edit log, terms, all, goal)
-    if found.ending is not :new_edition { return found }
+    gathered = orders.gather(roster, terms)
+    found = survey.run(server, edit log, terms, gathered.all, goal)
+    if found.ending is not :new_edition { return (gathered, found) }
   }
 
   fail Failure.server("the carrier's quotes keep coming from another edition than it announces")
@@ -119,9 +120,11 @@ fn run(options: Options) -> u8 {
 
   // They're the bills for all of the campaign's orders, at the prices that the survey found.
   claim before summary.text(found, bills, omissions) {
-    any orders.gather(campaign) returned gathered {
+    any survey_current_edition(_, _, roster, _) returned (gathered, surveyed) {
       any billing.bill(all, terms, known) returned billed {
-        (any PledgeServer.campaign(_) returned fetched { fetched == campaign })
+        (any PledgeServer.campaign(_) returned fetched { fetched == roster.campaign })
+          and gathered == orders.gather(roster, found.terms)
+          and identical(surveyed, found)
           and all == gathered.all
           and terms == found.terms
           and identical(known, found.known)
@@ -131,8 +134,11 @@ fn run(options: Options) -> u8 {
     }
   }
 
-  claim before summary.text(reported, _, _) {
-    any survey_current_edition(_, _, _, _, _) returned found { identical(found, reported) }
+  // No parcel that's reported is over the carrier's limit.
+  claim before summary.text(found, bills, _) {
+    every bill in bills {
+      every charge in bill.charges { charge.question.grams <= found.terms.max_billable_grams }
+    }
   }
 
   // The spreadsheets were made from the same bills and the same list, and saved.
@@ -160,12 +166,11 @@ fn run(options: Options) -> u8 {
   }
 
   campaign = pledges.campaign() catch e { fail Failure.server("can't get the pledges: {e}") }
-  gathered = orders.gather(campaign) catch e {
+  roster = Roster(campaign) catch e {
     fail Failure.server("the pledge server lists the {e.kind} {e.id} twice")
   }
 
-  currency = campaign.catalog.currency
-  found = survey_current_edition(server, "{dir}/quotes.json", gathered.all, currency, options)
+  (gathered, found) = survey_current_edition(server, "{dir}/quotes.json", roster, options)
   billed = billing.bill(gathered.all, found.terms, found.known)
   omissions = wording.omissions(billed.unpriced, gathered.strays)
   io.save("{dir}/parcels.csv", sheets.parcels(billed.bills, found.known))

@@ -567,7 +567,7 @@ test "all that was left out is saved, and an id can't run as a formula" {
 
 test "each reason for leaving a pledge out is worded, beside all that it paid" {
   with_servers(() => {
-    Peers.terms.max_billable_grams = 4399
+    Peers.terms.max_billable_grams = 4300
     Peers.pledges.push(Pledge { id: "flo", reward: "Gold", country: "DE", shipping_paid: 7.00 })
     Peers.extras.push(Extra { id: "3", pledge: "cy", sku: "mat", quantity: 1, shipping_paid: 0.25 })
     Peers.extras.push(Extra { id: "4", pledge: "di", sku: "hat", quantity: 1, shipping_paid: 0.50 })
@@ -581,8 +581,8 @@ test "each reason for leaving a pledge out is worded, beside all that it paid" {
 
     expect row(run_command(""), "Total") == "Total 1 1 5.00 6.00 1.00"
     expect sheet("left-out.csv")[1..] == [
-      "ann,12.00,a billable weight of 4400 g is over the carrier's limit",
-      "bob,20.00,a billable weight of 4400 g is over the carrier's limit",
+      "ann,12.00,the item game is over the carrier's limit of 4300 g in any box that holds it",
+      "bob,20.00,the item game is over the carrier's limit of 4300 g in any box that holds it",
       "cy,35.25,the item mat fits in no box",
       "di,0.50,the item hat isn't in the catalog",
       "flo,7.00,the reward Gold isn't in the catalog",

@@ -1,7 +1,8 @@
 // Joins each pledge with its extras, and packs what they add up to.
 import json { Json }
 import ./packing { Carton, Item, Line, Parcel, Quantity }
-import ./units { Amount, Country, Money, Name }
+import ./rates { Terms }
+import ./units { Amount, Country, Grams, Money, Name }
 
 pub data Portion is Json { sku: Name, quantity: Quantity }
 pub data Reward is Json { name: Name, items: List<Portion> }
@@ -27,7 +28,11 @@ pub data Extra is Json {
 pub data Campaign { catalog: Catalog, pledges: List<Pledge>, extras: List<Extra> }
 
 // Why a pledge can't be packed.
-pub type Snag = unknown_reward | unknown_item(Name) | fits_no_box(Name)
+pub type Snag =
+  | unknown_reward
+  | unknown_item(Name)
+  | fits_no_box(Name)
+  | over_limit(sku: Name, max_billable_grams: Grams)
 
 pub type Contents = packed(List<Parcel>) | unpacked(Snag)
 
@@ -105,18 +110,30 @@ spec fn Order.is_addressed_as_given(self) -> Bool {
 }
 
 // The parcels hold all that was ordered and nothing else, or else the snag is a real one.
-spec fn Contents.is_right_for(self, catalog: Catalog, reward_name: Name, extras: [Extra]) -> Bool {
+spec fn Contents.is_right_for(
+  self,
+  catalog: Catalog,
+  terms: Terms,
+  reward_name: Name,
+  extras: [Extra],
+) -> Bool {
   opaque
   if self is :unpacked(:unknown_reward) {
     return every reward in catalog.rewards { reward.name != reward_name }
   }
 
   any reward in catalog.rewards {
-    reward.name == reward_name and @fills(catalog, reward, extras)
+    reward.name == reward_name and @fills(catalog, terms, reward, extras)
   }
 }
 
-spec fn Contents.fills(self, catalog: Catalog, reward: Reward, extras: [Extra]) -> Bool {
+spec fn Contents.fills(
+  self,
+  catalog: Catalog,
+  terms: Terms,
+  reward: Reward,
+  extras: [Extra],
+) -> Bool {
   match self {
     :packed(parcels) => {
       (every item: Item {
@@ -124,13 +141,30 @@ spec fn Contents.fills(self, catalog: Catalog, reward: Reward, extras: [Extra]) 
           == if catalog.items.has(item) { wanted(item.sku, reward, extras) } else { 0 }
       })
         and (every sku: Name { catalog.has_item(sku) or wanted(sku, reward, extras) == 0 })
-        and (every parcel in parcels { parcel.is_in_smallest(catalog.boxes) })
-        and packing.is_first_fit(parcels, catalog.boxes)
+        and (every parcel in parcels {
+          parcel.is_in_smallest(packing.usable(catalog.boxes, terms))
+        })
+        and packing.is_first_fit(parcels, packing.usable(catalog.boxes, terms))
     }
     :unpacked(:unknown_item(sku)) => wanted(sku, reward, extras) > 0 and not catalog.has_item(sku)
     :unpacked(:fits_no_box(sku)) => wanted(sku, reward, extras) > 0
       and any item in catalog.items { item.sku == sku and item.fits_none_of(catalog.boxes) }
+    :unpacked(:over_limit(sku, limit)) => wanted(sku, reward, extras) > 0
+      and limit == terms.max_billable_grams
+      and any item in catalog.items { item.sku == sku and item.is_over_limit(catalog.boxes, terms) }
     :unpacked(:unknown_reward) => false
+  }
+}
+
+spec fn Contents.is_in_boxes_of(self, catalog: Catalog) -> Bool {
+  if self is :packed(parcels) {
+    every parcel in parcels { parcel.is_in_one_of(catalog.boxes) }
+  }
+}
+
+pub spec fn Contents.is_within(self, terms: Terms) -> Bool {
+  if self is :packed(parcels) {
+    every parcel in parcels { parcel.carton.is_taken_with(parcel.items, terms) }
   }
 }
 
@@ -190,82 +224,95 @@ fn Stock.lines(self, portions: [Portion]) -> List<Line> fails UnknownItem {
   lines
 }
 
-fn Stock.pack(self, reward_name: Name, extras: [Extra]) -> Contents {
-  claim result.is_right_for(@catalog, reward_name, extras)
+fn Stock.pack(self, reward_name: Name, extras: [Extra], terms: Terms) -> Contents {
+  claim result.is_right_for(@catalog, terms, reward_name, extras)
+  claim result.is_in_boxes_of(@catalog) and result.is_within(terms)
 
   reward = @rewards.get(reward_name) else return :unpacked(:unknown_reward)
   added = extras.map(extra => Portion { sku: extra.sku, quantity: extra.quantity })
   lines = @lines(reward.items + added) catch e { return :unpacked(:unknown_item(e.sku)) }
-  parcels = packing.pack(lines, @catalog.boxes) catch e { return :unpacked(:fits_no_box(e.sku)) }
+  parcels = packing.pack(lines, packing.usable(@catalog.boxes, terms)) catch unsent {
+    // The carrier's limit is only to blame if the order could be packed without it.
+    _ = packing.pack(lines, @catalog.boxes) catch e { return :unpacked(:fits_no_box(e.sku)) }
+    return :unpacked(:over_limit(unsent.sku, terms.max_billable_grams))
+  }
+
   :packed(parcels)
 }
 
-fn Stock.order(self, pledge: Pledge, extras: [Extra]) -> Order {
+fn Stock.order(self, pledge: Pledge, extras: [Extra], terms: Terms) -> Order {
   claim result.is_addressed_as_given()
 
   Order {
     pledge,
     country: Country.of((pledge.country else "").trim().upper_ascii()),
     collected: pledge.shipping_paid + extras.sum(extra => extra.shipping_paid),
-    contents: @pack(pledge.reward, extras),
+    contents: @pack(pledge.reward, extras, terms),
   }
 }
 
-pub fn gather(campaign: Campaign) -> Orders fails Duplicate {
-  // Each pledge becomes one order.
-  claim if succeeds {
-    result.all.size == campaign.pledges.size
-      and every at, order in result.all { order.pledge == campaign.pledges[at] }
-  }
+// A campaign that repeats no id, ready to be packed for any edition.
+pub type Roster { pub readonly campaign: Campaign, stock: Stock }
+  claim @stock.catalog == @campaign.catalog
+  claim @campaign.pledges.all_distinct(pledge => pledge.id)
 
-  // Every item that a backer ordered, in the reward or as an extra, goes into exactly one box.
-  claim if succeeds {
-    every order in result.all {
-      order.contents.is_right_for(
-        campaign.catalog,
-        order.pledge.reward,
-        campaign.extras_for(order.pledge),
-      )
-    }
-  }
-
-  // It goes to the country that its backer gave, and only has none if that isn't a code.
-  claim if succeeds {
-    every order in result.all { order.is_addressed_as_given() }
-  }
-
-  // It has collected what was paid for its pledge and its extras. Any other extra is a stray.
-  claim if succeeds {
-    every order in result.all {
-      order.collected
-        == order.pledge.shipping_paid
-          + campaign.extras_for(order.pledge).sum(extra => extra.shipping_paid)
-    }
-  }
-
-  claim if succeeds {
-    result.strays == campaign.extras.filter(
-      extra => not campaign.pledges.any(pledge => pledge.id == extra.pledge)
-    )
-  }
-
-  // So no payment is lost or counted twice.
-  claim if succeeds {
-    result.all.sum(order => order.collected) + result.strays.sum(extra => extra.shipping_paid)
-      == campaign.paid()
-  }
+pub fn Roster.new(take campaign: Campaign) -> Roster fails Duplicate {
+  claim if succeeds { result.campaign == old campaign }
 
   // A campaign is only refused for a repeated id.
   claim succeeds
-    == (campaign.catalog.items.all_distinct(item => item.sku)
-      and campaign.catalog.rewards.all_distinct(reward => reward.name)
-      and campaign.pledges.all_distinct(pledge => pledge.id)
-      and campaign.extras.all_distinct(extra => extra.id))
+    == ((old campaign).catalog.items.all_distinct(item => item.sku)
+      and (old campaign).catalog.rewards.all_distinct(reward => reward.name)
+      and (old campaign).pledges.all_distinct(pledge => pledge.id)
+      and (old campaign).extras.all_distinct(extra => extra.id))
 
   stock = Stock(campaign.catalog)
-  pledges = index_by("pledge", campaign.pledges, pledge => pledge.id)
+  _ = index_by("pledge", campaign.pledges, pledge => pledge.id)
   _ = index_by("extra", campaign.extras, extra => extra.id)
+  Roster { campaign, stock }
+}
 
+pub fn gather(roster: Roster, terms: Terms) -> Orders {
+  spec given = roster.campaign
+
+  // Each pledge becomes one order.
+  claim result.all.size == given.pledges.size
+    and every at, order in result.all { order.pledge == given.pledges[at] }
+
+  // Every item that a backer ordered, in the reward or as an extra, goes into exactly one box.
+  claim every order in result.all {
+    order.contents.is_right_for(
+      given.catalog,
+      terms,
+      order.pledge.reward,
+      given.extras_for(order.pledge),
+    )
+  }
+
+  // No parcel is over its box's weight limit, or the carrier's.
+  claim every order in result.all {
+    order.contents.is_in_boxes_of(given.catalog) and order.contents.is_within(terms)
+  }
+
+  // It goes to the country that its backer gave, and only has none if that isn't a code.
+  claim every order in result.all { order.is_addressed_as_given() }
+
+  // It has collected what was paid for its pledge and its extras. Any other extra is a stray.
+  claim every order in result.all {
+    order.collected
+      == order.pledge.shipping_paid
+        + given.extras_for(order.pledge).sum(extra => extra.shipping_paid)
+  }
+
+  claim result.strays
+    == given.extras.filter(extra => not given.pledges.any(pledge => pledge.id == extra.pledge))
+
+  // So no payment is lost or counted twice.
+  claim result.all.sum(order => order.collected) + result.strays.sum(extra => extra.shipping_paid)
+    == given.paid()
+
+  Roster { campaign, stock } = roster
+  pledges = Set.of(campaign.pledges.map(pledge => pledge.id))
   extras = campaign.extras.group_by(extra => extra.pledge)
   proof extras_add_up(campaign.pledges, campaign.extras)
   proof filter_same(
@@ -273,7 +320,7 @@ pub fn gather(campaign: Campaign) -> Orders fails Duplicate {
     extra => not pledges.has(extra.pledge),
     extra => not campaign.pledges.any(pledge => pledge.id == extra.pledge),
   )
-  all = campaign.pledges.map(pledge => stock.order(pledge, extras.get(pledge.id) else []))
+  all = campaign.pledges.map(pledge => stock.order(pledge, extras.get(pledge.id) else [], terms))
   prove every at, pledge in campaign.pledges {
     all[at].collected
       == pledge.shipping_paid + campaign.extras_for(pledge).sum(extra => extra.shipping_paid)

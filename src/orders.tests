@@ -8,8 +8,8 @@ fn extra(id: Name, pledge_id: Name, sku: Name, quantity: Quantity = 1) -> Extra 
   Extra { id, pledge: pledge_id, sku, quantity, shipping_paid: 1.50 }
 }
 
-fn gathered(pledges: [Pledge], extras: [Extra] = []) -> Orders {
-  gather(Campaign { catalog: samples.catalog(), pledges, extras })
+fn gathered(pledges: [Pledge], extras: [Extra] = [], terms: Terms = samples.terms) -> Orders {
+  gather(Roster(Campaign { catalog: samples.catalog(), pledges, extras }), terms)
 }
 
 fn Order.skus(self) -> List<Name> {
@@ -37,6 +37,19 @@ test "a pledge that can't be packed says why, and the others go on" {
   expect orders.all[1].contents == :unpacked(:unknown_item("hat"))
   expect orders.all[2].contents == :unpacked(:fits_no_box("mat"))
   expect orders.all[3].skus() == ["game"]
+}
+
+fn retail_under(max_billable_grams: Grams) -> Contents {
+  gathered([pledge("a", "Retail")], [], Terms {
+    ..samples.terms,
+    max_billable_grams,
+  }).all[0].contents
+}
+
+test "a box is used up to the carrier's limit and no further, by its weight and by its bulk" {
+  expect retail_under(4400) is :packed([_, _])
+  expect retail_under(each(4399, 4301)) is :packed([_, _, _])
+  expect retail_under(4300) == :unpacked(:over_limit("game", 4300))
 }
 
 test "a country is two letters in either case" {

@@ -1,6 +1,7 @@
 // Packs one backer's items into the standard boxes.
 import json { Json }
 import ./arrangement { Layout, Sides }
+import ./rates { Divisor, Terms }
 import ./units { Grams, Name }
 
 pub data Item is Json { sku: Name, grams: Grams, sides_mm: Sides }
@@ -33,6 +34,35 @@ spec fn Carton.weight_with(self, items: [Item]) -> Int {
 }
 
 spec fn space(sides: Sides) -> Int { sides[0] * sides[1] * sides[2] }
+
+// Whether the carrier would take this box with these items in it, by both its weight and its bulk.
+pub spec fn Carton.is_taken_with(self, items: [Item], terms: Terms) -> Bool {
+  @weight_with(items) <= terms.max_billable_grams
+    and space(@outside_mm) <= terms.max_billable_grams * terms.cubic_mm_per_gram
+}
+
+// Returns the box with the carrier's weight limit if that's the lower, or none if its bulk is over.
+fn Carton.limited_by(self, terms: Terms) -> Carton? {
+  claim if result is some(limited) { limited == Carton { ..self, max_grams: limited.max_grams } }
+
+  // It holds just what the box does and the carrier takes.
+  claim every items: [Item] {
+    (result is some(limited) and limited.has_room_for(items))
+      == (@has_room_for(items) and @is_taken_with(items, terms))
+  }
+
+  if @bulk_grams(terms.cubic_mm_per_gram) > terms.max_billable_grams { return none }
+  Carton { ..self, max_grams: min(@max_grams, terms.max_billable_grams) }
+}
+
+// The boxes to pack with, for this edition.
+pub fn usable(cartons: [Carton], terms: Terms) -> List<Carton> {
+  cartons.filter_map(carton => carton.limited_by(terms))
+}
+
+fn Carton.bulk_grams(self, cubic_mm_per_gram: Divisor) -> Int {
+  volume(@outside_mm).ceil_div(cubic_mm_per_gram)
+}
 
 // One way to hold some items: a box, by its position in the list, and how they lie in it.
 data Way { box: Size, layout: Layout }
@@ -115,6 +145,21 @@ pub spec fn Item.fits_none_of(self, cartons: [Carton]) -> Bool {
   }
 }
 
+// Whether it's in one of these standard boxes, and within the weight limit that it came with.
+pub spec fn Parcel.is_in_one_of(self, cartons: [Carton]) -> Bool {
+  any standard in cartons {
+    @carton == Carton { ..standard, max_grams: @carton.max_grams }
+      and standard.weight_with(@items) <= standard.max_grams
+  }
+}
+
+// Whether the carrier would take it in none of these boxes, even by itself.
+pub spec fn Item.is_over_limit(self, cartons: [Carton], terms: Terms) -> Bool {
+  every carton in cartons {
+    @fits_none_of([carton]) or not carton.is_taken_with([self], terms)
+  }
+}
+
 // The one that's listed first wins a tie.
 fn smallest_for(load: Load, cartons: [Carton], items: ProofOnly<List<Item>>) -> Carton? {
   proved require load.is_of(items, cartons)
@@ -189,7 +234,7 @@ pub fn Parcel.billable_grams(self, cubic_mm_per_gram: Int) -> Int {
   claim result >= @grams() and result * cubic_mm_per_gram >= space(@carton.outside_mm)
   claim result == @grams() or (result - 1) * cubic_mm_per_gram < space(@carton.outside_mm)
 
-  max(@grams(), volume(@carton.outside_mm).ceil_div(cubic_mm_per_gram))
+  max(@grams(), @carton.bulk_grams(cubic_mm_per_gram))
 }
 
 pub data FitsNoBox { sku: Name }

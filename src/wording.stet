@@ -68,8 +68,9 @@ fn reason(unpriced: Unpriced) -> Text {
     :unpacked(:unknown_reward) => "the reward {order.pledge.reward} isn't in the catalog"
     :unpacked(:unknown_item(sku)) => "the item {sku} isn't in the catalog"
     :unpacked(:fits_no_box(sku)) => "the item {sku} fits in no box"
+    :unpacked(:over_limit(sku, grams)) =>
+      "the item {sku} is over the carrier's limit of {grams} g in any box that holds it"
     :no_country => "it has no two-letter country code"
-    :too_heavy(grams) => "a billable weight of {grams} g is over the carrier's limit"
     :no_price(:not_served) => "the carrier doesn't ship to its country"
     :no_price(:disputed) => "the quotes for its zone contradict each other"
   }

@@ -183,3 +183,8 @@ with demo.serving(world) as environment:
 
 parcels, _ = run_afresh(demo.World())
 assert sum(Decimal(parcel["cost_high"]) for parcel in parcels) <= 101_000, "small things should go side by side"
+
+world = demo.World()
+world.max_billable_grams = 8000
+parcels, _ = run_afresh(world)
+assert max(int(parcel["billable_grams"]) for parcel in parcels) <= 8000
