@@ -25,6 +25,7 @@ pub shared type Servers {
   pub next_terms: Terms? = none,  // They take effect at the third question.
   pub daily_quota: Int = 300,
   pub broken_countries: List<Text> = [],
+  pub heaviest_taken: Map<Text, Int> = Map.of_pairs([("AQ", 0)]),  // It refuses anything heavier.
   pub surcharge: Money = 0,
   pub has_demo_prices: Bool = false,
   pub questions: List<Asked> = [],
@@ -56,7 +57,7 @@ fn Servers.quote(edit self, asked: Asked) -> FakeResponse {
   if @questions.size == 3 and @next_terms is some(terms) { @terms = terms }
   if @broken_countries.has(asked.country) { return FakeResponse { status: 500 } }
   edition = "\"edition\":\"{@terms.edition}\""
-  if asked.country == "AQ" {
+  if @heaviest_taken.get(asked.country) is some(most) and asked.grams > most {
     return FakeResponse { status: 422, body: "\{{edition},\"reason\":\"not_served\"\}" }
   }
 

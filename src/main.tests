@@ -718,3 +718,56 @@ test "whatever the limit, an order is sent within it, unless one of its items ca
     }
   })
 }
+
+fn add_three_backers(country: Str) {
+  for reward in ["Base game", "All in", "Retailer"] {
+    add_backer("{country} {reward}", country, reward)
+  }
+}
+
+fn refusal(grams: Int) -> Text {
+  "the carrier refuses parcels of {grams} g or more to its country"
+}
+
+test "a refusal of a heavy parcel leaves its country's lighter ones priced" {
+  with_demo(() => {
+    Peers.heaviest_taken["US"] = 10_000
+    add_three_backers("US")
+    first = run_command("")
+    expect first.exit_code == 1
+    expect parcels_of("US Base game") == ["single 2430 2430 11.50"]
+    expect parcels_of("US All in") == ["double 5960 5960 16.00"]
+    expect parcels_of("US Retailer").is_empty()
+    expect sheet("left-out.csv")[1..] == ["US Retailer,10.00,{refusal(11_550)}"]
+
+    questions = asked()
+    expect run_command("") == first and asked() == questions
+  })
+}
+
+test "a zone's price is no upper bound for a parcel that its country might refuse" {
+  with_demo(() => {
+    Peers.heaviest_taken["DE"] = 3000
+    for country in ["GB", "DE"] { add_three_backers(country) }
+    for limit in 0..=8 {
+      _ = run_command("--daily-limit {limit}")
+      expect parcels_of("DE All in").all(parcel => parcel.ends_with(" or more"))
+    }
+
+    expect parcels_of("GB Base game") == ["single 2430 2430 19.75"]
+    expect parcels_of("GB All in") == ["double 5960 5960 28.50"]
+    expect parcels_of("GB Retailer") == ["case 11550 11550 35.50", "single 2430 2430 19.75"]
+    expect parcels_of("DE Base game") == ["single 2430 2430 19.75"]
+    expect sheet("left-out.csv")[1..]
+      == ["DE All in,10.00,{refusal(5960)}", "DE Retailer,10.00,{refusal(5960)}"]
+  })
+}
+
+test "a country that takes nothing costs two questions" {
+  with_demo(() => {
+    Peers.heaviest_taken["UK"] = 0
+    add_three_backers("UK")
+    expect run_command(each("", "--find-edges")).exit_code == 1 and sheet("left-out.csv").size == 4
+    expect asked() == ["UK 11550", "UK 2430"]
+  })
+}
