@@ -645,6 +645,10 @@ fn parcels_of(pledge: Str) -> List<Text> {
   })
 }
 
+fn billable_grams(parcel: Str) -> Int {
+  parcel.words().get(2)?.to_int() else panic("that's not from parcels_of")
+}
+
 test "a game and an expansion don't go into a box that's too shallow for both" {
   with_demo(() => {
     add_backer("ann", "US", "Base game", [("expansion", 1)])
@@ -713,9 +717,7 @@ test "whatever the limit, an order is sent within it, unless one of its items ca
     Peers.terms.max_billable_grams = limit
     add_backer("ann", "US", "Print and play", extras)
     expect run_command("").exit_code == if can_be_sent { 0 } else { 1 }
-    for parcel in parcels_of("ann") {
-      expect parcel.words().get(2)?.to_int() is some(billable) and billable <= limit
-    }
+    expect parcels_of("ann").all(parcel => billable_grams(parcel) <= limit)
   })
 }
 
@@ -770,4 +772,60 @@ test "a country that takes nothing costs two questions" {
     expect run_command(each("", "--find-edges")).exit_code == 1 and sheet("left-out.csv").size == 4
     expect asked() == ["UK 11550", "UK 2430"]
   })
+}
+
+test "whatever each country's limit, just the pledges with a parcel over it are left out" (
+  kilos_taken: [FewKilos; 2],
+  backers: [(Bool, u8, u8); 6],
+  limit: FewQuestions,
+) {
+  with_demo(() => {
+    for at, country in ["DE", "GB"] { Peers.heaviest_taken[country] = 1000 * kilos_taken[at] }
+    for at, (is_german, games, coins) in backers {
+      extras: List<(Name, Quantity)> = [("game", games % 8), ("coins", 1 + coins % 4)]
+      add_backer("{at}", if is_german { "DE" } else { "GB" }, "Print and play", extras)
+    }
+
+    expect run_command("--daily-limit 0").exit_code == 0
+    weights = Peers.pledges.map(pledge => parcels_of(pledge.id).map(each => billable_grams(each)))
+
+    // Part of the way through, a refusal reaches just as far as its weight.
+    _ = run_command("--daily-limit {limit}")
+    for at in 0..backers.size { expect_heeded(Peers.pledges[at], weights[at]) }
+
+    _ = run_command("")
+    for at, pledge in copy Peers.pledges {
+      expect_heeded(pledge, weights[at])
+      country = pledge.country else ""
+      is_taken = weights[at].all(grams => takes(country, grams))
+      expect parcels_of(pledge.id).map(parcel => "{parcel.cut_last(' ').1 else ""}")
+        == if is_taken { weights[at].map(grams => "{demo.price(country, grams)}") } else { [] }
+    }
+  })
+}
+
+type FewKilos = Int where 0 <= it <= 12
+
+fn takes(country: Str, grams: Int) -> Bool {
+  if Peers.heaviest_taken.get(country) is some(most) { grams <= most } else { true }
+}
+
+// Checks the report on a pledge, whose parcels have these weights, against what the carrier has
+// said.
+fn expect_heeded(pledge: Pledge, weights: [Int]) {
+  country = pledge.country else ""
+  tried = Peers.questions.filter(each => each.country == country).map(each => each.grams)
+  lightest_refused = tried.filter(grams => not takes(country, grams)).min()
+  if lightest_refused is some(refused) and weights.any(grams => grams >= refused) {
+    expect sheet("left-out.csv").has("{pledge.id},11.00,{refusal(refused)}")
+    expect parcels_of(pledge.id).is_empty()
+    return
+  }
+
+  expect parcels_of(pledge.id).map(parcel => billable_grams(parcel)) == weights
+  if lightest_refused is none { return }
+  for parcel in parcels_of(pledge.id) {
+    is_safe = tried.any(grams => takes(country, grams) and grams >= billable_grams(parcel))
+    expect parcel.ends_with(" or more") == not is_safe
+  }
 }
