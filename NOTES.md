@@ -8,22 +8,23 @@ SPEC.md is a short brief, so these were decided without the owner.
 3. **What is the "expected" shortfall?** It's the cost less the shipping collected, and it's a range whenever a parcel's cost is. No figure is guessed from inside a range. One backer's surplus offsets another's shortfall.
 4. **What if a price does fall as weight rises?** The brief rules that out, so the zone's quotes can't be trusted. Its parcels get no price, and the report says why.
 5. **When does the carrier's day begin?** At midnight UTC. If it begins at another hour, one of its days can get up to twice `--daily-limit`.
-8. **Does the carrier have a lower weight limit for some countries?** It's taken not to. One `not_served` leaves out all of that country's pledges, even those that have a quote, and one weight that always fails holds up the rest of its country. The heaviest parcel is asked about first, so one large order is enough. The alternative is to give up only on that weight and heavier ones.
 9. **Is a page with no `next` the last one?** It's taken to be, as one with null is. A server that calls the field something else would have only its first page priced, with no error. Requiring the field would refuse servers that leave it off their last page.
 
 ## Settled questions
 6. **Should packing check that the items can be arranged?** Yes, by the rule of rows and layers in README.md. It may miss a clever arrangement, but never accepts an impossible one.
 7. **Should an order be split to suit the carrier?** Yes. Orders are packed within the current edition's `max_billable_grams`, and again if the edition changes. That limit only leaves a pledge out for an item that can't go even alone.
+8. **Does the carrier have a lower weight limit for some countries?** It may. A refusal covers that country, in that edition, at that billable weight and heavier, as README.md describes. Saved refusals are read the same way.
 
 ## Rules that must always hold
 1. A weight that wasn't quoted gets an exact price only when the quotes on both sides of it agree. Otherwise it gets a range, and the real price is in that range.
 2. Quotes from different rate editions are never combined.
 3. Every item that a backer ordered goes into exactly one box.
 4. Every parcel that's reported can really be packed, within its box's weight limit and the carrier's.
-5. The carrier is never asked more questions in a day than I allow, even after a crash or with two runs at once, and no question is spent on a price that's already known.
+5. The carrier is never asked more questions in a day than I allow, even after a crash or with two runs at once, and no question is spent on a price that's already known. A parcel that might be refused has no known price.
 6. Every pledge counts once in the shortfall, or else is listed with the reason why it can't be priced. That reason is true.
 7. Every payment for shipping is in the shortfall or in left-out.csv, once.
 8. A total's cost is the sum of its parcels' costs, and its range is no wider than theirs make it.
+9. No parcel is priced at or above a weight that the carrier refused for its country in that edition, and a refusal leaves out no pledge whose parcels are all lighter.
 
 ## Other rules
 - README.md's way of packing isn't always the cheapest. It leaves no slack, so give a box a smaller inside to allow for padding. It doesn't ask what holds an item up.
@@ -33,13 +34,16 @@ SPEC.md is a short brief, so these were decided without the owner.
 - An id, SKU or reward name that appears twice stops the run, since either record might be the right one. Two boxes may share a name, and a box's outside isn't checked against its inside.
 - A backer's country is two letters, in either case. A pledge with nothing to ship needs none.
 - If one of a pledge's parcels can't be priced, the whole pledge is left out of the shortfall, along with what it paid.
+- Once a refusal leaves a pledge out, its other parcels aren't asked about. So a reason's weight is the lightest that was asked about and refused, and the country's real limit may be lower.
+- If a country was also given a price above a weight that it refused, the refusal stands. That price still counts for its zone, and as a weight priced for that country.
+- bands.csv lists all of a zone's countries for each band, even one that refuses those weights.
 - A question counts toward the day's limit just before it's sent, whether or not it's answered. None is sent in a day's last minute, since it might arrive on the next. The run waits a minute instead.
 - A folder belongs to one carrier and one currency. Quotes from its earlier editions are kept, and used again only if the carrier goes back to that edition.
-- A question that fails is tried again after two seconds. Three failures in a row for a country put it aside until the next run, and ten in a row end the asking, as a 429 or a refused token does at once. From the fourth failure in a row until the next answer, each question's country is drawn at random, so that failing countries can't hold up the others in every run.
+- A question that fails is tried again after two seconds. Three failures in a row for a country, even at one weight, put all of it aside until the next run, and ten in a row end the asking, as a 429 or a refused token does at once. From the fourth failure in a row until the next answer, each question's country is drawn at random, so that failing countries can't hold up the others in every run.
 - If the day's questions run out while a country's last question has failed, the run exits with 3 and names that country. A failure that a later try makes good isn't reported.
 - If a quote is from another edition, the run starts on the edition that the carrier now announces. The third such change in one run stops it with no report.
 - If the carrier can't say which edition is current, there's no report, since the saved quotes might be stale.
-- `--find-edges` looks only between a zone's lightest and heaviest quotes, and only in zones that a parcel goes to.
+- `--find-edges` looks only between a zone's lightest and heaviest quotes, and only in zones that a parcel goes to. It doesn't ask a country that has a refusal about more than the heaviest weight priced for it.
 - A server's answer is refused if it has a quantity over 10,000, a side over 10 m, a weight under 1 g or over 1,000 tonnes, or an amount that's negative or over a billion. Those limits keep the arithmetic from overflowing.
 - A run stops if the carrier quotes in another currency than the campaign collected. Nothing is converted.
 - A second run in the same folder is refused while the first is going.

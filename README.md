@@ -52,6 +52,11 @@ A box holds some items if their weight with its own is within `max_grams`, the p
 
 Earlier rows and layers are never gone back to, so the rule can miss a clever arrangement.
 
+## When the carrier refuses a parcel
+A `not_served` covers that country, in that edition, at that billable weight and heavier. A pledge with such a parcel is left out whole, and isn't packed again. Its reason gives the lightest weight that was refused for its country.
+
+From then on, a parcel that's heavier than every weight priced for that country itself might be refused too. It has no upper bound, even if its zone's price is known, until a question settles it. Each country is first asked about its heaviest parcel. If that's refused, the lightest comes next, and then a binary search among the rest.
+
 ## What the servers have to offer
 Each gets its token as `Authorization: Bearer`. Money is a number with at most two decimal places.
 
@@ -74,10 +79,11 @@ A parcel's billable weight is its real weight or, if that's more, its outside vo
 These hold for every input. The proofs start at the records that were read from the servers, and end at the figures that are handed to the summary and the spreadsheets. They don't say that a run finishes. The prices assume that the carrier keeps to its own rule.
 
 **Prices**
-- A price is exact just when there's a quote of that price, zone and edition on each side of its weight, or at it. A range covers the prices that the zone's quotes leave possible, and no others.
+- A price is exact just when there's a quote of that price, zone and edition on each side of its weight, or at it. A range covers the prices that the zone's quotes leave possible, and no others. The one exception is a parcel that might be refused, which has the same lower bound and no upper one.
 - A report's prices come from all the saved quotes of the edition that the carrier announced last, and from no other edition's. A survey that gets a quote from another edition isn't reported.
 - Each quote is saved just as it was read, and is only forgotten with `--start-over`.
-- Two countries share prices only if the carrier names the same zone for both. A country goes without prices just when a quote refuses it, or its zone's quotes contradict each other.
+- Two countries share prices only if the carrier names the same zone for both. A parcel goes without a price just when its weight or a lighter one was refused for its own country, or its zone's quotes contradict each other.
+- No parcel is priced at or above a weight that was refused for its country, and a refusal leaves out no order whose parcels are all lighter. The weight that's recorded is the lightest that was refused.
 - Each band was quoted at its price at both ends. Keeping a contradicted zone's bands out of bands.csv is only tested.
 
 **Packing**
@@ -101,7 +107,7 @@ These hold for every input. The proofs start at the records that were read from 
 - Reading the servers' answers and their pages, writing the body of a question, and reading the saved file back.
 - Which figure goes into which cell of the summary and the spreadsheets, the order of the rows, the files' names and the exit codes.
 - Telling the day on which a question will arrive, and keeping its count through crashes and two runs at once.
-- How few questions it takes, whether `--find-edges` finds every edge, and what happens when questions fail.
+- How few questions it takes, to find the prices or a country's limit, whether `--find-edges` finds every edge, and what happens when questions fail.
 
 The tests run the whole command against fake servers that fail. test/campaign.py runs the built program on over 4,000 backers, and checks its parcels, totals and left-out payments against the orders and the demo carrier's hidden prices. test/large_orders.py limits how long very large orders take.
 

@@ -53,6 +53,7 @@ class World:
         rng = random.Random(1)
         self.pledges, self.extras, self.questions = [], [], []
         self.max_billable_grams = 30000
+        self.heaviest_taken = {}  # for a country that has a lower limit of its own
         for number in range(backers):
             tier = rng.choices(range(len(REWARDS)), [3, 45, 32, 18, 2])[0]
             country = "US" if rng.random() < 0.45 else rng.choice(list(ZONE_OF))
@@ -94,6 +95,8 @@ class World:
 
     def quote(self, country, billable_grams):
         self.questions.append((country, billable_grams))
+        if billable_grams > self.heaviest_taken.get(country, self.max_billable_grams):
+            return {"edition": "2027-01", "reason": "not_served"}
         return {"edition": "2027-01", "zone": ZONE_OF[country], "price": real_price(country, billable_grams)}
 
 
@@ -111,7 +114,7 @@ def serving(world):
 
         def reply(self, value):
             body = json.dumps(value).encode()
-            self.send_response(200)
+            self.send_response(422 if "reason" in value else 200)
             self.send_header("Content-Length", str(len(body)))
             self.end_headers()
             self.wfile.write(body)

@@ -9,24 +9,35 @@ import ./units { Grams }
 pub type Problem = unpacked(Snag) | no_country | no_price(NoPrice)
 
 // Whether the order really has this problem. One with nothing to ship has none.
-pub spec fn Problem.is_true_of(self, order: Order, known: RateTable) -> Bool {
+pub spec fn Problem.is_true_of(self, order: Order, terms: Terms, known: RateTable) -> Bool {
   if self is :unpacked(snag) { return order.contents == :unpacked(snag) }
   :packed(parcels) = order.contents else return false
-  not parcels.is_empty() and match self {
-    :no_country => order.country is none
-    :no_price(reason) => order.country is some(country) and known.obstacle(country) == reason
-    :unpacked(_) => false
+  any parcel in parcels {
+    match self {
+      :no_country => order.country is none
+      :no_price(reason) => order.country is some(country)
+        and Grams.of(parcel.billable_grams(terms.cubic_mm_per_gram)) is some(grams)
+        and known.obstacle(country, grams) == reason
+      :unpacked(_) => false
+    }
   }
 }
 
-// Whether it's packed, and addressed if it has anything to send.
-spec fn can_ship(order: Order) -> Bool {
-  order.contents is :packed(parcels) and (parcels.is_empty() or order.country is not none)
+// Whether it's packed and addressed, and the carrier has refused none of its parcels.
+spec fn can_ship(order: Order, terms: Terms, known: RateTable) -> Bool {
+  order.contents is :packed(parcels) and every parcel in parcels {
+    order.country is some(country)
+      and not rates.is_refused(
+        known.quotes,
+        country,
+        parcel.billable_grams(terms.cubic_mm_per_gram),
+      )
+  }
 }
 
 // Whether the answer to this question is the price of one of the order's parcels.
-pub spec fn is_needed_by(question: Question, order: Order, terms: Terms) -> Bool {
-  can_ship(order)
+pub spec fn is_needed_by(question: Question, order: Order, terms: Terms, known: RateTable) -> Bool {
+  can_ship(order, terms, known)
     and order.country == question.country
     and order.contents is :packed(parcels)
     and any parcel in parcels {
@@ -34,10 +45,10 @@ pub spec fn is_needed_by(question: Question, order: Order, terms: Terms) -> Bool
     }
 }
 
-pub data Shipment { parcel: Parcel, question: Question }
+data Shipment { parcel: read Parcel, question: Question }
 
-fn shipments(order: Order, terms: Terms) -> List<Shipment> fails Problem {
-  claim succeeds == can_ship(order)
+fn shipments(order: Order, terms: Terms, known: RateTable) -> List<Shipment> fails Problem {
+  claim succeeds == can_ship(order, terms, known)
 
   parcels = match order.contents {
     :packed(packed) => packed
@@ -46,18 +57,22 @@ fn shipments(order: Order, terms: Terms) -> List<Shipment> fails Problem {
 
   parcels.map(parcel => {
     country = order.country else fail Problem.no_country
-    grams = parcel.billable_grams(terms.cubic_mm_per_gram)
-    Shipment { parcel, question: Question { country, grams: Grams(grams) } }
+    grams = Grams(parcel.billable_grams(terms.cubic_mm_per_gram))
+    if known.obstacle(country, grams) is some(:not_served(lightest)) {
+      fail Problem.no_price(:not_served(lightest))
+    }
+
+    Shipment { parcel, question: Question { country, grams } }
   })
 }
 
 // Returns a question for each parcel. An order that can't be shipped has none, and `bill` says why.
-pub fn questions(all: [Order], terms: Terms) -> List<Question> {
+pub fn questions(all: [Order], terms: Terms, known: RateTable) -> List<Question> {
   claim every question: Question {
-    result.has(question) == any order in all { is_needed_by(question, order, terms) }
+    result.has(question) == any order in all { is_needed_by(question, order, terms, known) }
   }
 
-  all.flat_map(order => (shipments(order, terms) catch _ { [] }).map(each => each.question))
+  all.flat_map(order => (shipments(order, terms, known) catch _ { [] }).map(each => each.question))
 }
 
 pub data Charge { parcel: Parcel, question: Question, cost: Cost }
@@ -66,8 +81,8 @@ pub data Unpriced { order: Order, problem: Problem }
 pub data Billing { bills: List<Bill> = [], unpriced: List<Unpriced> = [] }
 
 fn charges(order: Order, terms: Terms, known: RateTable) -> List<Charge> fails Problem {
-  claim if fails problem { problem.is_true_of(order, known) }
-  claim if succeeds { can_ship(order) }
+  claim if fails problem { problem.is_true_of(order, terms, known) }
+  claim if succeeds { can_ship(order, terms, known) }
 
   // Each of the order's parcels is charged once.
   claim if succeeds {
@@ -87,7 +102,7 @@ fn charges(order: Order, terms: Terms, known: RateTable) -> List<Charge> fails P
     }
   }
 
-  shipments(order, terms).map(shipment => {
+  shipments(order, terms, known).map(shipment => {
     Shipment { parcel, question } = shipment
     cost = known.cost(question.country, question.grams) catch e { fail Problem.no_price(e) }
     Charge { parcel, question, cost }
@@ -115,8 +130,20 @@ pub fn bill(all: [Order], terms: Terms, known: RateTable) -> Billing {
     }
   }
 
+  // No parcel is priced at or above a weight that was refused for its country.
+  claim every each in result.bills {
+    every charge in each.charges {
+      not rates.is_refused(known.quotes, charge.question.country, charge.question.grams)
+    }
+  }
+
+  // A refusal leaves out no order whose parcels are all lighter.
+  claim every each in result.unpriced {
+    if each.problem is :no_price(:not_served(_)) { not can_ship(each.order, terms, known) }
+  }
+
   // An order is only left out for a problem that it really has.
-  claim every each in result.unpriced { each.problem.is_true_of(each.order, known) }
+  claim every each in result.unpriced { each.problem.is_true_of(each.order, terms, known) }
 
   // What it paid goes with it.
   claim result.bills.sum(each => each.order.collected)

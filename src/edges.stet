@@ -14,8 +14,8 @@ spec fn Step.is_in(self, steps: Ladder) -> Bool {
   }
 }
 
-fn widest_step(steps: Ladder) -> Step? {
-  claim if result is some(step) { step.is_in(steps) }
+fn open_steps(steps: Ladder) -> List<Step> {
+  claim every step in result { step.is_in(steps) }
 
   var open = List<Step>()
   for at in 1..steps.rungs.size {
@@ -25,7 +25,7 @@ fn widest_step(steps: Ladder) -> Step? {
     }
   }
 
-  open.max_by(step => step.heavier - step.lighter)
+  open
 }
 
 // Bands usually end at a round weight, so this tries the roundest, and then the gram after it. That
@@ -49,10 +49,15 @@ data Candidate { question: Question, width: Int }
 fn candidate(known: RateTable, country: Country) -> Candidate? {
   claim if result is some(found) { known.is_open(found.question) }
 
-  if known.obstacle(country) is not none { return none }
   zone = try known.zones.get(country)
   steps = known.ladders.get(zone) else panic("a zone gets its ladder with its first quote")
-  step = try widest_step(steps)
+
+  // A step that may be over this country's limit is left to the zone's other countries.
+  within_limit = open_steps(steps).filter(step => {
+    known.obstacle(country, step.probe()) is none and not known.might_refuse(country, step.probe())
+  })
+
+  step = try within_limit.max_by(each => each.heavier - each.lighter)
   Candidate {
     question: Question { country, grams: step.probe() },
     width: step.heavier - step.lighter,

@@ -32,3 +32,16 @@ test "a zone whose quotes contradict each other isn't asked about" {
   quotes = [quote([500], 100), quote([500], 900), quote([], 2000)]
   expect next_question(RateTable("spring", quotes), ["DE"]) is none
 }
+
+test "a step that may be over one country's limit is asked about for another" {
+  quotes = [
+    quote([500], 100),
+    quote([500], 900),
+    Quote { ..quote([], 5000), price: none },
+    Quote { ..quote([500, 3000], 9000), country: "FR" },
+  ]
+  known = RateTable("spring", quotes)
+  expect next_question(known, ["DE"]) == Question { country: "DE", grams: 500 }
+  expect next_question(known, each(["DE", "FR"], ["FR", "DE"]))
+    == Question { country: "FR", grams: 4000 }
+}

@@ -6,7 +6,7 @@ pub data Rung { grams: Grams, price: Amount }
 
 pub type Cost =
   | exact(Amount)
-  | range(low: Amount, high: Amount?)  // There's no `high` until something heavier is quoted.
+  | range(low: Amount, high: Amount?)  // There's no `high` while nothing bounds the price.
 
 pub const unknown_cost: Cost = :range(low: 0, high: none)
 
@@ -100,6 +100,11 @@ pub fn Ladder.cost(self, grams: Grams) -> Cost {
 
   // Whatever the carrier really charges is in the answer, and nothing that the quotes rule out is.
   claim every price: Amount { result.allows(price) == @is_possible(grams, price) }
+  claim every price: Amount {
+    (result.low() <= price) == every rung in @rungs {
+      if rung.grams <= grams { rung.price <= price }
+    }
+  }
 
   at = @position(grams)
   low: Amount = if at > 0 { @rungs[at - 1].price } else { 0 }

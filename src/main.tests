@@ -104,6 +104,15 @@ test "a country that always fails doesn't hold up the others" {
   })
 }
 
+test "a country that was put aside stays so after another's refusal" {
+  with_servers(() => {
+    Peers.broken_countries = ["FR"]
+    Peers.heaviest_taken["US"] = 0
+    expect run_command("").exit_code == 3
+    expect asked() == ["DE 4400", "FR 4400", "FR 4400", "FR 4400", "US 4301", "DE 350"]
+  })
+}
+
 // The carrier responds with 500 to every question about these backers' countries.
 fn add_backers_in_broken(countries: [Str], backers_each: Int) {
   for country in countries {
@@ -278,7 +287,19 @@ test "a file that an earlier release saved is read" {
     run = run_command("--daily-limit 3")
     expect asked().is_empty()
       and row(run, "Total") == "Total 4 3 52.00 43.00 to 57.00 -9.00 to 5.00"
-    expect row(run, "bob") == "bob 20.00 the carrier doesn't ship to its country"
+    expect row(run, "bob") == "bob 20.00 {refusal(4400)}"
+  })
+}
+
+test "a refusal that an earlier release saved only covers its weight and heavier" {
+  saved = """
+    \{"carrier":"Swift Post","currency":"USD","asked":\{\},"quotes":[
+    \{"edition":"spring","country":"DE","grams":4400\}]\}
+    """
+  with_servers(() => {
+    write_file("shipping/quotes.json", saved)
+    expect run_command("").exit_code == 1 and parcels_of("ed") == ["small 350 350 6.00"]
+    expect sheet("left-out.csv")[1..] == ["ann,12.00,{refusal(4400)}"]
   })
 }
 
@@ -461,7 +482,7 @@ test "what can't be priced is listed, and kept out of the totals" {
     Peers.extras.push(Extra { id: "3", pledge: "gus", sku: "dice", quantity: 1 })
     run = run_command("")
     expect run.exit_code == 1 and row(run, "Total") == "Total 5 5 72.00 77.00 5.00"
-    expect row(run, "flo") == "flo 9.00 the carrier doesn't ship to its country"
+    expect row(run, "flo") == "flo 9.00 {refusal(4301)}"
     expect row(run, "gus") == "gus 0.00 there's no such pledge, but the extra 3 is for it"
   })
 }

@@ -2,41 +2,59 @@
 // doubt.
 import ./ladder { Cost }
 import ./rates { Question, RateTable, Zone }
+import ./units { Country }
 
-// The weights between two neighboring quotes of a zone, or beyond its last or its first. A country
-// that hasn't been placed in a zone is one gap by itself.
-data Gap { zone: Zone, lighter_quotes: Size, cost: Cost }
+// A run of weights that one question can tell us about.
+type Gap =
+  // Between two neighboring quotes of a zone, or beyond its last or its first. A country that
+  // hasn't been placed in a zone is one gap by itself.
+  | prices(zone: Zone, lighter_quotes: Size, cost: Cost)
+  // Between the heaviest that was priced for a country, if any was, and the lightest that it
+  // refused.
+  | limit(country: Country, has_price: Bool)
 
 fn gap_of(known: RateTable, parcel: Question) -> Gap {
-  zone: Zone = known.zones.get(parcel.country) else :alone(parcel.country)
-  Gap {
-    zone,
-    lighter_quotes: if known.ladders.get(zone) is some(steps) {
-      steps.position(parcel.grams)
-    } else {
-      0
-    },
-    cost: known.cost(parcel.country, parcel.grams) catch _ {
-      panic("an open question has a range")
-    },
+  Question { country, grams } = parcel
+  if known.might_refuse(country, grams) {
+    return :limit(country, known.heaviest_priced.has(country))
   }
+
+  zone: Zone = known.zones.get(country) else :alone(country)
+  lighter_quotes: Size = if known.ladders.get(zone) is some(steps) {
+    steps.position(grams)
+  } else {
+    0
+  }
+
+  cost = known.cost(country, grams) catch _ { panic("an open question has a range") }
+  :prices(zone, lighter_quotes, cost)
 }
 
 // Parcels that could cost anything come first, and then the most cents in doubt.
 fn Gap.urgency(self, parcels: Size) -> (Bool, i128) {
-  high = @cost.high() else return (true, parcels)
-  (false, i128((high - @cost.low()).units) * parcels)
+  :prices(_, _, :range(low, some(high))) = self else return (true, parcels)
+  (false, i128((high - low).units) * parcels)
 }
 
 fn Gap.best_question(self, parcels: [Question]) -> Question {
   require not parcels.is_empty()
   claim parcels.has(result)
 
-  // One quote at an open end bounds every parcel in the gap. Elsewhere, asking about the middle
-  // parcel settles half of them if its price matches a neighbor's.
-  by_weight = parcels.sorted_by(parcel => parcel.grams)
-  if @cost.high() is none { return by_weight[by_weight.size - 1] }
-  if @lighter_quotes == 0 { return by_weight[0] }
+  var by_weight = parcels.sorted_by(parcel => parcel.grams)
+  match self {
+    // One quote at an open end bounds every parcel in the gap. Elsewhere, asking about the middle
+    // parcel settles half of them if its price matches a neighbor's.
+    :prices(_, lighter_quotes, cost) => {
+      if cost.high() is none { return by_weight[by_weight.size - 1] }
+      if lighter_quotes == 0 { return by_weight[0] }
+    }
+    // If the lightest is refused too, they all are. Otherwise each answer settles half the weights.
+    :limit(_, has_price) => {
+      if not has_price { return by_weight[0] }
+      by_weight.dedup()
+    }
+  }
+
   by_weight[by_weight.size / 2]
 }
 

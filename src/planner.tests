@@ -3,7 +3,7 @@ import ./rates { Quote }
 import ./units { Amount, Country, Grams, Name }
 
 // A carrier with two zones. `edges` has the last gram of each band.
-data Tariff { edges: List<Int>, lowest_cents: Int = 500 }
+data Tariff { edges: List<Int>, lowest_cents: Int = 500, heaviest_taken: Int = 1_000_000 }
 
 fn zone_of(country: Country) -> Name {
   if country < "M" { "near" } else { "far" }
@@ -20,7 +20,7 @@ fn Tariff.quote(self, question: Question) -> Quote {
     country: question.country,
     grams: question.grams,
     zone: zone_of(question.country),
-    price: @price(question),
+    price: if question.grams > @heaviest_taken { none } else { @price(question) },
   }
 }
 
@@ -103,4 +103,30 @@ test "4,000 parcels of any weight, in two zones of 12 bands, take under 250 ques
   })
 
   expect next_question(tariff.survey(parcels, 249), parcels) is none
+}
+
+test "a country's limit takes the two ends and a binary search, however the parcels bunch up" (
+  picks: List<(u8, u8)>,
+  heaviest_taken: u8,
+) {
+  parcels = picks.flat_map(((grams, repeats)) => {
+    List.filled(1 + repeats % 32, Question { country: "DE", grams: Int(grams) + 1 })
+  })
+
+  var between = Set.of(parcels).size - 2, questions = 2
+  while between > 0 {
+    between /= 2
+    questions += 1
+  }
+
+  if parcels.all(parcel => parcel.grams > heaviest_taken) { questions = 2 }
+  tariff = Tariff { edges: [], heaviest_taken }
+  known = tariff.survey(parcels, questions)
+  for parcel in parcels {
+    if parcel.grams > heaviest_taken {
+      expect known.cost("DE", parcel.grams) fails :not_served(_)
+    } else {
+      expect known.cost("DE", parcel.grams) == :exact(5.00)
+    }
+  }
 }

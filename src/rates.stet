@@ -17,7 +17,7 @@ pub type Divisor = Int where it >= 1
 
 pub data Question { country: Country, grams: Grams }
 
-// The carrier's answer to a question. It has no price if the carrier doesn't ship to the country.
+// The carrier's answer to a question. It has no price if the carrier refuses such a parcel.
 pub data Quote { edition: Name, country: Country, grams: Grams, zone: Name?, price: Amount? }
 pub Quote is Json
 
@@ -42,7 +42,8 @@ pub type RateTable {
   pub readonly quotes: List<Quote> = [],
   pub readonly zones: Map<Country, Zone> = Map(),
   pub readonly ladders: Map<Zone, Ladder> = Map(),
-  pub readonly unserved: Set<Country> = Set(),
+  pub readonly lightest_refused: Map<Country, Grams> = Map(),
+  pub readonly heaviest_priced: Map<Country, Grams> = Map(),
   pub readonly disputes: Map<Zone, Dispute> = Map(),
 }
   // Editions are never combined: every price and every country's zone is from a quote of this one.
@@ -62,8 +63,22 @@ pub type RateTable {
   // No quote is ignored, unless its zone is disputed.
   claim every quote in @quotes { is_heeded(quote, @zones, @ladders, @disputes) }
 
-  // No country is given up on, and no zone disputed, without quotes that show why.
-  claim every country: Country { @unserved.has(country) == is_refused(@quotes, country) }
+  // Each country's two weights come from its own quotes, and all of those are within them.
+  claim every country, grams in @lightest_refused { is_refused_at(@quotes, country, grams) }
+  claim every country, grams in @heaviest_priced {
+    any quote in @quotes {
+      quote.country == country and quote.grams == grams and quote.price is not none
+    }
+  }
+  claim every quote in @quotes {
+    if quote.price is none {
+      @lightest_refused.get(quote.country) is some(grams) and grams <= quote.grams
+    } else {
+      @heaviest_priced.get(quote.country) is some(grams) and grams >= quote.grams
+    }
+  }
+
+  // No zone is disputed without quotes that show why.
   claim every zone, _ in @disputes { is_contradicted(@quotes, zone) }
 
 spec fn is_heeded(
@@ -79,8 +94,17 @@ spec fn is_heeded(
     or (ladders.get(zone) is some(steps) and steps.rungs.has(Rung { grams: quote.grams, price }))
 }
 
-spec fn is_refused(quotes: [Quote], country: Country) -> Bool {
-  any quote in quotes { quote.country == country and quote.price is none }
+spec fn is_refused_at(quotes: [Quote], country: Country, grams: Int) -> Bool {
+  any quote in quotes {
+    quote.country == country and quote.grams == grams and quote.price is none
+  }
+}
+
+// A refusal covers its own country, at its weight and heavier, whatever else was quoted.
+pub spec fn is_refused(quotes: [Quote], country: Country, grams: Int) -> Bool {
+  any quote in quotes {
+    quote.country == country and quote.grams <= grams and quote.price is none
+  }
 }
 
 spec fn is_contradicted(quotes: [Quote], zone: Zone) -> Bool {
@@ -127,9 +151,13 @@ pub fn RateTable.learn(edit self, quote: Quote) {
   if quote.edition != @edition { return }
   @quotes.push(quote)
   price = quote.price else {
-    @unserved.add(quote.country)
+    edit lightest = @lightest_refused.get_or_insert(quote.country, quote.grams)
+    lightest = min(lightest, quote.grams)
     return
   }
+
+  edit heaviest = @heaviest_priced.get_or_insert(quote.country, quote.grams)
+  heaviest = max(heaviest, quote.grams)
 
   zone = quote.its_zone()
   if @zones.get(quote.country) is some(earlier) and earlier != zone {
@@ -145,12 +173,16 @@ pub fn RateTable.learn(edit self, quote: Quote) {
   }
 }
 
-// Why no question can give a price for a country.
-pub type NoPrice = not_served | disputed
+// Why no question can give a price for a parcel.
+pub type NoPrice = not_served(lightest_refused: Grams) | disputed
 
-pub fn RateTable.obstacle(self, country: Country) -> NoPrice? {
-  claim (result == :not_served) == is_refused(@quotes, country)
-  claim if not is_refused(@quotes, country) {
+pub fn RateTable.obstacle(self, country: Country, grams: Grams) -> NoPrice? {
+  claim (result is some(:not_served(_))) == is_refused(@quotes, country, grams)
+  claim if result is some(:not_served(lightest)) {
+    is_refused_at(@quotes, country, lightest) and not is_refused(@quotes, country, lightest - 1)
+  }
+
+  claim if not is_refused(@quotes, country, grams) {
     (result == :disputed) == any quote in @quotes {
       quote.country == country
         and quote.price is not none
@@ -158,13 +190,43 @@ pub fn RateTable.obstacle(self, country: Country) -> NoPrice? {
     }
   }
 
-  if @unserved.has(country) { return :not_served }
+  if @lightest_refused.get(country) is some(lightest) and lightest <= grams {
+    return :not_served(lightest)
+  }
+
   if @zones.get(country) is some(zone) and @disputes.has(zone) { :disputed } else { none }
 }
 
+// Whether the country has a limit of its own, which this weight isn't known to be within.
+pub fn RateTable.might_refuse(self, country: Country, grams: Grams) -> Bool {
+  claim result
+    == ((any quote in @quotes { quote.country == country and quote.price is none })
+      and every quote in @quotes {
+        if quote.country == country and quote.price is not none { quote.grams < grams }
+      })
+
+  if not @lightest_refused.has(country) { return false }
+  heaviest = @heaviest_priced.get(country) else return true
+  grams > heaviest
+}
+
 pub fn RateTable.cost(self, country: Country, grams: Grams) -> Cost fails NoPrice {
-  claim fails == (@obstacle(country) is not none)
-  claim if fails reason { @obstacle(country) == reason }
+  claim fails == (@obstacle(country, grams) is not none)
+  claim if fails reason { @obstacle(country, grams) == reason }
+
+  // A parcel that might be refused has no upper bound, and keeps its lower one.
+  claim if succeeds and @might_refuse(country, grams) {
+    result is :range(low, none)
+      and if @zones.get(country) is some(zone) {
+        every price: Amount {
+          (low <= price) == every quote in @quotes {
+            if quote.grams <= grams and quote.its_zone() == zone and quote.price is some(quoted) {
+              quoted <= price
+            }
+          }
+        }
+      }
+  }
 
   // An exact price has a quote of this edition and this zone on each side, or at this very weight.
   claim if succeeds and result is :exact(price) {
@@ -177,8 +239,8 @@ pub fn RateTable.cost(self, country: Country, grams: Grams) -> Cost fails NoPric
       })
   }
 
-  // And it's exact whenever there are two such quotes.
-  claim if succeeds and @zones.get(country) is some(zone) {
+  // Any other parcel's is exact whenever there are two such quotes.
+  claim if succeeds and not @might_refuse(country, grams) and @zones.get(country) is some(zone) {
     every lighter in @quotes {
       every heavier in @quotes {
         if lighter.price is some(price)
@@ -191,28 +253,30 @@ pub fn RateTable.cost(self, country: Country, grams: Grams) -> Cost fails NoPric
     }
   }
 
-  // The answer covers just the prices that this edition's quotes for the zone leave possible.
-  claim if succeeds and @zones.get(country) is some(zone) {
+  // Its answer covers just the prices that this edition's quotes for the zone leave possible.
+  claim if succeeds and not @might_refuse(country, grams) and @zones.get(country) is some(zone) {
     every price: Amount {
       result.allows(price) == every quote in @quotes { permits(quote, zone, grams, price) }
     }
   }
 
-  // Only a country that has no quote yet could cost anything.
+  // Only a country that has no price yet could cost anything.
   claim if succeeds and not @zones.has(country) {
-    result == :range(0, none) and every quote in @quotes { quote.country != country }
+    result == :range(0, none)
+      and every quote in @quotes { quote.country != country or quote.price is none }
   }
 
-  if @obstacle(country) is some(reason) { fail reason }
+  if @obstacle(country, grams) is some(reason) { fail reason }
   zone = @zones.get(country) else return ladder.unknown_cost
   steps = @ladders.get(zone) else panic("a zone gets its ladder with its first quote")
-  steps.cost(grams)
+  in_zone = steps.cost(grams)
+  if @might_refuse(country, grams) { :range(in_zone.low(), none) } else { in_zone }
 }
 
 // Whether the answer to this question would tell us something new.
 pub fn RateTable.is_open(self, question: Question) -> Bool {
   claim result
-    == (@obstacle(question.country) is none
+    == (@obstacle(question.country, question.grams) is none
       and @cost(question.country, question.grams) is :range(_, _))
 
   cost = @cost(question.country, question.grams) catch _ { return false }

@@ -28,8 +28,31 @@ test "equal prices from two editions don't make the weights between them exact" 
   expect RateTable("fall", quotes).cost("DE", 700) == :range(0, 6.00)
 }
 
-test "a country that the carrier refuses has no price" {
-  expect RateTable("spring", [quote("AQ", none, 500, none)]).cost("AQ", 100) fails :not_served
+test "a refusal covers its own country and edition, from its weight up, whatever else was quoted" {
+  rates = RateTable("spring", [
+    quote("DE", none, 700, none),
+    quote("DE", "EU", 900, 6.00),
+    quote("DE", none, 500, none),
+    quote("DE", none, 600, none),
+    quote("FR", "EU", 100, 6.00),
+    Quote { ..quote("FR", none, 200, none), edition: "fall" },
+  ])
+  expect rates.cost("DE", each(500, 900, 901)) fails :not_served(500)
+  expect rates.cost("DE", 499) == :exact(6.00)
+  expect rates.cost("FR", 900) == :exact(6.00)
+}
+
+test "after a refusal, only the country's own prices give its parcels an upper bound" {
+  var rates = RateTable("spring", [
+    quote("FR", "EU", 100, 6.00),
+    quote("FR", "EU", 900, 6.00),
+    quote("DE", none, 800, none),
+  ])
+  expect rates.cost("DE", 300) == ladder.unknown_cost
+
+  rates.learn(quote("DE", "EU", 300, 6.00))
+  expect rates.cost("DE", each(200, 300)) == :exact(6.00)
+  expect rates.cost("DE", each(301, 799)) == :range(6.00, none)
 }
 
 test "a price that falls spoils its own zone only" {

@@ -89,7 +89,7 @@ pub fn run(server: Carrier, edit log: Journal, terms: Terms, all: [Order], goal:
   // It only says that it's finished when no parcel is left with a range.
   claim if succeeds and result.ending is :settled {
     every question: Question {
-      if any order in all { billing.is_needed_by(question, order, terms) } {
+      if any order in all { billing.is_needed_by(question, order, terms, result.known) } {
         not result.known.is_open(question)
       }
     }
@@ -106,7 +106,7 @@ pub fn run(server: Carrier, edit log: Journal, terms: Terms, all: [Order], goal:
   }
 
   var known = RateTable(terms.edition, log.history.quotes)
-  ending = ask_about(server, edit log, edit known, billing.questions(all, terms), goal)
+  ending = ask_about(server, edit log, edit known, terms, all, goal)
   Survey { terms, known, ending }
 }
 
@@ -146,20 +146,32 @@ fn ask_about(
   server: Carrier,
   edit log: Journal,
   edit known: RateTable,
-  take parcels: List<Question>,
+  terms: Terms,
+  all: [Order],
   goal: Goal,
 ) -> Ending {
   proved require is_up_to_date(known, log)
   claim if succeeds { is_up_to_date(known, log) }
   claim if succeeds and result is :settled {
-    every parcel in old parcels { not known.is_open(parcel) }
+    every question: Question {
+      if any order in all { billing.is_needed_by(question, order, terms, known) } {
+        not known.is_open(question)
+      }
+    }
   }
 
+  var parcels = billing.questions(all, terms, known), put_aside = List<Country>()
   var failures = Map<Country, Failures>(), failures_in_a_row = 0
   var ending = Ending.settled
   loop {
     invariant is_up_to_date(known, log)
-    invariant if ending is :settled { parcels == old parcels }
+    invariant if ending is :settled {
+      put_aside.is_empty() and every question: Question {
+        if any order in all { billing.is_needed_by(question, order, terms, known) } {
+          parcels.has(question)
+        }
+      }
+    }
 
     var question = next_question(known, parcels, goal) else return ending
     if failures_in_a_row > max_failures_for_a_country {
@@ -184,6 +196,7 @@ fn ask_about(
       count = (failures.get(question.country)?.count else 0) + 1
       failures[question.country] = Failures { count, reason }
       if count == max_failures_for_a_country {
+        put_aside.push(question.country)
         parcels.retain(parcel => parcel.country != question.country)
         ending = :carrier_failed("for {question.country}, {reason}")
       }
@@ -195,6 +208,13 @@ fn ask_about(
     quote = answer else return unless_failed(:reached_daily_limit, failures)
     if quote.edition != known.edition { return :new_edition }
     known.learn(quote)
+
+    // A refused parcel takes its whole order with it, so the others needn't be asked about.
+    if quote.price is none {
+      parcels =
+        billing.questions(all, terms, known).filter(parcel => not put_aside.has(parcel.country))
+    }
+
     _ = failures.swap_remove(question.country)
     failures_in_a_row = 0
   }

@@ -71,7 +71,8 @@ fn reason(unpriced: Unpriced) -> Text {
     :unpacked(:over_limit(sku, grams)) =>
       "the item {sku} is over the carrier's limit of {grams} g in any box that holds it"
     :no_country => "it has no two-letter country code"
-    :no_price(:not_served) => "the carrier doesn't ship to its country"
+    :no_price(:not_served(grams)) =>
+      "the carrier refuses parcels of {grams} g or more to its country"
     :no_price(:disputed) => "the quotes for its zone contradict each other"
   }
 }

@@ -184,6 +184,14 @@ with demo.serving(world) as environment:
 parcels, _ = run_afresh(demo.World())
 assert sum(Decimal(parcel["cost_high"]) for parcel in parcels) <= 101_000, "small things should go side by side"
 
+heavy = [parcel for parcel in parcels if parcel["country"] == "US" and int(parcel["billable_grams"]) > 10_000]
+lightest = min(int(parcel["billable_grams"]) for parcel in heavy)
+world = demo.World()
+world.heaviest_taken["US"] = 10_000
+_, left_out = run_afresh(world, exit_code=1)
+assert {row["pledge"] for row in left_out} == {parcel["pledge"] for parcel in heavy}
+assert all(f" {lightest} g " in row["reason"] for row in left_out)
+
 world = demo.World()
 world.max_billable_grams = 8000
 parcels, _ = run_afresh(world)
