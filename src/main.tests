@@ -59,6 +59,28 @@ test "pages that never end are refused" {
   })
 }
 
+fn reports() -> List<List<Text>> {
+  ["parcels.csv", "shortfall.csv", "bands.csv", "left-out.csv"].map(name => sheet(name))
+}
+
+test "a page with no `next` isn't taken for the last" {
+  (list, body) = each(
+    (
+      "pledges",
+      `{"items":[{"id":"ann","reward":"Base","country":"DE","shipping_paid":1}],"next_cursor":"1"}`,
+    ),
+    ("extras", `{"items":[]}`),
+  )
+  with_servers(() => {
+    expect run_command("--daily-limit 1").exit_code == 0
+    earlier = reports()
+
+    set_peer_behavior("pledges", Behavior { path: "/{list}", body })
+    expect_failure(run_command(""), 3, "a page of {list} has no `next`")
+    expect asked() == every_question[..1] and reports() == earlier
+  })
+}
+
 test "a number that's out of range is refused where it comes in" {
   with_servers(() => {
     body = `{"items":[{"id":"1","pledge":"ann","sku":"dice","quantity":-1}]}`
