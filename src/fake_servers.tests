@@ -21,6 +21,7 @@ pub shared type Servers {
     Extra { id: "1", pledge: "ann", sku: "game", quantity: 1, shipping_paid: 2.00 },
     Extra { id: "2", pledge: "ed", sku: "dice", quantity: 3, shipping_paid: 5.00 },
   ],
+  pub odd_page: OddPage? = none,
   pub terms: Terms = samples.terms,
   pub next_terms: Terms? = none,  // They take effect at the third question.
   pub daily_quota: Int = 300,
@@ -30,6 +31,9 @@ pub shared type Servers {
   pub has_demo_prices: Bool = false,
   pub questions: List<Asked> = [],
 }
+
+// One page has another field in place of `next`. The first is number 0.
+pub data OddPage { list: Text, number: Int, field: Text }
 
 pub data Asked { day: time.Date, country: Text, grams: Int }
 
@@ -78,8 +82,8 @@ pub Servers is Peers {
 
     match request.route {
       ["GET", "catalog"] => FakeResponse { body: json.encode(@catalog) }
-      ["GET", "pledges"] => page(@pledges, request)
-      ["GET", "extras"] => page(@extras, request)
+      ["GET", "pledges"] => page(@pledges, request, @odd_page)
+      ["GET", "extras"] => page(@extras, request, @odd_page)
       ["GET", "rates"] => FakeResponse { body: json.encode(@terms) }
       ["POST", "quotes"] => @quote(Asked {
         day: time.date(request.at),
@@ -94,11 +98,16 @@ pub Servers is Peers {
 const page_size = 3
 
 // The cursor has characters that have to be escaped in a URL.
-fn page<T: Json>(records: [T], request: PeerRequest) -> FakeResponse {
+fn page<T: Json>(records: [T], request: PeerRequest, odd_page: OddPage?) -> FakeResponse {
   cursor = request.query.get("cursor") else "&=0"
   start = cursor.trim_prefix("&=").to_int() else panic("that's not a cursor of this server's")
   end = min(start + page_size, records.size)
   items = records[start..end].map(record => json.encode(record)).join(",")
   next = if end < records.size { "\"&={end}\"" } else { "null" }
-  FakeResponse { body: "\{\"items\":[{items}],\"next\":{next}\}" }
+  field: Str = match odd_page {
+    some(odd) if odd.list == request.route[1] and odd.number == start / page_size => odd.field
+    else => "next"
+  }
+
+  FakeResponse { body: "\{\"items\":[{items}],\"{field}\":{next}\}" }
 }

@@ -7,9 +7,10 @@ import server/scenarios {
   wait, write_file,
 }
 import ./demo
-import ./fake_servers { Servers }
+import ./fake_servers { OddPage, Servers }
 import ./orders { Extra, Pledge }
 import ./packing { Quantity }
+import ./units { Money }
 
 with scenarios
 with Peers = Servers {}
@@ -78,6 +79,31 @@ test "a page with no `next` isn't taken for the last" {
     set_peer_behavior("pledges", Behavior { path: "/{list}", body })
     expect_failure(run_command(""), 3, "a page of {list} has no `next`")
     expect asked() == every_question[..1] and reports() == earlier
+  })
+}
+
+type FewRecords = Int where 0 <= it <= 9
+
+test "whichever page has no `next`, a report has every payment or there's no report" (
+  backers: FewRecords,
+  is_of_extras: Bool,
+  number: u8,
+  spelling: u8,
+) {
+  with_demo(() => {
+    for n in 0..backers { add_backer("{n}", "US", "Base game", [("dice", 1)]) }
+    list = if is_of_extras { "extras" } else { "pledges" }
+    field = ["next", "next_cursor", "Next", "nextPage"][spelling % 4]
+    Peers.odd_page = OddPage { list, number: number % max(1, backers.ceil_div(3)), field }
+    run = run_command("")
+    if field == "next" {
+      expect run.exit_code == 0
+      expect row(run, "Total")
+        .starts_with("Total {backers} {backers} {Money.units(1050 * backers)} ")
+    } else {
+      expect_failure(run, 3, "a page of {list} has no `next`")
+      expect asked().is_empty() and read_file("shipping/parcels.csv") is none
+    }
   })
 }
 
