@@ -8,12 +8,12 @@ SPEC.md is a short brief, so these were decided without the owner.
 3. **What is the "expected" shortfall?** It's the cost less the shipping collected, and it's a range whenever a parcel's cost is. No figure is guessed from inside a range. One backer's surplus offsets another's shortfall.
 4. **What if a price does fall as weight rises?** The brief rules that out, so the zone's quotes can't be trusted. Its parcels get no price, and the report says why.
 5. **When does the carrier's day begin?** At midnight UTC. If it begins at another hour, one of its days can get up to twice `--daily-limit`.
-9. **Is a page with no `next` the last one?** It's taken to be, as one with null is. A server that calls the field something else would have only its first page priced, with no error. Requiring the field would refuse servers that leave it off their last page.
 
 ## Settled questions
 6. **Should packing check that the items can be arranged?** Yes, by the rule of rows and layers in README.md. It may miss a clever arrangement, but never accepts an impossible one.
 7. **Should an order be split to suit the carrier?** Yes. Orders are packed within the current edition's `max_billable_grams`, and again if the edition changes. That limit only leaves a pledge out for an item that can't go even alone.
 8. **Does the carrier have a lower weight limit for some countries?** It may. A refusal covers that country, in that edition, at that billable weight and heavier, as README.md describes. Saved refusals are read the same way.
+9. **Is a page with no `next` the last one?** No, only one whose `next` is null. Without the field, the run exits with 3, asks no question and writes no report.
 
 ## Rules that must always hold
 1. A weight that wasn't quoted gets an exact price only when the quotes on both sides of it agree. Otherwise it gets a range, and the real price is in that range.

@@ -66,7 +66,7 @@ Each gets its token as `Authorization: Bearer`. Money is a number with at most t
 | `GET /pledges` | `{items: [{id, reward, country, shipping_paid}], next}` |
 | `GET /extras` | `{items: [{id, pledge, sku, quantity, shipping_paid}], next}` |
 
-Ids are strings. Unless `next` is null, the next page is at `?cursor=NEXT`.
+Ids are strings. Every page must have `next`. It's null on the last, and otherwise the next page is at `?cursor=NEXT`.
 
 | Carrier | Responds with |
 |-|-|

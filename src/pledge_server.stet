@@ -12,18 +12,19 @@ pub fn configured() -> PledgeServer {
   PledgeServer { api: web.Client { ..api, timeout: 30s, retry } }
 }
 
-// The last page has no `next`.
-data Page<T> { items: List<T>, next: Text? }
+// `next` is null on the last page. The outer optional tells that from a `next` that's missing.
+data Page<T> { items: List<T>, next: Text?? }
 
 Page<T: Json> is Json
 
-fn PledgeServer.every_page<T: Json + Owned>(self, list: Str) -> List<T> {
+fn PledgeServer.every_page<T: Json + Owned>(self, list: Literal) -> List<T> {
   var page = @api.get_json<Page<T>>("/{list}")
   var records = List<T>(), cursors = Set<Text>()
   loop {
     Page { items, next } = take page
     records.append(items)
-    cursor = next else return records
+    link = next else fail error.new(502, "a page of {list} has no `next`")
+    cursor = link else return records
     if cursors.has(cursor) { fail error.new(502, "the pages go around in a circle") }
     cursors.add(cursor)
     page = @api.get_json<Page<T>>("/{list}?cursor={cursor}")
