@@ -1,15 +1,16 @@
 # Notes
 
 ## Open questions
-SPEC.md is a short brief, so these were decided without the owner.
+Should a country be asked about its heaviest parcel even when its zone already gives that price? It isn't, since rule 5 forbids it until the country has a refusal. A country is normally first asked about its heaviest parcel, but a heavier one can come later in the same edition, and a new edition can begin with a lighter question in the middle of a run. That parcel then gets its zone's price, though the carrier might refuse it. Asking would cost at most one more question for each country in a run, and `--start-over` finds out today.
+
+## Settled questions
+The owner has settled all nine, and also that an extra with no `shipping_paid` paid nothing.
 
 1. **Which servers?** The brief names no API. Both are this project's own, and README.md describes them. A real pledge manager or carrier needs its client module adapted.
 2. **How is a zone discovered?** A quote names its zone, so it takes one question to place a country. Equal prices never put two countries in one zone, since they could still differ at a weight that wasn't asked. If a quote names no zone, its country is a zone by itself.
 3. **What is the "expected" shortfall?** It's the cost less the shipping collected, and it's a range whenever a parcel's cost is. No figure is guessed from inside a range. One backer's surplus offsets another's shortfall.
 4. **What if a price does fall as weight rises?** The brief rules that out, so the zone's quotes can't be trusted. Its parcels get no price, and the report says why.
 5. **When does the carrier's day begin?** At midnight UTC. If it begins at another hour, one of its days can get up to twice `--daily-limit`.
-
-## Settled questions
 6. **Should packing check that the items can be arranged?** Yes, by the rule of rows and layers in README.md. It may miss a clever arrangement, but never accepts an impossible one.
 7. **Should an order be split to suit the carrier?** Yes. Orders are packed within the current edition's `max_billable_grams`, and again if the edition changes. That limit only leaves a pledge out for an item that can't go even alone.
 8. **Does the carrier have a lower weight limit for some countries?** It may. A refusal covers that country, in that edition, at that billable weight and heavier, as README.md describes. Saved refusals are read the same way.
@@ -30,7 +31,7 @@ SPEC.md is a short brief, so these were decided without the owner.
 - README.md's way of packing isn't always the cheapest. It leaves no slack, so give a box a smaller inside to allow for padding. It doesn't ask what holds an item up.
 - If several of a pledge's items can't be sent, its reason names one: the heaviest that fits no box, or else the heaviest that's over the carrier's limit.
 - Two pledges never share a box.
-- An extra that has no `shipping_paid` paid nothing, but a null there stops the run. An extra whose pledge doesn't exist is listed in left-out.csv, with what it paid.
+- A null for an extra's `shipping_paid` stops the run. An extra whose pledge doesn't exist is listed in left-out.csv, with what it paid.
 - An id, SKU or reward name that appears twice stops the run, since either record might be the right one. Two boxes may share a name, and a box's outside isn't checked against its inside.
 - A backer's country is two letters, in either case. A pledge with nothing to ship needs none.
 - If one of a pledge's parcels can't be priced, the whole pledge is left out of the shortfall, along with what it paid.

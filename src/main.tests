@@ -115,6 +115,14 @@ test "a number that's out of range is refused where it comes in" {
   })
 }
 
+test "an extra with no `shipping_paid` paid nothing" {
+  with_servers(() => {
+    body = `{"items":[{"id":"1","pledge":"ed","sku":"dice","quantity":3}],"next":null}`
+    set_peer_behavior("pledges", Behavior { path: "/extras", body })
+    expect row(run_command(""), "PDF") == "PDF 2 1 0.00 6.00 6.00"
+  })
+}
+
 test "a pledge that's listed twice is refused" {
   with_servers(() => {
     Peers.pledges.push(Peers.pledges[0])
