@@ -150,7 +150,6 @@ pub proof fn rows_are_possible(items: [Sides], inside: Sides) {
     if is_turn_of(room, inside) and laid_out(items, room) is not none { is_possible(items, inside) }
   } by {
     rows_dont_overlap(items, room)
-    shows_possible(Arrangement { room, spots: spots_in_rows(items, room) }, items, inside)
   }
 }
 
@@ -158,7 +157,6 @@ pub proof fn rows_are_possible(items: [Sides], inside: Sides) {
 pub proof fn one_item_fits(item: Sides, inside: Sides) {
   claim fits_in_rows([item], inside) == fits_some_way(item, inside)
 
-  prove every room: Sides { laid_out([item], room) == Layout { room }.plus(item) }
   prove (laid_out([item], longest_first(inside)) is not none) == fits_some_way(item, inside)
 }
 
@@ -166,17 +164,6 @@ pub proof fn one_item_fits(item: Sides, inside: Sides) {
 pub proof fn fuller_has_less_room(items: [Sides], added: Sides, item: Sides, inside: Sides) {
   require fits_in_rows(items + [added] + [item], inside)
   claim fits_in_rows(items + [item], inside)
-
-  prove every room: Sides {
-    if laid_out(items + [added] + [item], room) is not none {
-      laid_out(items + [item], room) is not none
-    }
-  }
-}
-
-proof fn shows_possible(arranged: Arrangement, items: [Sides], inside: Sides) {
-  require is_turn_of(arranged.room, inside) and arranged.is_of(items)
-  claim is_possible(items, inside)
 }
 
 spec fn spots_in_rows(items: [Sides], room: Sides) -> [Spot] {

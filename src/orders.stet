@@ -63,10 +63,6 @@ fn index_by<T: Copy + Owned>(kind: Str, records: [T], id_of: fn(T) -> Name) -> M
       any earlier in 0..at { id_of(records[earlier]) == id }
     }
 
-    invariant every earlier in 0..at {
-      identical(index.get(id_of(records[earlier])), some(records[earlier]))
-    }
-
     id = id_of(record)
     if index.has(id) { fail Duplicate { kind, id } }
     index[id] = record

@@ -88,8 +88,6 @@ fn Load.empty(cartons: [Carton]) -> Load {
 
   var ways = List<Way>()
   for box, carton in cartons {
-    invariant every way: Way { ways.has(way) == (way.box < box and way.holds([], cartons)) }
-
     if carton.empty_grams > carton.max_grams { continue }
     for room in arrangement.turns(carton.inside_mm) {
       ways.push(Way { box, layout: Layout { room } })
