@@ -1,7 +1,7 @@
 # shiptable
 Works out what a crowdfunding campaign's shipping will really cost, from a carrier that answers only a few hundred price questions a day. It packs each pledge and its extras into standard boxes, asks about the weights where the most money is in doubt, and sets every parcel's cost against the shipping that was collected.
 
-A price never falls as billable weight rises within a zone. So a weight between two quotes that agree has that exact price, and any other weight that wasn't quoted has a range. Quotes are saved, and each run goes on from the last.
+A price never falls as billable weight rises within a zone. So a weight between two quotes that agree has that exact price, and any other weight that wasn't quoted has a range. So does a parcel that the carrier might refuse. Quotes are saved, and each run goes on from the last.
 
 ## Try it
 The demo serves a made-up campaign of 4,000 backers, and a carrier. After 40 questions the shortfall is a range, and after 130 every parcel has an exact price.
@@ -101,7 +101,7 @@ These hold for every input. The proofs start at the records that were read from 
 
 **Questions**
 - A question is only sent after it has been counted within `--daily-limit`, and that count saved. Each count pays for one call of the HTTP client, with retries and redirects off. Saving or forgetting quotes leaves the counts alone.
-- No question is asked whose price the edition's saved quotes already make exact, and the survey only ends as finished when no parcel that can be shipped has a range. It only ends at the day's limit if that limit refused a question.
+- No question is asked whose price the edition's saved quotes already make exact for its country, and the survey only ends as finished when no order that can be shipped has a parcel with a range. It only ends at the day's limit if that limit refused a question.
 
 ## What's only tested
 - Reading the servers' answers and their pages, writing the body of a question, and reading the saved file back.

@@ -57,6 +57,11 @@ fn Carton.limited_by(self, terms: Terms) -> Carton? {
 
 // The boxes to pack with, for this edition.
 pub fn usable(cartons: [Carton], terms: Terms) -> List<Carton> {
+  // None is overlooked, so the smallest of these is the smallest that the carrier would take.
+  claim every carton in cartons {
+    if carton.limited_by(terms) is some(limited) { result.has(limited) }
+  }
+
   cartons.filter_map(carton => carton.limited_by(terms))
 }
 
