@@ -82,7 +82,7 @@ These hold for every input. The proofs start at the records that were read from 
 - A price is exact just when there's a quote of that price, zone and edition on each side of its weight, or at it. A range covers the prices that the zone's quotes leave possible, and no others. The one exception is a parcel that might be refused, which has the same lower bound and no upper one.
 - A report's prices come from all the saved quotes of the edition that the carrier announced last, and from no other edition's. A survey that gets a quote from another edition isn't reported.
 - Each quote is saved just as it was read, and is only forgotten with `--start-over`.
-- Two countries share prices only if the carrier names the same zone for both. A parcel goes without a price just when its weight or a lighter one was refused for its own country, or its zone's quotes contradict each other.
+- Two countries share prices only if the carrier names the same zone for both. A country has no price for a weight just when that weight or a lighter one was refused for it, or its zone's quotes contradict each other.
 - No parcel is priced at or above a weight that was refused for its country, and a refusal leaves out no order whose parcels are all lighter. The weight that's recorded is the lightest that was refused.
 - Each band was quoted at its price at both ends. Keeping a contradicted zone's bands out of bands.csv is only tested.
 
