@@ -1,10 +1,10 @@
 # Notes
 
 ## Open questions
-Should a country be asked about its heaviest parcel even when its zone already gives that price? It isn't, since rule 5 forbids it until the country has a refusal. A country is normally first asked about its heaviest parcel, but a heavier one can come later in the same edition, and a new edition can begin with a lighter question in the middle of a run. That parcel then gets its zone's price, though the carrier might refuse it. Asking would cost at most one more question for each country in a run, and `--start-over` finds out today.
+Can the pledge server refuse a top-up for a pledge that has changed since it was read? Rule 10 needs that to hold against everyone. Today the only condition that a request can carry is its id, which guards it against every other run of this command. It can't notice a top-up that someone opens by hand, or a change to the order, its payments or the prices, between a run's reading and its request's arrival. Such a top-up may ask for too much until the next `--collect` replaces it. If it's paid first, the pledge is `overpaid`.
 
 ## Settled questions
-The owner has settled all nine, and also that an extra with no `shipping_paid` paid nothing.
+The owner has settled all ten, and also that an extra with no `shipping_paid` paid nothing.
 
 1. **Which servers?** The brief names no API. Both are this project's own, and README.md describes them. A real pledge manager or carrier needs its client module adapted.
 2. **How is a zone discovered?** A quote names its zone, so it takes one question to place a country. Equal prices never put two countries in one zone, since they could still differ at a weight that wasn't asked. If a quote names no zone, its country is a zone by itself.
@@ -15,6 +15,7 @@ The owner has settled all nine, and also that an extra with no `shipping_paid` p
 7. **Should an order be split to suit the carrier?** Yes. Orders are packed within the current edition's `max_billable_grams`, and again if the edition changes. That limit only leaves a pledge out for an item that can't go even alone.
 8. **Does the carrier have a lower weight limit for some countries?** It may. A refusal covers that country, in that edition, at that billable weight and heavier, as README.md describes. Saved refusals are read the same way.
 9. **Is a page with no `next` the last one?** No, only one whose `next` is null. Without the field, the run exits with 3, asks no question and writes no report.
+10. **Should a country be asked about its heaviest parcel even when its zone already gives that price?** Yes, since nobody should pay for a parcel that can't go. A parcel that's heavier than every weight priced for its own country might be refused, even if that country has no refusal yet.
 
 ## Rules that must always hold
 1. A weight that wasn't quoted gets an exact price only when the quotes on both sides of it agree. Otherwise it gets a range, and the real price is in that range.
@@ -23,9 +24,12 @@ The owner has settled all nine, and also that an extra with no `shipping_paid` p
 4. Every parcel that's reported can really be packed, within its box's weight limit and the carrier's.
 5. The carrier is never asked more questions in a day than I allow, even after a crash or with two runs at once, and no question is spent on a price that's already known. A parcel that might be refused has no known price.
 6. Every pledge counts once in the shortfall, or else is listed with the reason why it can't be priced. That reason is true.
-7. Every payment for shipping is in the shortfall or in left-out.csv, once.
+7. Every payment for shipping, paid top-ups included, is in the shortfall or in left-out.csv, once.
 8. A total's cost is the sum of its parcels' costs, and its range is no wider than theirs make it.
 9. No parcel is priced at or above a weight that the carrier refused for its country in that edition, and a refusal leaves out no pledge whose parcels are all lighter.
+10. No top-up is opened that takes a pledge's payments and open top-ups above its exact cost, even after a crash or a lost answer, or with runs from two folders at once.
+11. Only `--collect` changes anything on the pledge server, and only once the report is saved.
+12. After a `--collect` with no failure or 409, another changes nothing if the pledge server's records, the known prices and the minimum are as it left them.
 
 ## Other rules
 - README.md's way of packing isn't always the cheapest. It leaves no slack, so give a box a smaller inside to allow for padding. It doesn't ask what holds an item up.
@@ -48,3 +52,10 @@ The owner has settled all nine, and also that an extra with no `shipping_paid` p
 - A server's answer is refused if it has a quantity over 10,000, a side over 10 m, a weight under 1 g or over 1,000 tonnes, or an amount that's negative or over a billion. Those limits keep the arithmetic from overflowing.
 - A run stops if the carrier quotes in another currency than the campaign collected. Nothing is converted.
 - A second run in the same folder is refused while the first is going.
+- A top-up's id is `shipping-PLEDGE-N`, with the lowest N from 1 that no listed top-up has. Rule 10 rests on every run choosing it that way, so it mustn't depend on the amount, the folder or the time. A pledge id that couldn't go in a URL's path is written in hex.
+- `--collect` takes the pledges in the server's order, and then those that don't exist. It sends each request once, and a 429 is a failure like any other. A 401 or a 403 is a refused token.
+- The ten failures in a row are counted by pledge. One that's finished, or gets a 409, starts the count again. One that needs no request doesn't, and nor does a cancellation whose pledge then fails.
+- The counts that `--collect` prints are of the requests that the server confirmed. One whose answer was lost isn't counted, though it may have been carried out.
+- If price questions failed, `--collect` still goes ahead with the prices that are known, and then exits with 3.
+- A pledge that owes over a billion is a failure and gets no top-up, since no later run could read the list. So is one with an open top-up whose id can't go in a path, such as `..`.
+- A 404 for a later page of top-ups stops the run, as it does for any list.
