@@ -55,7 +55,7 @@ Earlier rows and layers are never gone back to, so the rule can miss a clever ar
 ## When the carrier refuses a parcel
 A `not_served` covers that country, in that edition, at that billable weight and heavier. A pledge with such a parcel is left out whole, and isn't packed again. Its reason gives the lightest weight that was refused for its country.
 
-From then on, a parcel that's heavier than every weight priced for that country itself might be refused too. It has no upper bound, even if its zone's price is known, until a question settles it. Each country is first asked about its heaviest parcel. If that's refused, the lightest comes next, and then a binary search among the rest.
+A parcel that's heavier than every weight priced for its own country might be refused, even if that country has no refusal yet. It has no upper bound, even if its zone's price is known, until a question settles it. Each country is first asked about its heaviest parcel. If that's refused, the lightest comes next, and then a binary search among the rest.
 
 ## What the servers have to offer
 Each gets its token as `Authorization: Bearer`. Money is a number with at most two decimal places.

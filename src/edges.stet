@@ -52,9 +52,11 @@ fn candidate(known: RateTable, country: Country) -> Candidate? {
   zone = try known.zones.get(country)
   steps = known.ladders.get(zone) else panic("a zone gets its ladder with its first quote")
 
-  // A step that may be over this country's limit is left to the zone's other countries.
+  // Once a country has a refusal, a step that may be over its limit is left to the zone's others.
+  has_limit = known.lightest_refused.has(country)
   within_limit = open_steps(steps).filter(step => {
-    known.obstacle(country, step.probe()) is none and not known.might_refuse(country, step.probe())
+    known.obstacle(country, step.probe()) is none
+      and not (has_limit and known.might_refuse(country, step.probe()))
   })
 
   step = try within_limit.max_by(each => each.heavier - each.lighter)

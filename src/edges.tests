@@ -45,3 +45,9 @@ test "a step that may be over one country's limit is asked about for another" {
   expect next_question(known, each(["DE", "FR"], ["FR", "DE"]))
     == Question { country: "FR", grams: 4000 }
 }
+
+test "a country with no refusal is asked about any step in its zone" {
+  quotes = [quote([500], 100), Quote { ..quote([500], 900), country: "FR" }]
+  expect next_question(RateTable("spring", quotes), ["DE"])
+    == Question { country: "DE", grams: 500 }
+}

@@ -900,9 +900,27 @@ fn expect_heeded(pledge: Pledge, weights: [Int]) {
   }
 
   expect parcels_of(pledge.id).map(parcel => billable_grams(parcel)) == weights
-  if lightest_refused is none { return }
   for parcel in parcels_of(pledge.id) {
     is_safe = tried.any(grams => takes(country, grams) and grams >= billable_grams(parcel))
     expect parcel.ends_with(" or more") == not is_safe
   }
+}
+
+test "a heavier parcel that comes later is asked about, though its zone's price is known" {
+  with_demo(() => {
+    is_taken = each(true, false)
+    if not is_taken { Peers.heaviest_taken["DE"] = 3000 }
+    for reward in ["Base game", "All in"] { add_backer("GB {reward}", "GB", reward) }
+    add_backer("DE Base game", "DE", "Base game")
+    expect run_command("").exit_code == 0
+    earlier = asked()
+
+    add_backer("late", "DE", "All in")
+    expect run_command("--daily-limit 0").exit_code == 0
+    expect parcels_of("late") == ["double 5960 5960 28.50 or more"]
+
+    expect run_command("").exit_code == if is_taken { 0 } else { 1 }
+    expect asked() == earlier + ["DE 5960"]
+    expect parcels_of("late") == if is_taken { ["double 5960 5960 28.50"] } else { [] }
+  })
 }

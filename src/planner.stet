@@ -6,9 +6,10 @@ import ./units { Country }
 
 // A run of weights that one question can tell us about.
 type Gap =
-  // Between two neighboring quotes of a zone, or beyond its last or its first. A country that
-  // hasn't been placed in a zone is one gap by itself.
+  // Between two neighboring quotes of a zone, or below its first.
   | prices(zone: Zone, lighter_quotes: Size, cost: Cost)
+  // Above the heaviest that was priced for a country, if any was, while it has refused nothing.
+  | untried(Country)
   // Between the heaviest that was priced for a country, if any was, and the lightest that it
   // refused.
   | limit(country: Country, has_price: Bool)
@@ -16,18 +17,13 @@ type Gap =
 fn gap_of(known: RateTable, parcel: Question) -> Gap {
   Question { country, grams } = parcel
   if known.might_refuse(country, grams) {
+    if not known.lightest_refused.has(country) { return :untried(country) }
     return :limit(country, known.heaviest_priced.has(country))
   }
 
-  zone: Zone = known.zones.get(country) else :alone(country)
-  lighter_quotes: Size = if known.ladders.get(zone) is some(steps) {
-    steps.position(grams)
-  } else {
-    0
-  }
-
-  cost = known.cost(country, grams) catch _ { panic("an open question has a range") }
-  :prices(zone, lighter_quotes, cost)
+  zone = known.zones.get(country) else panic("a country gets its zone with its first price")
+  steps = known.ladders.get(zone) else panic("a zone gets its ladder with its first quote")
+  :prices(zone, steps.position(grams), steps.cost(grams))
 }
 
 // Parcels that could cost anything come first, and then the most cents in doubt.
@@ -44,10 +40,8 @@ fn Gap.best_question(self, parcels: [Question]) -> Question {
   match self {
     // One quote at an open end bounds every parcel in the gap. Elsewhere, asking about the middle
     // parcel settles half of them if its price matches a neighbor's.
-    :prices(_, lighter_quotes, cost) => {
-      if cost.high() is none { return by_weight[by_weight.size - 1] }
-      if lighter_quotes == 0 { return by_weight[0] }
-    }
+    :untried(_) => return by_weight[by_weight.size - 1]
+    :prices(_, lighter_quotes, _) => if lighter_quotes == 0 { return by_weight[0] }
     // If the lightest is refused too, they all are. Otherwise each answer settles half the weights.
     :limit(_, has_price) => {
       if not has_price { return by_weight[0] }

@@ -130,3 +130,13 @@ test "a country's limit takes the two ends and a binary search, however the parc
     }
   }
 }
+
+test "each country is asked about its heaviest parcel, once, even if its zone has that price" {
+  tariff = Tariff { edges: [] }
+  earlier = parcels_to("GB", [100, 900]) + parcels_to("DE", [100]) + parcels_to("FR", [100])
+  var known = RateTable("spring", earlier.map(question => tariff.quote(question)))
+  parcels = parcels_to("DE", [300, 800, 500]) + parcels_to("FR", [200, 400])
+  while next_question(known, parcels) is some(question) { known.learn(tariff.quote(question)) }
+  expect known.quotes[earlier.size..].map(quote => "{quote.country} {quote.grams}")
+    == ["DE 800", "FR 400"]
+}

@@ -197,15 +197,12 @@ pub fn RateTable.obstacle(self, country: Country, grams: Grams) -> NoPrice? {
   if @zones.get(country) is some(zone) and @disputes.has(zone) { :disputed } else { none }
 }
 
-// Whether the country has a limit of its own, which this weight isn't known to be within.
+// Any country may have a limit of its own, so only its own prices show that a weight is within it.
 pub fn RateTable.might_refuse(self, country: Country, grams: Grams) -> Bool {
-  claim result
-    == ((any quote in @quotes { quote.country == country and quote.price is none })
-      and every quote in @quotes {
-        if quote.country == country and quote.price is not none { quote.grams < grams }
-      })
+  claim result == every quote in @quotes {
+    if quote.country == country and quote.price is not none { quote.grams < grams }
+  }
 
-  if not @lightest_refused.has(country) { return false }
   heaviest = @heaviest_priced.get(country) else return true
   grams > heaviest
 }
@@ -226,6 +223,13 @@ pub fn RateTable.cost(self, country: Country, grams: Grams) -> Cost fails NoPric
           }
         }
       }
+  }
+
+  // No parcel has an upper bound until the carrier has taken one as heavy to that very country.
+  claim if succeeds and result.high() is not none {
+    any quote in @quotes {
+      quote.country == country and quote.grams >= grams and quote.price is not none
+    }
   }
 
   // An exact price has a quote of this edition and this zone on each side, or at this very weight.

@@ -6,6 +6,7 @@ test "countries in one zone share its quotes, and no others" {
   rates = RateTable("spring", [
     quote("DE", "EU", 500, 6.00),
     quote("FR", "EU", 900, 6.00),
+    quote("DE", "EU", 2000, 9.00),
     quote("US", "Americas", 700, 15.00),
   ])
   expect rates.cost(each("DE", "FR"), 700) == :exact(6.00)
@@ -35,6 +36,7 @@ test "a refusal covers its own country and edition, from its weight up, whatever
     quote("DE", none, 500, none),
     quote("DE", none, 600, none),
     quote("FR", "EU", 100, 6.00),
+    quote("FR", "EU", 2000, 9.00),
     Quote { ..quote("FR", none, 200, none), edition: "fall" },
   ])
   expect rates.cost("DE", each(500, 900, 901)) fails :not_served(500)
@@ -53,6 +55,16 @@ test "after a refusal, only the country's own prices give its parcels an upper b
   rates.learn(quote("DE", "EU", 300, 6.00))
   expect rates.cost("DE", each(200, 300)) == :exact(6.00)
   expect rates.cost("DE", each(301, 799)) == :range(6.00, none)
+}
+
+test "and so it is before any refusal" {
+  rates = RateTable("spring", [
+    quote("FR", "EU", 100, 6.00),
+    quote("FR", "EU", 900, 6.00),
+    quote("DE", "EU", 300, 6.00),
+  ])
+  expect rates.cost("DE", each(200, 300)) == :exact(6.00)
+  expect rates.cost("DE", each(301, 900)) == :range(6.00, none)
 }
 
 test "a price that falls spoils its own zone only" {
