@@ -34,7 +34,7 @@ It prints the shortfall by reward and by country, where a negative one is a surp
 | parcels.csv | parcel, with its box, contents, weights and cost |
 | shortfall.csv | reward in each country |
 | bands.csv | run of weights in a zone that's known to have one price |
-| left-out.csv | pledge or extra that can't be priced, with the reason |
+| left-out.csv | pledge that can't be priced, or extra or paid top-up whose pledge doesn't exist, with the reason |
 
 It exits with 0 after a report, even one with ranges, and with 1 if the report leaves something out. 2 means a wrong option or setting, 3 that a server failed, and 4 trouble with the folder or with printing. If only price questions failed, it still reports what it knows before it exits with 3.
 
@@ -65,6 +65,7 @@ Each gets its token as `Authorization: Bearer`. Money is a number with at most t
 | `GET /catalog` | `{currency, items: [{sku, grams, sides_mm}], rewards: [{name, items: [{sku, quantity}]}], boxes: [{name, empty_grams, max_grams, inside_mm, outside_mm}]}`. Each `_mm` is three numbers, and `max_grams` includes the box. |
 | `GET /pledges` | `{items: [{id, reward, country, shipping_paid}], next}` |
 | `GET /extras` | `{items: [{id, pledge, sku, quantity, shipping_paid}], next}` |
+| `GET /top-ups` | `{items: [{id, pledge, amount, status}], next}`, where a status is `open`, `paid` or `cancelled`. None is ever removed. If the first page is a 404, there are none. |
 
 Ids are strings. Every page must have `next`. It's null on the last, and otherwise the next page is at `?cursor=NEXT`.
 

@@ -52,6 +52,7 @@ class World:
     def __init__(self, backers=4000):
         rng = random.Random(1)
         self.pledges, self.extras, self.questions = [], [], []
+        self.top_ups = {}  # by id
         self.max_billable_grams = 30000
         self.heaviest_taken = {}  # for a country that has a lower limit of its own
         for number in range(backers):
@@ -88,7 +89,7 @@ class World:
                     for name, (empty, most, inside) in BOXES.items()
                 ],
             }
-        records = {"/pledges": self.pledges, "/extras": self.extras}[path]
+        records = {"/pledges": self.pledges, "/extras": self.extras, "/top-ups": list(self.top_ups.values())}[path]
         start = int(query.get("cursor", 0))
         end = start + PAGE_SIZE
         return {"items": records[start:end], "next": str(end) if end < len(records) else None}

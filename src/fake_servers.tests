@@ -6,6 +6,7 @@ import ./demo
 import ./orders { Catalog, Extra, Pledge }
 import ./rates { Terms }
 import ./samples
+import ./top_ups { TopUp }
 import ./units { Money }
 
 pub shared type Servers {
@@ -21,6 +22,7 @@ pub shared type Servers {
     Extra { id: "1", pledge: "ann", sku: "game", quantity: 1, shipping_paid: 2.00 },
     Extra { id: "2", pledge: "ed", sku: "dice", quantity: 3, shipping_paid: 5.00 },
   ],
+  pub top_ups: List<TopUp> = [],
   pub odd_page: OddPage? = none,
   pub terms: Terms = samples.terms,
   pub next_terms: Terms? = none,  // They take effect at the third question.
@@ -32,8 +34,8 @@ pub shared type Servers {
   pub questions: List<Asked> = [],
 }
 
-// One page has another field in place of `next`. The first is number 0.
-pub data OddPage { list: Text, number: Int, field: Text }
+// One page has another field in place of `next`, or with none it's a 404. The first is number 0.
+pub data OddPage { list: Text, number: Int, field: Text? }
 
 pub data Asked { day: time.Date, country: Text, grams: Int }
 
@@ -84,6 +86,7 @@ pub Servers is Peers {
       ["GET", "catalog"] => FakeResponse { body: json.encode(@catalog) }
       ["GET", "pledges"] => page(@pledges, request, @odd_page)
       ["GET", "extras"] => page(@extras, request, @odd_page)
+      ["GET", "top-ups"] => page(@top_ups, request, @odd_page)
       ["GET", "rates"] => FakeResponse { body: json.encode(@terms) }
       ["POST", "quotes"] => @quote(Asked {
         day: time.date(request.at),
@@ -105,7 +108,9 @@ fn page<T: Json>(records: [T], request: PeerRequest, odd_page: OddPage?) -> Fake
   items = records[start..end].map(record => json.encode(record)).join(",")
   next = if end < records.size { "\"&={end}\"" } else { "null" }
   field: Str = match odd_page {
-    some(odd) if odd.list == request.route[1] and odd.number == start / page_size => odd.field
+    some(odd) if odd.list == request.route[1] and odd.number == start / page_size => {
+      odd.field else return FakeResponse { status: 404 }
+    }
     else => "next"
   }
 

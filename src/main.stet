@@ -129,7 +129,8 @@ fn run(options: Options) -> u8 {
           and terms == found.terms
           and identical(known, found.known)
           and bills == billed.bills
-          and omissions == wording.omissions(billed.unpriced, gathered.strays)
+          and omissions
+            == wording.omissions(billed.unpriced, gathered.strays, gathered.stray_top_ups)
       }
     }
   }
@@ -172,7 +173,7 @@ fn run(options: Options) -> u8 {
 
   (gathered, found) = survey_current_edition(server, "{dir}/quotes.json", roster, options)
   billed = billing.bill(gathered.all, found.terms, found.known)
-  omissions = wording.omissions(billed.unpriced, gathered.strays)
+  omissions = wording.omissions(billed.unpriced, gathered.strays, gathered.stray_top_ups)
   io.save("{dir}/parcels.csv", sheets.parcels(billed.bills, found.known))
   io.save("{dir}/shortfall.csv", sheets.shortfalls(billed.bills, found.known.edition))
   io.save("{dir}/bands.csv", sheets.bands(found.known))

@@ -10,7 +10,8 @@ import ./demo
 import ./fake_servers { OddPage, Servers }
 import ./orders { Extra, Pledge }
 import ./packing { Quantity }
-import ./units { Money }
+import ./top_ups { State, TopUp }
+import ./units { Amount, Money }
 
 with scenarios
 with Peers = Servers {}
@@ -71,6 +72,7 @@ test "a page with no `next` isn't taken for the last" {
       `{"items":[{"id":"ann","reward":"Base","country":"DE","shipping_paid":1}],"next_cursor":"1"}`,
     ),
     ("extras", `{"items":[]}`),
+    ("top-ups", `{"items":[]}`),
   )
   with_servers(() => {
     expect run_command("--daily-limit 1").exit_code == 0
@@ -922,5 +924,78 @@ test "a heavier parcel that comes later is asked about, though its zone's price 
     expect run_command("").exit_code == if is_taken { 0 } else { 1 }
     expect asked() == earlier + ["DE 5960"]
     expect parcels_of("late") == if is_taken { ["double 5960 5960 28.50"] } else { [] }
+  })
+}
+
+// ## Reading the top-ups
+
+// Its id is "t1" if it's the first, and so on.
+fn add_top_up(pledge: Name, amount: Amount, status: State) {
+  Peers.top_ups.push(TopUp { id: "t{Peers.top_ups.size + 1}", pledge, amount, status })
+}
+
+test "a paid top-up is collected or listed as left out, and any other collects nothing" {
+  with_servers(() => {
+    Peers.pledges.push(Pledge { id: "flo", reward: "Gold", country: "DE", shipping_paid: 7.00 })
+    for pledge in ["bob", "flo", "gus"] {
+      add_top_up(pledge, 1.25, :paid)
+      add_top_up(pledge, 20.00, :open)
+      add_top_up(pledge, 40.00, :cancelled)
+      add_top_up(pledge, 2.00, :paid)
+    }
+
+    run = run_command("")
+    expect run.exit_code == 1 and row(run, "Total") == "Total 5 5 75.25 77.00 1.75"
+    expect sheet("shortfall.csv")[1] == "Retail,FR,1,2,23.25,28.00,28.00,4.75,4.75,spring"
+    expect sheet("left-out.csv")[1..] == [
+      "flo,10.25,the reward Gold isn't in the catalog",
+      "gus,1.25,there's no such pledge, but the top-up t9 was paid for it",
+      "gus,2.00,there's no such pledge, but the top-up t12 was paid for it",
+    ]
+  })
+}
+
+fn answer_top_ups_with(status: Int) {
+  set_peer_behavior("pledges", Behavior { path: "/top-ups", response: :status(status) })
+}
+
+test "a server that doesn't offer top-ups has none" {
+  with_servers(() => {
+    answer_top_ups_with(404)
+    run = run_command("")
+    expect run.exit_code == 0 and row(run, "Total") == "Total 5 5 72.00 77.00 5.00"
+  })
+}
+
+test "any other failure to list them leaves no report" {
+  with_servers(() => {
+    answer_top_ups_with(each(400, 403, 410, 500))
+    expect_failure(run_command(""), 3, "can't get the pledges")
+  })
+}
+
+test "nor is there one if a later page of them is missing, or has no `next`" {
+  with_servers(() => {
+    for _ in 0..4 { add_top_up("bob", 1.00, :paid) }
+    field: Text? = each(none, "next_cursor")
+    Peers.odd_page = OddPage { list: "top-ups", number: 1, field }
+    expect_failure(run_command(""), 3, if field is none { "404" } else { "top-ups has no `next`" })
+  })
+}
+
+test "top-ups are checked like the other lists" {
+  (items, message) = each(
+    (`{"id":"t","pledge":"ann","amount":-1,"status":"paid"}`, "items[0].amount"),
+    (`{"id":"t","pledge":"ann","amount":1.005,"status":"paid"}`, "items[0].amount"),
+    (`{"id":"t","pledge":"ann","amount":1,"status":"refunded"}`, "items[0].status"),
+    (
+      `{"id":"t","pledge":"ann","amount":1,"status":"paid"},{"id":"t","pledge":"bob","amount":1,"status":"open"}`,
+      "lists the top-up t twice",
+    ),
+  )
+  with_servers(() => {
+    body = "\{\"items\":[{items}],\"next\":null\}"
+    set_peer_behavior("pledges", Behavior { path: "/top-ups", body })
+    expect_failure(run_command(""), 3, message)
   })
 }

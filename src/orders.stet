@@ -1,7 +1,8 @@
-// Joins each pledge with its extras, and packs what they add up to.
+// Joins each pledge with its extras and its paid top-ups, and packs what they add up to.
 import json { Json }
 import ./packing { Carton, Item, Line, Parcel, Quantity }
 import ./rates { Terms }
+import ./top_ups { TopUp }
 import ./units { Amount, Country, Grams, Money, Name }
 
 pub data Portion is Json { sku: Name, quantity: Quantity }
@@ -25,7 +26,12 @@ pub data Extra is Json {
   shipping_paid: Amount = 0,
 }
 
-pub data Campaign { catalog: Catalog, pledges: List<Pledge>, extras: List<Extra> }
+pub data Campaign {
+  catalog: Catalog,
+  pledges: List<Pledge>,
+  extras: List<Extra>,
+  top_ups: List<TopUp> = [],
+}
 
 // Why a pledge can't be packed.
 pub type Snag =
@@ -38,8 +44,8 @@ pub type Contents = packed(List<Parcel>) | unpacked(Snag)
 
 pub data Order { pledge: Pledge, country: Country?, collected: Money, contents: Contents }
 
-// A stray is an extra whose pledge isn't in the campaign.
-pub data Orders { all: List<Order>, strays: List<Extra> }
+// A stray is an extra or a paid top-up whose pledge isn't in the campaign.
+pub data Orders { all: List<Order>, strays: List<Extra>, stray_top_ups: List<TopUp> }
 
 // Two records have one id. Keeping both could ship something twice, and either might be the right
 // one.
@@ -77,9 +83,17 @@ spec fn Campaign.extras_for(self, pledge: Pledge) -> [Extra] {
   @extras.filter(extra => extra.pledge == pledge.id)
 }
 
+spec fn Campaign.paid_top_ups(self) -> [TopUp] { @top_ups.filter(top_up => top_up.status is :paid) }
+
+spec fn Campaign.paid_top_ups_for(self, pledge: Pledge) -> [TopUp] {
+  @paid_top_ups().filter(top_up => top_up.pledge == pledge.id)
+}
+
 // All the shipping that backers paid.
 pub spec fn Campaign.paid(self) -> Money {
-  @pledges.sum(pledge => pledge.shipping_paid) + @extras.sum(extra => extra.shipping_paid)
+  @pledges.sum(pledge => pledge.shipping_paid)
+    + @extras.sum(extra => extra.shipping_paid)
+    + @paid_top_ups().sum(top_up => top_up.amount)
 }
 
 spec fn Catalog.has_item(self, sku: Name) -> Bool {
@@ -236,13 +250,15 @@ fn Stock.pack(self, reward_name: Name, extras: [Extra], terms: Terms) -> Content
   :packed(parcels)
 }
 
-fn Stock.order(self, pledge: Pledge, extras: [Extra], terms: Terms) -> Order {
+fn Stock.order(self, pledge: Pledge, extras: [Extra], paid: [TopUp], terms: Terms) -> Order {
   claim result.is_addressed_as_given()
 
   Order {
     pledge,
     country: Country.of((pledge.country else "").trim().upper_ascii()),
-    collected: pledge.shipping_paid + extras.sum(extra => extra.shipping_paid),
+    collected: pledge.shipping_paid
+      + extras.sum(extra => extra.shipping_paid)
+      + paid.sum(top_up => top_up.amount),
     contents: @pack(pledge.reward, extras, terms),
   }
 }
@@ -260,11 +276,13 @@ pub fn Roster.new(take campaign: Campaign) -> Roster fails Duplicate {
     == ((old campaign).catalog.items.all_distinct(item => item.sku)
       and (old campaign).catalog.rewards.all_distinct(reward => reward.name)
       and (old campaign).pledges.all_distinct(pledge => pledge.id)
-      and (old campaign).extras.all_distinct(extra => extra.id))
+      and (old campaign).extras.all_distinct(extra => extra.id)
+      and (old campaign).top_ups.all_distinct(top_up => top_up.id))
 
   stock = Stock(campaign.catalog)
   _ = index_by("pledge", campaign.pledges, pledge => pledge.id)
   _ = index_by("extra", campaign.extras, extra => extra.id)
+  _ = index_by("top-up", campaign.top_ups, top_up => top_up.id)
   Roster { campaign, stock }
 }
 
@@ -293,30 +311,40 @@ pub fn gather(roster: Roster, terms: Terms) -> Orders {
   // It goes to the country that its backer gave, and only has none if that isn't a code.
   claim every order in result.all { order.is_addressed_as_given() }
 
-  // It has collected what was paid for its pledge and its extras. Any other extra is a stray.
+  // It has collected what was paid for its pledge, its extras and its top-ups. The rest are strays.
   claim every order in result.all {
     order.collected
       == order.pledge.shipping_paid
         + given.extras_for(order.pledge).sum(extra => extra.shipping_paid)
+        + given.paid_top_ups_for(order.pledge).sum(top_up => top_up.amount)
   }
 
   claim result.strays
     == given.extras.filter(extra => not given.pledges.any(pledge => pledge.id == extra.pledge))
+  claim result.stray_top_ups == given.paid_top_ups()
+    .filter(top_up => not given.pledges.any(pledge => pledge.id == top_up.pledge))
 
   // So no payment is lost or counted twice.
-  claim result.all.sum(order => order.collected) + result.strays.sum(extra => extra.shipping_paid)
+  claim result.all.sum(order => order.collected)
+      + result.strays.sum(extra => extra.shipping_paid)
+      + result.stray_top_ups.sum(top_up => top_up.amount)
     == given.paid()
 
   Roster { campaign, stock } = roster
   pledges = Set.of(campaign.pledges.map(pledge => pledge.id))
   extras = campaign.extras.group_by(extra => extra.pledge)
+  paid = campaign.top_ups.filter(top_up => top_up.status is :paid)
+  top_ups = paid.group_by(top_up => top_up.pledge)
   proof extras_add_up(campaign.pledges, campaign.extras)
   proof filter_same(
     campaign.extras,
     extra => not pledges.has(extra.pledge),
     extra => not campaign.pledges.any(pledge => pledge.id == extra.pledge),
   )
-  all = campaign.pledges.map(pledge => stock.order(pledge, extras.get(pledge.id) else [], terms))
+  all = campaign.pledges.map(pledge => {
+    stock.order(pledge, extras.get(pledge.id) else [], top_ups.get(pledge.id) else [], terms)
+  })
+
   prove every at, pledge in campaign.pledges {
     all[at].collected
       == pledge.shipping_paid + campaign.extras_for(pledge).sum(extra => extra.shipping_paid)
@@ -329,7 +357,11 @@ pub fn gather(roster: Roster, terms: Terms) -> Orders {
     == campaign.pledges.sum(pledge => pledge.shipping_paid) + campaign.pledges.sum(
       pledge => campaign.extras_for(pledge).sum(extra => extra.shipping_paid)
     )
-  Orders { all, strays: campaign.extras.filter(extra => not pledges.has(extra.pledge)) }
+  Orders {
+    all,
+    strays: campaign.extras.filter(extra => not pledges.has(extra.pledge)),
+    stray_top_ups: paid.filter(top_up => not pledges.has(top_up.pledge)),
+  }
 }
 
 // Each extra belongs to one pledge or to none.

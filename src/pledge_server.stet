@@ -1,8 +1,9 @@
-// The server that has the campaign's catalog, pledges and extras.
+// The server that has the campaign's catalog, pledges, extras and top-ups.
 import error
 import json { Json }
 import web
 import ./orders { Campaign, Catalog, Extra, Pledge }
+import ./top_ups { TopUp }
 
 pub type PledgeServer { api: web.Client }
 
@@ -18,7 +19,11 @@ data Page<T> { items: List<T>, next: Text?? }
 Page<T: Json> is Json
 
 fn PledgeServer.every_page<T: Json + Owned>(self, list: Literal) -> List<T> {
-  var page = @api.get_json<Page<T>>("/{list}")
+  @pages_from(@api.get_json<Page<T>>("/{list}"), list)
+}
+
+fn PledgeServer.pages_from<T: Json + Owned>(self, take first: Page<T>, list: Literal) -> List<T> {
+  var page = first
   var records = List<T>(), cursors = Set<Text>()
   loop {
     Page { items, next } = take page
@@ -31,10 +36,21 @@ fn PledgeServer.every_page<T: Json + Owned>(self, list: Literal) -> List<T> {
   }
 }
 
+// Returns none if the server doesn't offer them.
+fn PledgeServer.top_ups(self) -> List<TopUp>? {
+  first = @api.get_json<Page<TopUp>>("/top-ups") catch e {
+    if e.code == "404" { return none }
+    fail e
+  }
+
+  @pages_from(first, "top-ups")
+}
+
 pub fn PledgeServer.campaign(self) -> Campaign {
   // Each list is read before the ones that it refers to. So if a backer orders meanwhile, that
   // can't leave an extra without its pledge, or a pledge without its reward.
+  listed = @top_ups()
   extras = @every_page<Extra>("extras")
   pledges = @every_page<Pledge>("pledges")
-  Campaign { catalog: @api.get_json<Catalog>("/catalog"), pledges, extras }
+  Campaign { catalog: @api.get_json<Catalog>("/catalog"), pledges, extras, top_ups: listed else [] }
 }

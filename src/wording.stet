@@ -3,6 +3,7 @@ import ./billing { Unpriced }
 import ./ladder { Ladder }
 import ./orders { Extra }
 import ./rates { Dispute, RateTable, Zone }
+import ./top_ups { TopUp }
 import ./units { Money }
 
 pub fn zone_name(zone: Zone) -> Text {
@@ -34,9 +35,9 @@ pub fn dispute(why: Dispute) -> Text {
 // Money that isn't in the shortfall.
 pub data Omission { pledge: Text, collected: Money, reason: Text }
 
-pub fn omissions(unpriced: [Unpriced], strays: [Extra]) -> List<Omission> {
+pub fn omissions(unpriced: [Unpriced], strays: [Extra], stray_top_ups: [TopUp]) -> List<Omission> {
   // Each is listed once, under its own pledge, with all that it paid.
-  claim result.size == unpriced.size + strays.size
+  claim result.size == unpriced.size + strays.size + stray_top_ups.size
   claim every at, each in unpriced {
     result[at].pledge == each.order.pledge.id and result[at].collected == each.order.collected
   }
@@ -46,8 +47,15 @@ pub fn omissions(unpriced: [Unpriced], strays: [Extra]) -> List<Omission> {
       and result[unpriced.size + at].collected == extra.shipping_paid
   }
 
+  claim every at, top_up in stray_top_ups {
+    result[unpriced.size + strays.size + at].pledge == top_up.pledge
+      and result[unpriced.size + strays.size + at].collected == top_up.amount
+  }
+
   claim result.sum(each => each.collected)
-    == unpriced.sum(each => each.order.collected) + strays.sum(extra => extra.shipping_paid)
+    == unpriced.sum(each => each.order.collected)
+      + strays.sum(extra => extra.shipping_paid)
+      + stray_top_ups.sum(top_up => top_up.amount)
 
   pledges = unpriced.map(each => {
     Omission { pledge: each.order.pledge.id, collected: each.order.collected, reason: reason(each) }
@@ -59,7 +67,13 @@ pub fn omissions(unpriced: [Unpriced], strays: [Extra]) -> List<Omission> {
     reason: "there's no such pledge, but the extra {extra.id} is for it",
   })
 
-  pledges + extras
+  payments = stray_top_ups.map(top_up => Omission {
+    pledge: top_up.pledge,
+    collected: top_up.amount,
+    reason: "there's no such pledge, but the top-up {top_up.id} was paid for it",
+  })
+
+  pledges + extras + payments
 }
 
 fn reason(unpriced: Unpriced) -> Text {
