@@ -26,17 +26,30 @@ Set `PLEDGES_URL`, `PLEDGES_TOKEN`, `CARRIER_URL` and `CARRIER_TOKEN`, and run `
 | `--daily-limit N` | The most questions to ask in a day, over all runs with this folder. The default is 300, and 0 reports from the saved quotes. |
 | `--find-edges` | Once every parcel is priced, spend spare questions on finding the gram where each band ends. |
 | `--start-over` | Forget the saved quotes, as you should if the carrier changes its prices without a new edition. |
+| `--minimum AMOUNT` | The smallest shortfall that a backer is asked for. The default is 1.00. |
 
-It prints the shortfall by reward and by country, where a negative one is a surplus, and saves these in the folder. A blank `_high` means that there's no upper bound yet.
+It prints the shortfall by reward, by country and by status, where a negative one is a surplus, and saves these in the folder. A blank `_high` means that there's no upper bound yet.
 
 | File | Has a row for each |
 |-|-|
 | parcels.csv | parcel, with its box, contents, weights and cost |
 | shortfall.csv | reward in each country |
+| balances.csv | pledge in the shortfall, with its status, what's `due` and the sum of its `open` top-ups as they were read |
 | bands.csv | run of weights in a zone that's known to have one price |
 | left-out.csv | pledge that can't be priced, or extra or paid top-up whose pledge doesn't exist, with the reason |
 
 It exits with 0 after a report, even one with ranges, and with 1 if the report leaves something out. 2 means a wrong option or setting, 3 that a server failed, and 4 trouble with the folder or with printing. If only price questions failed, it still reports what it knows before it exits with 3.
+
+## Who owes what
+A top-up asks a backer for more money. A paid one counts as shipping collected, and an open or cancelled one collects nothing. Each pledge in the shortfall has one status:
+
+| Status | When |
+|-|-|
+| `waiting` | One of its parcels has a range. Otherwise its own shortfall decides. |
+| `overpaid` | Below zero. |
+| `even` | At zero. |
+| `forgiven` | Above zero, but under `--minimum`. |
+| `owes` | Otherwise. Its whole shortfall is due, and nothing is due from any other pledge. |
 
 ## How an order is packed
 Items go heaviest first, and in order of SKU if they weigh the same. Each goes into the first parcel for which some box would hold it as well, or else starts a new one. A parcel uses the box with the smallest outside volume that holds its items, and the one that's listed first wins a tie.

@@ -1,4 +1,4 @@
-// shiptable [--dir DIR] [--daily-limit N] [--find-edges] [--start-over]
+// shiptable [--dir DIR] [--daily-limit N] [--find-edges] [--start-over] [--minimum AMOUNT]
 //
 // Fetches a campaign's pledges, packs them, asks the carrier about their prices and reports the
 // shortfall. PLEDGES_URL and CARRIER_URL say where the two servers are, and PLEDGES_TOKEN and
@@ -14,18 +14,36 @@ import ./rates { Terms }
 import ./sheets
 import ./summary
 import ./survey { Survey }
-import ./units { Name }
+import ./units { Money, Name }
 import ./wording
 
 // Prices every backer's parcels against the shipping that was collected.
 data Options {
-  dir: cli.File?,           // keep the quotes and reports here (default: shipping)
+  dir: cli.File?,  // keep the quotes and reports here (default: shipping)
   daily_limit: Size = 300,  // ask the carrier at most N questions a day
-  find_edges: Bool,         // once every parcel is priced, find where each band ends
-  start_over: Bool,         // forget the saved quotes
+  find_edges: Bool,  // once every parcel is priced, find where each band ends
+  start_over: Bool,  // forget the saved quotes
+  minimum: Minimum = Minimum { amount: 1.00 },  // forgive a shortfall that's under this
 }
 
-Options is cli.Cli { dir as "--dir DIR" }
+Options is cli.Cli { dir as "--dir DIR", minimum as "--minimum AMOUNT" }
+
+// Money by itself would read 1.000, which to many people is a thousand, as 1.00.
+data Minimum { amount: Money }
+
+Minimum is Shown {
+  fn text(self) -> Text { @amount.text() }
+}
+
+Minimum is FromText {
+  misfit = "must be zero or more, with at most two decimals"
+
+  fn read(text: Str) -> Minimum? {
+    amount = try Money.read(text)
+    decimals = text.cut('.').1 else ""
+    if amount < 0 or decimals.size > 2 { none } else { Minimum { amount } }
+  }
+}
 
 // Wherever a question is sent from, it was counted against the user's own limit.
 claim before Carrier.quote(_, _) {
@@ -111,7 +129,7 @@ spec fn is_saved(text: Str) -> Bool {
 // Returns 1 if anything had to be left out of the report.
 fn run(options: Options) -> u8 {
   // The report and the list of what's left out together hold every payment once.
-  claim before summary.text(_, bills, omissions) {
+  claim before summary.text(_, bills, omissions, _) {
     any PledgeServer.campaign(_) returned campaign {
       bills.sum(bill => bill.order.collected) + omissions.sum(each => each.collected)
         == campaign.paid()
@@ -119,7 +137,7 @@ fn run(options: Options) -> u8 {
   }
 
   // They're the bills for all of the campaign's orders, at the prices that the survey found.
-  claim before summary.text(found, bills, omissions) {
+  claim before summary.text(found, bills, omissions, _) {
     any survey_current_edition(_, _, roster, _) returned (gathered, surveyed) {
       any billing.bill(all, terms, known) returned billed {
         (any PledgeServer.campaign(_) returned fetched { fetched == roster.campaign })
@@ -136,22 +154,23 @@ fn run(options: Options) -> u8 {
   }
 
   // No parcel that's reported is over the carrier's limit.
-  claim before summary.text(found, bills, _) {
+  claim before summary.text(found, bills, _, _) {
     every bill in bills {
       every charge in bill.charges { charge.question.grams <= found.terms.max_billable_grams }
     }
   }
 
   // The spreadsheets were made from the same bills and the same list, and saved.
-  claim before summary.text(_, bills, omissions) {
+  claim before summary.text(_, bills, omissions, _) {
     (any sheets.parcels(listed, _) returned text { listed == bills and is_saved(text) })
       and (any sheets.shortfalls(listed, _) returned text { listed == bills and is_saved(text) })
+      and (any sheets.backers(listed, _, _, _) returned text { listed == bills and is_saved(text) })
       and (any sheets.left_out(listed) returned text { listed == omissions and is_saved(text) })
   }
 
   // It only exits with 0 or 1 after a report, and with 0 just when that leaves nothing out.
   claim if succeeds {
-    any summary.text(_, _, omissions) returned text {
+    any summary.text(_, _, omissions, _) returned text {
       io.printed() == text.bytes and result == if omissions.is_empty() { 0 } else { 1 }
     }
   }
@@ -174,11 +193,16 @@ fn run(options: Options) -> u8 {
   (gathered, found) = survey_current_edition(server, "{dir}/quotes.json", roster, options)
   billed = billing.bill(gathered.all, found.terms, found.known)
   omissions = wording.omissions(billed.unpriced, gathered.strays, gathered.stray_top_ups)
+  minimum = options.minimum.amount
   io.save("{dir}/parcels.csv", sheets.parcels(billed.bills, found.known))
   io.save("{dir}/shortfall.csv", sheets.shortfalls(billed.bills, found.known.edition))
+  io.save(
+    "{dir}/balances.csv",
+    sheets.backers(billed.bills, roster.campaign.top_ups, minimum, found.known.edition),
+  )
   io.save("{dir}/bands.csv", sheets.bands(found.known))
   io.save("{dir}/left-out.csv", sheets.left_out(omissions))
-  io.write_stdout(summary.text(found, billed.bills, omissions))
+  io.write_stdout(summary.text(found, billed.bills, omissions, minimum))
 
   if found.ending is :carrier_failed(reason) { fail Failure.server("the carrier failed: {reason}") }
   if omissions.is_empty() { 0 } else { 1 }

@@ -62,7 +62,9 @@ test "pages that never end are refused" {
 }
 
 fn reports() -> List<List<Text>> {
-  ["parcels.csv", "shortfall.csv", "bands.csv", "left-out.csv"].map(name => sheet(name))
+  ["parcels.csv", "shortfall.csv", "balances.csv", "bands.csv", "left-out.csv"].map(
+    name => sheet(name)
+  )
 }
 
 test "a page with no `next` isn't taken for the last" {
@@ -476,7 +478,7 @@ fn row(run: CommandResult, label: Str) -> Text {
   line.words().list().join(" ")
 }
 
-test "it reports the shortfall by reward and by country" {
+test "it reports the shortfall by reward, by country and by status" {
   summary = """
     Swift Post, edition spring: 5 quotes. Amounts are in USD.
     Parcels with an exact price: 5 of 5.
@@ -497,6 +499,12 @@ test "it reports the shortfall by reward and by country" {
     (none)         1        0       0.00   0.00       0.00
     US             1        1      35.00  29.00      -6.00
     Total          5        5      72.00  77.00       5.00
+
+    Status    Pledges  Parcels  Collected   Cost  Shortfall
+    owes            3        4      37.00  48.00      11.00
+    even            1        0       0.00   0.00       0.00
+    overpaid        1        1      35.00  29.00      -6.00
+    Total           5        5      72.00  77.00       5.00
 
     """
   with_servers(() => { expect run_command("") == CommandResult { stdout: summary } })
@@ -997,5 +1005,74 @@ test "top-ups are checked like the other lists" {
     body = "\{\"items\":[{items}],\"next\":null\}"
     set_peer_behavior("pledges", Behavior { path: "/top-ups", body })
     expect_failure(run_command(""), 3, message)
+  })
+}
+
+// ## Balances
+
+fn add_pledge(id: Name, reward: Name, shipping_paid: Amount, country: Str = "US") {
+  Peers.pledges.push(Pledge { id, reward, country, shipping_paid })
+}
+
+// A Base game costs 11.50 to send, and a Retailer 31.10.
+fn with_six_backers(story: fn()) {
+  with_demo(() => {
+    paid: [(Name, Amount)] = [("A", 8.00), ("B", 10.50), ("C", 10.51), ("D", 11.50), ("E", 12.00)]
+    for (id, amount) in paid { add_pledge(id, "Base game", amount) }
+    add_pledge("F", "Retailer", 20.00)
+    story()
+  })
+}
+
+test "each pledge's own shortfall decides its status, and what's due from it" {
+  with_six_backers(() => {
+    run = run_command("")
+    expect run.exit_code == 0 and row(run, "Total") == "Total 6 7 72.51 88.60 16.09"
+    expect sheet("balances.csv") == [
+      "pledge,reward,country,collected,cost_low,cost_high,status,due,open,edition",
+      "A,Base game,US,8.00,11.50,11.50,owes,3.50,0.00,spring",
+      "B,Base game,US,10.50,11.50,11.50,owes,1.00,0.00,spring",
+      "C,Base game,US,10.51,11.50,11.50,forgiven,0.00,0.00,spring",
+      "D,Base game,US,11.50,11.50,11.50,even,0.00,0.00,spring",
+      "E,Base game,US,12.00,11.50,11.50,overpaid,0.00,0.00,spring",
+      "F,Retailer,US,20.00,31.10,31.10,owes,11.10,0.00,spring",
+    ]
+    expect row(run, "owes") == "owes 3 4 38.50 54.10 15.60"
+    expect row(run, "forgiven") == "forgiven 1 1 10.51 11.50 0.99"
+  })
+}
+
+test "with a minimum of zero nobody is forgiven, and an even pledge stays so" {
+  with_six_backers(() => {
+    expect row(run_command("--minimum 0"), "owes") == "owes 4 5 49.01 65.60 16.59"
+    expect sheet("balances.csv")[3..5] == [
+      "C,Base game,US,10.51,11.50,11.50,owes,0.99,0.00,spring",
+      "D,Base game,US,11.50,11.50,11.50,even,0.00,0.00,spring",
+    ]
+    expect row(run_command("--minimum 3.51"), "owes") == "owes 1 2 20.00 31.10 11.10"
+  })
+}
+
+test "a minimum can't be negative, or have more than two decimals" {
+  with_servers(() => {
+    minimum = each("-1", "-0.01", "1.005", "1.000", "1e-3", "one")
+    expect_failure(run_command("--minimum {minimum}"), 2, "--minimum")
+  })
+}
+
+test "one range makes a pledge wait, even if it's sure to be short, and one left out has no row" {
+  with_servers(() => {
+    Peers.pledges[1].shipping_paid = 1.00
+    add_pledge("flo", "Gold", 7.00)
+    for status in [State.open, :paid, :cancelled, :open] { add_top_up("bob", 2.00, status) }
+    expect row(run_command("--daily-limit 4"), "waiting")
+      == "waiting 1 2 3.00 20.00 to 28.00 17.00 to 25.00"
+    expect sheet("balances.csv")[1..] == [
+      "ann,Base,DE,12.00,14.00,14.00,owes,2.00,0.00,spring",
+      "bob,Retail,FR,3.00,20.00,28.00,waiting,0.00,4.00,spring",
+      "cy,Base,US,35.00,29.00,29.00,overpaid,0.00,0.00,spring",
+      "di,PDF,(none),0.00,0.00,0.00,even,0.00,0.00,spring",
+      "ed,PDF,DE,5.00,6.00,6.00,owes,1.00,0.00,spring",
+    ]
   })
 }

@@ -1,10 +1,12 @@
 // The spreadsheets that a run saves. They're saved one at a time, so each row that has a price
 // names its edition. Each has a header, and then a row for each thing that it lists.
 import csv
+import ./balances
 import ./billing { Bill }
 import ./packing { Parcel }
 import ./rates { RateTable }
 import ./shortfall
+import ./top_ups { TopUp }
 import ./units { Money }
 import ./wording { Omission }
 
@@ -74,6 +76,35 @@ pub fn shortfalls(bills: [Bill], edition: Str) -> Text {
         edition,
       ]
     )
+  }
+
+  writer.take_text()
+}
+
+pub fn backers(bills: [Bill], all_top_ups: [TopUp], minimum: Money, edition: Str) -> Text {
+  claim csv.Writer.write_row.calls.size == 1 + bills.size
+
+  var writer = sheet([
+    "pledge", "reward", "country", "collected", "cost_low", "cost_high", "status", "due", "open",
+    "edition",
+  ])
+  open = top_ups.open_by_pledge(all_top_ups)
+  for bill in bills {
+    order = bill.order
+    cost = shortfall.total(bill.charges.map(charge => charge.cost))
+    balance = balances.of(bill, minimum)
+    writer.write_row([
+      order.pledge.id,
+      order.pledge.reward,
+      order.country else shortfall.no_country,
+      order.collected.text(),
+      cost.low.text(),
+      blank_if_none(cost.high),
+      balance.status.name,
+      balance.due.text(),
+      (open.get(order.pledge.id) else []).sum(top_up => top_up.amount).text(),
+      edition,
+    ])
   }
 
   writer.take_text()

@@ -1,4 +1,5 @@
 // Adds up bills, and sets their cost against the shipping that was collected.
+import ./balances
 import ./billing { Bill }
 import ./ladder { Cost }
 import ./units { Amount, Money }
@@ -48,7 +49,7 @@ proof fn costs_add_up(bills: [Bill]) {
   if bills.size > 0 { costs_add_up(bills[..bills.size - 1]) }
 }
 
-fn total(costs: [Cost]) -> Span {
+pub fn total(costs: [Cost]) -> Span {
   // Whatever each parcel really costs within its range, the real total is within this one.
   claim every real: [Amount] {
     if could_be(costs, real) {
@@ -88,10 +89,10 @@ pub fn Tally.shortfall(self) -> Span {
 // A pledge with nothing to ship may have no country.
 pub const no_country = "(none)"
 
-// `labels` has the reward, the country or both.
+// `labels` has the reward, the country, both or the status.
 pub data Group { labels: List<Text>, tally: Tally }
 
-pub type Grouping = reward | country | reward_and_country
+pub type Grouping = reward | country | reward_and_country | status(minimum: Money)
 
 fn Grouping.labels(self, bill: Bill) -> List<Text> {
   claim every labels: [Text] { belongs(bill, self, labels) == (labels == result) }
@@ -102,10 +103,15 @@ fn Grouping.labels(self, bill: Bill) -> List<Text> {
     :reward => [reward]
     :country => [country]
     :reward_and_country => [reward, country]
+    :status(minimum) => [balances.of(bill, minimum).status.name]
   }
 }
 
 spec fn belongs(bill: Bill, grouping: Grouping, labels: [Text]) -> Bool {
+  if grouping is :status(minimum) {
+    return labels.size == 1 and labels[0] == balances.of(bill, minimum).status.name
+  }
+
   country: Text = bill.order.country else no_country
   (labels.size == if grouping is :reward_and_country { 2 } else { 1 })
     and (grouping is :country or labels[0] == bill.order.pledge.reward)
@@ -118,7 +124,7 @@ pub fn groups(bills: [Bill], grouping: Grouping) -> List<Group> {
   claim result.sum(group => group.tally.pledges) == bills.size
   claim result.sum(group => group.tally.collected) == bills.sum(bill => bill.order.collected)
 
-  // Each group adds up just the bills for its reward or its country, and each bill has one group.
+  // Each group adds up just the bills that have its labels, and each bill has one group.
   claim every group in result {
     group.tally.adds_up(bills.filter(bill => belongs(bill, grouping, group.labels)))
   }

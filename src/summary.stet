@@ -9,12 +9,13 @@ import ./wording { Omission }
 
 const max_omissions_shown = 10
 
-pub fn text(found: Survey, bills: [Bill], omissions: [Omission]) -> Text {
+pub fn text(found: Survey, bills: [Bill], omissions: [Omission], minimum: Money) -> Text {
   sections = [
     heading(found, bills),
     zone_table(found.known),
     shortfall_table("Reward", :reward, bills),
     shortfall_table("Country", :country, bills),
+    shortfall_table("Status", :status(minimum), bills),
     omission_table(omissions),
   ]
   sections.filter(section => not section.is_empty()).join("\n")
