@@ -7,6 +7,7 @@ import cli
 import io
 import ./billing
 import ./carrier { Carrier }
+import ./changes
 import ./journal { Journal }
 import ./orders { Orders, Roster }
 import ./pledge_server { PledgeServer }
@@ -171,7 +172,8 @@ fn run(options: Options) -> u8 {
   // It only exits with 0 or 1 after a report, and with 0 just when that leaves nothing out.
   claim if succeeds {
     any summary.text(_, _, omissions, _) returned text {
-      io.printed() == text.bytes and result == if omissions.is_empty() { 0 } else { 1 }
+      (any summary.forecast(_, _) returned line { io.printed() == text.bytes + line.bytes })
+        and result == if omissions.is_empty() { 0 } else { 1 }
     }
   }
 
@@ -203,6 +205,9 @@ fn run(options: Options) -> u8 {
   io.save("{dir}/bands.csv", sheets.bands(found.known))
   io.save("{dir}/left-out.csv", sheets.left_out(omissions))
   io.write_stdout(summary.text(found, billed.bills, omissions, minimum))
+
+  planned = changes.plan(roster.campaign, billed.bills, minimum)
+  io.write_stdout(summary.forecast(changes.totals(planned), roster.campaign.offers_top_ups))
 
   if found.ending is :carrier_failed(reason) { fail Failure.server("the carrier failed: {reason}") }
   if omissions.is_empty() { 0 } else { 1 }

@@ -506,6 +506,8 @@ test "it reports the shortfall by reward, by country and by status" {
     overpaid        1        1      35.00  29.00      -6.00
     Total           5        5      72.00  77.00       5.00
 
+    With --collect, it would open 3 top-ups for 11.00, and cancel 0.
+
     """
   with_servers(() => { expect run_command("") == CommandResult { stdout: summary } })
 }
@@ -646,7 +648,8 @@ test "all that was left out is saved, and an id can't run as a formula" {
       Peers.pledges.push(Pledge { id: "=A{n}", reward: "Base", country: none, shipping_paid: 1.00 })
     }
 
-    expect run_command("").stdout.ends_with("and 2 more in left-out.csv\n")
+    expect run_command("").stdout
+      .ends_with("and 2 more in left-out.csv\n\n{would("3 top-ups for 11.00", 0)}\n")
     expect sheet("left-out.csv").size == 13
     expect sheet("left-out.csv")[12] == "'=A11,1.00,it has no two-letter country code"
   })
@@ -972,6 +975,7 @@ test "a server that doesn't offer top-ups has none" {
     answer_top_ups_with(404)
     run = run_command("")
     expect run.exit_code == 0 and row(run, "Total") == "Total 5 5 72.00 77.00 5.00"
+    expect last_line(run) == "The pledge server offers no top-ups, so --collect would send nothing."
   })
 }
 
@@ -1074,5 +1078,34 @@ test "one range makes a pledge wait, even if it's sure to be short, and one left
       "di,PDF,(none),0.00,0.00,0.00,even,0.00,0.00,spring",
       "ed,PDF,DE,5.00,6.00,6.00,owes,1.00,0.00,spring",
     ]
+  })
+}
+
+// ## What --collect would do
+
+fn last_line(run: CommandResult) -> Text { run.stdout.lines().last() else "" }
+
+fn would(opened: Str, cancelled: Int) -> Text {
+  "With --collect, it would open {opened}, and cancel {cancelled}."
+}
+
+test "a plain run says what it would open, and only reads from the pledge server" {
+  with_six_backers(() => {
+    since = scenarios.checkpoint()
+    expect last_line(run_command("")) == would("3 top-ups for 15.60", 0)
+    expect last_line(run_command("--minimum 0")) == would("4 top-ups for 16.59", 0)
+    expect since.outgoing_calls("POST /").size == asked().size
+  })
+}
+
+test "it would cancel the open top-ups that don't add up to what's due, and no others" {
+  with_six_backers(() => {
+    add_pledge("G", "Gold", 0)
+    for pledge in ["A", "B", "C", "D", "E", "G", "nobody"] { add_top_up(pledge, 0.50, :open) }
+    add_top_up("A", 3.00, :open)
+    add_top_up("F", 11.10, :cancelled)
+    add_top_up("G", 0, :open)
+    expect last_line(run_command("")) == would("2 top-ups for 12.10", 7)
+    expect last_line(run_command("--minimum 5")) == would("1 top-up for 11.10", 9)
   })
 }

@@ -31,6 +31,7 @@ pub data Campaign {
   pledges: List<Pledge>,
   extras: List<Extra>,
   top_ups: List<TopUp> = [],
+  offers_top_ups: Bool = true,
 }
 
 // Why a pledge can't be packed.

@@ -52,5 +52,11 @@ pub fn PledgeServer.campaign(self) -> Campaign {
   listed = @top_ups()
   extras = @every_page<Extra>("extras")
   pledges = @every_page<Pledge>("pledges")
-  Campaign { catalog: @api.get_json<Catalog>("/catalog"), pledges, extras, top_ups: listed else [] }
+  Campaign {
+    catalog: @api.get_json<Catalog>("/catalog"),
+    pledges,
+    extras,
+    top_ups: listed else [],
+    offers_top_ups: listed is not none,
+  }
 }

@@ -1,6 +1,7 @@
 // The report that a run prints.
 import unicode
 import ./billing { Bill }
+import ./changes { Totals }
 import ./rates { RateTable }
 import ./shortfall { Grouping, Span, Tally }
 import ./survey { Ending, Survey }
@@ -95,4 +96,18 @@ fn omission_table(omissions: [Omission]) -> Text {
   more = omissions.size - max_omissions_shown
   unicode.format_table(rows, [:left, :right, :left])
     + if more > 0 { "and {more} more in left-out.csv\n" } else { "" }
+}
+
+// The last line of a run without --collect.
+pub fn forecast(planned: Totals, offers_top_ups: Bool) -> Text {
+  if not offers_top_ups {
+    return "\nThe pledge server offers no top-ups, so --collect would send nothing.\n"
+  }
+
+  "\nWith --collect, it would open {openings(planned)}, and cancel {planned.cancelled.with_commas()}.\n"
+}
+
+fn openings(totals: Totals) -> Text {
+  noun = if totals.opened == 1 { "top-up" } else { "top-ups" }
+  "{totals.opened.with_commas()} {noun} for {money(totals.amount)}"
 }
