@@ -27,6 +27,7 @@ Set `PLEDGES_URL`, `PLEDGES_TOKEN`, `CARRIER_URL` and `CARRIER_TOKEN`, and run `
 | `--find-edges` | Once every parcel is priced, spend spare questions on finding the gram where each band ends. |
 | `--start-over` | Forget the saved quotes, as you should if the carrier changes its prices without a new edition. |
 | `--minimum AMOUNT` | The smallest shortfall that a backer is asked for. The default is 1.00. |
+| `--collect` | Once the report is saved, ask each backer for what's due. Without this, nothing is changed on the pledge server. |
 
 It prints the shortfall by reward, by country and by status, where a negative one is a surplus, and saves these in the folder. A blank `_high` means that there's no upper bound yet.
 
@@ -38,7 +39,7 @@ It prints the shortfall by reward, by country and by status, where a negative on
 | bands.csv | run of weights in a zone that's known to have one price |
 | left-out.csv | pledge that can't be priced, or extra or paid top-up whose pledge doesn't exist, with the reason |
 
-It exits with 0 after a report, even one with ranges, and with 1 if the report leaves something out. 2 means a wrong option or setting, 3 that a server failed, and 4 trouble with the folder or with printing. If only price questions failed, it still reports what it knows before it exits with 3.
+It exits with 0 after a report, even one with ranges, and with 1 if the report leaves something out. 2 means a wrong option or setting, 3 that a server failed, and 4 trouble with the folder or with printing. If only price questions or collecting failed, it still reports what it knows before it exits with 3.
 
 ## Who owes what
 A top-up asks a backer for more money. A paid one counts as shipping collected, and an open or cancelled one collects nothing. Each pledge in the shortfall has one status:
@@ -50,6 +51,15 @@ A top-up asks a backer for more money. A paid one counts as shipping collected, 
 | `even` | At zero. |
 | `forgiven` | Above zero, but under `--minimum`. |
 | `owes` | Otherwise. Its whole shortfall is due, and nothing is due from any other pledge. |
+
+For each pledge whose open top-ups don't add up to what's due, `--collect` cancels them all, whoever made them. Once they're all cancelled, it opens one for what's due, if anything is. It then prints how many it opened, their sum, and how many it cancelled. Any other run prints what it would do.
+
+- A waiting pledge is left alone. One that's left out, or doesn't exist, has its open top-ups cancelled. Nothing is refunded.
+- A 409 leaves the rest of that pledge to the next run, and isn't a failure.
+- After any other failure it goes on to the next pledge. Ten in a row end the collecting, as a refused token does at once. The run then exits with 3, and names the first pledge that failed.
+- If the server offers no top-ups, it sends nothing and exits with 3.
+
+It's safe to run again after a crash or a lost answer, or from two folders at once. Every run picks the same id for a pledge's next top-up, and the server only accepts it once.
 
 ## How an order is packed
 Items go heaviest first, and in order of SKU if they weigh the same. Each goes into the first parcel for which some box would hold it as well, or else starts a new one. A parcel uses the box with the smallest outside volume that holds its items, and the one that's listed first wins a tie.
@@ -79,6 +89,8 @@ Each gets its token as `Authorization: Bearer`. Money is a number with at most t
 | `GET /pledges` | `{items: [{id, reward, country, shipping_paid}], next}` |
 | `GET /extras` | `{items: [{id, pledge, sku, quantity, shipping_paid}], next}` |
 | `GET /top-ups` | `{items: [{id, pledge, amount, status}], next}`, where a status is `open`, `paid` or `cancelled`. None is ever removed. If the first page is a 404, there are none. |
+| `POST /top-ups` with `{id, pledge, amount}` | 201, or 409 if that id is taken, and then nothing changes |
+| `POST /top-ups/ID/cancel` | 200, even if it was already cancelled, or 409 if it has been paid |
 
 Ids are strings. Every page must have `next`. It's null on the last, and otherwise the next page is at `?cursor=NEXT`.
 

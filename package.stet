@@ -5,3 +5,5 @@ limits src/main.stet
   may connect to $PLEDGES_URL with PLEDGES_TOKEN, $CARRIER_URL with CARRIER_TOKEN
   may edit $--dir, shipping
   only src/survey may use src/carrier.Carrier.quote
+  only src/collecting may use src/pledge_server.PledgeServer.open
+  only src/collecting may use src/pledge_server.PledgeServer.cancel

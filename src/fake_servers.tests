@@ -6,7 +6,7 @@ import ./demo
 import ./orders { Catalog, Extra, Pledge }
 import ./rates { Terms }
 import ./samples
-import ./top_ups { TopUp }
+import ./top_ups { NewTopUp, TopUp }
 import ./units { Money }
 
 pub shared type Servers {
@@ -23,6 +23,7 @@ pub shared type Servers {
     Extra { id: "2", pledge: "ed", sku: "dice", quantity: 3, shipping_paid: 5.00 },
   ],
   pub top_ups: List<TopUp> = [],
+  pub writes: List<Text> = [],  // Each is like "open A 3.50" or "cancel A 3.50", however it ends.
   pub odd_page: OddPage? = none,
   pub terms: Terms = samples.terms,
   pub next_terms: Terms? = none,  // They take effect at the third question.
@@ -77,6 +78,22 @@ fn Servers.quote(edit self, asked: Asked) -> FakeResponse {
   FakeResponse { body: "\{{edition},\"zone\":{zone},\"price\":{price}\}" }
 }
 
+fn Servers.open(edit self, wanted: NewTopUp) -> FakeResponse {
+  NewTopUp { id, pledge, amount } = wanted
+  @writes.push("open {pledge} {amount}")
+  if @top_ups.any(top_up => top_up.id == id) { return FakeResponse { status: 409 } }
+  @top_ups.push(TopUp { id, pledge, amount, status: :open })
+  FakeResponse { status: 201 }
+}
+
+fn Servers.cancel(edit self, id: Str) -> FakeResponse {
+  at = @top_ups.find_where(top_up => top_up.id == id) else panic("that top-up was never listed")
+  @writes.push("cancel {@top_ups[at].pledge} {@top_ups[at].amount}")
+  if @top_ups[at].status is :paid { return FakeResponse { status: 409 } }
+  @top_ups[at].status = :cancelled
+  FakeResponse {}
+}
+
 pub Servers is Peers {
   fn respond(edit self, request: PeerRequest) -> FakeResponse {
     // Each server only ever sees its own token.
@@ -87,6 +104,10 @@ pub Servers is Peers {
       ["GET", "pledges"] => page(@pledges, request, @odd_page)
       ["GET", "extras"] => page(@extras, request, @odd_page)
       ["GET", "top-ups"] => page(@top_ups, request, @odd_page)
+      ["POST", "top-ups"] => {
+        @open(json.decode<NewTopUp>(request.body) catch _ { panic("that's not a top-up") })
+      }
+      ["POST", "top-ups", id, "cancel"] => @cancel(id)
       ["GET", "rates"] => FakeResponse { body: json.encode(@terms) }
       ["POST", "quotes"] => @quote(Asked {
         day: time.date(request.at),

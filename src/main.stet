@@ -1,13 +1,15 @@
 // shiptable [--dir DIR] [--daily-limit N] [--find-edges] [--start-over] [--minimum AMOUNT]
+// [--collect]
 //
 // Fetches a campaign's pledges, packs them, asks the carrier about their prices and reports the
-// shortfall. PLEDGES_URL and CARRIER_URL say where the two servers are, and PLEDGES_TOKEN and
-// CARRIER_TOKEN are their tokens.
+// shortfall. With --collect, it then asks each backer for what they still owe. PLEDGES_URL and
+// CARRIER_URL say where the two servers are, and PLEDGES_TOKEN and CARRIER_TOKEN are their tokens.
 import cli
 import io
 import ./billing
 import ./carrier { Carrier }
-import ./changes
+import ./changes { Change }
+import ./collecting { Outcome }
 import ./journal { Journal }
 import ./orders { Orders, Roster }
 import ./pledge_server { PledgeServer }
@@ -25,6 +27,7 @@ data Options {
   find_edges: Bool,  // once every parcel is priced, find where each band ends
   start_over: Bool,  // forget the saved quotes
   minimum: Minimum = Minimum { amount: 1.00 },  // forgive a shortfall that's under this
+  collect: Bool,  // ask each backer for what's due, by a top-up
 }
 
 Options is cli.Cli { dir as "--dir DIR", minimum as "--minimum AMOUNT" }
@@ -123,6 +126,14 @@ fn survey_current_edition(
   fail Failure.server("the carrier's quotes keep coming from another edition than it announces")
 }
 
+fn collect(server: PledgeServer, planned: [Change], is_offered: Bool) -> Outcome {
+  if not is_offered {
+    return Outcome { trouble: "the pledge server offers no top-ups" }
+  }
+
+  collecting.run(server, planned)
+}
+
 spec fn is_saved(text: Str) -> Bool {
   any io.save(_, contents, _) returned _ { contents == text.bytes }
 }
@@ -172,7 +183,8 @@ fn run(options: Options) -> u8 {
   // It only exits with 0 or 1 after a report, and with 0 just when that leaves nothing out.
   claim if succeeds {
     any summary.text(_, _, omissions, _) returned text {
-      (any summary.forecast(_, _) returned line { io.printed() == text.bytes + line.bytes })
+      ((any summary.forecast(_, _) returned line { io.printed() == text.bytes + line.bytes })
+          or (any summary.receipt(_) returned line { io.printed() == text.bytes + line.bytes }))
         and result == if omissions.is_empty() { 0 } else { 1 }
     }
   }
@@ -207,9 +219,22 @@ fn run(options: Options) -> u8 {
   io.write_stdout(summary.text(found, billed.bills, omissions, minimum))
 
   planned = changes.plan(roster.campaign, billed.bills, minimum)
-  io.write_stdout(summary.forecast(changes.totals(planned), roster.campaign.offers_top_ups))
+  is_offered = roster.campaign.offers_top_ups
+  var trouble: LogLine? = none
+  if options.collect {
+    outcome = collect(pledges, planned, is_offered)
+    io.write_stdout(summary.receipt(outcome.done))
+    trouble = outcome.trouble
+  } else {
+    io.write_stdout(summary.forecast(changes.totals(planned), is_offered))
+  }
 
-  if found.ending is :carrier_failed(reason) { fail Failure.server("the carrier failed: {reason}") }
+  if found.ending is :carrier_failed(reason) {
+    also: LogLine = if trouble is some(message) { "; {message}" } else { "" }
+    fail Failure.server("the carrier failed: {reason}{also}")
+  }
+
+  if trouble is some(message) { fail Failure.server(message) }
   if omissions.is_empty() { 0 } else { 1 }
 }
 

@@ -1109,3 +1109,118 @@ test "it would cancel the open top-ups that don't add up to what's due, and no o
     expect last_line(run_command("--minimum 5")) == would("1 top-up for 11.10", 9)
   })
 }
+
+// ## Collecting
+
+fn top_ups_of(pledge: Str) -> List<Text> {
+  Peers.top_ups.filter(each => each.pledge == pledge).map(each => "{each.amount} {each.status}")
+}
+
+fn pay_top_ups(pledge: Str) {
+  for at, top_up in copy Peers.top_ups {
+    if top_up.pledge == pledge and top_up.status is :open { Peers.top_ups[at].status = :paid }
+  }
+}
+
+// Returns the requests that this run sent to change something.
+fn writes_of(command: Str, exit_code: Int, line: Str) -> List<Text> {
+  Peers.writes.clear()
+  run = run_command(command)
+  expect run.exit_code == exit_code and last_line(run) == line
+  Peers.writes
+}
+
+const nothing_done = "Opened 0 top-ups for 0.00, and cancelled 0."
+
+test "it opens a top-up for each pledge that owes, and a run from another folder changes nothing" {
+  with_six_backers(() => {
+    expect writes_of("--collect --dir first", 0, "Opened 3 top-ups for 15.60, and cancelled 0.")
+      == ["open A 3.50", "open B 1.00", "open F 11.10"]
+    expect writes_of("--collect", 0, nothing_done).is_empty()
+    expect sheet("balances.csv")[1..].map(line => line.split(',').list()[7..9].join(" "))
+      == ["3.50 3.50", "1.00 1.00", "0.00 0.00", "0.00 0.00", "0.00 0.00", "11.10 11.10"]
+    expect row(run_command(""), "Total") == "Total 6 7 72.51 88.60 16.09"
+  })
+}
+
+// After a first --collect, A pays, and both A and B add an expansion, so that each costs 16.00.
+fn collect_and_add_expansions() {
+  expect run_command("--collect").exit_code == 0
+  pay_top_ups("A")
+  Peers.extras.push(Extra { id: "1", pledge: "A", sku: "expansion", quantity: 1 })
+  Peers.extras.push(Extra {
+    id: "2",
+    pledge: "B",
+    sku: "expansion",
+    quantity: 1,
+    shipping_paid: 0.50,
+  })
+}
+
+test "a paid top-up is followed by another, and an open one is replaced" {
+  with_six_backers(() => {
+    collect_and_add_expansions()
+    expect writes_of("--collect", 0, "Opened 2 top-ups for 9.50, and cancelled 1.")
+      == ["open A 4.50", "cancel B 1.00", "open B 5.00"]
+    expect sheet("balances.csv")[1] == "A,Base game,US,11.50,16.00,16.00,owes,4.50,0.00,spring"
+    expect top_ups_of("A") == ["3.50 paid", "4.50 open"]
+    expect top_ups_of("B") == ["1.00 cancelled", "5.00 open"] and top_ups_of("F") == ["11.10 open"]
+  })
+}
+
+test "a waiting pledge is left alone" {
+  with_demo(() => {
+    add_pledge("ann", "Base game", 8.00)
+    add_pledge("bob", "All in", 8.00)
+    add_top_up("ann", 2.00, :open)
+    expect writes_of("--collect --daily-limit 1", 0, "Opened 1 top-up for 8.00, and cancelled 0.")
+      == ["open bob 8.00"]
+    expect sheet("balances.csv")[1] == "ann,Base game,US,8.00,0.00,16.00,waiting,0.00,2.00,spring"
+  })
+}
+
+test "nobody is left paying for a parcel that can't go" {
+  with_demo(() => {
+    Peers.heaviest_taken["DE"] = 3000
+    add_pledge("ann", "Base game", 19.75, "GB")
+    add_pledge("bob", "All in", 28.50, "GB")
+    add_pledge("cy", "Base game", 19.75, "DE")
+    expect run_command("").exit_code == 0
+    earlier = asked()
+
+    add_pledge("di", "All in", 10.00, "DE")
+    add_top_up("di", 4.00, :paid)
+    add_top_up("di", 14.50, :open)
+    expect writes_of("--collect --daily-limit 0", 0, nothing_done).is_empty()
+    expect sheet("balances.csv")[4] == "di,All in,DE,14.00,28.50,,waiting,0.00,14.50,spring"
+
+    expect writes_of("--collect", 1, "Opened 0 top-ups for 0.00, and cancelled 1.")
+      == ["cancel di 14.50"]
+    expect asked() == earlier + ["DE 5960"]
+    expect sheet("left-out.csv")[1..] == ["di,14.00,{refusal(5960)}"]
+  })
+}
+
+test "it goes through the pledges in the server's order, and then those that don't exist" {
+  with_demo(() => {
+    add_pledge("ann", "Gold", 0)
+    add_pledge("bob", "Base game", 8.00)
+    for pledge in ["nobody", "bob", "ann"] { add_top_up(pledge, 1.00, :open) }
+    add_top_up("bob", 2.00, :open)
+    expect writes_of("--collect", 1, "Opened 1 top-up for 3.50, and cancelled 4.") == [
+      "cancel ann 1.00", "cancel bob 1.00", "cancel bob 2.00", "open bob 3.50",
+      "cancel nobody 1.00",
+    ]
+  })
+}
+
+test "with no top-ups on offer, it saves the report, sends nothing and exits with 3" {
+  with_six_backers(() => {
+    answer_top_ups_with(404)
+    since = scenarios.checkpoint()
+    run = run_command("--collect --minimum {each(1, 100)}")
+    expect run.exit_code == 3 and run.stderr.contains("offers no top-ups")
+    expect last_line(run) == nothing_done and sheet("balances.csv").size == 7
+    expect since.outgoing_calls("POST /top-ups").is_empty()
+  })
+}

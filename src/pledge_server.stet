@@ -3,7 +3,8 @@ import error
 import json { Json }
 import web
 import ./orders { Campaign, Catalog, Extra, Pledge }
-import ./top_ups { TopUp }
+import ./top_ups { NewTopUp, TopUp }
+import ./units { Name }
 
 pub type PledgeServer { api: web.Client }
 
@@ -58,5 +59,34 @@ pub fn PledgeServer.campaign(self) -> Campaign {
     extras,
     top_ups: listed else [],
     offers_top_ups: listed is not none,
+  }
+}
+
+// After a conflict, nothing has changed.
+pub type Answer = done | conflict
+
+// After `failed`, the request may have been carried out, or may be yet.
+pub type NotDone = denied | failed(LogLine)
+
+// It's a conflict if the id is taken.
+pub fn PledgeServer.open(self, top_up: NewTopUp) -> Answer fails NotDone {
+  @post("/top-ups", :json(json.encode(top_up)), success: 201)
+}
+
+// It's a conflict if the top-up has been paid.
+pub fn PledgeServer.cancel(self, id: Name) -> Answer fails NotDone {
+  @post("/top-ups/{id}/cancel", :empty, success: 200)
+}
+
+// It isn't retried, since a second try would take the first one's work for a conflict.
+fn PledgeServer.post(self, path: Url, body: web.Body, success: Int) -> Answer fails NotDone {
+  request = web.Request { method: "POST", body, status_only: true }
+  sent = web.Client { ..@api, retry: none }.send(path, request)
+  :response(response) = sent else fail NotDone.failed("{sent.describe()}")
+  if response.status == success { return :done }
+  match response.status {
+    409 => :conflict
+    401 | 403 => fail NotDone.denied
+    else => fail NotDone.failed("the server responded with {response.status}")
   }
 }

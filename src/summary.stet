@@ -107,6 +107,11 @@ pub fn forecast(planned: Totals, offers_top_ups: Bool) -> Text {
   "\nWith --collect, it would open {openings(planned)}, and cancel {planned.cancelled.with_commas()}.\n"
 }
 
+// The last line of a run with --collect.
+pub fn receipt(done: Totals) -> Text {
+  "\nOpened {openings(done)}, and cancelled {done.cancelled.with_commas()}.\n"
+}
+
 fn openings(totals: Totals) -> Text {
   noun = if totals.opened == 1 { "top-up" } else { "top-ups" }
   "{totals.opened.with_commas()} {noun} for {money(totals.amount)}"

@@ -7,6 +7,7 @@ import ./units { Amount, Name }
 pub type State = open | paid | cancelled
 
 pub data TopUp is Json { id: Name, pledge: Name, amount: Amount, status: State }
+pub data NewTopUp is Json { id: Name, pledge: Name, amount: Amount }
 
 pub spec fn open_for(pledge: Name, top_ups: [TopUp]) -> [TopUp] {
   top_ups.filter(top_up => top_up.status is :open).filter(top_up => top_up.pledge == pledge)

@@ -1,0 +1,56 @@
+// Carries out the planned changes on the pledge server, a pledge at a time.
+import ./changes { Change, Totals }
+import ./pledge_server { NotDone, PledgeServer }
+import ./top_ups { NewTopUp }
+import ./units { Amount }
+
+const max_failures_in_a_row = 10
+
+// `done` counts what the server confirmed, and `trouble` names the first pledge that failed.
+pub data Outcome { done: Totals = Totals {}, trouble: LogLine? = none }
+
+// A conflict means that the list is out of date, so the rest has to wait for the next run's.
+fn carry_out(server: PledgeServer, change: Change, edit done: Totals) fails NotDone {
+  for top_up in change.cancels {
+    if server.cancel(top_up.id) is :conflict { return }
+    done.cancelled += 1
+  }
+
+  opening = change.opens else return
+
+  // It would stay in the list for ever, and no later run could read that.
+  amount = Amount.of(opening.amount) else fail NotDone.failed("it owes over a billion")
+  if server.open(NewTopUp { id: opening.id, pledge: change.pledge, amount }) is :conflict { return }
+  done.opened += 1
+  done.amount += amount
+}
+
+pub fn run(server: PledgeServer, planned: [Change]) -> Outcome {
+  var done = Totals {}, trouble: LogLine? = none, failures_in_a_row = 0
+  for change in planned {
+    carry_out(server, change, edit done) catch failure {
+      reason: LogLine = match failure {
+        :denied => "the server refused PLEDGES_TOKEN"
+        :failed(why) => why
+      }
+
+      first: LogLine = trouble else "can't collect from the pledge {change.pledge}: {reason}"
+      failures_in_a_row += 1
+      if failure is :denied or failures_in_a_row == max_failures_in_a_row {
+        return Outcome { done, trouble: "{first}; {why_it_ended(failure)}" }
+      }
+
+      trouble = first
+      continue
+    }
+
+    failures_in_a_row = 0
+  }
+
+  Outcome { done, trouble }
+}
+
+table why_it_ended(last: NotDone) -> LogLine {
+  :denied    => "the refused token ended the collecting"
+  :failed(_) => "ten failures in a row ended the collecting"
+}
