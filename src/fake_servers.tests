@@ -24,6 +24,8 @@ pub shared type Servers {
   ],
   pub top_ups: List<TopUp> = [],
   pub writes: List<Text> = [],  // Each is like "open A 3.50" or "cancel A 3.50", however it ends.
+  // The status for a write that begins with these words.
+  pub write_failures: Map<Text, Int> = Map(),
   pub odd_page: OddPage? = none,
   pub terms: Terms = samples.terms,
   pub next_terms: Terms? = none,  // They take effect at the third question.
@@ -78,9 +80,19 @@ fn Servers.quote(edit self, asked: Asked) -> FakeResponse {
   FakeResponse { body: "\{{edition},\"zone\":{zone},\"price\":{price}\}" }
 }
 
+// Returns a response if this one is to fail.
+fn Servers.note_write(edit self, write: Str) -> FakeResponse? {
+  @writes.push(write)
+  for start, status in @write_failures {
+    if write.starts_with(start) { return FakeResponse { status } }
+  }
+
+  none
+}
+
 fn Servers.open(edit self, wanted: NewTopUp) -> FakeResponse {
   NewTopUp { id, pledge, amount } = wanted
-  @writes.push("open {pledge} {amount}")
+  if @note_write("open {pledge} {amount}") is some(failure) { return failure }
   if @top_ups.any(top_up => top_up.id == id) { return FakeResponse { status: 409 } }
   @top_ups.push(TopUp { id, pledge, amount, status: :open })
   FakeResponse { status: 201 }
@@ -88,7 +100,8 @@ fn Servers.open(edit self, wanted: NewTopUp) -> FakeResponse {
 
 fn Servers.cancel(edit self, id: Str) -> FakeResponse {
   at = @top_ups.find_where(top_up => top_up.id == id) else panic("that top-up was never listed")
-  @writes.push("cancel {@top_ups[at].pledge} {@top_ups[at].amount}")
+  write = "cancel {@top_ups[at].pledge} {@top_ups[at].amount}"
+  if @note_write(write) is some(failure) { return failure }
   if @top_ups[at].status is :paid { return FakeResponse { status: 409 } }
   @top_ups[at].status = :cancelled
   FakeResponse {}

@@ -1224,3 +1224,110 @@ test "with no top-ups on offer, it saves the report, sends nothing and exits wit
     expect since.outgoing_calls("POST /top-ups").is_empty()
   })
 }
+
+// ## When collecting fails
+
+test "after a failure it goes on to the next pledge, and names the first" {
+  with_six_backers(() => {
+    add_top_up("A", 1.00, :open)
+    add_top_up("A", 2.00, :open)
+    status = each(0, 202, 302, 400, 404, 429, 500, 503)
+    for write in ["cancel A 1.00", "open B"] { Peers.write_failures[write] = status }
+    run = run_command("--collect")
+    expect run.exit_code == 3 and run.stderr.contains("can't collect from the pledge A: ")
+    expect last_line(run) == "Opened 1 top-up for 11.10, and cancelled 0."
+    expect Peers.writes == ["cancel A 1.00", "open B 1.00", "open F 11.10"]
+  })
+}
+
+test "a refused token ends the collecting at once" {
+  with_six_backers(() => {
+    Peers.write_failures["open A"] = 500
+    Peers.write_failures["open B"] = each(401, 403)
+    run = run_command("--collect")
+    expect run.exit_code == 3 and last_line(run) == nothing_done
+    expect run.stderr.contains("pledge A: the server responded with 500; the refused token ended")
+    expect Peers.writes == ["open A 3.50", "open B 1.00"]
+  })
+}
+
+test "ten failures in a row end it, even if each pledge's old top-up was cancelled" {
+  with_demo(() => {
+    for n in 0..12 {
+      add_pledge("P{n}", "Base game", 8.00)
+      add_top_up("P{n}", 1.00, :open)
+      add_pledge("even {n}", "Base game", 11.50)
+    }
+
+    Peers.write_failures["open"] = 500
+    run = run_command("--collect")
+    expect run.exit_code == 3 and last_line(run) == "Opened 0 top-ups for 0.00, and cancelled 10."
+    expect run.stderr.contains("pledge P0: the server responded with 500; ten failures in a row")
+  })
+}
+
+test "a pledge that's finished, or gets a 409, starts the count again" {
+  with_demo(() => {
+    for n in 0..22 {
+      add_pledge(if n == 9 { "good" } else { "P{n}" }, "Base game", 8.00)
+    }
+
+    Peers.write_failures["open P"] = 500
+    if each(false, true) { Peers.write_failures["open good"] = 409 }
+    expect run_command("--collect").exit_code == 3 and Peers.writes.size == 20
+  })
+}
+
+test "a carrier's failure doesn't hold up the exact pledges, or hide a failure to collect" {
+  with_servers(() => {
+    Peers.broken_countries = ["FR"]
+    Peers.write_failures["open ann"] = 500
+    run = run_command("--collect")
+    expect run.exit_code == 3 and Peers.writes == ["open ann 2.00", "open ed 1.00"]
+    expect run.stderr.contains("for FR, it responded") and run.stderr.contains("the pledge ann")
+  })
+}
+
+test "nothing is sent unless the whole report was saved" {
+  with_six_backers(() => {
+    name = each("parcels", "shortfall", "balances", "bands", "left-out")
+    write_file("shipping/{name}.csv/in the way", "")
+    expect run_command("--collect").exit_code == 4 and Peers.writes.is_empty()
+  })
+}
+
+test "a top-up can be opened and cancelled whatever its pledge is called" {
+  with_demo(() => {
+    pledge: Name = each("a b", "a/b", "a/../b", "..", "%2e%2e", "é?#&", "\"\n")
+    add_pledge(pledge, "Base game", 8.00)
+    expect run_command("--collect").exit_code == 0
+    expect run_command("--collect --minimum 5").exit_code == 0
+    expect top_ups_of(pledge) == ["3.50 cancelled"]
+  })
+}
+
+test "someone else's id is escaped, and one that can't go in a path fails its own pledge" {
+  with_six_backers(() => {
+    Peers.top_ups.push(TopUp { id: "..", pledge: "A", amount: 2.00, status: :open })
+    Peers.top_ups.push(TopUp { id: "a/b ?#%", pledge: "B", amount: 2.00, status: :open })
+    run = run_command("--collect")
+    expect run.exit_code == 3 and run.stderr.contains("the pledge A")
+    expect Peers.writes == ["cancel B 2.00", "open B 1.00", "open F 11.10"]
+  })
+}
+
+test "an id that someone else has used is passed over" {
+  with_six_backers(() => {
+    Peers.top_ups.push(TopUp { id: "shipping-A-1", pledge: "D", amount: 1.00, status: :cancelled })
+    expect run_command("--collect").exit_code == 0 and top_ups_of("A") == ["3.50 open"]
+  })
+}
+
+test "it opens no top-up that the next run couldn't read" {
+  with_servers(() => {
+    Peers.surcharge = 600_000_000
+    run = run_command("--collect")
+    expect run.exit_code == 3 and run.stderr.contains("the pledge bob: it owes over a billion")
+    expect last_line(run).starts_with("Opened 3 top-ups") and run_command("").exit_code == 0
+  })
+}
