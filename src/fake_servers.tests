@@ -6,7 +6,7 @@ import ./demo
 import ./orders { Catalog, Extra, Pledge }
 import ./rates { Terms }
 import ./samples
-import ./top_ups { NewTopUp, TopUp }
+import ./top_ups { NewTopUp, State, TopUp }
 import ./units { Money }
 
 pub shared type Servers {
@@ -26,6 +26,10 @@ pub shared type Servers {
   pub writes: List<Text> = [],  // Each is like "open A 3.50" or "cancel A 3.50", however it ends.
   // The status for a write that begins with these words.
   pub write_failures: Map<Text, Int> = Map(),
+  pub costs: Map<Text, Money> = Map(),  // No top-up may take one of these pledges above its cost.
+  pub pays_after_list: Text? = none,    // This pledge's backer pays just after the list is read.
+  pub holds_next_open: Bool = false,    // It gets no answer, and waits until the list is next read.
+  pub held: List<NewTopUp> = [],
   pub odd_page: OddPage? = none,
   pub terms: Terms = samples.terms,
   pub next_terms: Terms? = none,  // They take effect at the third question.
@@ -91,11 +95,47 @@ fn Servers.note_write(edit self, write: Str) -> FakeResponse? {
 }
 
 fn Servers.open(edit self, wanted: NewTopUp) -> FakeResponse {
+  if @note_write("open {wanted.pledge} {wanted.amount}") is some(failure) { return failure }
+  if @holds_next_open {
+    @holds_next_open = false
+    @held.push(wanted)
+    return FakeResponse { status: 0 }
+  }
+
+  @add(wanted)
+}
+
+fn Servers.add(edit self, wanted: NewTopUp) -> FakeResponse {
   NewTopUp { id, pledge, amount } = wanted
-  if @note_write("open {pledge} {amount}") is some(failure) { return failure }
   if @top_ups.any(top_up => top_up.id == id) { return FakeResponse { status: 409 } }
   @top_ups.push(TopUp { id, pledge, amount, status: :open })
+  if @costs.get(pledge) is some(cost) { expect @total(pledge, [:paid, :open]) <= cost }
   FakeResponse { status: 201 }
+}
+
+// What the pledge and its extras paid, and its top-ups that are in these states.
+pub fn Servers.total(self, pledge: Str, states: [State]) -> Money {
+  @pledges.filter(each => each.id == pledge).sum(each => each.shipping_paid)
+    + @extras.filter(each => each.pledge == pledge).sum(each => each.shipping_paid)
+    + @top_ups
+      .filter(each => each.pledge == pledge and states.has(each.status))
+      .sum(each => each.amount)
+}
+
+pub fn Servers.pay(edit self, pledge: Str) {
+  for edit top_up in @top_ups {
+    if top_up.pledge == pledge and top_up.status is :open { top_up.status = :paid }
+  }
+}
+
+fn Servers.list_top_ups(edit self, request: PeerRequest) -> FakeResponse {
+  response = page(@top_ups, request, @odd_page)
+  if response.body.ends_with("null\}") {
+    if @pays_after_list.take() is some(pledge) { @pay(pledge) }
+    while @held.pop() is some(late) { _ = @add(late) }
+  }
+
+  response
 }
 
 fn Servers.cancel(edit self, id: Str) -> FakeResponse {
@@ -116,7 +156,7 @@ pub Servers is Peers {
       ["GET", "catalog"] => FakeResponse { body: json.encode(@catalog) }
       ["GET", "pledges"] => page(@pledges, request, @odd_page)
       ["GET", "extras"] => page(@extras, request, @odd_page)
-      ["GET", "top-ups"] => page(@top_ups, request, @odd_page)
+      ["GET", "top-ups"] => @list_top_ups(request)
       ["POST", "top-ups"] => {
         @open(json.decode<NewTopUp>(request.body) catch _ { panic("that's not a top-up") })
       }
