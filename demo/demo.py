@@ -5,6 +5,7 @@ import http.server
 import json
 import os
 import random
+import re
 import subprocess
 import sys
 import threading
@@ -94,6 +95,31 @@ class World:
         end = start + PAGE_SIZE
         return {"items": records[start:end], "next": str(end) if end < len(records) else None}
 
+    def post(self, path, body):
+        """Returns a status and a value."""
+        if path == "/quotes":
+            answer = self.quote(**json.loads(body))
+            return 422 if "reason" in answer else 200, answer
+        if path == "/top-ups":
+            return self.open_top_up(**json.loads(body)), {}
+        if cancel := re.fullmatch("/top-ups/([^/]+)/cancel", path):
+            return self.cancel_top_up(urllib.parse.unquote(cancel[1])), {}
+        return 404, {}
+
+    def open_top_up(self, id, pledge, amount):
+        if id in self.top_ups:
+            return 409
+        self.top_ups[id] = {"id": id, "pledge": pledge, "amount": amount, "status": "open"}
+        return 201
+
+    def cancel_top_up(self, id):
+        if id not in self.top_ups:
+            return 404
+        if self.top_ups[id]["status"] == "paid":
+            return 409
+        self.top_ups[id]["status"] = "cancelled"
+        return 200
+
     def quote(self, country, billable_grams):
         self.questions.append((country, billable_grams))
         if billable_grams > self.heaviest_taken.get(country, self.max_billable_grams):
@@ -108,14 +134,14 @@ def serving(world):
     class Handler(http.server.BaseHTTPRequestHandler):
         def do_GET(self):
             url = urllib.parse.urlsplit(self.path)
-            self.reply(world.get(url.path, dict(urllib.parse.parse_qsl(url.query))))
+            self.reply(200, world.get(url.path, dict(urllib.parse.parse_qsl(url.query))))
 
         def do_POST(self):
-            self.reply(world.quote(**json.loads(self.rfile.read(int(self.headers["Content-Length"])))))
+            self.reply(*world.post(self.path, self.rfile.read(int(self.headers["Content-Length"]))))
 
-        def reply(self, value):
+        def reply(self, status, value):
             body = json.dumps(value).encode()
-            self.send_response(422 if "reason" in value else 200)
+            self.send_response(status)
             self.send_header("Content-Length", str(len(body)))
             self.end_headers()
             self.wfile.write(body)
