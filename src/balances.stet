@@ -4,8 +4,6 @@ import ./units { Money }
 
 pub type Status = waiting | overpaid | even | forgiven | owes
 
-pub data Balance { status: Status, due: Money }
-
 pub spec fn is_exact(bill: Bill) -> Bool {
   every charge in bill.charges { charge.cost is :exact(_) }
 }
@@ -13,11 +11,18 @@ pub spec fn is_exact(bill: Bill) -> Bool {
 // What the pledge's parcels cost, if that's exact.
 pub spec fn cost(bill: Bill) -> Money { bill.charges.sum(charge => charge.cost.low()) }
 
-pub fn of(bill: Bill, minimum: Money) -> Balance {
+// It's in an i128, which can't overflow, so that every bill has a status.
+fn cents_short(bill: Bill) -> i128 {
+  claim result == (cost(bill) - bill.order.collected).units
+
+  bill.charges.sum(charge => i128(charge.cost.low().units)) - bill.order.collected.units
+}
+
+pub fn status(bill: Bill, minimum: Money) -> Status {
   spec short = cost(bill) - bill.order.collected
 
-  claim (result.status is :waiting) == not is_exact(bill)
-  claim match result.status {
+  claim (result is :waiting) == not is_exact(bill)
+  claim match result {
     :waiting => true
     :overpaid => short < 0
     :even => short == 0
@@ -25,22 +30,21 @@ pub fn of(bill: Bill, minimum: Money) -> Balance {
     :owes => short > 0 and short >= minimum
   }
 
-  claim result.due == if result.status is :owes { short } else { 0 }
+  if bill.charges.any(charge => charge.cost is :range(_, _)) { return :waiting }
+  cents = cents_short(bill)
+  if cents < 0 { return :overpaid }
+  if cents == 0 { return :even }
+  if cents < minimum.units { :forgiven } else { :owes }
+}
 
-  // Nothing is refunded, and whatever the parcels really cost, nobody is asked for more than that.
-  claim result.due >= 0
-  claim if result.due > 0 {
-    bill.order.collected + result.due == cost(bill)
-      and every charge in bill.charges { charge.cost.high() == charge.cost.low() }
+pub fn due(bill: Bill, minimum: Money) -> Money {
+  claim result == if status(bill, minimum) is :owes { cost(bill) - bill.order.collected } else { 0 }
+
+  // Nothing is refunded, and nobody is asked for a price that's in doubt, or for more than it.
+  claim result >= 0
+  claim if result > 0 {
+    is_exact(bill) and bill.order.collected + result == cost(bill)
   }
 
-  if bill.charges.any(charge => charge.cost is :range(_, _)) {
-    return Balance { status: :waiting, due: 0 }
-  }
-
-  shortfall = bill.charges.sum(charge => charge.cost.low()) - bill.order.collected
-  if shortfall < 0 { return Balance { status: :overpaid, due: 0 } }
-  if shortfall == 0 { return Balance { status: :even, due: 0 } }
-  if shortfall < minimum { return Balance { status: :forgiven, due: 0 } }
-  Balance { status: :owes, due: shortfall }
+  if status(bill, minimum) is :owes { Money.units(Int(cents_short(bill))) } else { 0 }
 }

@@ -22,11 +22,12 @@ fn change_for(
     return if open.is_empty() { none } else { Change { pledge, cancels: open, opens: none } }
   }
 
-  balance = balances.of(billed, minimum)
-  if balance.status is :waiting or open.sum(top_up => top_up.amount) == balance.due { return none }
-  if balance.due == 0 { return Change { pledge, cancels: open, opens: none } }
+  if balances.status(billed, minimum) is :waiting { return none }
+  due = balances.due(billed, minimum)
+  if open.sum(top_up => top_up.amount) == due { return none }
+  if due == 0 { return Change { pledge, cancels: open, opens: none } }
   id = top_ups.id_of(pledge, top_ups.next_number(pledge, taken))
-  Change { pledge, cancels: open, opens: Opening { id, amount: balance.due } }
+  Change { pledge, cancels: open, opens: Opening { id, amount: due } }
 }
 
 // The changes are in the server's order of pledges, and then come those that don't exist.

@@ -253,6 +253,10 @@ fn Stock.pack(self, reward_name: Name, extras: [Extra], terms: Terms) -> Content
 
 fn Stock.order(self, pledge: Pledge, extras: [Extra], paid: [TopUp], terms: Terms) -> Order {
   claim result.is_addressed_as_given()
+  claim result.collected
+    == pledge.shipping_paid
+      + extras.sum(extra => extra.shipping_paid)
+      + paid.sum(top_up => top_up.amount)
 
   Order {
     pledge,
@@ -336,33 +340,65 @@ pub fn gather(roster: Roster, terms: Terms) -> Orders {
   extras = campaign.extras.group_by(extra => extra.pledge)
   paid = campaign.top_ups.filter(top_up => top_up.status is :paid)
   top_ups = paid.group_by(top_up => top_up.pledge)
-  proof extras_add_up(campaign.pledges, campaign.extras)
+  prove every pledge in campaign.pledges {
+    (top_ups.get(pledge.id) else []) == campaign.paid_top_ups_for(pledge)
+  }
+
+  prove every pledge in campaign.pledges {
+    (extras.get(pledge.id) else []) == campaign.extras_for(pledge)
+  }
+
   proof filter_same(
     campaign.extras,
     extra => not pledges.has(extra.pledge),
     extra => not campaign.pledges.any(pledge => pledge.id == extra.pledge),
   )
+  proof filter_same(
+    paid,
+    top_up => not pledges.has(top_up.pledge),
+    top_up => not campaign.pledges.any(pledge => pledge.id == top_up.pledge),
+  )
   all = campaign.pledges.map(pledge => {
     stock.order(pledge, extras.get(pledge.id) else [], top_ups.get(pledge.id) else [], terms)
   })
 
-  prove every at, pledge in campaign.pledges {
+  strays = campaign.extras.filter(extra => not pledges.has(extra.pledge))
+  stray_top_ups = paid.filter(top_up => not pledges.has(top_up.pledge))
+  proof payments_add_up(campaign, all)
+  Orders { all, strays, stray_top_ups }
+}
+
+proof fn payments_add_up(campaign: Campaign, all: [Order]) {
+  spec pledges = campaign.pledges
+
+  require pledges.all_distinct(pledge => pledge.id), all.size == pledges.size
+  require every at, pledge in pledges {
     all[at].collected
-      == pledge.shipping_paid + campaign.extras_for(pledge).sum(extra => extra.shipping_paid)
+      == pledge.shipping_paid
+        + campaign.extras_for(pledge).sum(extra => extra.shipping_paid)
+        + campaign.paid_top_ups_for(pledge).sum(top_up => top_up.amount)
   }
 
-  prove all.sum(order => order.collected) == campaign.pledges.sum(
-    pledge => pledge.shipping_paid + campaign.extras_for(pledge).sum(extra => extra.shipping_paid)
+  claim all.sum(order => order.collected)
+      + campaign.extras
+        .filter(extra => not pledges.any(pledge => pledge.id == extra.pledge))
+        .sum(extra => extra.shipping_paid)
+      + campaign.paid_top_ups()
+        .filter(top_up => not pledges.any(pledge => pledge.id == top_up.pledge))
+        .sum(top_up => top_up.amount)
+    == campaign.paid()
+
+  extras_add_up(pledges, campaign.extras)
+  top_ups_add_up(pledges, campaign.paid_top_ups())
+  prove all.sum(order => order.collected) == pledges.sum(
+    pledge => pledge.shipping_paid
+      + campaign.extras_for(pledge).sum(extra => extra.shipping_paid)
+      + campaign.paid_top_ups_for(pledge).sum(top_up => top_up.amount)
   )
   prove all.sum(order => order.collected)
-    == campaign.pledges.sum(pledge => pledge.shipping_paid) + campaign.pledges.sum(
-      pledge => campaign.extras_for(pledge).sum(extra => extra.shipping_paid)
-    )
-  Orders {
-    all,
-    strays: campaign.extras.filter(extra => not pledges.has(extra.pledge)),
-    stray_top_ups: paid.filter(top_up => not pledges.has(top_up.pledge)),
-  }
+    == pledges.sum(pledge => pledge.shipping_paid)
+      + pledges.sum(pledge => campaign.extras_for(pledge).sum(extra => extra.shipping_paid))
+      + pledges.sum(pledge => campaign.paid_top_ups_for(pledge).sum(top_up => top_up.amount))
 }
 
 // Each extra belongs to one pledge or to none.
@@ -377,4 +413,18 @@ proof fn extras_add_up(pledges: [Pledge], extras: [Extra]) {
     == extras.sum(extra => extra.shipping_paid)
 
   if pledges.size > 0 { extras_add_up(pledges[..pledges.size - 1], extras) }
+}
+
+// And so does each top-up.
+proof fn top_ups_add_up(pledges: [Pledge], paid: [TopUp]) {
+  require pledges.all_distinct(pledge => pledge.id)
+  claim pledges.sum(
+    pledge => paid.filter(top_up => top_up.pledge == pledge.id).sum(top_up => top_up.amount)
+  )
+      + paid
+        .filter(top_up => not pledges.any(pledge => pledge.id == top_up.pledge))
+        .sum(top_up => top_up.amount)
+    == paid.sum(top_up => top_up.amount)
+
+  if pledges.size > 0 { top_ups_add_up(pledges[..pledges.size - 1], paid) }
 }

@@ -92,7 +92,6 @@ pub fn backers(bills: [Bill], all_top_ups: [TopUp], minimum: Money, edition: Str
   for bill in bills {
     order = bill.order
     cost = shortfall.total(bill.charges.map(charge => charge.cost))
-    balance = balances.of(bill, minimum)
     writer.write_row([
       order.pledge.id,
       order.pledge.reward,
@@ -100,8 +99,8 @@ pub fn backers(bills: [Bill], all_top_ups: [TopUp], minimum: Money, edition: Str
       order.collected.text(),
       cost.low.text(),
       blank_if_none(cost.high),
-      balance.status.name,
-      balance.due.text(),
+      balances.status(bill, minimum).name,
+      balances.due(bill, minimum).text(),
       (open.get(order.pledge.id) else []).sum(top_up => top_up.amount).text(),
       edition,
     ])

@@ -103,13 +103,13 @@ fn Grouping.labels(self, bill: Bill) -> List<Text> {
     :reward => [reward]
     :country => [country]
     :reward_and_country => [reward, country]
-    :status(minimum) => [balances.of(bill, minimum).status.name]
+    :status(minimum) => [balances.status(bill, minimum).name]
   }
 }
 
 spec fn belongs(bill: Bill, grouping: Grouping, labels: [Text]) -> Bool {
   if grouping is :status(minimum) {
-    return labels.size == 1 and labels[0] == balances.of(bill, minimum).status.name
+    return labels.size == 1 and labels[0] == balances.status(bill, minimum).name
   }
 
   country: Text = bill.order.country else no_country
@@ -143,6 +143,9 @@ pub fn groups(bills: [Bill], grouping: Grouping) -> List<Group> {
   )
   unsorted =
     grouped.entry_list().map(entry => Group { labels: entry.key, tally: tally(entry.value) })
+  prove unsorted.sum(group => group.tally.pledges)
+    == grouped.entry_list().sum(entry => entry.value.size)
+  prove unsorted.sum(group => group.tally.pledges) == bills.size
   prove unsorted.sum(group => group.tally.collected) == bills.sum(bill => bill.order.collected)
   prove every group in unsorted {
     group.tally.adds_up(bills.filter(bill => belongs(bill, grouping, group.labels)))
