@@ -1,5 +1,5 @@
 # shiptable
-Works out what a crowdfunding campaign's shipping will really cost, from a carrier that answers only a few hundred price questions a day. It packs each pledge and its extras into standard boxes, asks about the weights where the most money is in doubt, and sets every parcel's cost against the shipping that was collected.
+Works out what a crowdfunding campaign's shipping will really cost, from a carrier that answers only a few hundred price questions a day. It packs each pledge and its extras into standard boxes, asks about the weights where the most money is in doubt, and sets every parcel's cost against the shipping that was collected. It can then ask each backer for what they still owe.
 
 A price never falls as billable weight rises within a zone. So a weight between two quotes that agree has that exact price, and any other weight that wasn't quoted has a range. So does a parcel that the carrier might refuse. Quotes are saved, and each run goes on from the last.
 
@@ -10,7 +10,7 @@ The demo serves a made-up campaign of 4,000 backers, and a carrier. After 40 que
     python3 demo/demo.py out/shiptable --dir demo-shipping --daily-limit 40
     python3 demo/demo.py out/shiptable --dir demo-shipping
 
-The first run's summary includes:
+Add `--collect` to open the top-ups. The demo's server forgets them when the run ends. The first run's summary includes:
 
     Reward          Pledges  Parcels  Collected                     Cost               Shortfall
     Base game         1,788    1,788  33,476.00   39,064.35 to 40,273.70    5,588.35 to 6,797.70
@@ -105,7 +105,7 @@ A parcel's billable weight is its real weight or, if that's more, its outside vo
 These hold for every input. The proofs start at the records that were read from the servers, and end at the figures that are handed to the summary and the spreadsheets. They don't say that a run finishes. The prices assume that the carrier keeps to its own rule.
 
 **Prices**
-- A price is exact just when there's a quote of that price, zone and edition on each side of its weight, or at it. A range covers the prices that the zone's quotes leave possible, and no others. The one exception is a parcel that might be refused, which has the same lower bound and no upper one.
+- A price is exact just when there's a quote of that price, zone and edition on each side of its weight, or at it. A range covers the prices that the zone's quotes leave possible, and no others. The one exception is a parcel that might be refused, which has the same lower bound and no upper one. That's just a parcel that's heavier than every weight priced for its own country.
 - A report's prices come from all the saved quotes of the edition that the carrier announced last, and from no other edition's. A survey that gets a quote from another edition isn't reported.
 - Each quote is saved just as it was read, and is only forgotten with `--start-over`.
 - Two countries share prices only if the carrier names the same zone for both. A country has no price for a weight just when that weight or a lighter one was refused for it, or its zone's quotes contradict each other.
@@ -121,23 +121,31 @@ These hold for every input. The proofs start at the records that were read from 
 **Money**
 - Each order is either billed or left out, once. It's only left out for a problem that it really has, and that's the problem recorded. The wording of the reason is only tested.
 - Each of a billed order's parcels gets the table's cost for its country and billable weight.
-- An order has collected just what was paid for its pledge and its extras. The bills and the list of what's left out together hold every payment once.
-- Each bill is in one group by reward, one by country and one by both. A group's or a total's pledges, parcels, payments and cost are just the sums for its bills. So the real cost is within its range, which is no wider than its parcels make it. Its shortfall is that cost less those payments.
-- The summary and the spreadsheets are made from the same bills and the same list. parcels.csv, shortfall.csv and left-out.csv have as many rows as there are parcels, groups and things left out.
+- An order has collected just what was paid for its pledge, its extras and its top-ups. The bills and the list of what's left out together hold every payment once.
+- Each bill is in one group by reward, one by country, one by both and one by status. A group's or a total's pledges, parcels, payments and cost are just the sums for its bills. So the real cost is within its range, which is no wider than its parcels make it. Its shortfall is that cost less those payments.
+- The summary and the spreadsheets are made from the same bills and the same list. parcels.csv, shortfall.csv, balances.csv and left-out.csv have as many rows as there are parcels, groups, billed pledges and things left out.
+- Each pledge's status, and what's due from it, are as the table above says.
+
+**Collecting**
+- No request to open or cancel a top-up is sent without `--collect`, before the report is saved, or to a server that offers none.
+- Only planned requests are sent, and the plan is made from the reported bills and the top-ups that were read with them. It changes a pledge at most once. It leaves out no pledge that needs a change, and touches none that's waiting or whose open top-ups already add up to what's due.
+- A new top-up is for just what's due, which brings the payments that were read up to the pledge's exact cost. It's only sent once the server has confirmed the cancelling of each of that pledge's top-ups that was open in the list.
+- Its id is the pledge's first that's free in the list. So if that id is still free when the request arrives, the list had every top-up that any run of this command has opened for that pledge. That these rules together stop a backer from being asked twice, through crashes, lost answers and two runs at once, is only tested.
 
 **Questions**
 - A question is only sent after it has been counted within `--daily-limit`, and that count saved. Each count pays for one call of the HTTP client, with retries and redirects off. Saving or forgetting quotes leaves the counts alone.
 - No question is asked whose price the edition's saved quotes already make exact for its country, and the survey only ends as finished when no order that can be shipped has a parcel with a range. It only ends at the day's limit if that limit refused a question.
 
 ## What's only tested
-- Reading the servers' answers and their pages, writing the body of a question, and reading the saved file back.
+- Reading the servers' answers and their pages, writing the body of a question or a top-up, and reading the saved file back.
 - Which figure goes into which cell of the summary and the spreadsheets, the order of the rows, the files' names and the exit codes.
 - Telling the day on which a question will arrive, and keeping its count through crashes and two runs at once.
 - How few questions it takes, to find the prices or a country's limit, whether `--find-edges` finds every edge, and what happens when questions fail.
+- That `--collect` carries out its whole plan, so that another changes nothing, what it does after a failure or a 409, and the counts that it prints.
 
-The tests run the whole command against fake servers that fail. test/campaign.py runs the built program on over 4,000 backers, and checks its parcels, totals and left-out payments against the orders and the demo carrier's hidden prices. test/large_orders.py limits how long very large orders take.
+The tests run the whole command against fake servers that fail. test/campaign.py runs the built program on over 4,000 backers, and checks its parcels, totals and left-out payments against the orders and the demo carrier's hidden prices. test/top_ups.py collects from those backers, from two folders at once. test/large_orders.py limits how long very large orders take.
 
 ## What's checked as it runs
 A server's numbers are checked against their limits as they're read, and the folder's lock keeps a second run out. A sum that overflowed would stop the run.
 
-NOTES.md has the open questions and the smaller rules.
+NOTES.md has the open questions and the smaller rules. The first is about what can still go wrong if someone changes a pledge while `--collect` is running.

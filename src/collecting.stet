@@ -1,7 +1,7 @@
 // Carries out the planned changes on the pledge server, a pledge at a time.
-import ./changes { Change, Totals }
+import ./changes { Change, Opening, Totals }
 import ./pledge_server { NotDone, PledgeServer }
-import ./top_ups { NewTopUp }
+import ./top_ups { NewTopUp, TopUp }
 import ./units { Amount }
 
 const max_failures_in_a_row = 10
@@ -9,9 +9,17 @@ const max_failures_in_a_row = 10
 // `done` counts what the server confirmed, and `trouble` names the first pledge that failed.
 pub data Outcome { done: Totals = Totals {}, trouble: LogLine? = none }
 
+spec fn is_cancelled(top_up: TopUp) -> Bool {
+  any PledgeServer.cancel(_, id) returned answer { id == top_up.id and answer is :done }
+}
+
 // A conflict means that the list is out of date, so the rest has to wait for the next run's.
 fn carry_out(server: PledgeServer, change: Change, edit done: Totals) fails NotDone {
-  for top_up in change.cancels {
+  claim PledgeServer.open.calls.size <= 1
+
+  for at, top_up in change.cancels {
+    invariant every earlier in change.cancels[..at] { is_cancelled(earlier) }
+
     if server.cancel(top_up.id) is :conflict { return }
     done.cancelled += 1
   }
@@ -26,6 +34,27 @@ fn carry_out(server: PledgeServer, change: Change, edit done: Totals) fails NotD
 }
 
 pub fn run(server: PledgeServer, planned: [Change]) -> Outcome {
+  // It only sends what was planned.
+  claim before PledgeServer.cancel(_, id) {
+    any change in planned {
+      any top_up in change.cancels { top_up.id == id }
+    }
+  }
+
+  // A top-up is only opened once the server has said that each one that it replaces is cancelled.
+  claim before PledgeServer.open(_, sent) {
+    any change in planned {
+      change.pledge == sent.pledge
+        and change.opens == Opening { id: sent.id, amount: sent.amount }
+        and every top_up in change.cancels { is_cancelled(top_up) }
+    }
+  }
+
+  // No failure goes unreported.
+  claim if result.trouble is none {
+    PledgeServer.open never failed and PledgeServer.cancel never failed
+  }
+
   var done = Totals {}, trouble: LogLine? = none, failures_in_a_row = 0
   for change in planned {
     carry_out(server, change, edit done) catch failure {

@@ -58,6 +58,12 @@ claim before Carrier.quote(_, _) {
 
 claim never uses Carrier.quote except [survey.ask]
 
+// Nothing is changed on the pledge server without --collect, or before the report.
+claim before PledgeServer.post(_, _, _, _) {
+  (any cli.read<Options>(_, _, _, _, _) returned options { options.collect })
+    and summary.text returned _
+}
+
 // The ways that a run can fail. Each one holds the message for the user.
 type Failure = bad_setting(LogLine) | server(LogLine) | files(LogLine)
 
@@ -179,6 +185,19 @@ fn run(options: Options) -> u8 {
       and (any sheets.backers(listed, _, _, _) returned text { listed == bills and is_saved(text) })
       and (any sheets.left_out(listed) returned text { listed == omissions and is_saved(text) })
   }
+
+  // The changes that it carries out are planned from the reported bills, the top-ups that were read
+  // with them and the user's minimum.
+  claim before collecting.run(_, planned) {
+    any summary.text(_, bills, _, minimum) returned _ {
+      minimum == options.minimum.amount
+        and any PledgeServer.campaign(_) returned campaign {
+          campaign.offers_top_ups and planned == changes.plan(campaign, bills, minimum)
+        }
+    }
+  }
+
+  claim collecting.run.calls.size <= 1
 
   // It only exits with 0 or 1 after a report, and with 0 just when that leaves nothing out.
   claim if succeeds {

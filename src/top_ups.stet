@@ -33,3 +33,18 @@ pub fn next_number(pledge: Name, taken: Set<Name>) -> Int {
   while taken.has(id_of(pledge, number)) { number += 1 }
   number
 }
+
+// Two runs have each seen some of the ids that are taken now, and the second has used its own. If
+// the first one's is still free, so that the server would accept it, it knew of the second's.
+pub proof fn a_free_id_has_missed_nothing(
+  pledge: Name,
+  first: Set<Name>,
+  second: Set<Name>,
+  now: Set<Name>,
+) {
+  require every id in second { now.has(id) }
+  claim if now.has(id_of(pledge, next_number(pledge, second)))
+      and not now.has(id_of(pledge, next_number(pledge, first))) {
+    first.has(id_of(pledge, next_number(pledge, second)))
+  }
+}
