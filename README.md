@@ -128,7 +128,7 @@ These hold for every input. The proofs start at the records that were read from 
 
 **Collecting**
 - No request to open or cancel a top-up is sent without `--collect`, before the report is saved, or to a server that offers none.
-- Only planned requests are sent, and the plan is made from the reported bills and the top-ups that were read with them. It changes a pledge at most once. It leaves out no pledge that needs a change, and touches none that's waiting or whose open top-ups already add up to what's due.
+- Only planned requests are sent, and the plan is made from the reported bills and the top-ups that were read with them. It changes a pledge at most once. It overlooks no pledge that needs a change, and touches none that's waiting or whose open top-ups already add up to what's due.
 - A new top-up is for just what's due, which brings the payments that were read up to the pledge's exact cost. It's only sent once the server has confirmed the cancelling of each of that pledge's top-ups that was open in the list.
 - Its id is the pledge's first that's free in the list. So if that id is still free when the request arrives, the list had every top-up that any run of this command has opened for that pledge. That these rules together stop a backer from being asked twice, through crashes, lost answers and two runs at once, is only tested.
 
