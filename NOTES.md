@@ -1,10 +1,10 @@
 # Notes
 
 ## Open questions
-Can the pledge server refuse a top-up for a pledge that has changed since it was read? Rule 10 needs that to hold against everyone. Today the only condition that a request can carry is its id, which guards it against every other run of this command. It can't notice a top-up that someone opens by hand, or a change to the order, its payments or the prices, between a run's reading and its request's arrival. Such a top-up may ask for too much until the next `--collect` replaces it. If it's paid first, the pledge is `overpaid`.
+What should happen when the filler takes a parcel over its box's weight limit, or the carrier's? The ticket says that each order keeps its boxes and contents, but rule 4 forbids reporting such a parcel. Rule 4 wins, for just those orders: they're packed by the usual rule with the filler counted toward both limits, which may take a larger box or another parcel, and their backers are asked for that cost. If an item can't go even alone, its pledge is left out. With 100 g, this repacks 11 of the demo's orders, each of which has an 11,980 g `case` whose limit is 12,000 g. If a box can really take more, raise its `max_grams`.
 
 ## Settled questions
-The owner has settled all ten, and also that an extra with no `shipping_paid` paid nothing.
+The owner has settled all eleven, and also that an extra with no `shipping_paid` paid nothing.
 
 1. **Which servers?** The brief names no API. Both are this project's own, and README.md describes them. A real pledge manager or carrier needs its client module adapted.
 2. **How is a zone discovered?** A quote names its zone, so it takes one question to place a country. Equal prices never put two countries in one zone, since they could still differ at a weight that wasn't asked. If a quote names no zone, its country is a zone by itself.
@@ -16,24 +16,28 @@ The owner has settled all ten, and also that an extra with no `shipping_paid` pa
 8. **Does the carrier have a lower weight limit for some countries?** It may. A refusal covers that country, in that edition, at that billable weight and heavier, as README.md describes. Saved refusals are read the same way.
 9. **Is a page with no `next` the last one?** No, only one whose `next` is null. Without the field, the run exits with 3, asks no question and writes no report.
 10. **Should a country be asked about its heaviest parcel even when its zone already gives that price?** Yes, since nobody should pay for a parcel that can't go. A parcel that's heavier than every weight priced for its own country might be refused, even if that country has no refusal yet.
+11. **Can the pledge server refuse a top-up for a pledge that has changed since it was read?** No, and the owner accepts that. Rule 10 is about the records and prices as the run read them, and about other runs of this command.
 
 ## Rules that must always hold
 1. A weight that wasn't quoted gets an exact price only when the quotes on both sides of it agree. Otherwise it gets a range, and the real price is in that range.
 2. Quotes from different rate editions are never combined.
 3. Every item that a backer ordered goes into exactly one box.
-4. Every parcel that's reported can really be packed, within its box's weight limit and the carrier's.
+4. Every parcel that's reported can really be packed, within its box's weight limit and the carrier's, with its filler counted.
 5. The carrier is never asked more questions in a day than I allow, even after a crash or with two runs at once, and no question is spent on a price that's already known. A parcel that might be refused has no known price.
 6. Every pledge counts once in the shortfall, or else is listed with the reason why it can't be priced. That reason is true.
 7. Every payment for shipping, paid top-ups included, is in the shortfall or in left-out.csv, once.
 8. A total's cost is the sum of its parcels' costs, and its range is no wider than theirs make it.
 9. No parcel is priced at or above a weight that the carrier refused for its country in that edition, and a refusal leaves out no pledge whose parcels are all lighter.
-10. No top-up is opened that takes a pledge's payments and open top-ups above its exact cost, even after a crash or a lost answer, or with runs from two folders at once.
+10. No top-up is opened that takes a pledge's payments and open top-ups above its exact cost, even after a crash or a lost answer, or with runs from two folders at once. That goes by the records and prices as the run read them, and by that run's filler.
 11. Only `--collect` changes anything on the pledge server, and only once the report is saved.
-12. After a `--collect` with no failure or 409, another changes nothing if the pledge server's records, the known prices and the minimum are as it left them.
+12. After a `--collect` with no failure or 409, another with the same filler changes nothing if the pledge server's records, the known prices and the minimum are as it left them.
+13. A parcel's real weight is its box, its items and one lot of filler.
+14. Filler takes no room. An order has the boxes and contents that it has without filler, unless that would break rule 4.
 
 ## Other rules
 - README.md's way of packing isn't always the cheapest. It leaves no slack, so give a box a smaller inside to allow for padding. It doesn't ask what holds an item up.
 - If several of a pledge's items can't be sent, its reason names one: the heaviest that fits no box, or else the heaviest that's over the carrier's limit.
+- A reason only mentions the filler if the order could be packed without it. Like the summary's other weights, the filler's has no thousands separator.
 - Two pledges never share a box.
 - A null for an extra's `shipping_paid` stops the run. An extra whose pledge doesn't exist is listed in left-out.csv, with what it paid.
 - An id, SKU or reward name that appears twice stops the run, since either record might be the right one. Two boxes may share a name, and a box's outside isn't checked against its inside.
