@@ -6,7 +6,7 @@ import ./units { Name }
 fn order(reward: Name, country: Text?, edition: Terms = terms) -> Order {
   pledge = Pledge { id: "a", reward, country, shipping_paid: 10.00 }
   campaign = Campaign { catalog: samples.catalog(), pledges: [pledge], extras: [] }
-  orders.gather(Roster(campaign), edition).all[0]
+  orders.gather(Roster(campaign), edition, 0).all[0]
 }
 
 fn known() -> RateTable {
@@ -40,7 +40,8 @@ test "no question is spent on an order with an item that the carrier wouldn't ta
   strict = Terms { ..terms, max_billable_grams: 4300 }
   unsent = [order("Retail", "DE", strict)]
   expect questions(unsent, strict, known()).is_empty()
-  expect bill(unsent, strict, known()).unpriced[0].problem == :unpacked(:over_limit("game", 4300))
+  expect bill(unsent, strict, known()).unpriced[0].problem
+    == :unpacked(:over_limit("game", 4300, 0))
 }
 
 test "one refused parcel leaves out its whole order, whose others aren't asked about" {

@@ -110,7 +110,7 @@ fn survey_current_edition(
 
   // The orders were packed for that edition, and the prices are just what their survey found.
   claim if succeeds and result is (gathered, found) {
-    gathered == orders.gather(roster, found.terms)
+    gathered == orders.gather(roster, found.terms, 0)
       and last survey.run(_, _, _, surveyed, _) returned latest
       and surveyed == gathered.all
       and identical(latest, found)
@@ -124,7 +124,7 @@ fn survey_current_edition(
     terms = current_terms(server, roster.campaign.catalog.currency)
     var log = open_journal(file, terms)
     if options.start_over and changes == 0 { log.forget_quotes() }
-    gathered = orders.gather(roster, terms)
+    gathered = orders.gather(roster, terms, 0)
     found = survey.run(server, edit log, terms, gathered.all, goal)
     if found.ending is not :new_edition { return (gathered, found) }
   }
@@ -159,7 +159,7 @@ fn run(options: Options) -> u8 {
     any survey_current_edition(_, _, roster, _) returned (gathered, surveyed) {
       any billing.bill(all, terms, known) returned billed {
         (any PledgeServer.campaign(_) returned fetched { fetched == roster.campaign })
-          and gathered == orders.gather(roster, found.terms)
+          and gathered == orders.gather(roster, found.terms, 0)
           and identical(surveyed, found)
           and all == gathered.all
           and terms == found.terms

@@ -3,7 +3,7 @@ import json { Json }
 import ./packing { Carton, Item, Line, Parcel, Quantity }
 import ./rates { Terms }
 import ./top_ups { TopUp }
-import ./units { Amount, Country, Grams, Money, Name }
+import ./units { Amount, Country, Filler, Grams, Money, Name }
 
 pub data Portion is Json { sku: Name, quantity: Quantity }
 pub data Reward is Json { name: Name, items: List<Portion> }
@@ -34,12 +34,12 @@ pub data Campaign {
   offers_top_ups: Bool = true,
 }
 
-// Why a pledge can't be packed.
+// Why a pledge can't be packed. `filler` is 0 unless it could be packed without any.
 pub type Snag =
   | unknown_reward
   | unknown_item(Name)
-  | fits_no_box(Name)
-  | over_limit(sku: Name, max_billable_grams: Grams)
+  | fits_no_box(sku: Name, filler: Filler)
+  | over_limit(sku: Name, max_billable_grams: Grams, filler: Filler)
 
 pub type Contents = packed(List<Parcel>) | unpacked(Snag)
 
@@ -125,6 +125,7 @@ spec fn Contents.is_right_for(
   self,
   catalog: Catalog,
   terms: Terms,
+  filler: Filler,
   reward_name: Name,
   extras: [Extra],
 ) -> Bool {
@@ -134,7 +135,7 @@ spec fn Contents.is_right_for(
   }
 
   any reward in catalog.rewards {
-    reward.name == reward_name and @fills(catalog, terms, reward, extras)
+    reward.name == reward_name and @fills(catalog, terms, filler, reward, extras)
   }
 }
 
@@ -142,9 +143,11 @@ spec fn Contents.fills(
   self,
   catalog: Catalog,
   terms: Terms,
+  filler: Filler,
   reward: Reward,
   extras: [Extra],
 ) -> Bool {
+  boxes = packing.usable(packing.with_filler(catalog.boxes, filler), terms)
   match self {
     :packed(parcels) => {
       (every item: Item {
@@ -152,24 +155,28 @@ spec fn Contents.fills(
           == if catalog.items.has(item) { wanted(item.sku, reward, extras) } else { 0 }
       })
         and (every sku: Name { catalog.has_item(sku) or wanted(sku, reward, extras) == 0 })
-        and (every parcel in parcels {
-          parcel.is_in_smallest(packing.usable(catalog.boxes, terms))
-        })
-        and packing.is_first_fit(parcels, packing.usable(catalog.boxes, terms))
+        and (every parcel in parcels { parcel.is_in_smallest(boxes) })
+        and packing.is_first_fit(parcels, boxes)
     }
     :unpacked(:unknown_item(sku)) => wanted(sku, reward, extras) > 0 and not catalog.has_item(sku)
-    :unpacked(:fits_no_box(sku)) => wanted(sku, reward, extras) > 0
-      and any item in catalog.items { item.sku == sku and item.fits_none_of(catalog.boxes) }
-    :unpacked(:over_limit(sku, limit)) => wanted(sku, reward, extras) > 0
+    :unpacked(:fits_no_box(sku, blamed)) => wanted(sku, reward, extras) > 0
+      and (blamed == 0 or blamed == filler)
+      and any item in catalog.items {
+        item.sku == sku and item.fits_none_of(packing.with_filler(catalog.boxes, blamed))
+      }
+    :unpacked(:over_limit(sku, limit, blamed)) => wanted(sku, reward, extras) > 0
+      and (blamed == 0 or blamed == filler)
       and limit == terms.max_billable_grams
-      and any item in catalog.items { item.sku == sku and item.is_over_limit(catalog.boxes, terms) }
+      and any item in catalog.items {
+        item.sku == sku and item.is_over_limit(packing.with_filler(catalog.boxes, blamed), terms)
+      }
     :unpacked(:unknown_reward) => false
   }
 }
 
-spec fn Contents.is_in_boxes_of(self, catalog: Catalog) -> Bool {
+spec fn Contents.is_in_boxes_of(self, catalog: Catalog, filler: Filler) -> Bool {
   if self is :packed(parcels) {
-    every parcel in parcels { parcel.is_in_one_of(catalog.boxes) }
+    every parcel in parcels { parcel.is_in_one_of(catalog.boxes, filler) }
   }
 }
 
@@ -235,23 +242,35 @@ fn Stock.lines(self, portions: [Portion]) -> List<Line> fails UnknownItem {
   lines
 }
 
-fn Stock.pack(self, reward_name: Name, extras: [Extra], terms: Terms) -> Contents {
-  claim result.is_right_for(@catalog, terms, reward_name, extras)
-  claim result.is_in_boxes_of(@catalog) and result.is_within(terms)
+fn Stock.pack(self, reward_name: Name, extras: [Extra], terms: Terms, filler: Filler) -> Contents {
+  claim result.is_right_for(@catalog, terms, filler, reward_name, extras)
+  claim result.is_in_boxes_of(@catalog, filler) and result.is_within(terms)
 
   reward = @rewards.get(reward_name) else return :unpacked(:unknown_reward)
   added = extras.map(extra => Portion { sku: extra.sku, quantity: extra.quantity })
   lines = @lines(reward.items + added) catch e { return :unpacked(:unknown_item(e.sku)) }
-  parcels = packing.pack(lines, packing.usable(@catalog.boxes, terms)) catch unsent {
-    // The carrier's limit is only to blame if the order could be packed without it.
-    _ = packing.pack(lines, @catalog.boxes) catch e { return :unpacked(:fits_no_box(e.sku)) }
-    return :unpacked(:over_limit(unsent.sku, terms.max_billable_grams))
+  boxes = packing.with_filler(@catalog.boxes, filler)
+  parcels = packing.pack(lines, packing.usable(boxes, terms)) catch unsent {
+    // The filler, or the carrier's limit, is only to blame if the order could be packed without it.
+    if filler > 0 and @pack(reward_name, extras, terms, 0) is :unpacked(snag) {
+      return :unpacked(snag)
+    }
+
+    _ = packing.pack(lines, boxes) catch e { return :unpacked(:fits_no_box(e.sku, filler)) }
+    return :unpacked(:over_limit(unsent.sku, terms.max_billable_grams, filler))
   }
 
   :packed(parcels)
 }
 
-fn Stock.order(self, pledge: Pledge, extras: [Extra], paid: [TopUp], terms: Terms) -> Order {
+fn Stock.order(
+  self,
+  pledge: Pledge,
+  extras: [Extra],
+  paid: [TopUp],
+  terms: Terms,
+  filler: Filler,
+) -> Order {
   claim result.is_addressed_as_given()
   claim result.collected
     == pledge.shipping_paid
@@ -264,7 +283,7 @@ fn Stock.order(self, pledge: Pledge, extras: [Extra], paid: [TopUp], terms: Term
     collected: pledge.shipping_paid
       + extras.sum(extra => extra.shipping_paid)
       + paid.sum(top_up => top_up.amount),
-    contents: @pack(pledge.reward, extras, terms),
+    contents: @pack(pledge.reward, extras, terms, filler),
   }
 }
 
@@ -291,7 +310,7 @@ pub fn Roster.new(take campaign: Campaign) -> Roster fails Duplicate {
   Roster { campaign, stock }
 }
 
-pub fn gather(roster: Roster, terms: Terms) -> Orders {
+pub fn gather(roster: Roster, terms: Terms, filler: Filler) -> Orders {
   spec given = roster.campaign
 
   // Each pledge becomes one order.
@@ -303,14 +322,15 @@ pub fn gather(roster: Roster, terms: Terms) -> Orders {
     order.contents.is_right_for(
       given.catalog,
       terms,
+      filler,
       order.pledge.reward,
       given.extras_for(order.pledge),
     )
   }
 
-  // No parcel is over its box's weight limit, or the carrier's.
+  // Each parcel has one lot of filler, and isn't over its box's weight limit or the carrier's.
   claim every order in result.all {
-    order.contents.is_in_boxes_of(given.catalog) and order.contents.is_within(terms)
+    order.contents.is_in_boxes_of(given.catalog, filler) and order.contents.is_within(terms)
   }
 
   // It goes to the country that its backer gave, and only has none if that isn't a code.
@@ -359,7 +379,13 @@ pub fn gather(roster: Roster, terms: Terms) -> Orders {
     top_up => not campaign.pledges.any(pledge => pledge.id == top_up.pledge),
   )
   all = campaign.pledges.map(pledge => {
-    stock.order(pledge, extras.get(pledge.id) else [], top_ups.get(pledge.id) else [], terms)
+    stock.order(
+      pledge,
+      extras.get(pledge.id) else [],
+      top_ups.get(pledge.id) else [],
+      terms,
+      filler,
+    )
   })
 
   strays = campaign.extras.filter(extra => not pledges.has(extra.pledge))

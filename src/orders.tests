@@ -8,8 +8,13 @@ fn extra(id: Name, pledge_id: Name, sku: Name, quantity: Quantity = 1) -> Extra 
   Extra { id, pledge: pledge_id, sku, quantity, shipping_paid: 1.50 }
 }
 
-fn gathered(pledges: [Pledge], extras: [Extra] = [], terms: Terms = samples.terms) -> Orders {
-  gather(Roster(Campaign { catalog: samples.catalog(), pledges, extras }), terms)
+fn gathered(
+  pledges: [Pledge],
+  extras: [Extra] = [],
+  terms: Terms = samples.terms,
+  filler: Filler = 0,
+) -> Orders {
+  gather(Roster(Campaign { catalog: samples.catalog(), pledges, extras }), terms, filler)
 }
 
 fn Order.skus(self) -> List<Name> {
@@ -35,7 +40,7 @@ test "a pledge that can't be packed says why, and the others go on" {
   )
   expect orders.all[0].contents == :unpacked(:unknown_reward)
   expect orders.all[1].contents == :unpacked(:unknown_item("hat"))
-  expect orders.all[2].contents == :unpacked(:fits_no_box("mat"))
+  expect orders.all[2].contents == :unpacked(:fits_no_box("mat", 0))
   expect orders.all[3].skus() == ["game"]
 }
 
@@ -49,7 +54,28 @@ fn retail_under(max_billable_grams: Grams) -> Contents {
 test "a box is used up to the carrier's limit and no further, by its weight and by its bulk" {
   expect retail_under(4400) is :packed([_, _])
   expect retail_under(each(4399, 4301)) is :packed([_, _, _])
-  expect retail_under(4300) == :unpacked(:over_limit("game", 4300))
+  expect retail_under(4300) == :unpacked(:over_limit("game", 4300, 0))
+}
+
+test "each parcel weighs one lot of filler more, and a box is filled to its limit with that" {
+  cases: List<(Filler, List<Int>)> = [
+    (100, [4500, 2500]),
+    (101, [2501, 2501, 2501]),
+    (2100, [4500, 4500, 4500]),
+  ]
+  (filler, weights) = cases[each(0..cases.size)]
+  order = gathered([pledge("a", "Retail")], filler: filler).all[0]
+  expect order.contents is :packed(parcels) and parcels.map(parcel => parcel.grams()) == weights
+}
+
+test "the filler is only blamed for an order that could be packed without it" {
+  pledges = [pledge("a", "Base"), pledge("b", "Base")]
+  expect gathered(pledges, [extra("1", "b", "mat")], filler: 2101).all.map(order => order.contents)
+    == [:unpacked(:fits_no_box("game", 2101)), :unpacked(:fits_no_box("mat", 0))]
+
+  (max_billable_grams, blamed) = each((4301, 2000), (4300, 0))
+  expect gathered(pledges, [], Terms { ..samples.terms, max_billable_grams }, 2000).all[0].contents
+    == :unpacked(:over_limit("game", max_billable_grams, blamed))
 }
 
 test "a country is two letters in either case" {

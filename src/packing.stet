@@ -2,7 +2,7 @@
 import json { Json }
 import ./arrangement { Layout, Sides }
 import ./rates { Divisor, Terms }
-import ./units { Grams, Name }
+import ./units { Filler, Grams, Name }
 
 pub data Item is Json { sku: Name, grams: Grams, sides_mm: Sides }
 
@@ -39,6 +39,19 @@ spec fn space(sides: Sides) -> Int { sides[0] * sides[1] * sides[2] }
 pub spec fn Carton.is_taken_with(self, items: [Item], terms: Terms) -> Bool {
   @weight_with(items) <= terms.max_billable_grams
     and space(@outside_mm) <= terms.max_billable_grams * terms.cubic_mm_per_gram
+}
+
+// Filler takes no room, so it just makes the empty box heavier. Returns none if that's already over
+// the box's limit.
+fn Carton.with_filler(self, filler: Filler) -> Carton? {
+  if @empty_grams + filler > @max_grams { return none }
+  Carton { ..self, empty_grams: @empty_grams + filler }
+}
+
+// The boxes with the filler in them, so that it counts once in a parcel's weight, and toward every
+// limit on that.
+pub fn with_filler(cartons: [Carton], filler: Filler) -> List<Carton> {
+  cartons.filter_map(carton => carton.with_filler(filler))
 }
 
 // Returns the box with the carrier's weight limit if that's the lower, or none if its bulk is over.
@@ -148,11 +161,13 @@ pub spec fn Item.fits_none_of(self, cartons: [Carton]) -> Bool {
   }
 }
 
-// Whether it's in one of these standard boxes, and within the weight limit that it came with.
-pub spec fn Parcel.is_in_one_of(self, cartons: [Carton]) -> Bool {
+// Whether it's in one of these standard boxes, weighs just that box, its items and one lot of
+// filler, and is within the weight limit that the box came with.
+pub spec fn Parcel.is_in_one_of(self, cartons: [Carton], filler: Filler) -> Bool {
   any standard in cartons {
-    @carton == Carton { ..standard, max_grams: @carton.max_grams }
-      and standard.weight_with(@items) <= standard.max_grams
+    @carton == Carton { ..standard, empty_grams: @carton.empty_grams, max_grams: @carton.max_grams }
+      and @grams() == standard.weight_with(@items) + filler
+      and @grams() <= standard.max_grams
   }
 }
 

@@ -74,10 +74,14 @@ fn fits_by_hand(items: [Item], length: Int, width: Int, height: Int) -> Bool {
   true
 }
 
-fn box_by_hand(items: [Item], cartons: [Carton]) -> Carton? {
+fn weigh_by_hand(carton: Carton, items: [Item], filler: Int) -> Int {
+  carton.empty_grams + items.sum(item => Int(item.grams)) + filler
+}
+
+fn box_by_hand(items: [Item], cartons: [Carton], filler: Int) -> Carton? {
   roomy = cartons.filter(carton => {
     inside = carton.inside_mm
-    carton.empty_grams + items.sum(item => Int(item.grams)) <= carton.max_grams
+    weigh_by_hand(carton, items, filler) <= carton.max_grams
       and [(0, 1, 2), (0, 2, 1), (1, 0, 2), (1, 2, 0), (2, 0, 1), (2, 1, 0)].any(
         ((x, y, z)) => fits_by_hand(items, inside[x], inside[y], inside[z])
       )
@@ -86,13 +90,13 @@ fn box_by_hand(items: [Item], cartons: [Carton]) -> Carton? {
   roomy.min_by(carton => carton.outside_mm[0] * carton.outside_mm[1] * carton.outside_mm[2])
 }
 
-fn pack_by_hand(lines: [Line], cartons: [Carton]) -> List<(Carton, List<Item>)> {
+fn pack_by_hand(lines: [Line], cartons: [Carton], filler: Int) -> List<(Carton, List<Item>)> {
   var parcels = List<(Carton, List<Item>)>()
   items = lines.flat_map(line => List.filled(line.quantity, line.item))
   for item in items.sorted_by(each => (-each.grams, each.sku[..])) {
-    at = parcels.find_where(parcel => box_by_hand(parcel.1 + [item], cartons) is not none)
+    at = parcels.find_where(parcel => box_by_hand(parcel.1 + [item], cartons, filler) is not none)
     together: List<Item> = if at is some(open) { parcels[open].1 + [item] } else { [item] }
-    carton = box_by_hand(together, cartons) else fail FitsNoBox { sku: item.sku }
+    carton = box_by_hand(together, cartons, filler) else fail FitsNoBox { sku: item.sku }
     if at is some(open) {
       parcels[open] = (carton, together)
     } else {
@@ -108,10 +112,10 @@ fn drawn_sides(picks: [u8; 3], least: Int) -> Sides {
   [least + picks[0] % 6, least + picks[1] % 6, least + picks[2] % 6]
 }
 
-test "an order is packed just as README.md says" (
-  goods: [(u8, [u8; 3], u8); 4],
-  boxes: [(u8, u8, [u8; 3]); 3],
-) {
+type Goods = [(u8, [u8; 3], u8); 4]
+type Boxes = [(u8, u8, [u8; 3]); 3]
+
+fn drawn_order(goods: Goods, boxes: Boxes) -> (List<Line>, List<Carton>) {
   var lines = List<Line>(), cartons = List<Carton>()
   for at, (grams, sides, quantity) in goods {
     item = Item { sku: "item {3 - at}", grams: 1 + grams % 8, sides_mm: drawn_sides(sides, 1) }
@@ -128,10 +132,55 @@ test "an order is packed just as README.md says" (
     })
   }
 
-  expected = pack_by_hand(lines, cartons) catch e {
+  (lines, cartons)
+}
+
+test "an order is packed just as README.md says" (goods: Goods, boxes: Boxes) {
+  (lines, cartons) = drawn_order(goods, boxes)
+  expected = pack_by_hand(lines, cartons, 0) catch e {
     expect pack(lines, cartons) fails FitsNoBox { sku } and sku == e.sku
     return
   }
 
   expect pack(lines, cartons).map(parcel => (parcel.carton, parcel.items)) == expected
+}
+
+type LightFiller = Int where 0 <= it <= 32
+
+fn packed_with(filler: Filler, lines: [Line], cartons: [Carton]) -> List<(Name, List<Item>, Int)> {
+  pack(lines, with_filler(cartons, filler))
+    .map(parcel => { (parcel.carton.name, parcel.items, Int(parcel.grams())) })
+}
+
+fn weighed(parcels: [(Carton, List<Item>)], filler: Filler) -> List<(Name, List<Item>, Int)> {
+  parcels.map(((carton, items)) => (carton.name, items, weigh_by_hand(carton, items, filler)))
+}
+
+test "and so it is with filler" (goods: Goods, boxes: Boxes, filler: LightFiller) {
+  (lines, cartons) = drawn_order(goods, boxes)
+  expected = pack_by_hand(lines, cartons, filler) catch e {
+    expect packed_with(filler, lines, cartons) fails FitsNoBox { sku } and sku == e.sku
+    return
+  }
+
+  expect packed_with(filler, lines, cartons) == weighed(expected, filler)
+}
+
+test "an order keeps its boxes and contents with any filler that they can all take" (
+  goods: Goods,
+  boxes: Boxes,
+) {
+  (lines, cartons) = drawn_order(goods, boxes)
+  without = pack_by_hand(lines, cartons, 0) catch _ { return }
+  to_spare = without.map(((carton, items)) => carton.max_grams - weigh_by_hand(carton, items, 0))
+  for filler in 0..=(to_spare.min() else 0) {
+    expect packed_with(filler, lines, cartons) == weighed(without, filler)
+  }
+}
+
+test "filler can't overflow the weight of the heaviest box" {
+  heaviest = Carton { ..large, empty_grams: 999_997_999, max_grams: 1_000_000_000 }
+  lines = [Line { item: game, quantity: 1 }]
+  expect packed_with(1, lines, [heaviest])[0].2 == 1_000_000_000
+  expect packed_with(each(2, 10_000), lines, [heaviest]) fails FitsNoBox { sku: "game" }
 }

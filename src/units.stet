@@ -3,6 +3,9 @@
 
 pub type Grams = Int where 1 <= it <= 1_000_000_000
 
+// The grams of paper that go into each parcel. This limit is the owner's.
+pub type Filler = Int where 0 <= it <= 10_000
+
 // A total or a difference, which may be negative.
 pub type Money = Decimal(2)
 

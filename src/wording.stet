@@ -4,7 +4,7 @@ import ./ladder { Ladder }
 import ./orders { Extra }
 import ./rates { Dispute, RateTable, Zone }
 import ./top_ups { TopUp }
-import ./units { Money }
+import ./units { Filler, Money }
 
 pub fn zone_name(zone: Zone) -> Text {
   match zone {
@@ -76,14 +76,19 @@ pub fn omissions(unpriced: [Unpriced], strays: [Extra], stray_top_ups: [TopUp]) 
   pledges + extras + payments
 }
 
+fn with_filler(filler: Filler) -> Text {
+  if filler > 0 { " with {filler} g of filler" } else { "" }
+}
+
 fn reason(unpriced: Unpriced) -> Text {
   order = unpriced.order
   match unpriced.problem {
     :unpacked(:unknown_reward) => "the reward {order.pledge.reward} isn't in the catalog"
     :unpacked(:unknown_item(sku)) => "the item {sku} isn't in the catalog"
-    :unpacked(:fits_no_box(sku)) => "the item {sku} fits in no box"
-    :unpacked(:over_limit(sku, grams)) =>
+    :unpacked(:fits_no_box(sku, filler)) => "the item {sku} fits in no box{with_filler(filler)}"
+    :unpacked(:over_limit(sku, grams, filler)) =>
       "the item {sku} is over the carrier's limit of {grams} g in any box that holds it"
+        + with_filler(filler)
     :no_country => "it has no two-letter country code"
     :no_price(:not_served(grams)) =>
       "the carrier refuses parcels of {grams} g or more to its country"
