@@ -27,13 +27,14 @@ Set `PLEDGES_URL`, `PLEDGES_TOKEN`, `CARRIER_URL` and `CARRIER_TOKEN`, and run `
 | `--find-edges` | Once every parcel is priced, spend spare questions on finding the gram where each band ends. |
 | `--start-over` | Forget the saved quotes, as you should if the carrier changes its prices without a new edition. |
 | `--minimum AMOUNT` | The smallest shortfall that a backer is asked for. The default is 1.00. |
+| `--filler GRAMS` | What the paper filler and packing slip in each parcel weigh, as a whole number from 0 to 10,000. The default is 0. It isn't saved, so give it to every run. Saved quotes stay good when it changes. |
 | `--collect` | Once the report is saved, ask each backer for what's due. Without this, nothing is changed on the pledge server. |
 
 It prints the shortfall by reward, by country and by status, where a negative one is a surplus, and saves these in the folder. A blank `_high` means that there's no upper bound yet.
 
 | File | Has a row for each |
 |-|-|
-| parcels.csv | parcel, with its box, contents, weights and cost |
+| parcels.csv | parcel, with its box, contents, weights and cost. Its `grams` includes the filler. |
 | shortfall.csv | reward in each country |
 | balances.csv | pledge in the shortfall, with its status, what's `due` and the sum of its `open` top-ups as they were read |
 | bands.csv | run of weights in a zone that's known to have one price |
@@ -64,7 +65,7 @@ It's safe to run again after a crash or a lost answer, or from two folders at on
 ## How an order is packed
 Items go heaviest first, and in order of SKU if they weigh the same. Each goes into the first parcel for which some box would hold it as well, or else starts a new one. A parcel uses the box with the smallest outside volume that holds its items, and the one that's listed first wins a tie.
 
-A box holds some items if their weight with its own is within `max_grams`, the parcel's billable weight is within the current edition's `max_billable_grams`, and they can be laid out in rows and layers:
+A box holds some items if their weight with its own and the filler's is within `max_grams`, the parcel's billable weight is within the current edition's `max_billable_grams`, and they can be laid out in rows and layers:
 
 1. Stand the box so that one of its inside sides runs from left to right, one from front to back and one upward. There are six ways, and any one that works will do.
 2. Take the items in the order above, which is also their order in parcels.csv. Each lies flat, with its longest side from left to right and its shortest upward. The first goes in the front left corner of the floor.
@@ -74,6 +75,8 @@ A box holds some items if their weight with its own is within `max_grams`, the p
    - In the front left corner of a new layer, level with the top of the last layer's tallest item.
 
 Earlier rows and layers are never gone back to, so the rule can miss a clever arrangement.
+
+A parcel's real weight is its box, its items and one lot of filler. Filler takes no room, so an order keeps the boxes and contents that it has without any, unless the filler would take one of them over `max_grams` or the carrier's limit. The rule then gives it a larger box or other parcels, or leaves it out if an item can't go even alone.
 
 ## When the carrier refuses a parcel
 A `not_served` covers that country, in that edition, at that billable weight and heavier. A pledge with such a parcel is left out whole, and isn't packed again. Its reason gives the lightest weight that was refused for its country.

@@ -19,6 +19,7 @@ pub fn catalog() -> Catalog {
     rewards: [
       reward("Print and play", []),
       reward("Base game", ["game"]),
+      reward("Deluxe", ["game", "expansion", "coins"]),
       reward("All in", ["game", "expansion", "miniatures", "coins", "artbook"]),
       Reward { name: "Retailer", items: [Portion { sku: "game", quantity: 6 }] },
     ],

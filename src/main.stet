@@ -1,5 +1,5 @@
 // shiptable [--dir DIR] [--daily-limit N] [--find-edges] [--start-over] [--minimum AMOUNT]
-// [--collect]
+// [--filler GRAMS] [--collect]
 //
 // Fetches a campaign's pledges, packs them, asks the carrier about their prices and reports the
 // shortfall. With --collect, it then asks each backer for what they still owe. PLEDGES_URL and
@@ -17,7 +17,7 @@ import ./rates { Terms }
 import ./sheets
 import ./summary
 import ./survey { Survey }
-import ./units { Money, Name }
+import ./units { Filler, Money, Name }
 import ./wording
 
 // Prices every backer's parcels against the shipping that was collected.
@@ -27,10 +27,13 @@ data Options {
   find_edges: Bool,  // once every parcel is priced, find where each band ends
   start_over: Bool,  // forget the saved quotes
   minimum: Minimum = Minimum { amount: 1.00 },  // forgive a shortfall that's under this
+  filler: Filler = 0,  // add this much to each parcel's weight
   collect: Bool,  // ask each backer for what's due, by a top-up
 }
 
-Options is cli.Cli { dir as "--dir DIR", minimum as "--minimum AMOUNT" }
+Options is cli.Cli {
+  dir as "--dir DIR", minimum as "--minimum AMOUNT", filler as "--filler GRAMS"
+}
 
 // Money by itself would read 1.000, which to many people is a thousand, as 1.00.
 data Minimum { amount: Money }
@@ -110,7 +113,7 @@ fn survey_current_edition(
 
   // The orders were packed for that edition, and the prices are just what their survey found.
   claim if succeeds and result is (gathered, found) {
-    gathered == orders.gather(roster, found.terms, 0)
+    gathered == orders.gather(roster, found.terms, options.filler)
       and last survey.run(_, _, _, surveyed, _) returned latest
       and surveyed == gathered.all
       and identical(latest, found)
@@ -124,7 +127,7 @@ fn survey_current_edition(
     terms = current_terms(server, roster.campaign.catalog.currency)
     var log = open_journal(file, terms)
     if options.start_over and changes == 0 { log.forget_quotes() }
-    gathered = orders.gather(roster, terms, 0)
+    gathered = orders.gather(roster, terms, options.filler)
     found = survey.run(server, edit log, terms, gathered.all, goal)
     if found.ending is not :new_edition { return (gathered, found) }
   }
@@ -147,7 +150,7 @@ spec fn is_saved(text: Str) -> Bool {
 // Returns 1 if anything had to be left out of the report.
 fn run(options: Options) -> u8 {
   // The report and the list of what's left out together hold every payment once.
-  claim before summary.text(_, bills, omissions, _) {
+  claim before summary.text(_, bills, omissions, _, _) {
     any PledgeServer.campaign(_) returned campaign {
       bills.sum(bill => bill.order.collected) + omissions.sum(each => each.collected)
         == campaign.paid()
@@ -155,11 +158,11 @@ fn run(options: Options) -> u8 {
   }
 
   // They're the bills for all of the campaign's orders, at the prices that the survey found.
-  claim before summary.text(found, bills, omissions, _) {
+  claim before summary.text(found, bills, omissions, _, _) {
     any survey_current_edition(_, _, roster, _) returned (gathered, surveyed) {
       any billing.bill(all, terms, known) returned billed {
         (any PledgeServer.campaign(_) returned fetched { fetched == roster.campaign })
-          and gathered == orders.gather(roster, found.terms, 0)
+          and gathered == orders.gather(roster, found.terms, options.filler)
           and identical(surveyed, found)
           and all == gathered.all
           and terms == found.terms
@@ -172,14 +175,14 @@ fn run(options: Options) -> u8 {
   }
 
   // No parcel that's reported is over the carrier's limit.
-  claim before summary.text(found, bills, _, _) {
+  claim before summary.text(found, bills, _, _, _) {
     every bill in bills {
       every charge in bill.charges { charge.question.grams <= found.terms.max_billable_grams }
     }
   }
 
   // The spreadsheets were made from the same bills and the same list, and saved.
-  claim before summary.text(_, bills, omissions, _) {
+  claim before summary.text(_, bills, omissions, _, _) {
     (any sheets.parcels(listed, _) returned text { listed == bills and is_saved(text) })
       and (any sheets.shortfalls(listed, _) returned text { listed == bills and is_saved(text) })
       and (any sheets.backers(listed, _, _, _) returned text { listed == bills and is_saved(text) })
@@ -189,7 +192,7 @@ fn run(options: Options) -> u8 {
   // The changes that it carries out are planned from the reported bills, the top-ups that were read
   // with them and the user's minimum.
   claim before collecting.run(_, planned) {
-    any summary.text(_, bills, _, minimum) returned _ {
+    any summary.text(_, bills, _, minimum, _) returned _ {
       minimum == options.minimum.amount
         and any PledgeServer.campaign(_) returned campaign {
           campaign.offers_top_ups and planned == changes.plan(campaign, bills, minimum)
@@ -201,7 +204,7 @@ fn run(options: Options) -> u8 {
 
   // It only exits with 0 or 1 after a report, and with 0 just when that leaves nothing out.
   claim if succeeds {
-    any summary.text(_, _, omissions, _) returned text {
+    any summary.text(_, _, omissions, _, _) returned text {
       ((any summary.forecast(_, _) returned line { io.printed() == text.bytes + line.bytes })
           or (any summary.receipt(_) returned line { io.printed() == text.bytes + line.bytes }))
         and result == if omissions.is_empty() { 0 } else { 1 }
@@ -235,7 +238,7 @@ fn run(options: Options) -> u8 {
   )
   io.save("{dir}/bands.csv", sheets.bands(found.known))
   io.save("{dir}/left-out.csv", sheets.left_out(omissions))
-  io.write_stdout(summary.text(found, billed.bills, omissions, minimum))
+  io.write_stdout(summary.text(found, billed.bills, omissions, minimum, options.filler))
 
   planned = changes.plan(roster.campaign, billed.bills, minimum)
   is_offered = roster.campaign.offers_top_ups

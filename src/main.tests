@@ -1475,3 +1475,100 @@ fn happen(event: Event) {
     }
   }
 }
+
+// ## Filler
+
+test "filler is a whole number of grams from 0 to 10,000" {
+  with_servers(() => {
+    grams = each("10001", "12.5", "-1", "100.0", "1e2", "1,000", "100g", "99999999999999999999", "")
+    expect_failure(run_command("--filler {grams}"), 2, "--filler")
+    expect asked().is_empty()
+  })
+}
+
+test "one more gram of filler can take a parcel into the next band" {
+  with_demo(() => {
+    add_pledge("A", "Base game", 11.50)
+    expect row(run_command("--filler 70"), "even") == "even 1 1 11.50 11.50 0.00"
+    expect parcels_of("A") == ["single 2500 2500 11.50"]
+    expect row(run_command("--filler 71"), "forgiven") == "forgiven 1 1 11.50 12.40 0.90"
+    expect parcels_of("A") == ["single 2501 2501 12.40"]
+
+    without = run_command("--filler 0")
+    expect parcels_of("A") == ["single 2430 2430 11.50"] and not without.stdout.contains("filler")
+    expect run_command("") == without
+  })
+}
+
+test "the summary gives the filler just after the count of exact prices" {
+  with_servers(() => {
+    expect run_command("--filler 100 --daily-limit 0").stdout.lines()[1..4] == [
+      "Parcels with an exact price: 0 of 5.",
+      "Each parcel includes 100 g of filler.",
+      "Today's questions are used up. Run again tomorrow to go on.",
+    ]
+  })
+}
+
+test "filler goes once into each parcel, which is still billed by its bulk if that's more" {
+  with_demo(() => {
+    add_backer("ann", "US", "Deluxe")
+    add_backer("bob", "US", "Print and play", [("dice", 1)])
+    add_backer("cy", "US", "Print and play", [("expansion", 1)])
+    add_backer("di", "US", "Print and play")
+    add_backer("ed", "US", "Retailer")
+    run = run_command("--filler 100")
+    expect run.exit_code == 0 and parcels_of("ann") == ["double 3910 5252 16.00"]
+    expect parcels_of("bob") == ["mailer 225 851 8.80"]
+    expect parcels_of("cy") == ["mailer 940 940 8.80"]
+    expect parcels_of("di").is_empty()
+    expect sheet("balances.csv")[4]
+      == "di,Print and play,US,10.00,0.00,0.00,overpaid,0.00,0.00,spring"
+    expect parcels_of("ed") == ["case 11650 11650 19.60", "single 2530 2530 12.40"]
+    expect row(run, "Retailer") == "Retailer 1 2 10.00 32.00 22.00"
+  })
+}
+
+test "an order is only packed differently if the filler would take a box over its limit" {
+  with_demo(() => {
+    add_backer("ann", "US", "Retailer")
+    add_backer("bob", "US", "Print and play", [("sleeves", 21)])
+    expect run_command("--filler 432").exit_code == 0
+    expect parcels_of("bob") == ["mailer 1500 1500 9.70"]
+    expect run_command("--filler 450").exit_code == 0
+    expect parcels_of("ann") == ["case 12000 12000 19.60", "single 2880 2880 12.40"]
+    expect parcels_of("bob") == ["single 1738 2117 11.50"]
+    expect run_command("--filler 451").exit_code == 0
+    expect parcels_of("ann") == ["case 9851 9851 18.70", "double 5201 5252 16.00"]
+  })
+}
+
+test "or over the carrier's" {
+  with_demo(() => {
+    Peers.terms.max_billable_grams = 7000
+    add_backer("ann", "US", "Retailer")
+    expect run_command("--filler 100").exit_code == 0
+    expect parcels_of("ann") == List.filled(2, "double 7000 7000 16.90")
+    expect run_command("--filler 101").exit_code == 0
+    expect parcels_of("ann") == List.filled(3, "double 4851 5252 16.00")
+  })
+}
+
+test "a pledge that only the filler keeps from being sent is left out, and its reason says so" {
+  with_demo(() => {
+    add_backer("ann", "US", "Base game")
+    add_backer("bob", "US", "Print and play", [("miniatures", 1)])
+    expect run_command("--filler 10000").exit_code == 1
+    expect sheet("left-out.csv")[1..] == [
+      "ann,10.00,the item game fits in no box with 10000 g of filler",
+      "bob,10.50,the item miniatures fits in no box with 10000 g of filler",
+    ]
+
+    Peers.terms = Terms { ..Peers.terms, edition: "fall", max_billable_grams: 2500 }
+    expect run_command("--filler 71").exit_code == 1
+    expect sheet("left-out.csv")[1..] == [
+      "ann,10.00,the item game is over the carrier's limit of 2500 g in any box that holds it with 71 g of filler",
+      "bob,10.50,the item miniatures is over the carrier's limit of 2500 g in any box that holds it",
+    ]
+  })
+}

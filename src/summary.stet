@@ -5,14 +5,20 @@ import ./changes { Totals }
 import ./rates { RateTable }
 import ./shortfall { Grouping, Span, Tally }
 import ./survey { Ending, Survey }
-import ./units { Money }
+import ./units { Filler, Money }
 import ./wording { Omission }
 
 const max_omissions_shown = 10
 
-pub fn text(found: Survey, bills: [Bill], omissions: [Omission], minimum: Money) -> Text {
+pub fn text(
+  found: Survey,
+  bills: [Bill],
+  omissions: [Omission],
+  minimum: Money,
+  filler: Filler,
+) -> Text {
   sections = [
-    heading(found, bills),
+    heading(found, bills, filler),
     zone_table(found.known),
     shortfall_table("Reward", :reward, bills),
     shortfall_table("Country", :country, bills),
@@ -22,7 +28,7 @@ pub fn text(found: Survey, bills: [Bill], omissions: [Omission], minimum: Money)
   sections.filter(section => not section.is_empty()).join("\n")
 }
 
-fn heading(found: Survey, bills: [Bill]) -> Text {
+fn heading(found: Survey, bills: [Bill], filler: Filler) -> Text {
   terms = found.terms
   quotes = found.known.quotes.size.with_noun("quote", "quotes")
   parcels = bills.sum(bill => bill.charges.size)
@@ -31,6 +37,7 @@ fn heading(found: Survey, bills: [Bill]) -> Text {
     "{terms.carrier}, edition {terms.edition}: {quotes}. Amounts are in {terms.currency}.",
     "Parcels with an exact price: {exact.with_commas()} of {parcels.with_commas()}.",
   ]
+  if filler > 0 { lines.push("Each parcel includes {filler} g of filler.") }
   if advice(found.ending) is some(line) { lines.push(line) }
 
   // As a table, so that a server's words can't send control characters to the terminal.
