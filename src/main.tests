@@ -1572,3 +1572,54 @@ test "a pledge that only the filler keeps from being sent is left out, and its r
     ]
   })
 }
+
+test "the questions go by the weights with filler, and saved quotes stay good when it changes" {
+  with_demo(() => {
+    add_pledge("A", "Base game", 8.00)
+    expect run_command("").exit_code == 0 and asked() == ["US 2430"]
+    expect row(run_command("--filler 100 --daily-limit 0"), "waiting")
+      == "waiting 1 1 8.00 at least 11.50 at least 3.50"
+
+    expect run_command("--filler 100").exit_code == 0
+    expect asked() == ["US 2430", "US 2530"] and parcels_of("A") == ["single 2530 2530 12.40"]
+    expect run_command("").exit_code == 0
+    expect asked().size == 2 and parcels_of("A") == ["single 2430 2430 11.50"]
+  })
+}
+
+test "a refusal of a parcel with filler doesn't cover the lighter one without" {
+  with_demo(() => {
+    Peers.heaviest_taken["US"] = 2500
+    add_pledge("A", "Base game", 8.00)
+    expect run_command("--filler 100").exit_code == 1
+    expect sheet("left-out.csv")[1..] == ["A,8.00,{refusal(2530)}"]
+    expect run_command("").exit_code == 0 and parcels_of("A") == ["single 2430 2430 11.50"]
+  })
+}
+
+test "a top-up is replaced when the filler changes its cost, and left alone while that's the same" {
+  with_demo(() => {
+    add_pledge("A", "Base game", 8.00)
+    Peers.costs["A"] = 12.40
+    expect run_command("--collect").exit_code == 0 and top_ups_of("A") == ["3.50 open"]
+    expect writes_of("--collect --filler 100", 0, "Opened 1 top-up for 4.40, and cancelled 1.")
+      == ["cancel A 3.50", "open A 4.40"]
+    expect writes_of("--collect --filler 100", 0, nothing_done).is_empty()
+    expect writes_of("", 0, would("1 top-up for 3.50", 1)).is_empty()
+  })
+}
+
+test "two runs at once with different fillers don't both ask a backer" {
+  with_demo(() => {
+    add_pledge("A", "Base game", 8.00)
+    add_top_up("A", 1.00, :open)
+    Peers.costs["A"] = 12.40
+    runs = simulate(only: [], () => {
+      tasks.map([0, 100], grams => run_command("--collect --filler {grams} --dir folder{grams}"))
+    })
+
+    expect runs.all(run => run.exit_code == 0)
+    open = top_ups_of("A").filter(each => each.ends_with("open"))
+    expect open == ["3.50 open"] or open == ["4.40 open"]
+  })
+}

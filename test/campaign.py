@@ -87,7 +87,7 @@ def check_totals(world, left_out, summary):
         assert sorted(re.split("  +", line) for line in table.splitlines()[1:]) == sorted(expected), table
 
 
-def check_sheets(world, left_out):
+def check_sheets(world, left_out, filler=0):
     """Returns how many parcels have only a range."""
     pledges = {pledge["id"]: pledge for pledge in world.pledges if pledge["id"] not in left_out}
     group_of = {id: (pledge["reward"], pledge["country"]) for id, pledge in pledges.items()}
@@ -104,6 +104,7 @@ def check_sheets(world, left_out):
     parcels = sheet("parcels.csv")
     for parcel in parcels:
         grams, max_grams, inside = demo.BOXES[parcel["box"]]
+        grams += filler
         for line in parcel["contents"].split("; "):
             count, sku = line.split(" x ")
             packed[parcel["pledge"], sku] += int(count)
@@ -130,14 +131,22 @@ def check_sheets(world, left_out):
     return sum(parcel["price"] == "range" for parcel in parcels)
 
 
-def run_afresh(world, exit_code=0):
+def run_afresh(world, exit_code=0, filler=0):
     """Returns the rows of parcels.csv and left-out.csv, from a run that has no saved quotes."""
     shutil.rmtree("shipping", ignore_errors=True)
     with demo.serving(world) as environment:
-        assert subprocess.run([os.environ["PROGRAM"]], env=environment, stdout=subprocess.DEVNULL).returncode == exit_code
+        command = [os.environ["PROGRAM"], *(["--filler", str(filler)] if filler else [])]
+        assert subprocess.run(command, env=environment, stdout=subprocess.DEVNULL).returncode == exit_code
     parcels, left_out = sheet("parcels.csv"), sheet("left-out.csv")
-    assert check_sheets(world, {row["pledge"] for row in left_out}) == 0
+    assert check_sheets(world, {row["pledge"] for row in left_out}, filler) == 0
     return parcels, left_out
+
+
+def boxes_by_pledge(parcels):
+    boxes = collections.defaultdict(list)
+    for parcel in parcels:
+        boxes[parcel["pledge"]].append((parcel["box"], parcel["contents"]))
+    return boxes
 
 
 world = demo.World()
@@ -183,6 +192,16 @@ with demo.serving(world) as environment:
 
 parcels, _ = run_afresh(demo.World())
 assert sum(Decimal(parcel["cost_high"]) for parcel in parcels) <= 101_000, "small things should go side by side"
+
+filled, _ = run_afresh(demo.World(), filler=20)
+assert len(filled) == 4057 and sum(Decimal(parcel["cost_high"]) for parcel in filled) == Decimal("99792.35")
+assert sum(Decimal(row["shortfall_high"]) for row in sheet("shortfall.csv")) == Decimal("11293.35")
+
+# Just the orders that the filler would take over a box's limit are packed differently.
+for filler, count in [(20, 0), (100, 11)]:
+    before, after = boxes_by_pledge(parcels), boxes_by_pledge(run_afresh(demo.World(), filler=filler)[0])
+    over = {parcel["pledge"] for parcel in parcels if int(parcel["grams"]) + filler > demo.BOXES[parcel["box"]][1]}
+    assert {pledge for pledge in before if before[pledge] != after[pledge]} == over and len(over) == count
 
 heavy = [parcel for parcel in parcels if parcel["country"] == "US" and int(parcel["billable_grams"]) > 10_000]
 lightest = min(int(parcel["billable_grams"]) for parcel in heavy)

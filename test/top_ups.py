@@ -87,3 +87,7 @@ with demo.serving(world) as environment:
         world.add_extra(pledge["id"], "game", 1)
     run("--collect")
     check_asked(minimum=1)
+
+    run("--collect", "--filler", "100")
+    check_asked(minimum=1)
+    assert run("--collect", "--filler", "100")[1] == "Opened 0 top-ups for 0.00, and cancelled 0."
