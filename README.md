@@ -62,6 +62,8 @@ For each pledge whose open top-ups don't add up to what's due, `--collect` cance
 
 It's safe to run again after a crash or a lost answer, or from two folders at once. Every run picks the same id for a pledge's next top-up, and the server only accepts it once.
 
+The promise never to ask for too much is about the records and prices as the run read them, and about other runs of this command. The pledge server can't refuse a top-up for a pledge that has changed. So if someone opens one by hand, or the order, its payments or the prices change, between a run's reading and its request's arrival, that top-up may ask for too much until the next `--collect` replaces it. If it's paid first, the pledge is `overpaid`. A pledge's cost is always with that run's `--filler`, so a `--collect` with another filler, or none, replaces the top-ups whose amounts that changes.
+
 ## How an order is packed
 Items go heaviest first, and in order of SKU if they weigh the same. Each goes into the first parcel for which some box would hold it as well, or else starts a new one. A parcel uses the box with the smallest outside volume that holds its items, and the one that's listed first wins a tie.
 
@@ -117,8 +119,9 @@ These hold for every input. The proofs start at the records that were read from 
 
 **Packing**
 - Each pledge becomes one order, for the country that its backer gave. A packed order has every item of its reward and its extras in exactly one box, and nothing else.
+- Each reported parcel weighs its box, its items and one lot of the run's filler. The limits and the billable weight go by that weight.
 - Every parcel can really be packed: its items can all lie inside its box, square to the walls and without overlapping. No box is over its weight limit, and no parcel is billed at more than the carrier's. The orders were packed for the edition that prices them.
-- An item is only said to fit no box if, for each box, it's too heavy or too large however it's turned. The carrier's limit only leaves an order out for an item that's over it in every box that holds that item alone.
+- An item is only said to fit no box if, for each box, it's too heavy or too large however it's turned. That counts the filler if the reason mentions it. The carrier's limit only leaves an order out for an item that's over it in every box that holds that item alone, on the same terms.
 - By the program's rule of rows and layers, each box is the smallest standard one that holds its items within both limits, and no item could have been added to one of the order's earlier boxes. That this rule is the one given above, and that the heaviest go first, is only tested.
 
 **Money**
@@ -142,6 +145,7 @@ These hold for every input. The proofs start at the records that were read from 
 ## What's only tested
 - Reading the servers' answers and their pages, writing the body of a question or a top-up, and reading the saved file back.
 - Which figure goes into which cell of the summary and the spreadsheets, the order of the rows, the files' names and the exit codes.
+- That an order keeps its boxes and contents with any filler that they can all take, and that a reason only mentions the filler if the order could be packed without it.
 - Telling the day on which a question will arrive, and keeping its count through crashes and two runs at once.
 - How few questions it takes, to find the prices or a country's limit, whether `--find-edges` finds every edge, and what happens when questions fail.
 - That `--collect` carries out its whole plan, so that another changes nothing, what it does after a failure or a 409, and the counts that it prints.
@@ -151,4 +155,4 @@ The tests run the whole command against fake servers that fail. test/campaign.py
 ## What's checked as it runs
 A server's numbers are checked against their limits as they're read, and the folder's lock keeps a second run out. A sum that overflowed would stop the run.
 
-NOTES.md has the open questions and the smaller rules. The first is about what can still go wrong if someone changes a pledge while `--collect` is running.
+NOTES.md has the open questions and the smaller rules. The first is about filler that takes a parcel over a weight limit.

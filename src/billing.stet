@@ -130,6 +130,13 @@ pub fn bill(all: [Order], terms: Terms, known: RateTable) -> Billing {
     }
   }
 
+  // Each charge is for one of its own order's parcels.
+  claim every each in result.bills {
+    all.has(each.order)
+      and each.order.contents is :packed(parcels)
+      and every charge in each.charges { parcels.has(charge.parcel) }
+  }
+
   // No parcel is priced at or above a weight that was refused for its country.
   claim every each in result.bills {
     every charge in each.charges {

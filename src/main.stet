@@ -119,6 +119,14 @@ fn survey_current_edition(
       and identical(latest, found)
   }
 
+  // Their parcels have the user's filler, and are within the boxes' limits and that edition's.
+  claim if succeeds and result is (gathered, found) {
+    every order in gathered.all {
+      order.contents.is_in_boxes_of(roster.campaign.catalog, options.filler)
+        and order.contents.is_within(found.terms)
+    }
+  }
+
   // Saved quotes are only forgotten at the user's word.
   claim if not options.start_over { Journal.forget_quotes never called }
 
@@ -179,6 +187,19 @@ fn run(options: Options) -> u8 {
     every bill in bills {
       every charge in bill.charges { charge.question.grams <= found.terms.max_billable_grams }
     }
+  }
+
+  // Each weighs its box, its items and one lot of the user's filler, which is the one that's
+  // printed.
+  claim before summary.text(_, bills, _, _, filler) {
+    filler == options.filler
+      and any PledgeServer.campaign(_) returned campaign {
+        every bill in bills {
+          every charge in bill.charges {
+            charge.parcel.is_in_one_of(campaign.catalog.boxes, filler)
+          }
+        }
+      }
   }
 
   // The spreadsheets were made from the same bills and the same list, and saved.

@@ -174,7 +174,20 @@ spec fn Contents.fills(
   }
 }
 
-spec fn Contents.is_in_boxes_of(self, catalog: Catalog, filler: Filler) -> Bool {
+// What keeps an order from being packed without filler is still true with it.
+proof fn snag_stays(
+  snag: Snag,
+  catalog: Catalog,
+  terms: Terms,
+  filler: Filler,
+  reward_name: Name,
+  extras: [Extra],
+) {
+  require Contents.unpacked(snag).is_right_for(catalog, terms, 0, reward_name, extras)
+  claim Contents.unpacked(snag).is_right_for(catalog, terms, filler, reward_name, extras)
+}
+
+pub spec fn Contents.is_in_boxes_of(self, catalog: Catalog, filler: Filler) -> Bool {
   if self is :packed(parcels) {
     every parcel in parcels { parcel.is_in_one_of(catalog.boxes, filler) }
   }
@@ -253,13 +266,30 @@ fn Stock.pack(self, reward_name: Name, extras: [Extra], terms: Terms, filler: Fi
   parcels = packing.pack(lines, packing.usable(boxes, terms)) catch unsent {
     // The filler, or the carrier's limit, is only to blame if the order could be packed without it.
     if filler > 0 and @pack(reward_name, extras, terms, 0) is :unpacked(snag) {
+      proof snag_stays(snag, @catalog, terms, filler, reward_name, extras)
       return :unpacked(snag)
     }
 
-    _ = packing.pack(lines, boxes) catch e { return :unpacked(:fits_no_box(e.sku, filler)) }
+    _ = packing.pack(lines, boxes) catch e {
+      prove wanted(e.sku, reward, extras) > 0
+      prove any item in @catalog.items { item.sku == e.sku and item.fits_none_of(boxes) }
+      prove Contents.unpacked(:fits_no_box(e.sku, filler))
+        .fills(@catalog, terms, filler, reward, extras)
+      return :unpacked(:fits_no_box(e.sku, filler))
+    }
+
+    prove wanted(unsent.sku, reward, extras) > 0
+    prove any item in @catalog.items { item.sku == unsent.sku and item.is_over_limit(boxes, terms) }
+    prove Contents.unpacked(:over_limit(unsent.sku, terms.max_billable_grams, filler))
+      .fills(@catalog, terms, filler, reward, extras)
     return :unpacked(:over_limit(unsent.sku, terms.max_billable_grams, filler))
   }
 
+  prove every parcel in parcels { parcel.is_in_one_of(@catalog.boxes, filler) } by {
+    packing.weighs_one_lot_of_filler(parcel, @catalog.boxes, terms, filler)
+  }
+
+  prove every parcel in parcels { parcel.carton.is_taken_with(parcel.items, terms) }
   :packed(parcels)
 }
 

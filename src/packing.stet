@@ -44,6 +44,17 @@ pub spec fn Carton.is_taken_with(self, items: [Item], terms: Terms) -> Bool {
 // Filler takes no room, so it just makes the empty box heavier. Returns none if that's already over
 // the box's limit.
 fn Carton.with_filler(self, filler: Filler) -> Carton? {
+  claim if result is some(filled) {
+    filled == Carton { ..self, empty_grams: filled.empty_grams }
+      and filled.empty_grams == @empty_grams + filler
+  }
+
+  // It holds just what the box has room for, if that's still within its limit with the filler.
+  claim every items: [Item] {
+    (result is some(filled) and filled.has_room_for(items))
+      == (@has_room_for(items) and @weight_with(items) + filler <= @max_grams)
+  }
+
   if @empty_grams + filler > @max_grams { return none }
   Carton { ..self, empty_grams: @empty_grams + filler }
 }
@@ -51,6 +62,11 @@ fn Carton.with_filler(self, filler: Filler) -> Carton? {
 // The boxes with the filler in them, so that it counts once in a parcel's weight, and toward every
 // limit on that.
 pub fn with_filler(cartons: [Carton], filler: Filler) -> List<Carton> {
+  // None is overlooked, and none is made up.
+  claim every filled: Carton {
+    result.has(filled) == any carton in cartons { carton.with_filler(filler) == filled }
+  }
+
   cartons.filter_map(carton => carton.with_filler(filler))
 }
 
@@ -166,8 +182,23 @@ pub spec fn Item.fits_none_of(self, cartons: [Carton]) -> Bool {
 pub spec fn Parcel.is_in_one_of(self, cartons: [Carton], filler: Filler) -> Bool {
   any standard in cartons {
     @carton == Carton { ..standard, empty_grams: @carton.empty_grams, max_grams: @carton.max_grams }
-      and @grams() == standard.weight_with(@items) + filler
-      and @grams() <= standard.max_grams
+      and @carton.weight_with(@items) == standard.weight_with(@items) + filler
+      and @carton.weight_with(@items) <= standard.max_grams
+  }
+}
+
+pub proof fn weighs_one_lot_of_filler(
+  parcel: Parcel,
+  cartons: [Carton],
+  terms: Terms,
+  filler: Filler,
+) {
+  require usable(with_filler(cartons, filler), terms).has(parcel.carton)
+  claim parcel.is_in_one_of(cartons, filler)
+
+  prove any filled in with_filler(cartons, filler) { filled.limited_by(terms) == parcel.carton }
+  prove any standard in cartons {
+    standard.with_filler(filler) is some(filled) and filled.limited_by(terms) == parcel.carton
   }
 }
 
