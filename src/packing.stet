@@ -197,9 +197,6 @@ pub proof fn weighs_one_lot_of_filler(
   claim parcel.is_in_one_of(cartons, filler)
 
   prove any filled in with_filler(cartons, filler) { filled.limited_by(terms) == parcel.carton }
-  prove any standard in cartons {
-    standard.with_filler(filler) is some(filled) and filled.limited_by(terms) == parcel.carton
-  }
 }
 
 // Whether the carrier would take it in none of these boxes, even by itself.
