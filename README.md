@@ -107,47 +107,53 @@ Ids are strings. Every page must have `next`. It's null on the last, and otherwi
 A parcel's billable weight is its real weight or, if that's more, its outside volume divided by `cubic_mm_per_gram` and rounded up. The usual 5,000 cm³ to a kilogram is 5000.
 
 ## What's proved
-These hold for every input. The proofs start at the records that were read from the servers, and end at the figures that are handed to the summary and the spreadsheets. They don't say that a run finishes. The prices assume that the carrier keeps to its own rule.
+These hold for every input. The proofs start at the records that were read from the servers, and end at the figures that go into the summary and the spreadsheets. They don't say that a run finishes. They assume that within an edition, the carrier's prices never change, and never fall as weight rises. They also assume that the pledge server never removes a top-up.
 
 **Prices**
-- A price is exact just when there's a quote of that price, zone and edition on each side of its weight, or at it. A range covers the prices that the zone's quotes leave possible, and no others. The one exception is a parcel that might be refused, which has the same lower bound and no upper one. That's just a parcel that's heavier than every weight priced for its own country.
-- A report's prices come from all the saved quotes of the edition that the carrier announced last, and from no other edition's. A survey that gets a quote from another edition isn't reported.
+- A price is exact just when its zone has a quote at that weight, or the quotes on both sides agree. Otherwise its range covers the prices that the zone's quotes leave possible, and no others.
+- The one exception is a parcel that's heavier than every weight priced for its own country. It might be refused, so it keeps its lower bound and has no upper one.
+- The parcels' prices come from all the saved quotes of the edition that the carrier announced last, and from no other edition's. If a quote arrives from another edition, there's no report until the carrier has been asked again which is current.
 - Each quote is saved just as it was read, and is only forgotten with `--start-over`.
-- Two countries share prices only if the carrier names the same zone for both. A country has no price for a weight just when that weight or a lighter one was refused for it, or its zone's quotes contradict each other.
-- No parcel is priced at or above a weight that was refused for its country, and a refusal leaves out no order whose parcels are all lighter. The weight that's recorded is the lightest that was refused.
-- Each band was quoted at its price at both ends. Keeping a contradicted zone's bands out of bands.csv is only tested.
+- Two countries share prices only if the carrier names the same zone for both.
+- A parcel gets neither a price nor a range in just two cases: its weight or a lighter one was refused for its country, or its zone's quotes contradict each other.
+- A refusal leaves out no order whose parcels are all lighter. The weight in its reason is the lightest that was refused.
+- Each band was quoted at its price at both ends.
 
 **Packing**
 - Each pledge becomes one order, for the country that its backer gave. A packed order has every item of its reward and its extras in exactly one box, and nothing else.
 - Each reported parcel weighs its box, its items and one lot of the run's filler. The limits and the billable weight go by that weight.
-- Every parcel can really be packed: its items can all lie inside its box, square to the walls and without overlapping. No box is over its weight limit, and no parcel is billed at more than the carrier's. The orders were packed for the edition that prices them.
-- An item is only said to fit no box if, for each box, it's too heavy or too large however it's turned. That counts the filler if the reason mentions it. The carrier's limit only leaves an order out for an item that's over it in every box that holds that item alone, on the same terms.
-- By the program's rule of rows and layers, each box is the smallest standard one that holds its items within both limits, and no item could have been added to one of the order's earlier boxes. That this rule is the one given above, and that the heaviest go first, is only tested.
+- Every parcel can really be packed: its items can all lie inside its box, square to the walls and without overlapping. No box is over its weight limit, and no parcel's billable weight is over the carrier's limit in the edition that prices it.
+- An item is only said to fit no box if, for each box, it's too heavy or too large however it's turned. It's only said to be over the carrier's limit if that's so in every box that holds it alone. If the reason mentions the filler, those weights include it.
+- By the program's rule of rows and layers, each box is the smallest standard one that holds its items within both limits, and no item could have been added to one of the order's earlier boxes.
 
 **Money**
-- Each order is either billed or left out, once. It's only left out for a problem that it really has, and that's the problem recorded. The wording of the reason is only tested.
-- Each of a billed order's parcels gets the table's cost for its country and billable weight.
-- An order has collected just what was paid for its pledge, its extras and its top-ups. The bills and the list of what's left out together hold every payment once.
-- Each bill is in one group by reward, one by country, one by both and one by status. A group's or a total's pledges, parcels, payments and cost are just the sums for its bills. So the real cost is within its range, which is no wider than its parcels make it. Its shortfall is that cost less those payments.
-- The summary and the spreadsheets are made from the same bills and the same list. parcels.csv, shortfall.csv, balances.csv and left-out.csv have as many rows as there are parcels, groups, billed pledges and things left out.
-- Each pledge's status, and what's due from it, are as the table above says.
+- Each pledge is either in the shortfall or left out, once. It's only left out for a problem that it really has.
+- Each parcel in the shortfall gets the price or the range for its own country and billable weight.
+- A pledge has collected just what was paid for it, its extras and its top-ups. The shortfall and the list of what's left out together hold every payment once.
+- Each pledge in the shortfall counts once by reward, once by country, once by both and once by status. A row or a total is just the sum of its pledges' parcels, payments and costs. So the real cost is within its range, which is no wider than its parcels make it. Its shortfall is that cost less those payments.
+- The summary, parcels.csv, shortfall.csv, balances.csv and left-out.csv are made from the same pledges and costs. Each of those four files has as many rows as it has things to list.
+- For any minimum, a pledge's status and what's due from it are as "Who owes what" says.
 
 **Collecting**
-- No request to open or cancel a top-up is sent without `--collect`, before the report is saved, or to a server that offers none.
-- Only planned requests are sent, and the plan is made from the reported bills and the top-ups that were read with them. It changes a pledge at most once. It overlooks no pledge that needs a change, and touches none that's waiting or whose open top-ups already add up to what's due.
-- A new top-up is for just what's due, which brings the payments that were read up to the pledge's exact cost. It's only sent once the server has confirmed the cancelling of each of that pledge's top-ups that was open in the list.
-- Its id is the pledge's first that's free in the list. So if that id is still free when the request arrives, the list had every top-up that any run of this command has opened for that pledge. That these rules together stop a backer from being asked twice, through crashes, lost answers and two runs at once, is only tested.
+- No request to open or cancel a top-up is sent without `--collect`, before those four files are saved, or to a server that offers no top-ups.
+- Every request comes from one plan, which is made from the reported costs, the top-ups that the run read and your `--minimum`. The plan changes a pledge at most once. It overlooks no pledge that needs a change, and touches none that's waiting or whose open top-ups already add up to what's due.
+- A new top-up is for just what's due, which brings the payments that the run read up to the pledge's exact cost. It's only sent once the server has confirmed cancelling each of that pledge's top-ups that the run read as open.
+- Its id has the pledge's lowest number that the run saw no top-up use. So if that id is still free when the request arrives, the run had seen every top-up that this command has opened for that pledge.
 
 **Questions**
-- A question is only sent after it has been counted within `--daily-limit`, and that count saved. Each count pays for one call of the HTTP client, with retries and redirects off. Saving or forgetting quotes leaves the counts alone.
-- No question is asked whose price the edition's saved quotes already make exact for its country, and the survey only ends as finished when no order that can be shipped has a parcel with a range. It only ends at the day's limit if that limit refused a question.
+- A question is only sent after it has been counted within `--daily-limit`, and that count saved. Each count allows one request, with retries and redirects off. Saving or forgetting quotes leaves the counts alone.
+- No question is asked whose price the edition's saved quotes already make exact for its country.
+- The asking only counts as finished when no order that can be shipped has a parcel with a range. It only ends at the day's limit if that limit held a question back.
 
 ## What's only tested
-- Reading the servers' answers and their pages, writing the body of a question or a top-up, and reading the saved file back.
-- Which figure goes into which cell of the summary and the spreadsheets, the order of the rows, the files' names and the exit codes.
+- Reading the servers' answers and their pages, writing the requests, and reading the saved file back.
+- Which figure goes into which cell of the summary and the spreadsheets, the order of the rows, the wording of the reasons, the files' names and the exit codes.
+- That the statuses and amounts due in the reports go by your `--minimum`, and that bands.csv has the current edition's bands and none from a contradicted zone.
+- That the program's rule of rows and layers is the one given above, that the heaviest items go first, and which box wins a tie.
 - That an order keeps its boxes and contents with any filler that they can all take, and that a reason only mentions the filler if the order could be packed without it.
 - Telling the day on which a question will arrive, and keeping its count through crashes and two runs at once.
 - How few questions it takes, to find the prices or a country's limit, whether `--find-edges` finds every edge, and what happens when questions fail.
+- That the rules for collecting together stop a backer from being asked twice, through crashes, lost answers and two runs at once.
 - That `--collect` carries out its whole plan, so that another changes nothing, what it does after a failure or a 409, and the counts that it prints.
 
 The tests run the whole command against fake servers that fail. test/campaign.py runs the built program on over 4,000 backers, and checks its parcels, totals and left-out payments against the orders and the demo carrier's hidden prices. test/top_ups.py collects from those backers, from two folders at once. test/large_orders.py limits how long very large orders take.
