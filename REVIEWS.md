@@ -1,5 +1,30 @@
 # Reviews
 
+## 2027-01-09, a second review, of commit e7c13e7
+No new bug was found. The first review's bug, below, is still there, with the same figures.
+
+### What was tried
+It looked where the first review hadn't, again on the built program.
+
+- **HTTP:** kept-alive connections that close or drop a request, chunked bodies and ones with no length, a byte-order mark, long `Retry-After`s, error bodies that resemble a 404, URLs with a path or a query, and malformed tokens. No question was sent without being counted.
+- **JSON:** over 50 odd values, such as `8.000000000000002`, `8e0`, a repeated key and half an emoji. Each was read rightly, or refused with a message.
+- **`--find-edges`:** 500 random campaigns with countries' own limits, and with and without zones. It found every edge in the zones that parcels go to, repeated no question and changed no parcel's price. In each, the summary's rows by reward, country and status agreed with balances.csv and parcels.csv.
+- **Top-ups:** 3,643 pledge ids made of dots, slashes, percent escapes and control characters. Each pledge's top-up was opened, replaced, left alone and cancelled as it should be.
+- **Harder carriers:** about 120 countries, with steps of 500 g, 100 g and 1 g, or with no zones. Every range held the real price, and all were exact in two or three days. Twelve countries that always fail didn't hold up the demo's others.
+- **The folder:** `--dir` with `..`, links and missing parents, and a pipe, a folder or a link in place of a saved file.
+- **Size:** a year of saved quotes (110,000, in 3.5 s), 300 boxes (0.3 s), and one order of 200 SKUs and 40,000 items (0.2 s).
+
+### For the owner to decide
+These are in addition to the first review's nine. None goes against README.md or NOTES.md, but each could hurt. Each was seen.
+
+1. **A passing `not_served` is believed for the whole edition.** The carrier refused the US for one run, which took two questions, and then served it again. The next run asked nothing, and still left out 1,954 pledges. Only `--start-over` or a new edition brings them back.
+2. **`--start-over` forgets the quotes even if the day has no question left.** After the demo's 130 questions, `--start-over --daily-limit 130` replaced a complete report with one that priced 0 of 4,057 parcels, and exited with 0. No copy is kept.
+3. **One slip on the pledge server can make `--collect` change top-ups in bulk.** Nothing limits how many a run changes, or asks first. On the demo, an empty list of extras cancelled 1,377 and opened 897, with exit 0. Renaming the catalog's `Base game` to `Base Game` cancelled 985, with exit 1.
+4. **One backer can't be let off, or billed for anything else.** A top-up of 3.50 that was cancelled by hand was opened again by the next `--collect`. A paid one of 5.00 that was made by hand, as for tax, counted as shipping. So that backer became `overpaid`, and the 3.50 was cancelled.
+5. **A limit per second is taken for a failure, or for the day's quota.** `Retry-After: 1` is ignored on both servers' POSTs. With 100 requests a second allowed, the demo's 1,787 top-ups took 18 runs of `--collect`, and 17 exited with 3. With five questions a second allowed, a run stopped after five answers, with exit 0.
+6. **A spreadsheet program may garble names and ids.** The files have no byte-order mark, so `stet doc csv.Writer.for_people` warns that Excel will show a reward such as `Édition` wrongly. An id such as `0012345678901234567` is written as a bare number, which Excel would shorten. Only the files' bytes were seen, since there's no Excel here.
+7. **A page over 16 MiB stops the run, and no document gives that limit.** It exited with 3 on 30,000 pledges in one page, each with 600 bytes of other fields. The message speaks of "the call's max_body", which a user can't set.
+
 ## 2027-01-09, of commit 0815439
 One bug was found. No wrong price, packing, total or top-up was.
 
