@@ -1,10 +1,10 @@
 # Notes
 
 ## Open questions
-What should happen when the filler takes a parcel over its box's weight limit, or the carrier's? The ticket says that each order keeps its boxes and contents, but rule 4 forbids reporting such a parcel. Rule 4 wins, for just those orders: they're packed by the usual rule with the filler counted toward both limits, which may take a larger box or another parcel, and their backers are asked for that cost. If an item can't go even alone, its pledge is left out. With 100 g, this repacks 11 of the demo's orders, each of which has an 11,980 g `case` whose limit is 12,000 g. If a box can really take more, raise its `max_grams`.
+None.
 
 ## Settled questions
-The owner has settled all eleven, and also that an extra with no `shipping_paid` paid nothing.
+The owner has settled all twelve, and also that an extra with no `shipping_paid` paid nothing.
 
 1. **Which servers?** The brief names no API. Both are this project's own, and README.md describes them. A real pledge manager or carrier needs its client module adapted.
 2. **How is a zone discovered?** A quote names its zone, so it takes one question to place a country. Equal prices never put two countries in one zone, since they could still differ at a weight that wasn't asked. If a quote names no zone, its country is a zone by itself.
@@ -17,6 +17,7 @@ The owner has settled all eleven, and also that an extra with no `shipping_paid`
 9. **Is a page with no `next` the last one?** No, only one whose `next` is null. Without the field, the run exits with 3, asks no question and writes no report.
 10. **Should a country be asked about its heaviest parcel even when its zone already gives that price?** Yes, since nobody should pay for a parcel that can't go. A parcel that's heavier than every weight priced for its own country might be refused, even if that country has no refusal yet.
 11. **Can the pledge server refuse a top-up for a pledge that has changed since it was read?** No, and the owner accepts that. Rule 10 is about the records and prices as the run read them, and about other runs of this command.
+12. **What if the filler takes a parcel over its box's weight limit, or the carrier's?** The limits win. That order is packed again by the usual rule, or left out if an item can't go even alone.
 
 ## Rules that must always hold
 1. A weight that wasn't quoted gets an exact price only when the quotes on both sides of it agree. Otherwise it gets a range, and the real price is in that range.

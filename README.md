@@ -161,4 +161,4 @@ The tests run the whole command against fake servers that fail. test/campaign.py
 ## What's checked as it runs
 A server's numbers are checked against their limits as they're read, and the folder's lock keeps a second run out. A sum that overflowed would stop the run.
 
-NOTES.md has the open questions and the smaller rules. The first is about filler that takes a parcel over a weight limit.
+NOTES.md has the questions that the owner has settled, and the smaller rules.
