@@ -1277,6 +1277,34 @@ test "a pledge that's finished, or gets a 409, starts the count again" {
   })
 }
 
+fn add_forty_backers() {
+  for n in 0..40 { add_pledge("P{n}", "Base game", 8.00) }
+}
+
+test "ten pledges that are always rejected don't stop later collecting" {
+  with_demo(() => {
+    add_forty_backers()
+    status = each(422, 500)
+    for n in 0..30 by 3 { Peers.write_failures["open P{n} "] = status }
+    _ = writes_of("--collect", 3, "Opened 30 top-ups for 105.00, and cancelled 0.")
+
+    Peers.pledges[39].shipping_paid = 11.50
+    add_pledge("P40", "Base game", 8.00)
+    run = run_command("--collect")
+    expect last_line(run) == "Opened 1 top-up for 3.50, and cancelled 1."
+    expect run.exit_code == 3 and run.stderr.contains("the pledge P0: ")
+    expect top_ups_of("P39") == ["3.50 cancelled"] and top_ups_of("P40") == ["3.50 open"]
+  })
+}
+
+test "a server that's unavailable gets ten requests" {
+  with_demo(() => {
+    add_forty_backers()
+    Peers.write_failures["open"] = each(0, 429, 502, 503, 504)
+    expect writes_of("--collect", 3, nothing_done).size == 10
+  })
+}
+
 test "a carrier's failure doesn't hold up the exact pledges, or hide a failure to collect" {
   with_servers(() => {
     Peers.broken_countries = ["FR"]
