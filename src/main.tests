@@ -1305,6 +1305,46 @@ test "a server that's unavailable gets ten requests" {
   })
 }
 
+type ErrorStatus = Int where 404 <= it <= 599
+type Mishap = status(ErrorStatus) | unavailable(u8) | nothing
+
+// Each group is of up to twelve pledges in a row, whose cancelling or opening goes the same way.
+test "however pledges fail, only ten in a row that find the server unavailable stop the rest" (
+  groups: [(Mishap, Bool, u8); 3],
+) {
+  with_demo(() => {
+    var in_a_row = 0, has_ended = false, has_failed = false
+    for (mishap, is_cancelling, size) in groups {
+      for _ in 0..=size % 12 {
+        status = add_pledge_with(mishap, if is_cancelling { "cancel" } else { "open" })
+        in_a_row = if status is some(0 | 429 | 502 | 503 | 504) { in_a_row + 1 } else { 0 }
+        if in_a_row == 10 { has_ended = true }
+        if mishap is not :nothing and status != 409 { has_failed = true }
+      }
+    }
+
+    add_pledge("last", "Base game", 8.00)
+    expect run_command("--collect").exit_code == if has_failed { 3 } else { 0 }
+    expect top_ups_of("last") == if has_ended { [] } else { ["3.50 open"] }
+  })
+}
+
+// Adds a pledge whose top-up has to be replaced. Returns the status that this write will get, if
+// one is set.
+fn add_pledge_with(mishap: Mishap, write: Str) -> Int? {
+  pledge: Name = "P{Peers.pledges.size}"
+  add_pledge(pledge, "Base game", 8.00)
+  add_top_up(pledge, 1.00, :open)
+  status: Int = match mishap {
+    :status(any_error) => any_error
+    :unavailable(pick) => [0, 429, 502, 503, 504][pick % 5]
+    :nothing => return none
+  }
+
+  Peers.write_failures["{write} {pledge} "] = status
+  status
+}
+
 test "a carrier's failure doesn't hold up the exact pledges, or hide a failure to collect" {
   with_servers(() => {
     Peers.broken_countries = ["FR"]
@@ -1340,6 +1380,15 @@ test "someone else's id is escaped, and one that can't go in a path fails its ow
     run = run_command("--collect")
     expect run.exit_code == 3 and run.stderr.contains("the pledge A")
     expect Peers.writes == ["cancel B 2.00", "open B 1.00", "open F 11.10"]
+  })
+}
+
+test "a request that can't be made isn't taken for an unavailable server" {
+  with_demo(() => {
+    Peers.write_failures["open"] = 503
+    add_forty_backers()
+    Peers.top_ups.push(TopUp { id: "..", pledge: "P9", amount: 2.00, status: :open })
+    expect writes_of("--collect", 3, nothing_done).size == 19
   })
 }
 
