@@ -34,6 +34,7 @@ The owner has settled all twelve, and also that an extra with no `shipping_paid`
 12. After a `--collect` with no failure or 409, another with the same filler changes nothing if the pledge server's records, the known prices and the minimum are as it left them.
 13. A parcel's real weight is its box, its items and one lot of filler.
 14. Filler takes no room. An order has the boxes and contents that it has without filler, unless that would break rule 4.
+15. Pledges that the server rejects don't stop the others from being collected.
 
 ## Other rules
 - README.md's way of packing isn't always the cheapest. It leaves no slack, so give a box a smaller inside to allow for padding. It doesn't ask what holds an item up.
@@ -58,8 +59,8 @@ The owner has settled all twelve, and also that an extra with no `shipping_paid`
 - A run stops if the carrier quotes in another currency than the campaign collected. Nothing is converted.
 - A second run in the same folder is refused while the first is going.
 - A top-up's id is `shipping-PLEDGE-N`, with the lowest N from 1 that no listed top-up has. Rule 10 rests on every run choosing it that way, so it mustn't depend on the amount, the folder or the time. A pledge id that couldn't go in a URL's path is written in hex.
-- `--collect` takes the pledges in the server's order, and then those that don't exist. It sends each request once, and a 429 is a failure like any other. A 401 or a 403 is a refused token.
-- The ten failures in a row are counted by pledge. One that's finished, or gets a 409, starts the count again. One that needs no request doesn't, and nor does a cancellation whose pledge then fails.
+- `--collect` takes the pledges in the server's order, and then those that don't exist. It sends each request once, even after a 429. A 401 or a 403 is a refused token.
+- The ten failures in a row are counted by pledge. One that's finished, gets a 409 or fails in another way starts the count again, as does one whose request can't be made. One that needs no request doesn't, and nor does a cancellation whose pledge then finds the server unavailable.
 - The counts that `--collect` prints are of the requests that the server confirmed. One whose answer was lost isn't counted, though it may have been carried out.
 - If price questions failed, `--collect` still goes ahead with the prices that are known, and then exits with 3.
 - A pledge that owes over a billion is a failure and gets no top-up, since no later run could read the list. So is one with an open top-up whose id can't go in a path, such as `..`.

@@ -57,7 +57,8 @@ For each pledge whose open top-ups don't add up to what's due, `--collect` cance
 
 - A waiting pledge is left alone. One that's left out, or doesn't exist, has its open top-ups cancelled. Nothing is refunded.
 - A 409 leaves the rest of that pledge to the next run, and isn't a failure.
-- After any other failure it goes on to the next pledge. Ten in a row end the collecting, as a refused token does at once. The run then exits with 3, and names the first pledge that failed.
+- After any other failure it goes on to the next pledge. The run then exits with 3, and names the first pledge that failed.
+- Ten pledges in a row that get no answer, or a 429, 502, 503 or 504, end the collecting. Any other failure starts that count again, but a refused token ends it at once.
 - If the server offers no top-ups, it sends nothing and exits with 3.
 
 It's safe to run again after a crash or a lost answer, or from two folders at once. Every run picks the same id for a pledge's next top-up, and the server only accepts it once.

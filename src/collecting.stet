@@ -4,7 +4,9 @@ import ./pledge_server { NotDone, PledgeServer }
 import ./top_ups { NewTopUp, TopUp }
 import ./units { Amount }
 
-const max_failures_in_a_row = 10
+// Only a server that's unavailable ends the collecting this way. Pledges that it rejects come up
+// again in every run, so they would hold up the rest for good.
+const max_unavailable_in_a_row = 10
 
 // `done` counts what the server confirmed, and `trouble` names the first pledge that failed.
 pub data Outcome { done: Totals = Totals {}, trouble: LogLine? = none }
@@ -55,17 +57,17 @@ pub fn run(server: PledgeServer, planned: [Change]) -> Outcome {
     PledgeServer.open never failed and PledgeServer.cancel never failed
   }
 
-  var done = Totals {}, trouble: LogLine? = none, failures_in_a_row = 0
+  var done = Totals {}, trouble: LogLine? = none, unavailable_in_a_row = 0
   for change in planned {
     carry_out(server, change, edit done) catch failure {
       reason: LogLine = match failure {
         :denied => "the server refused PLEDGES_TOKEN"
-        :failed(why) => why
+        :unavailable(why) | :failed(why) => why
       }
 
       first: LogLine = trouble else "can't collect from the pledge {change.pledge}: {reason}"
-      failures_in_a_row += 1
-      if failure is :denied or failures_in_a_row == max_failures_in_a_row {
+      unavailable_in_a_row = if failure is :unavailable(_) { unavailable_in_a_row + 1 } else { 0 }
+      if failure is :denied or unavailable_in_a_row == max_unavailable_in_a_row {
         return Outcome { done, trouble: "{first}; {why_it_ended(failure)}" }
       }
 
@@ -73,13 +75,13 @@ pub fn run(server: PledgeServer, planned: [Change]) -> Outcome {
       continue
     }
 
-    failures_in_a_row = 0
+    unavailable_in_a_row = 0
   }
 
   Outcome { done, trouble }
 }
 
 table why_it_ended(last: NotDone) -> LogLine {
-  :denied    => "the refused token ended the collecting"
-  :failed(_) => "ten failures in a row ended the collecting"
+  :denied => "the refused token ended the collecting"
+  else    => "ten failures in a row ended the collecting"
 }

@@ -1258,21 +1258,21 @@ test "ten failures in a row end it, even if each pledge's old top-up was cancell
       add_pledge("even {n}", "Base game", 11.50)
     }
 
-    Peers.write_failures["open"] = 500
+    Peers.write_failures["open"] = 503
     run = run_command("--collect")
     expect run.exit_code == 3 and last_line(run) == "Opened 0 top-ups for 0.00, and cancelled 10."
-    expect run.stderr.contains("pledge P0: the server responded with 500; ten failures in a row")
+    expect run.stderr.contains("pledge P0: the server responded with 503; ten failures in a row")
   })
 }
 
-test "a pledge that's finished, or gets a 409, starts the count again" {
+test "a pledge that's finished, gets a 409 or is rejected starts the count again" {
   with_demo(() => {
     for n in 0..22 {
       add_pledge(if n == 9 { "good" } else { "P{n}" }, "Base game", 8.00)
     }
 
-    Peers.write_failures["open P"] = 500
-    if each(false, true) { Peers.write_failures["open good"] = 409 }
+    Peers.write_failures["open P"] = 503
+    if each(false, true) { Peers.write_failures["open good"] = each(409, 422, 500) }
     expect run_command("--collect").exit_code == 3 and Peers.writes.size == 20
   })
 }

@@ -65,8 +65,9 @@ pub fn PledgeServer.campaign(self) -> Campaign {
 // After a conflict, nothing has changed.
 pub type Answer = done | conflict
 
-// After `failed`, the request may have been carried out, or may be yet.
-pub type NotDone = denied | failed(LogLine)
+// `unavailable` is about the server, and `failed` may be about just this request. After either, the
+// request may have been carried out, or may be yet.
+pub type NotDone = denied | unavailable(LogLine) | failed(LogLine)
 
 // It's a conflict if the id is taken.
 pub fn PledgeServer.open(self, top_up: NewTopUp) -> Answer fails NotDone {
@@ -82,11 +83,21 @@ pub fn PledgeServer.cancel(self, id: Name) -> Answer fails NotDone {
 fn PledgeServer.post(self, path: Url, body: web.Body, success: Int) -> Answer fails NotDone {
   request = web.Request { method: "POST", body, status_only: true }
   sent = web.Client { ..@api, retry: none }.send(path, request)
-  :response(response) = sent else fail NotDone.failed("{sent.describe()}")
+  :response(response) = sent else fail failure(sent, "{sent.describe()}")
   if response.status == success { return :done }
   match response.status {
     409 => :conflict
     401 | 403 => fail NotDone.denied
-    else => fail NotDone.failed("the server responded with {response.status}")
+    else => fail failure(sent, "the server responded with {response.status}")
+  }
+}
+
+fn failure(sent: web.SendResult, reason: LogLine) -> NotDone {
+  // A request that can't be made has no answer, but that says nothing about the server.
+  if sent is :invalid(_) { return :failed(reason) }
+  if sent.status() is none | some(429 | 502 | 503 | 504) {
+    :unavailable(reason)
+  } else {
+    :failed(reason)
   }
 }
