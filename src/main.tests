@@ -1178,6 +1178,27 @@ test "a waiting pledge is left alone" {
   })
 }
 
+test "unless it's asked for more than it could owe" {
+  with_demo(() => {
+    add_pledge("P0", "Deluxe", 8.00)
+    add_pledge("P1", "Base game", 8.00)
+    expect writes_of("--collect", 0, "Opened 2 top-ups for 11.50, and cancelled 0.")
+      == ["open P0 8.00", "open P1 3.50"]
+
+    Peers.pledges[0].reward = "Base game"
+    Peers.extras.push(Extra { id: "1", pledge: "P0", sku: "dice", quantity: 1 })
+    expect writes_of("--collect --daily-limit 0", 0, nothing_done).is_empty()
+    expect sheet("balances.csv")[1] == "P0,Base game,US,8.00,11.50,16.00,waiting,0.00,8.00,spring"
+
+    Peers.pledges[0].shipping_paid = 8.01
+    expect writes_of("--daily-limit 0", 0, would("0 top-ups for 0.00", 1)).is_empty()
+    expect writes_of("--collect --daily-limit 0", 0, "Opened 0 top-ups for 0.00, and cancelled 1.")
+      == ["cancel P0 8.00"]
+    expect writes_of("--collect --daily-limit 0", 0, nothing_done).is_empty()
+    expect sheet("balances.csv")[1] == "P0,Base game,US,8.01,11.50,16.00,waiting,0.00,0.00,spring"
+  })
+}
+
 test "nobody is left paying for a parcel that can't go" {
   with_demo(() => {
     Peers.heaviest_taken["DE"] = 3000
