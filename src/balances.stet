@@ -11,6 +11,12 @@ pub spec fn is_exact(bill: Bill) -> Bool {
 // What the pledge's parcels cost, if that's exact.
 pub spec fn cost(bill: Bill) -> Money { bill.charges.sum(charge => charge.cost.low()) }
 
+// Whether this is more than the pledge's parcels could cost, wherever they are in their ranges.
+pub spec fn is_above_cost(amount: Money, bill: Bill) -> Bool {
+  (every charge in bill.charges { charge.cost.high() is not none })
+    and amount > bill.charges.sum(charge => charge.cost.high() else 0)
+}
+
 // It's in an i128, which can't overflow, so that every bill has a status.
 fn cents_short(bill: Bill) -> i128 {
   claim result == (cost(bill) - bill.order.collected).units

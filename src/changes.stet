@@ -99,6 +99,16 @@ pub fn plan(campaign: Campaign, bills: [Bill], minimum: Money) -> List<Change> {
     }
   }
 
+  // Nor is a backer left with top-ups that would take their payments above the most that their
+  // pledge could cost.
+  claim every pledge in campaign.pledges {
+    asked = top_ups.open_for(pledge.id, campaign.top_ups).sum(top_up => top_up.amount)
+    asked == 0 or (any change in result { change.pledge == pledge.id }) or any bill in bills {
+      bill.order.pledge.id == pledge.id
+        and not balances.is_above_cost(bill.order.collected + asked, bill)
+    }
+  }
+
   // It has the id that any other run would give it.
   claim every change in result {
     if change.opens is some(opening) {
