@@ -55,7 +55,8 @@ A top-up asks a backer for more money. A paid one counts as shipping collected, 
 
 For each pledge whose open top-ups don't add up to what's due, `--collect` cancels them all, whoever made them. Once they're all cancelled, it opens one for what's due, if anything is. It then prints how many it opened, their sum, and how many it cancelled. Any other run prints what it would do.
 
-- A waiting pledge is left alone. One that's left out, or doesn't exist, has its open top-ups cancelled. Nothing is refunded.
+- A waiting pledge is left alone, unless its payments and open top-ups add up to more than its cost's upper bound. Then they're all cancelled, and none is opened.
+- A pledge that's left out, or doesn't exist, has its open top-ups cancelled. Nothing is refunded.
 - A 409 leaves the rest of that pledge to the next run, and isn't a failure.
 - After any other failure it goes on to the next pledge. The run then exits with 3, and names the first pledge that failed.
 - Ten pledges in a row that get no answer, or a 429, 502, 503 or 504, end the collecting. Any other failure starts that count again, but a refused token ends it at once.
@@ -137,7 +138,8 @@ These hold for every input. The proofs start at the records that were read from 
 
 **Collecting**
 - No request to open or cancel a top-up is sent without `--collect`, before those four files are saved, or to a server that offers no top-ups.
-- Every request comes from one plan, which is made from the reported costs, the top-ups that the run read and your `--minimum`. The plan changes a pledge at most once. It overlooks no pledge that needs a change, and touches none that's waiting or whose open top-ups already add up to what's due.
+- Every request comes from one plan, which is made from the reported costs, the top-ups that the run read and your `--minimum`. The plan changes a pledge at most once. It overlooks no pledge that needs a change, and touches none whose open top-ups already add up to what's due. It only touches a waiting one to cancel top-ups that would take it over its upper bound.
+- The plan leaves no backer asked for money that would take their payments above the most that their pledge could cost.
 - A new top-up is for just what's due, which brings the payments that the run read up to the pledge's exact cost. It's only sent once the server has confirmed cancelling each of that pledge's top-ups that the run read as open.
 - Its id has the pledge's lowest number that the run saw no top-up use. So if that id is still free when the request arrives, the run had seen every top-up that this command has opened for that pledge.
 

@@ -54,3 +54,12 @@ pub fn due(bill: Bill, minimum: Money) -> Money {
 
   if status(bill, minimum) is :owes { Money.units(Int(cents_short(bill))) } else { 0 }
 }
+
+// Whether paying this much more is sure to be too much.
+pub fn would_overpay(bill: Bill, asked: Money) -> Bool {
+  claim result == is_above_cost(bill.order.collected + asked, bill)
+
+  if bill.charges.any(charge => charge.cost.high() is none) { return false }
+  most_cents = bill.charges.sum(charge => i128((charge.cost.high() else 0).units))
+  i128(bill.order.collected.units) + asked.units > most_cents
+}

@@ -16,7 +16,9 @@ spec fn is_billed(pledge: Name, bills: [Bill]) -> Bool {
 
 // Whether a billed pledge with these open top-ups is to be left alone.
 spec fn is_settled(bill: Bill, open: [TopUp], minimum: Money) -> Bool {
-  not balances.is_exact(bill) or open.sum(top_up => top_up.amount) == balances.due(bill, minimum)
+  asked = open.sum(top_up => top_up.amount)
+  if balances.is_exact(bill) { return asked == balances.due(bill, minimum) }
+  open.is_empty() or not balances.is_above_cost(bill.order.collected + asked, bill)
 }
 
 // A pledge that's left out, or doesn't exist, has no bill.
@@ -43,9 +45,14 @@ fn change_for(
     return if open.is_empty() { none } else { Change { pledge, cancels: open, opens: none } }
   }
 
-  if balances.status(billed, minimum) is :waiting { return none }
+  asked = open.sum(top_up => top_up.amount)
+  if balances.status(billed, minimum) is :waiting {
+    if open.is_empty() or not balances.would_overpay(billed, asked) { return none }
+    return Change { pledge, cancels: open, opens: none }
+  }
+
   due = balances.due(billed, minimum)
-  if open.sum(top_up => top_up.amount) == due { return none }
+  if asked == due { return none }
   if due == 0 { return Change { pledge, cancels: open, opens: none } }
   id = top_ups.id_of(pledge, top_ups.next_number(pledge, taken))
   Change { pledge, cancels: open, opens: Opening { id, amount: due } }

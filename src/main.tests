@@ -1199,6 +1199,19 @@ test "unless it's asked for more than it could owe" {
   })
 }
 
+test "that goes by all of its parcels, payments and open top-ups" {
+  with_servers(() => {
+    // Bob has paid 20.00, and his two parcels cost 20.00 to 28.00.
+    last: Amount = each(3.00, 3.01)
+    add_top_up("bob", 2.00, :paid)
+    add_top_up("bob", 9.00, :cancelled)
+    for amount in [3.00, last] { add_top_up("bob", amount, :open) }
+    expect run_command("--collect --daily-limit 4").exit_code == 0
+    expect Peers.writes.filter(write => write.contains("bob"))
+      == if last == 3.00 { [] } else { ["cancel bob 3.00", "cancel bob 3.01"] }
+  })
+}
+
 test "nobody is left paying for a parcel that can't go" {
   with_demo(() => {
     Peers.heaviest_taken["DE"] = 3000
