@@ -1734,3 +1734,27 @@ test "two runs at once with different fillers don't both ask a backer" {
     expect open == ["3.50 open"] or open == ["4.40 open"]
   })
 }
+
+test "after a --collect with filler, one that forgets it is refused until it's given again" {
+  with_demo(() => {
+    add_pledge("A", "Base game", 8.00)
+    expect run_command("--collect --filler 100").exit_code == 0 and top_ups_of("A") == ["4.40 open"]
+    for command in ["--collect", "--collect --start-over"] { expect_refused(command, 100) }
+    expect run_command(each("", "--start-over", "--filler 0")).exit_code == 0
+    expect_refused("--collect", 100)
+
+    expect writes_of("--collect --filler 0", 0, "Opened 1 top-up for 3.50, and cancelled 1.")
+      == ["cancel A 4.40", "open A 3.50"]
+    expect writes_of("--collect", 0, nothing_done).is_empty()
+  })
+}
+
+// It names the option and the last filler, calls no server and changes no file.
+fn expect_refused(command: Str, filler: Int) {
+  earlier = (read_file("shipping/quotes.json"), reports())
+  since = scenarios.checkpoint()
+  run = run_command(command)
+  expect_failure(run, 2, "--filler {filler}")
+  expect since.outgoing_calls("GET /").is_empty() and since.outgoing_calls("POST /").is_empty()
+  expect (read_file("shipping/quotes.json"), reports()) == earlier
+}
