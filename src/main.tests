@@ -1758,3 +1758,55 @@ fn expect_refused(command: Str, filler: Int) {
   expect since.outgoing_calls("GET /").is_empty() and since.outgoing_calls("POST /").is_empty()
   expect (read_file("shipping/quotes.json"), reports()) == earlier
 }
+
+type Run {
+  collects: Bool = true,
+  filler: SomeFiller? = none,
+  starts_over: Bool = false,
+  writes_fail: Bool = false,
+}
+
+type SomeFiller = Int where 0 <= it <= 200
+
+test "whatever runs there are, top-ups only go by the filler that --collect was last given" (
+  first: SomeFiller,
+  runs: [Run; 4],
+) {
+  with_demo(() => {
+    add_pledge("A", "Base game", 8.00)
+    expect run_command("--collect --filler {first}").exit_code == 0
+    var given: Int = first
+
+    // The last run shows what the others have left behind.
+    for run in runs[..] + [Run {}] {
+      var words = List<Text>()
+      if run.collects { words.push("--collect") }
+      if run.starts_over { words.push("--start-over") }
+      if run.filler is some(grams) { words.push("--filler {grams}") }
+      if run.collects and run.filler is none and given > 0 {
+        expect_refused(words.join(" "), given)
+        continue
+      }
+
+      if run.collects { given = run.filler else given }
+      Peers.write_failures = if run.writes_fail { Map.of_pairs([("open", 500)]) } else { Map() }
+      Peers.writes.clear()
+      exit_code = run_command(words.join(" ")).exit_code
+      opens = Peers.writes.filter(write => write.starts_with("open"))
+      expect opens.all(write => write == "open A {demo.price("US", 2430 + given) - 8.00}")
+      expect exit_code == if run.writes_fail and not opens.is_empty() { 3 } else { 0 }
+    }
+  })
+}
+
+test "whatever fails, a run that has changed a top-up has left its filler behind" {
+  set_time_limit(120s)
+  with_demo(() => {
+    add_pledge("A", "Base game", 8.00)
+    expect run_command("--collect").exit_code == 0
+    Peers.writes.clear()
+    _ = simulate(() => run_command("--collect --filler 100"))
+    wait(1m)  // A request that was sent may still arrive.
+    if not Peers.writes.is_empty() { expect_refused("--collect", 100) }
+  })
+}
