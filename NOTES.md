@@ -66,3 +66,4 @@ The owner has settled all twelve, and also that an extra with no `shipping_paid`
 - If price questions failed, `--collect` still goes ahead with the prices that are known, and then exits with 3.
 - A pledge that owes over a billion is a failure and gets no top-up, since no later run could read the list. So is one with an open top-up whose id can't go in a path, such as `..`.
 - A 404 for a later page of top-ups stops the run, as it does for any list.
+- A `--collect` with `--filler` becomes the folder's last before it calls either server, so it counts even if it then fails or has nothing to send. If last-collect.json is damaged, a `--collect` with no `--filler` exits with 4, and one with it replaces the file.

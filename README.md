@@ -27,7 +27,7 @@ Set `PLEDGES_URL`, `PLEDGES_TOKEN`, `CARRIER_URL` and `CARRIER_TOKEN`, and run `
 | `--find-edges` | Once every parcel is priced, spend spare questions on finding the gram where each band ends. |
 | `--start-over` | Forget the saved quotes, as you should if the carrier changes its prices without a new edition. |
 | `--minimum AMOUNT` | The smallest shortfall that a backer is asked for. The default is 1.00. |
-| `--filler GRAMS` | What the paper filler and packing slip in each parcel weigh, as a whole number from 0 to 10,000. The default is 0. It isn't saved, so give it to every run. Saved quotes stay good when it changes. |
+| `--filler GRAMS` | What the paper filler and packing slip in each parcel weigh, as a whole number from 0 to 10,000. The default is 0. Give it to every run, since none takes it from an earlier one. Saved quotes stay good when it changes. |
 | `--collect` | Once the report is saved, ask each backer for what's due. Without this, nothing is changed on the pledge server. |
 
 It prints the shortfall by reward, by country and by status, where a negative one is a surplus, and saves these in the folder. A blank `_high` means that there's no upper bound yet.
@@ -64,7 +64,9 @@ For each pledge whose open top-ups don't add up to what's due, `--collect` cance
 
 It's safe to run again after a crash or a lost answer, or from two folders at once. Every run picks the same id for a pledge's next top-up, and the server only accepts it once.
 
-The promise never to ask for too much is about the records and prices as the run read them, and about other runs of this command. The pledge server can't refuse a top-up for a pledge that has changed. So if someone opens one by hand, or the order, its payments or the prices change, between a run's reading and its request's arrival, that top-up may ask for too much until the next `--collect` replaces it. If it's paid first, the pledge is `overpaid`. A pledge's cost is always with that run's `--filler`, so a `--collect` with another filler, or none, replaces the top-ups whose amounts that changes.
+The promise never to ask for too much is about the records and prices as the run read them, and about other runs of this command. The pledge server can't refuse a top-up for a pledge that has changed. So if someone opens one by hand, or the order, its payments or the prices change, between a run's reading and its request's arrival, that top-up may ask for too much until the next `--collect` replaces it. If it's paid first, the pledge is `overpaid`. A pledge's cost is always with that run's `--filler`, so a `--collect` with another filler replaces the top-ups whose amounts that changes.
+
+If the folder's last `--collect` had a filler above 0, a `--collect` with no `--filler` exits with 2 before it asks, sends or changes anything. Any `--filler`, even 0, goes ahead, and is saved in last-collect.json. `--start-over` doesn't forget it, and runs without `--collect` neither read nor change it.
 
 ## How an order is packed
 Items go heaviest first, and in order of SKU if they weigh the same. Each goes into the first parcel for which some box would hold it as well, or else starts a new one. A parcel uses the box with the smallest outside volume that holds its items, and the one that's listed first wins a tie.
@@ -138,6 +140,7 @@ These hold for every input. The proofs start at the records that were read from 
 
 **Collecting**
 - No request to open or cancel a top-up is sent without `--collect`, before those four files are saved, or to a server that offers no top-ups.
+- Nor is one sent until the run's `--filler` has been saved or, if it has none, the folder was found to have no saved filler above 0.
 - Every request comes from one plan, which is made from the reported costs, the top-ups that the run read and your `--minimum`. The plan changes a pledge at most once. It overlooks no pledge that needs a change, and touches none whose open top-ups already add up to what's due. It only touches a waiting one to cancel top-ups that would take it over its upper bound.
 - The plan leaves no backer asked for money that would take their payments above the most that their pledge could cost.
 - A new top-up is for just what's due, which brings the payments that the run read up to the pledge's exact cost. It's only sent once the server has confirmed cancelling each of that pledge's top-ups that the run read as open.

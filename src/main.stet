@@ -11,6 +11,7 @@ import ./carrier { Carrier }
 import ./changes { Change }
 import ./collecting { Outcome }
 import ./journal { Journal }
+import ./last_collect
 import ./orders { Orders, Roster }
 import ./pledge_server { PledgeServer }
 import ./rates { Terms }
@@ -27,13 +28,15 @@ data Options {
   find_edges: Bool,  // once every parcel is priced, find where each band ends
   start_over: Bool,  // forget the saved quotes
   minimum: Minimum = Minimum { amount: 1.00 },  // forgive a shortfall that's under this
-  filler: Filler = 0,  // add this much to each parcel's weight
+  filler: Filler?,  // add this much to each parcel's weight (default: 0)
   collect: Bool,  // ask each backer for what's due, by a top-up
 }
 
 Options is cli.Cli {
   dir as "--dir DIR", minimum as "--minimum AMOUNT", filler as "--filler GRAMS"
 }
+
+fn Options.filler_grams(self) -> Filler { @filler else 0 }
 
 // Money by itself would read 1.000, which to many people is a thousand, as 1.00.
 data Minimum { amount: Money }
@@ -67,6 +70,14 @@ claim before PledgeServer.post(_, _, _, _) {
     and summary.text returned _
 }
 
+// Nor is it before the user's --filler, or the lack of one, has been set against the
+// last --collect.
+claim before PledgeServer.post(_, _, _, _) {
+  any cli.read<Options>(_, _, _, _, _) returned options {
+    any last_collect.begin(_, given) returned _ { given == options.filler }
+  }
+}
+
 // The ways that a run can fail. Each one holds the message for the user.
 type Failure = bad_setting(LogLine) | server(LogLine) | files(LogLine)
 
@@ -95,6 +106,17 @@ fn open_journal(file: Path, terms: Terms) -> Journal {
   }
 }
 
+fn begin_collect(file: Path, filler: Filler?) {
+  last_collect.begin(file, filler) catch last_collect.Refusal(why) {
+    match why {
+      :damaged(e) => fail Failure.files("{file} is damaged: {e}")
+      :needs_filler(grams) => fail Failure.bad_setting(
+        "the last --collect in this folder had --filler {grams}, so give --filler again, even if it's now 0"
+      )
+    }
+  }
+}
+
 // A new edition may have new terms, so the orders are packed for each.
 fn survey_current_edition(
   server: Carrier,
@@ -113,7 +135,7 @@ fn survey_current_edition(
 
   // The orders were packed for that edition, and the prices are just what their survey found.
   claim if succeeds and result is (gathered, found) {
-    gathered == orders.gather(roster, found.terms, options.filler)
+    gathered == orders.gather(roster, found.terms, options.filler_grams())
       and last survey.run(_, _, _, surveyed, _) returned latest
       and surveyed == gathered.all
       and identical(latest, found)
@@ -122,7 +144,7 @@ fn survey_current_edition(
   // Their parcels have the user's filler, and are within the boxes' limits and that edition's.
   claim if succeeds and result is (gathered, found) {
     every order in gathered.all {
-      order.contents.is_in_boxes_of(roster.campaign.catalog, options.filler)
+      order.contents.is_in_boxes_of(roster.campaign.catalog, options.filler_grams())
         and order.contents.is_within(found.terms)
     }
   }
@@ -135,7 +157,7 @@ fn survey_current_edition(
     terms = current_terms(server, roster.campaign.catalog.currency)
     var log = open_journal(file, terms)
     if options.start_over and changes == 0 { log.forget_quotes() }
-    gathered = orders.gather(roster, terms, options.filler)
+    gathered = orders.gather(roster, terms, options.filler_grams())
     found = survey.run(server, edit log, terms, gathered.all, goal)
     if found.ending is not :new_edition { return (gathered, found) }
   }
@@ -170,7 +192,7 @@ fn run(options: Options) -> u8 {
     any survey_current_edition(_, _, roster, _) returned (gathered, surveyed) {
       any billing.bill(all, terms, known) returned billed {
         (any PledgeServer.campaign(_) returned fetched { fetched == roster.campaign })
-          and gathered == orders.gather(roster, found.terms, options.filler)
+          and gathered == orders.gather(roster, found.terms, options.filler_grams())
           and identical(surveyed, found)
           and all == gathered.all
           and terms == found.terms
@@ -192,7 +214,7 @@ fn run(options: Options) -> u8 {
   // Each weighs its box, its items and one lot of the user's filler, which is the one that's
   // printed.
   claim before summary.text(_, bills, _, _, filler) {
-    filler == options.filler
+    filler == options.filler_grams()
       and any PledgeServer.campaign(_) returned campaign {
         every bill in bills {
           every charge in bill.charges {
@@ -242,6 +264,7 @@ fn run(options: Options) -> u8 {
     fail Failure.files("another run is using {dir}")
   }
 
+  if options.collect { begin_collect("{dir}/last-collect.json", options.filler) }
   campaign = pledges.campaign() catch e { fail Failure.server("can't get the pledges: {e}") }
   roster = Roster(campaign) catch e {
     fail Failure.server("the pledge server lists the {e.kind} {e.id} twice")
@@ -259,7 +282,7 @@ fn run(options: Options) -> u8 {
   )
   io.save("{dir}/bands.csv", sheets.bands(found.known))
   io.save("{dir}/left-out.csv", sheets.left_out(omissions))
-  io.write_stdout(summary.text(found, billed.bills, omissions, minimum, options.filler))
+  io.write_stdout(summary.text(found, billed.bills, omissions, minimum, options.filler_grams()))
 
   planned = changes.plan(roster.campaign, billed.bills, minimum)
   is_offered = roster.campaign.offers_top_ups

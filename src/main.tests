@@ -1759,6 +1759,25 @@ fn expect_refused(command: Str, filler: Int) {
   expect (read_file("shipping/quotes.json"), reports()) == earlier
 }
 
+test "each folder has its own last --collect, even one that had nothing to send" {
+  with_demo(() => {
+    add_pledge("A", "Base game", 12.40)
+    expect writes_of("--collect --filler 100", 0, nothing_done).is_empty()
+    expect run_command("--collect --dir other").exit_code == 0
+    expect_refused("--collect", 100)
+  })
+}
+
+test "a damaged record of it isn't taken for none, and only stops a --collect with no --filler" {
+  with_servers(() => {
+    write_file("shipping/last-collect.json", each("", "\{\}", `{"filler":10`))
+    expect_failure(run_command("--collect"), 4, "is damaged")
+    for command in ["", "--collect --filler 0", "--collect"] {
+      expect run_command(command).exit_code == 0
+    }
+  })
+}
+
 type Run {
   collects: Bool = true,
   filler: SomeFiller? = none,
