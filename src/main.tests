@@ -216,6 +216,14 @@ test "however many countries fail, and however busy they are, the others get the
   })
 }
 
+test "no edge is looked for while a country that failed has no price" {
+  with_servers(() => {
+    Peers.broken_countries = ["US"]
+    expect run_command("--find-edges").exit_code == 3
+    expect asked().all(question => every_question.has(question))
+  })
+}
+
 test "countries that fail while it looks for edges are put aside too" {
   with_servers(() => {
     expect run_command("").exit_code == 0

@@ -1,0 +1,80 @@
+#!/usr/bin/env python3
+# Runs the built program, $PROGRAM, on the demo's 4,000 backers while some price questions fail.
+import collections
+import concurrent.futures
+import csv
+import os
+import pathlib
+import subprocess
+import sys
+import tempfile
+from decimal import Decimal
+
+sys.dont_write_bytecode = True
+sys.path.insert(0, str(pathlib.Path(__file__).resolve().parent.parent / "demo"))
+import demo
+
+
+class Campaign(demo.World):
+    """A question gets `status` if `fails` is true of its number, country and weight."""
+
+    def __init__(self, status, fails):
+        super().__init__()
+        self.status, self.fails = status, fails
+        self.folder = tempfile.mkdtemp(dir=".")
+
+    def post(self, path, body):
+        answer = super().post(path, body)
+        return (self.status, {}) if self.fails(len(self.questions), *self.questions[-1]) else answer
+
+    def run(self, *options):
+        with demo.serving(self) as environment:
+            command = [os.environ["PROGRAM"], "--dir", self.folder, *options]
+            return subprocess.run(command, env=environment, capture_output=True, text=True)
+
+    def sheet(self, name):
+        with open(f"{self.folder}/{name}", newline="") as file:
+            return list(csv.DictReader(file))
+
+    def counts(self):
+        """Returns how many parcels are exact, and how many pledges are waiting."""
+        assert len(self.sheet("parcels.csv")) == 4057 and not self.sheet("left-out.csv")
+        return (
+            sum(parcel["price"] == "exact" for parcel in self.sheet("parcels.csv")),
+            sum(row["status"] == "waiting" for row in self.sheet("balances.csv")),
+        )
+
+    def edges(self):
+        """Returns the positions of the questions that were about no parcel."""
+        parcels = {(parcel["country"], int(parcel["billable_grams"])) for parcel in self.sheet("parcels.csv")}
+        return [at for at, question in enumerate(self.questions) if question not in parcels]
+
+
+def edges_wait_for_an_outage_to_be_made_good():
+    campaign = Campaign(503, lambda number, country, grams: number <= 3)
+    campaign.run("--daily-limit", "150", "--find-edges")
+    assert not campaign.edges() or campaign.counts() == (4057, 0)
+
+    assert campaign.run("--daily-limit", "150", "--find-edges").returncode == 0
+    assert campaign.counts() == (4057, 0)
+    assert sum(Decimal(parcel["cost_high"]) for parcel in campaign.sheet("parcels.csv")) == Decimal("99599.40")
+    edges = campaign.edges()
+    assert edges and edges == list(range(edges[0], 150))
+
+
+def edges_wait_for_a_country_that_fails():
+    campaign = Campaign(500, lambda number, country, grams: country == "JP")
+    ran = campaign.run("--find-edges")
+    assert ran.returncode == 3 and "for JP, " in ran.stderr and campaign.counts() == (3936, 119)
+    assert collections.Counter(country for country, _ in campaign.questions)["JP"] <= 3
+    assert not campaign.edges()
+
+
+# The program pauses after each failure, so the cases run side by side.
+with concurrent.futures.ThreadPoolExecutor() as pool:
+    cases = [
+        pool.submit(edges_wait_for_an_outage_to_be_made_good),
+        pool.submit(edges_wait_for_a_country_that_fails),
+    ]
+    for case in cases:
+        case.result()
