@@ -78,6 +78,10 @@ spec fn is_up_to_date(known: RateTable, log: Journal) -> Bool {
   known.quotes == log.history.quotes.filter(quote => quote.edition == known.edition)
 }
 
+spec fn is_needed(question: Question, all: [Order], terms: Terms, known: RateTable) -> Bool {
+  any order in all { billing.is_needed_by(question, order, terms, known) }
+}
+
 pub fn run(server: Carrier, edit log: Journal, terms: Terms, all: [Order], goal: Goal) -> Survey {
   claim if succeeds {
     result.terms == terms and result.known.edition == terms.edition
@@ -157,6 +161,13 @@ fn ask_about(
       if any order in all { billing.is_needed_by(question, order, terms, known) } {
         not known.is_open(question)
       }
+    }
+  }
+
+  // Each question is about a parcel, until none has a range.
+  claim before ask(_, _, question, _, so_far) {
+    is_needed(question, all, terms, so_far) or every parcel: Question {
+      if is_needed(parcel, all, terms, so_far) { not so_far.is_open(parcel) }
     }
   }
 
