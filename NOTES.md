@@ -36,6 +36,7 @@ The owner has settled all twelve, and also that an extra with no `shipping_paid`
 14. Filler takes no room. An order has the boxes and contents that it has without filler, unless that would break rule 4.
 15. Pledges that the server rejects don't stop the others from being collected.
 16. After a `--collect` with no failure or 409, no backer is still asked for money that would take their payments above the most that their pledge could cost, going by what that run read.
+17. Edges are only looked for once every reported parcel has an exact price.
 
 ## Other rules
 - README.md's way of packing isn't always the cheapest. It leaves no slack, so give a box a smaller inside to allow for padding. It doesn't ask what holds an item up.

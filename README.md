@@ -24,7 +24,7 @@ Set `PLEDGES_URL`, `PLEDGES_TOKEN`, `CARRIER_URL` and `CARRIER_TOKEN`, and run `
 |-|-|
 | `--dir DIR` | Where the quotes, the count of questions and the reports are kept. The default is `shipping`. |
 | `--daily-limit N` | The most questions to ask in a day, over all runs with this folder. The default is 300, and 0 reports from the saved quotes. |
-| `--find-edges` | Once every parcel is priced, spend spare questions on finding the gram where each band ends. |
+| `--find-edges` | Once every reported parcel has an exact price, spend spare questions on finding the gram where each band ends. |
 | `--start-over` | Forget the saved quotes, as you should if the carrier changes its prices without a new edition. |
 | `--minimum AMOUNT` | The smallest shortfall that a backer is asked for. The default is 1.00. |
 | `--filler GRAMS` | What the paper filler and packing slip in each parcel weigh, as a whole number from 0 to 10,000. The default is 0. Give it to every run, since none takes it from an earlier one. Saved quotes stay good when it changes. |
@@ -149,6 +149,7 @@ These hold for every input. The proofs start at the records that were read from 
 **Questions**
 - A question is only sent after it has been counted within `--daily-limit`, and that count saved. Each count allows one request, with retries and redirects off. Saving or forgetting quotes leaves the counts alone.
 - No question is asked whose price the edition's saved quotes already make exact for its country.
+- While any order that can be shipped has a parcel with a range, every question is about a parcel of such an order. So none goes on an edge, even if the run has given up on that parcel.
 - The asking only counts as finished when no order that can be shipped has a parcel with a range. It only ends at the day's limit if that limit held a question back.
 
 ## What's only tested

@@ -93,9 +93,7 @@ pub fn run(server: Carrier, edit log: Journal, terms: Terms, all: [Order], goal:
   // It only says that it's finished when no parcel is left with a range.
   claim if succeeds and result.ending is :settled {
     every question: Question {
-      if any order in all { billing.is_needed_by(question, order, terms, result.known) } {
-        not result.known.is_open(question)
-      }
+      if is_needed(question, all, terms, result.known) { not result.known.is_open(question) }
     }
   }
 
@@ -114,27 +112,60 @@ pub fn run(server: Carrier, edit log: Journal, terms: Terms, all: [Order], goal:
   Survey { terms, known, ending }
 }
 
-// The parcels come first, since that's where the money is.
-fn next_question(known: RateTable, parcels: [Question], goal: Goal) -> Question? {
-  claim if result is some(question) { known.is_open(question) }
-  claim if result is none {
-    every parcel in parcels { not known.is_open(parcel) }
+// The parcels come first, since that's where the money is. One that was put aside still holds up
+// the edges, since the next run will need the day's questions for it.
+//
+// The countries that the planner puts first may be just the ones that fail, and it would put them
+// first in every run. So `by_lot` gives each country that has a question left the same chance.
+fn next_question(
+  known: RateTable,
+  parcels: [Question],
+  put_aside: [Country],
+  goal: Goal,
+  by_lot: Bool,
+) -> Question? {
+  spec is_priced = every parcel in parcels { not known.is_open(parcel) }
+
+  claim if result is some(question) {
+    known.is_open(question) and (parcels.has(question) or is_priced)
   }
 
-  if planner.next_question(known, parcels) is some(question) { return question }
-  if not goal.finds_edges { return none }
-  edges.next_question(known, Set.of(parcels.map(parcel => parcel.country)).keys())
+  claim if result is none and put_aside.is_empty() { is_priced }
+
+  best = planner.next_question(known, parcels) else {
+    return if goal.finds_edges { next_edge(known, parcels, put_aside, by_lot) } else { none }
+  }
+
+  if not by_lot and not put_aside.has(best.country) { return best }
+  var choices =
+    parcels.filter(parcel => known.is_open(parcel) and not put_aside.has(parcel.country))
+  if by_lot {
+    country = try draw(countries_of(choices))
+    choices.retain(parcel => parcel.country == country)
+  }
+
+  planner.next_question(known, choices)
 }
 
-// The countries that the planner puts first may be just the ones that fail, and it would put them
-// first in every run. So this gives each country that has a question left the same chance.
-fn question_by_lot(known: RateTable, parcels: [Question], goal: Goal) -> Question {
-  claim known.is_open(result)
+fn next_edge(
+  known: RateTable,
+  parcels: [Question],
+  put_aside: [Country],
+  by_lot: Bool,
+) -> Question? {
+  claim if result is some(question) { known.is_open(question) }
 
-  open = parcels.filter(parcel => known.is_open(parcel))
-  by_country = (if open.is_empty() { parcels } else { open }).group_by(parcel => parcel.country)
-  choices = by_country.values().filter_map(theirs => next_question(known, theirs, goal))
-  choices.get(Random.below(choices.size)) else panic("the next question is some country's")
+  countries = countries_of(parcels).filter(country => not put_aside.has(country))
+  if not by_lot { return edges.next_question(known, countries) }
+  draw(countries.filter_map(country => edges.next_question(known, [country])))
+}
+
+fn countries_of(parcels: [Question]) -> List<Country> {
+  Set.of(parcels.map(parcel => parcel.country)).keys()
+}
+
+fn draw<T: Copy + Owned>(choices: [T]) -> T? {
+  if choices.is_empty() { none } else { choices[Random.below(choices.size)] }
 }
 
 // The questions about one country that have failed since its last answer, and why the latest did.
@@ -158,9 +189,7 @@ fn ask_about(
   claim if succeeds { is_up_to_date(known, log) }
   claim if succeeds and result is :settled {
     every question: Question {
-      if any order in all { billing.is_needed_by(question, order, terms, known) } {
-        not known.is_open(question)
-      }
+      if is_needed(question, all, terms, known) { not known.is_open(question) }
     }
   }
 
@@ -176,19 +205,13 @@ fn ask_about(
   var ending = Ending.settled
   loop {
     invariant is_up_to_date(known, log)
-    invariant if ending is :settled {
-      put_aside.is_empty() and every question: Question {
-        if any order in all { billing.is_needed_by(question, order, terms, known) } {
-          parcels.has(question)
-        }
-      }
+    invariant if ending is :settled { put_aside.is_empty() }
+    invariant every question: Question {
+      parcels.has(question) == is_needed(question, all, terms, known)
     }
 
-    var question = next_question(known, parcels, goal) else return ending
-    if failures_in_a_row > max_failures_for_a_country {
-      question = question_by_lot(known, parcels, goal)
-    }
-
+    by_lot = failures_in_a_row > max_failures_for_a_country
+    question = next_question(known, parcels, put_aside, goal, by_lot) else return ending
     answer = ask(
       server,
       edit log,
@@ -208,7 +231,6 @@ fn ask_about(
       failures[question.country] = Failures { count, reason }
       if count == max_failures_for_a_country {
         put_aside.push(question.country)
-        parcels.retain(parcel => parcel.country != question.country)
         ending = :carrier_failed("for {question.country}, {reason}")
       }
 
@@ -221,10 +243,7 @@ fn ask_about(
     known.learn(quote)
 
     // A refused parcel takes its whole order with it, so the others needn't be asked about.
-    if quote.price is none {
-      parcels =
-        billing.questions(all, terms, known).filter(parcel => not put_aside.has(parcel.country))
-    }
+    if quote.price is none { parcels = billing.questions(all, terms, known) }
 
     _ = failures.swap_remove(question.country)
     failures_in_a_row = 0
