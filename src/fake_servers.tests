@@ -35,6 +35,8 @@ pub shared type Servers {
   pub next_terms: Terms? = none,  // They take effect at the third question.
   pub daily_quota: Int = 300,
   pub broken_countries: List<Text> = [],
+  // A country's lightest and heaviest that fail.
+  pub broken_weights: Map<Text, (Int, Int)> = Map(),
   pub heaviest_taken: Map<Text, Int> = Map.of_pairs([("AQ", 0)]),  // It refuses anything heavier.
   pub surcharge: Money = 0,
   pub has_demo_prices: Bool = false,
@@ -61,6 +63,10 @@ pub fn real_price(edition: Str, country: Str, grams: Int) -> Money {
   Money.units(base + per_band * grams.ceil_div(1000))
 }
 
+pub fn Servers.is_broken_weight(self, country: Str, grams: Int) -> Bool {
+  @broken_weights.get(country) is some((from, to)) and from <= grams <= to
+}
+
 fn Servers.quote(edit self, asked: Asked) -> FakeResponse {
   @questions.push(asked)
   if @questions.count(each => each.day == asked.day) > @daily_quota {
@@ -69,6 +75,7 @@ fn Servers.quote(edit self, asked: Asked) -> FakeResponse {
 
   if @questions.size == 3 and @next_terms is some(terms) { @terms = terms }
   if @broken_countries.has(asked.country) { return FakeResponse { status: 500 } }
+  if @is_broken_weight(asked.country, asked.grams) { return FakeResponse { status: 400 } }
   edition = "\"edition\":\"{@terms.edition}\""
   if @heaviest_taken.get(asked.country) is some(most) and asked.grams > most {
     return FakeResponse { status: 422, body: "\{{edition},\"reason\":\"not_served\"\}" }

@@ -946,6 +946,21 @@ test "a heavier parcel that comes later is asked about, though its zone's price 
   })
 }
 
+// ## Weights that fail
+
+test "a weight that always fails leaves its country's other parcels priced" {
+  with_demo(() => {
+    Peers.broken_weights["US"] = (11_550, 11_550)
+    add_three_backers("US")
+    run = run_command("")
+    expect run.exit_code == 3 and run.stderr.contains("for US, it responded with 400")
+    expect parcels_of("US Base game") == ["single 2430 2430 11.50"]
+    expect parcels_of("US All in") == ["double 5960 5960 16.00"]
+    expect parcels_of("US Retailer") == ["case 11550 11550 16.00 or more", "single 2430 2430 11.50"]
+    expect row(run, "waiting").starts_with("waiting 1 2 ") and sheet("left-out.csv").size == 1
+  })
+}
+
 // ## Reading the top-ups
 
 // Its id is "t1" if it's the first, and so on.

@@ -70,11 +70,21 @@ def edges_wait_for_a_country_that_fails():
     assert not campaign.edges()
 
 
+def only_the_failing_weights_wait(fails, counts):
+    campaign = Campaign(400, lambda number, country, grams: country == "US" and fails(grams))
+    ran = campaign.run()
+    assert ran.returncode == 3 and "for US, " in ran.stderr and campaign.counts() == counts
+    assert max(collections.Counter(campaign.questions).values()) <= 3
+
+
 # The program pauses after each failure, so the cases run side by side.
 with concurrent.futures.ThreadPoolExecutor() as pool:
     cases = [
         pool.submit(edges_wait_for_an_outage_to_be_made_good),
         pool.submit(edges_wait_for_a_country_that_fails),
+        pool.submit(only_the_failing_weights_wait, lambda grams: grams == 11_980, (4053, 4)),
+        pool.submit(only_the_failing_weights_wait, lambda grams: grams == 851, (4049, 8)),
+        pool.submit(only_the_failing_weights_wait, lambda grams: grams > 10_000, (4010, 47)),
     ]
     for case in cases:
         case.result()
