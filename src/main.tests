@@ -9,7 +9,7 @@ import server/scenarios {
 import ./demo
 import ./fake_servers { OddPage, Servers }
 import ./orders { Extra, Pledge }
-import ./packing { Quantity }
+import ./packing { Item, Quantity }
 import ./top_ups { State, TopUp }
 import ./units { Amount, Money }
 
@@ -959,6 +959,87 @@ test "a weight that always fails leaves its country's other parcels priced" {
     expect parcels_of("US Retailer") == ["case 11550 11550 16.00 or more", "single 2430 2430 11.50"]
     expect row(run, "waiting").starts_with("waiting 1 2 ") and sheet("left-out.csv").size == 1
   })
+}
+
+// Each bead weighs 250 g, and their box 50 g.
+fn with_beads(story: fn()) {
+  with_servers(() => {
+    Peers.catalog.items = [Item { sku: "bead", grams: 250, sides_mm: [1, 1, 1] }]
+    Peers.catalog.rewards = Peers.catalog.rewards.filter(reward => reward.items.is_empty())
+    Peers.catalog.boxes[0].max_grams = 30_000
+    Peers.pledges.clear()
+    Peers.extras.clear()
+    story()
+  })
+}
+
+type Beads = Int where 1 <= it <= 12
+type Fault = works | at(Beads) | from(Beads)
+
+fn weight_of(beads: Beads) -> Int { 50 + 250 * beads }
+
+fn set_fault(country: Str, fault: Fault) {
+  match fault {
+    :works => {}
+    :at(beads) => Peers.broken_weights[country] = (weight_of(beads), weight_of(beads))
+    :from(beads) => Peers.broken_weights[country] = (weight_of(beads), 30_000)
+  }
+}
+
+type Destination { has_parcel: [Bool; 12], fault: Fault, most_taken: Beads? }
+
+// DE and FR share a zone.
+test "whichever weights fail, every other parcel is priced, and no question is sent four times" (
+  destinations: [Destination; 3],
+  asked_earlier: FewQuestions,
+  has_new_edition: Bool,
+) {
+  set_time_limit(120s)
+  countries = ["DE", "FR", "US"]
+  with_beads(() => {
+    for at, to in destinations {
+      if to.most_taken is some(beads) { Peers.heaviest_taken[countries[at]] = weight_of(beads) }
+      for beads in 1..=12 {
+        if to.has_parcel[beads - 1] {
+          add_backer("{countries[at]} {beads}", countries[at], "PDF", [("bead", beads)])
+        }
+      }
+    }
+
+    _ = run_command("--daily-limit {asked_earlier}")
+    Peers.questions.clear()
+    for at, to in destinations { set_fault(countries[at], to.fault) }
+    if has_new_edition and asked_earlier == 0 {
+      Peers.next_terms = Terms { ..Peers.terms, edition: "fall" }
+    }
+
+    expect_only_failures_wait(run_command(""))
+  })
+}
+
+fn expect_only_failures_wait(run: CommandResult) {
+  var waiting = Set<Text>()
+  for pledge in copy Peers.pledges {
+    country = pledge.country else ""
+    beads = Peers.extras.filter(extra => extra.pledge == pledge.id).sum(extra => extra.quantity)
+    grams = weight_of(beads)
+    price = fake_servers.real_price(Peers.terms.edition, country, grams)
+    match parcels_of(pledge.id) {
+      [] => expect not takes(country, grams)
+      [parcel] if parcel == "small {grams} {grams} {price}" => {}
+      else => {
+        expect Peers.is_broken_weight(country, grams)
+        waiting.add(country)
+      }
+    }
+  }
+
+  expect (run.exit_code == 3) == not waiting.is_empty()
+  expect waiting.all(country => run.stderr.contains("for {country}, it responded with 400"))
+  expect asked().all(question => asked().count(other => other == question) <= 3)
+  for country, theirs in Peers.questions.group_by(each => each.country) {
+    expect theirs.size <= 3 or theirs.any(each => not Peers.is_broken_weight(country, each.grams))
+  }
 }
 
 // ## Reading the top-ups
