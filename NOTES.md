@@ -1,7 +1,7 @@
 # Notes
 
 ## Open questions
-None.
+What if several of a country's weights always fail, and not just one or all above some figure? Rule 15 says that they shouldn't stop the others, but a country that fails at every weight may only take three questions, and three can't always tell the two apart. The limit of three wins. A first failure is still tried again, so they go on the heaviest parcel, twice, and then the lightest. If both of those always fail, every run gives up on that country, even if the weights between would be answered.
 
 ## Settled questions
 The owner has settled all twelve, and also that an extra with no `shipping_paid` paid nothing.
@@ -34,7 +34,7 @@ The owner has settled all twelve, and also that an extra with no `shipping_paid`
 12. After a `--collect` with no failure or 409, another with the same filler changes nothing if the pledge server's records, the known prices and the minimum are as it left them.
 13. A parcel's real weight is its box, its items and one lot of filler.
 14. Filler takes no room. An order has the boxes and contents that it has without filler, unless that would break rule 4.
-15. Pledges that the server rejects don't stop the others from being collected.
+15. Pledges that the server rejects don't stop the others from being collected, and a weight that fails doesn't stop the others from being priced.
 16. After a `--collect` with no failure or 409, no backer is still asked for money that would take their payments above the most that their pledge could cost, going by what that run read.
 17. Edges are only looked for once every reported parcel has an exact price.
 
@@ -52,8 +52,10 @@ The owner has settled all twelve, and also that an extra with no `shipping_paid`
 - bands.csv lists all of a zone's countries for each band, even one that refuses those weights.
 - A question counts toward the day's limit just before it's sent, whether or not it's answered. None is sent in a day's last minute, since it might arrive on the next. The run waits a minute instead.
 - A folder belongs to one carrier and one currency. Quotes from its earlier editions are kept, and used again only if the carrier goes back to that edition.
-- A question that fails is tried again after two seconds. Three failures in a row for a country, even at one weight, put all of it aside until the next run, and ten in a row end the asking, as a 429 or a refused token does at once. From the fourth failure in a row until the next answer, each question's country is drawn at random, so that failing countries can't hold up the others in every run.
-- If the day's questions run out while a country's last question has failed, the run exits with 3 and names that country. A failure that a later try makes good isn't reported.
+- The run waits two seconds after a question fails, and then tries it again. Once a country has two failures that no later try has made good, its doubtful weights wait until no other parcel is left to ask about, and then go lightest first. Those are the weights that failed, and any above a failure that's over the heaviest weight priced for it. Where its failures begin is found by halving.
+- From the fourth failure in a row that counts toward the ten, until the next answer, each question's country is drawn at random, except for a country's third in a row. So failing countries can't hold up the others in every run.
+- The limits of three questions hold across a change of edition. A country that has answered in the run starts its count of failures in a row again.
+- However the asking ends, short of a refused token, the run names each country that has a parcel whose question failed or was given up on and that still has a range, or whose last question was about an edge and failed. It then exits with 3. A failure that a later try makes good isn't reported, and nor is one at a weight that other quotes make exact.
 - If a quote is from another edition, the run starts on the edition that the carrier now announces. The third such change in one run stops it with no report.
 - If the carrier can't say which edition is current, there's no report, since the saved quotes might be stale.
 - `--find-edges` looks only between a zone's lightest and heaviest quotes, and only in zones that a parcel goes to. It doesn't ask a country that has a refusal about more than the heaviest weight priced for it.

@@ -89,6 +89,13 @@ A `not_served` covers that country, in that edition, at that billable weight and
 
 A parcel that's heavier than every weight priced for its own country might be refused, even if that country has no refusal yet. It has no upper bound, even if its zone's price is known, until a question settles it. Each country is first asked about its heaviest parcel. If that's refused, the lightest comes next, and then a binary search among the rest.
 
+## When questions fail
+A failure isn't a refusal. A pledge that it leaves with a range is `waiting`, and the run exits with 3 and names the country. If one of a country's weights always fails, or all above some figure do, its other parcels still get their prices in that run, if the day has questions enough. No question is sent more than three times in a run.
+
+A run gives up on a country when three of its questions in a row have failed. The third is about its lightest unpriced parcel that hasn't failed twice, if it has one. So a country that fails at every weight takes three questions at most. The next run tries it again.
+
+Ten failures in a row end the asking for every country, as a 429 or a refused token does at once. Once a country has failed at one weight and then answered at another, its failures don't count toward the ten.
+
 ## What the servers have to offer
 Each gets its token as `Authorization: Bearer`. Money is a number with at most two decimal places.
 
@@ -159,11 +166,11 @@ These hold for every input. The proofs start at the records that were read from 
 - That the program's rule of rows and layers is the one given above, that the heaviest items go first, and which box wins a tie.
 - That an order keeps its boxes and contents with any filler that they can all take, and that a reason only mentions the filler if the order could be packed without it.
 - Telling the day on which a question will arrive, and keeping its count through crashes and two runs at once.
-- How few questions it takes, to find the prices or a country's limit, whether `--find-edges` finds every edge, and what happens when questions fail.
+- How few questions it takes, to find the prices or a country's limit, whether `--find-edges` finds every edge, and what happens when questions fail: that the other weights are still priced, how often a question is sent, and which countries are named.
 - That the rules for collecting together stop a backer from being asked twice, through crashes, lost answers and two runs at once.
 - That `--collect` carries out its whole plan, so that another changes nothing, what it does after a failure or a 409, and the counts that it prints.
 
-The tests run the whole command against fake servers that fail. test/campaign.py runs the built program on over 4,000 backers, and checks its parcels, totals and left-out payments against the orders and the demo carrier's hidden prices. test/top_ups.py collects from those backers, from two folders at once. test/large_orders.py limits how long very large orders take.
+The tests run the whole command against fake servers that fail. test/campaign.py runs the built program on over 4,000 backers, and checks its parcels, totals and left-out payments against the orders and the demo carrier's hidden prices. test/top_ups.py collects from those backers, from two folders at once. test/failing_carrier.py prices them while some questions fail. test/large_orders.py limits how long very large orders take.
 
 ## What's checked as it runs
 A server's numbers are checked against their limits as they're read, and the folder's lock keeps a second run out. A sum that overflowed would stop the run.

@@ -66,10 +66,18 @@ fn candidate(known: RateTable, country: Country) -> Candidate? {
   }
 }
 
-// Asks about the widest step in these countries' zones, until each is a gram wide.
-pub fn next_question(known: RateTable, countries: [Country]) -> Question? {
-  claim if result is some(question) { known.is_open(question) }
+pub fn allow_any(_question: Question) -> Bool { true }
 
-  candidates = countries.filter_map(country => candidate(known, country))
+// Asks about the widest step in these countries' zones, until each is a gram wide.
+pub fn next_question(
+  known: RateTable,
+  countries: [Country],
+  is_allowed: fn(Question) -> Bool = allow_any,
+) -> Question? {
+  claim if result is some(question) { known.is_open(question) and is_allowed(question) }
+
+  candidates = countries
+    .filter_map(country => candidate(known, country))
+    .filter(each => is_allowed(each.question))
   candidates.max_by(each => each.width)?.question
 }

@@ -32,7 +32,9 @@ pub shared type Servers {
   pub held: List<NewTopUp> = [],
   pub odd_page: OddPage? = none,
   pub terms: Terms = samples.terms,
-  pub next_terms: Terms? = none,  // They take effect at the third question.
+  pub next_terms: Terms? = none,
+  pub next_terms_at: Int = 3,       // They take effect at this question.
+  pub outage: (Int, Int) = (0, 0),  // The first and last questions that get a 503, counting from 1.
   pub daily_quota: Int = 300,
   pub broken_countries: List<Text> = [],
   // A country's lightest and heaviest that fail.
@@ -73,7 +75,8 @@ fn Servers.quote(edit self, asked: Asked) -> FakeResponse {
     return FakeResponse { status: 429 }
   }
 
-  if @questions.size == 3 and @next_terms is some(terms) { @terms = terms }
+  if @questions.size == @next_terms_at and @next_terms is some(terms) { @terms = terms }
+  if @outage.0 <= @questions.size <= @outage.1 { return FakeResponse { status: 503 } }
   if @broken_countries.has(asked.country) { return FakeResponse { status: 500 } }
   if @is_broken_weight(asked.country, asked.grams) { return FakeResponse { status: 400 } }
   edition = "\"edition\":\"{@terms.edition}\""

@@ -6,6 +6,7 @@
 // CARRIER_URL say where the two servers are, and PLEDGES_TOKEN and CARRIER_TOKEN are their tokens.
 import cli
 import io
+import ./attempts { Attempts }
 import ./billing
 import ./carrier { Carrier }
 import ./changes { Change }
@@ -136,7 +137,7 @@ fn survey_current_edition(
   // The orders were packed for that edition, and the prices are just what their survey found.
   claim if succeeds and result is (gathered, found) {
     gathered == orders.gather(roster, found.terms, options.filler_grams())
-      and last survey.run(_, _, _, surveyed, _) returned latest
+      and last survey.run(_, _, _, surveyed, _, _) returned latest
       and surveyed == gathered.all
       and identical(latest, found)
   }
@@ -153,12 +154,13 @@ fn survey_current_edition(
   claim if not options.start_over { Journal.forget_quotes never called }
 
   goal = survey.Goal { daily_limit: options.daily_limit, finds_edges: options.find_edges }
+  var tried = Attempts()
   for changes in 0..=max_edition_changes {
     terms = current_terms(server, roster.campaign.catalog.currency)
     var log = open_journal(file, terms)
     if options.start_over and changes == 0 { log.forget_quotes() }
     gathered = orders.gather(roster, terms, options.filler_grams())
-    found = survey.run(server, edit log, terms, gathered.all, goal)
+    found = survey.run(server, edit log, terms, gathered.all, goal, edit tried)
     if found.ending is not :new_edition { return (gathered, found) }
   }
 

@@ -160,7 +160,7 @@ test "a country that always fails doesn't hold up the others" {
     Peers.broken_countries = ["FR"]
     run = run_command("")
     expect run.exit_code == 3 and run.stderr.contains("for FR, it responded with 500")
-    expect asked() == ["DE 4400", "FR 4400", "FR 4400", "FR 4400", "US 4301", "DE 350"]
+    expect asked() == ["DE 4400", "FR 4400", "FR 4400", "FR 4301", "US 4301", "DE 350"]
   })
 }
 
@@ -169,7 +169,7 @@ test "a country that was put aside stays so after another's refusal" {
     Peers.broken_countries = ["FR"]
     Peers.heaviest_taken["US"] = 0
     expect run_command("").exit_code == 3
-    expect asked() == ["DE 4400", "FR 4400", "FR 4400", "FR 4400", "US 4301", "DE 350"]
+    expect asked() == ["DE 4400", "FR 4400", "FR 4400", "FR 4301", "US 4301", "DE 350"]
   })
 }
 
@@ -200,6 +200,8 @@ test "nor do four countries that always fail" {
   })
 }
 
+const twelve_countries = "XA XB XC XD XE XF XG XH XI XJ XK XL"
+
 type FewCountries = Int where 0 <= it <= 12
 type FewBackers = Int where 1 <= it <= 3
 
@@ -208,10 +210,7 @@ test "however many countries fail, and however busy they are, the others get the
   backers_each: FewBackers,
 ) {
   with_servers(() => {
-    add_backers_in_broken(
-      "XA XB XC XD XE XF XG XH XI XJ XK XL".words().list()[..broken],
-      backers_each,
-    )
+    add_backers_in_broken(twelve_countries.words().list()[..broken], backers_each)
     expect prices_the_others_within(days: 60)
   })
 }
@@ -976,7 +975,7 @@ fn with_beads(story: fn()) {
 type Beads = Int where 1 <= it <= 12
 type Fault = works | at(Beads) | from(Beads)
 
-fn weight_of(beads: Beads) -> Int { 50 + 250 * beads }
+fn weight_of(beads: Int) -> Int { 50 + 250 * beads }
 
 fn set_fault(country: Str, fault: Fault) {
   match fault {
@@ -1040,6 +1039,65 @@ fn expect_only_failures_wait(run: CommandResult) {
   for country, theirs in Peers.questions.group_by(each => each.country) {
     expect theirs.size <= 3 or theirs.any(each => not Peers.is_broken_weight(country, each.grams))
   }
+}
+
+fn add_beads(country: Str, counts: [Quantity]) {
+  for beads in counts {
+    add_backer("{country} {beads}", country, "PDF", [("bead", beads)])
+  }
+}
+
+test "weights that fail for every country aren't taken for an outage" {
+  with_beads(() => {
+    fault: Fault = each(:at(1), :at(8), :at(12), :from(2), :from(8))
+    for country in twelve_countries.words() {
+      add_beads(country, [1, 4, 8, 12])
+      set_fault(country, fault)
+    }
+
+    expect_only_failures_wait(run_command(""))
+  })
+}
+
+test "a carrier that goes down after it has answered still gets ten more questions at most" {
+  with_beads(() => {
+    for country in twelve_countries.words() { add_beads(country, [1, 4, 8, 12]) }
+    Peers.outage = (13, 300)
+    expect run_command("").exit_code == 3 and asked().size == 22
+  })
+}
+
+test "where the failures begin is found by halving" {
+  with_beads(() => {
+    add_beads("US", List.filled_by(64, at => Quantity(at + 1)))
+    set_fault("US", :from(each(2, 12)))
+    expect_only_failures_wait(run_command(""))
+
+    // Two for the heaviest, six to halve 64 weights, and three to give up.
+    expect Peers.questions.count(each => Peers.is_broken_weight("US", each.grams)) <= 11
+  })
+}
+
+test "a question that fails twice is tried again once the others are done" {
+  with_demo(() => {
+    add_three_backers("US")
+    Peers.outage = (1, 2)
+    expect run_command("").exit_code == 0
+    expect asked() == ["US 11550", "US 11550", "US 2430", "US 5960", "US 11550"]
+  })
+}
+
+test "a new edition gives no more tries to a failing weight or country, but prices the rest again" {
+  with_beads(() => {
+    add_beads("US", [1, 8, 9, 10])
+    add_beads("JP", [1, 2, 3])
+    add_beads("DE", [1, 2])
+    set_fault("US", :from(8))
+    set_fault("JP", :from(1))
+    Peers.next_terms = Terms { ..Peers.terms, edition: "fall" }
+    Peers.next_terms_at = each(1..=12)
+    expect_only_failures_wait(run_command(""))
+  })
 }
 
 // ## Reading the top-ups

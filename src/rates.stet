@@ -17,6 +17,10 @@ pub type Divisor = Int where it >= 1
 
 pub data Question { country: Country, grams: Grams }
 
+pub fn countries_of(questions: [Question]) -> List<Country> {
+  Set.of(questions.map(question => question.country)).keys()
+}
+
 // The carrier's answer to a question. It has no price if the carrier refuses such a parcel.
 pub data Quote { edition: Name, country: Country, grams: Grams, zone: Name?, price: Amount? }
 pub Quote is Json

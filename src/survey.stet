@@ -1,6 +1,7 @@
 // Asks the carrier questions until every parcel has an exact price, or it can't ask any more.
 import tasks
 import time
+import ./attempts { Attempts }
 import ./billing
 import ./carrier { Carrier, NoQuote }
 import ./edges
@@ -8,12 +9,7 @@ import ./journal { Journal }
 import ./orders { Order }
 import ./planner
 import ./rates { Question, Quote, RateTable, Terms }
-import ./units { Country }
 
-// Failed questions count against the day's limit too, so they can't be repeated for long. A country
-// that keeps failing is put aside first, so that it doesn't hold up the others day after day.
-const max_failures_for_a_country = 3
-const max_failures_in_a_row = 10
 const pause_after_failure = 2s
 
 // Twice as long as a question is given to be answered.
@@ -82,7 +78,15 @@ spec fn is_needed(question: Question, all: [Order], terms: Terms, known: RateTab
   any order in all { billing.is_needed_by(question, order, terms, known) }
 }
 
-pub fn run(server: Carrier, edit log: Journal, terms: Terms, all: [Order], goal: Goal) -> Survey {
+// `tried` is kept from one edition to the next, since its limits are for the whole run.
+pub fn run(
+  server: Carrier,
+  edit log: Journal,
+  terms: Terms,
+  all: [Order],
+  goal: Goal,
+  edit tried: Attempts,
+) -> Survey {
   claim if succeeds {
     result.terms == terms and result.known.edition == terms.edition
   }
@@ -108,73 +112,64 @@ pub fn run(server: Carrier, edit log: Journal, terms: Terms, all: [Order], goal:
   }
 
   var known = RateTable(terms.edition, log.history.quotes)
-  ending = ask_about(server, edit log, edit known, terms, all, goal)
+  ending = ask_about(server, edit log, edit known, terms, all, goal, edit tried)
   Survey { terms, known, ending }
 }
 
-// The parcels come first, since that's where the money is. One that was put aside still holds up
-// the edges, since the next run will need the day's questions for it.
-//
-// The countries that the planner puts first may be just the ones that fail, and it would put them
-// first in every run. So `by_lot` gives each country that has a question left the same chance.
-fn next_question(
-  known: RateTable,
-  parcels: [Question],
-  put_aside: [Country],
-  goal: Goal,
-  by_lot: Bool,
-) -> Question? {
-  spec is_priced = every parcel in parcels { not known.is_open(parcel) }
-
+// The parcels come first, since that's where the money is. One that the run has given up on still
+// holds up the edges, since the next run will need the day's questions for it.
+fn next_question(known: RateTable, parcels: [Question], tried: Attempts, goal: Goal) -> Question? {
   claim if result is some(question) {
-    known.is_open(question) and (parcels.has(question) or is_priced)
+    known.is_open(question)
+      and tried.allows(question)
+      and (parcels.has(question) or every parcel in parcels { not known.is_open(parcel) })
   }
 
-  claim if result is none and put_aside.is_empty() { is_priced }
+  // It doesn't stop while there's a parcel that it may still ask about.
+  claim if result is none {
+    every parcel in parcels { not (known.is_open(parcel) and tried.allows(parcel)) }
+  }
 
+  if tried.last_chance(known, parcels) is some(question) { return question }
   best = planner.next_question(known, parcels) else {
-    return if goal.finds_edges { next_edge(known, parcels, put_aside, by_lot) } else { none }
+    return if goal.finds_edges { next_edge(known, parcels, tried) } else { none }
   }
 
-  if not by_lot and not put_aside.has(best.country) { return best }
-  var choices =
-    parcels.filter(parcel => known.is_open(parcel) and not put_aside.has(parcel.country))
-  if by_lot {
-    country = try draw(countries_of(choices))
+  if tried.allows(best) and not tried.is_wary_of(best.country) and not tried.draws_lots() {
+    return best
+  }
+
+  var choices = tried.choices(known, parcels)
+  if tried.draws_lots() {
+    country = try draw(rates.countries_of(choices))
     choices.retain(parcel => parcel.country == country)
   }
 
-  planner.next_question(known, choices)
+  tried.steer(known, choices, try planner.next_question(known, choices))
 }
 
-fn next_edge(
-  known: RateTable,
-  parcels: [Question],
-  put_aside: [Country],
-  by_lot: Bool,
-) -> Question? {
-  claim if result is some(question) { known.is_open(question) }
+fn next_edge(known: RateTable, parcels: [Question], tried: Attempts) -> Question? {
+  claim if result is some(question) { known.is_open(question) and tried.allows(question) }
 
-  countries = countries_of(parcels).filter(country => not put_aside.has(country))
-  if not by_lot { return edges.next_question(known, countries) }
-  draw(countries.filter_map(country => edges.next_question(known, [country])))
-}
+  countries = rates.countries_of(parcels)
+  if not tried.draws_lots() {
+    return edges.next_question(known, countries, edge => tried.allows(edge))
+  }
 
-fn countries_of(parcels: [Question]) -> List<Country> {
-  Set.of(parcels.map(parcel => parcel.country)).keys()
+  draw(
+    countries.filter_map(
+      country => edges.next_question(known, [country], edge => tried.allows(edge))
+    )
+  )
 }
 
 fn draw<T: Copy + Owned>(choices: [T]) -> T? {
   if choices.is_empty() { none } else { choices[Random.below(choices.size)] }
 }
 
-// The questions about one country that have failed since its last answer, and why the latest did.
-data Failures { count: Int, reason: LogLine }
-
 // Running out of questions doesn't excuse the ones that failed.
-fn unless_failed(ending: Ending, failures: Map<Country, Failures>) -> Ending {
-  for country, failed in failures { return :carrier_failed("for {country}, {failed.reason}") }
-  ending
+fn unless_failed(ending: Ending, tried: Attempts, known: RateTable, parcels: [Question]) -> Ending {
+  if tried.trouble(known, parcels) is some(message) { :carrier_failed(message) } else { ending }
 }
 
 fn ask_about(
@@ -184,6 +179,7 @@ fn ask_about(
   terms: Terms,
   all: [Order],
   goal: Goal,
+  edit tried: Attempts,
 ) -> Ending {
   proved require is_up_to_date(known, log)
   claim if succeeds { is_up_to_date(known, log) }
@@ -200,18 +196,16 @@ fn ask_about(
     }
   }
 
-  var parcels = billing.questions(all, terms, known), put_aside = List<Country>()
-  var failures = Map<Country, Failures>(), failures_in_a_row = 0
-  var ending = Ending.settled
+  var parcels = billing.questions(all, terms, known)
   loop {
     invariant is_up_to_date(known, log)
-    invariant if ending is :settled { put_aside.is_empty() }
     invariant every question: Question {
       parcels.has(question) == is_needed(question, all, terms, known)
     }
 
-    by_lot = failures_in_a_row > max_failures_for_a_country
-    question = next_question(known, parcels, put_aside, goal, by_lot) else return ending
+    question = next_question(known, parcels, tried, goal)
+      else return unless_failed(:settled, tried, known, parcels)
+
     answer = ask(
       server,
       edit log,
@@ -220,32 +214,30 @@ fn ask_about(
       proof_only(known),
     ) catch NoQuote(refusal) {
       reason = match refusal {
-        :over_quota => return unless_failed(:over_quota, failures)
+        :over_quota => return unless_failed(:over_quota, tried, known, parcels)
         :denied => return :carrier_failed("it refused CARRIER_TOKEN")
         :failed(reason) => reason
       }
 
-      failures_in_a_row += 1
-      if failures_in_a_row == max_failures_in_a_row { return :carrier_failed(reason) }
-      count = (failures.get(question.country)?.count else 0) + 1
-      failures[question.country] = Failures { count, reason }
-      if count == max_failures_for_a_country {
-        put_aside.push(question.country)
-        ending = :carrier_failed("for {question.country}, {reason}")
+      tried.note_failure(question, reason)
+      if tried.is_carrier_down() {
+        return unless_failed(:carrier_failed(reason), tried, known, parcels)
       }
 
       _ = tasks.sleep(pause_after_failure)
       continue
     }
 
-    quote = answer else return unless_failed(:reached_daily_limit, failures)
-    if quote.edition != known.edition { return :new_edition }
+    quote = answer else return unless_failed(:reached_daily_limit, tried, known, parcels)
+    tried.note_answer(question)
+    if quote.edition != known.edition {
+      tried.note_new_edition()
+      return :new_edition
+    }
+
     known.learn(quote)
 
     // A refused parcel takes its whole order with it, so the others needn't be asked about.
     if quote.price is none { parcels = billing.questions(all, terms, known) }
-
-    _ = failures.swap_remove(question.country)
-    failures_in_a_row = 0
   }
 }
