@@ -148,7 +148,7 @@ These hold for every input. The proofs start at the records that were read from 
 **Collecting**
 - No request to open or cancel a top-up is sent without `--collect`, before those four files are saved, or to a server that offers no top-ups.
 - Nor is one sent until the run's `--filler` has been saved or, if it has none, the folder was found to have no saved filler above 0.
-- Every request comes from one plan, which is made from the reported costs, the top-ups that the run read and your `--minimum`. The plan changes a pledge at most once. It overlooks no pledge that needs a change, and touches none whose open top-ups already add up to what's due. It only touches a waiting one to cancel top-ups that would take it over its upper bound.
+- Every request comes from one plan, which is made from the reported costs, the top-ups that the run read and your `--minimum`. The plan changes a pledge at most once. It overlooks no pledge that needs a change, and touches none whose cost is exact and whose open top-ups already add up to what's due. It only touches a waiting one to cancel top-ups that would take it over its upper bound.
 - The plan leaves no backer asked for money that would take their payments above the most that their pledge could cost.
 - A new top-up is for just what's due, which brings the payments that the run read up to the pledge's exact cost. It's only sent once the server has confirmed cancelling each of that pledge's top-ups that the run read as open.
 - Its id has the pledge's lowest number that the run saw no top-up use. So if that id is still free when the request arrives, the run had seen every top-up that this command has opened for that pledge.
@@ -165,6 +165,7 @@ These hold for every input. The proofs start at the records that were read from 
 - That the statuses and amounts due in the reports go by your `--minimum`, and that bands.csv has the current edition's bands and none from a contradicted zone.
 - That the program's rule of rows and layers is the one given above, that the heaviest items go first, and which box wins a tie.
 - That an order keeps its boxes and contents with any filler that they can all take, and that a reason only mentions the filler if the order could be packed without it.
+- That no `--filler` means 0 g, that a `--collect` which is refused for lack of one calls no server and changes no report, and that nothing else changes the saved filler.
 - Telling the day on which a question will arrive, and keeping its count through crashes and two runs at once.
 - How few questions it takes, to find the prices or a country's limit, whether `--find-edges` finds every edge, and what happens when questions fail: that the other weights are still priced, how often a question is sent, and which countries are named.
 - That the rules for collecting together stop a backer from being asked twice, through crashes, lost answers and two runs at once.
@@ -175,4 +176,4 @@ The tests run the whole command against fake servers that fail. test/campaign.py
 ## What's checked as it runs
 A server's numbers are checked against their limits as they're read, and the folder's lock keeps a second run out. A sum that overflowed would stop the run.
 
-NOTES.md has the questions that the owner has settled, and the smaller rules.
+NOTES.md has the smaller rules, and an open question about a country where several weights fail.
