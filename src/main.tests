@@ -1017,12 +1017,18 @@ test "whichever weights fail, every other parcel is priced, and no question is s
 }
 
 fn expect_only_failures_wait(run: CommandResult) {
+  // A failure names no edition, so the run only learns of a new one from an answer.
+  last_answer =
+    Peers.questions.find_last_where(each => not Peers.is_broken_weight(each.country, each.grams))
+  is_told = last_answer is some(at) and at + 1 >= Peers.next_terms_at
+  edition: Str = if is_told { Peers.terms.edition } else { "spring" }
+
   var waiting = Set<Text>()
   for pledge in copy Peers.pledges {
     country = pledge.country else ""
     beads = Peers.extras.filter(extra => extra.pledge == pledge.id).sum(extra => extra.quantity)
     grams = weight_of(beads)
-    price = fake_servers.real_price(Peers.terms.edition, country, grams)
+    price = fake_servers.real_price(edition, country, grams)
     match parcels_of(pledge.id) {
       [] => expect not takes(country, grams)
       [parcel] if parcel == "small {grams} {grams} {price}" => {}
@@ -1097,6 +1103,16 @@ test "a new edition gives no more tries to a failing weight or country, but pric
     Peers.next_terms = Terms { ..Peers.terms, edition: "fall" }
     Peers.next_terms_at = each(1..=12)
     expect_only_failures_wait(run_command(""))
+  })
+}
+
+test "an edition that begins after the last answer isn't noticed until the next run" {
+  with_beads(() => {
+    add_beads("US", [3, 8])
+    set_fault("US", :at(3))
+    Peers.next_terms = Terms { ..Peers.terms, edition: "fall" }
+    expect_only_failures_wait(run_command(""))
+    expect run_command("").stdout.starts_with("Swift Post, edition fall:")
   })
 }
 
