@@ -1,55 +1,36 @@
 # Notes
 
-## Open questions
-What if several of a country's weights always fail, and not just one or all above some figure? Rule 15 says that they shouldn't stop the others, but a country that fails at every weight may only take three questions, and three can't always tell the two apart. The limit of three wins. A first failure is still tried again, so they go on the heaviest parcel, twice, and then the lightest. If both of those always fail, every run gives up on that country, even if the weights between would be answered.
-
-## Settled questions
-The owner has settled all twelve, and also that an extra with no `shipping_paid` paid nothing.
-
-1. **Which servers?** The brief names no API. Both are this project's own, and README.md describes them. A real pledge manager or carrier needs its client module adapted.
-2. **How is a zone discovered?** A quote names its zone, so it takes one question to place a country. Equal prices never put two countries in one zone, since they could still differ at a weight that wasn't asked. If a quote names no zone, its country is a zone by itself.
-3. **What is the "expected" shortfall?** It's the cost less the shipping collected, and it's a range whenever a parcel's cost is. No figure is guessed from inside a range. One backer's surplus offsets another's shortfall.
-4. **What if a price does fall as weight rises?** The brief rules that out, so the zone's quotes can't be trusted. Its parcels get no price, and the report says why.
-5. **When does the carrier's day begin?** At midnight UTC. If it begins at another hour, one of its days can get up to twice `--daily-limit`.
-6. **Should packing check that the items can be arranged?** Yes, by the rule of rows and layers in README.md. It may miss a clever arrangement, but never accepts an impossible one.
-7. **Should an order be split to suit the carrier?** Yes. Orders are packed within the current edition's `max_billable_grams`, and again if the edition changes. That limit only leaves a pledge out for an item that can't go even alone.
-8. **Does the carrier have a lower weight limit for some countries?** It may. A refusal covers that country, in that edition, at that billable weight and heavier, as README.md describes. Saved refusals are read the same way.
-9. **Is a page with no `next` the last one?** No, only one whose `next` is null. Without the field, the run exits with 3, asks no question and writes no report.
-10. **Should a country be asked about its heaviest parcel even when its zone already gives that price?** Yes, since nobody should pay for a parcel that can't go. A parcel that's heavier than every weight priced for its own country might be refused, even if that country has no refusal yet.
-11. **Can the pledge server refuse a top-up for a pledge that has changed since it was read?** No, and the owner accepts that. Rule 10 is about the records and prices as the run read them, and about other runs of this command.
-12. **What if the filler takes a parcel over its box's weight limit, or the carrier's?** The limits win. That order is packed again by the usual rule, or left out if an item can't go even alone.
-
 ## Rules that must always hold
 1. A weight that wasn't quoted gets an exact price only when the quotes on both sides of it agree. Otherwise it gets a range, and the real price is in that range.
 2. Quotes from different rate editions are never combined.
 3. Every item that a backer ordered goes into exactly one box.
-4. Every parcel that's reported can really be packed, within its box's weight limit and the carrier's, with its filler counted.
-5. The carrier is never asked more questions in a day than I allow, even after a crash or with two runs at once, and no question is spent on a price that's already known. A parcel that might be refused has no known price.
-6. Every pledge counts once in the shortfall, or else is listed with the reason why it can't be priced. That reason is true.
-7. Every payment for shipping, paid top-ups included, is in the shortfall or in left-out.csv, once.
+4. Every parcel that's reported can really be packed, within its box's weight limit and the carrier's. Its real weight is its box, its items and one lot of filler. Filler takes no room, so an order has the boxes and contents that it has without any, unless that would break one of those limits.
+5. The carrier is never asked more questions in a day than `--daily-limit` allows, even after a crash or with two runs at once.
+6. No question is spent on a price that's already known, or on an edge until every reported parcel has an exact price. A parcel that might be refused has no known price.
+7. Every pledge counts once in the shortfall, or else is listed in left-out.csv with a true reason why it can't be priced. Every payment for shipping, paid top-ups included, is in one of the two, once.
 8. A total's cost is the sum of its parcels' costs, and its range is no wider than theirs make it.
 9. No parcel is priced at or above a weight that the carrier refused for its country in that edition, and a refusal leaves out no pledge whose parcels are all lighter.
-10. No top-up is opened that takes a pledge's payments and open top-ups above its exact cost, even after a crash or a lost answer, or with runs from two folders at once. That goes by the records and prices as the run read them, and by that run's filler.
+10. No top-up is opened that takes a pledge's payments and open top-ups above its exact cost, even after a crash or a lost answer, or with runs from two folders at once. After a `--collect` with no failure or 409, no backer is still asked for money that would take their payments above the most that their pledge could cost. Both go by the records and prices as the run read them, and by that run's filler.
 11. Only `--collect` changes anything on the pledge server, and only once the report is saved.
 12. After a `--collect` with no failure or 409, another with the same filler changes nothing if the pledge server's records, the known prices and the minimum are as it left them.
-13. A parcel's real weight is its box, its items and one lot of filler.
-14. Filler takes no room. An order has the boxes and contents that it has without filler, unless that would break rule 4.
-15. Pledges that the server rejects don't stop the others from being collected, and a weight that fails doesn't stop the others from being priced.
-16. After a `--collect` with no failure or 409, no backer is still asked for money that would take their payments above the most that their pledge could cost, going by what that run read.
-17. Edges are only looked for once every reported parcel has an exact price.
+13. Pledges that the server rejects don't stop the others from being collected, and a weight that fails doesn't stop the others from being priced. But the limits of three failures in a row for a country, and ten in a row for the carrier, win over that. They can leave parcels unpriced, as when a country's heaviest and lightest both always fail.
 
 ## Other rules
 - README.md's way of packing isn't always the cheapest. It leaves no slack, so give a box a smaller inside to allow for padding. It doesn't ask what holds an item up.
 - If several of a pledge's items can't be sent, its reason names one: the heaviest that fits no box, or else the heaviest that's over the carrier's limit.
 - A reason only mentions the filler if the order could be packed without it. Like the summary's other weights, the filler's has no thousands separator.
 - Two pledges never share a box.
-- A null for an extra's `shipping_paid` stops the run. An extra whose pledge doesn't exist is listed in left-out.csv, with what it paid.
+- No figure is guessed from inside a range. In a total, one backer's surplus offsets another's shortfall.
+- If a quote names no zone, its country is a zone by itself.
+- A null for an extra's `shipping_paid` stops the run, but an extra with no such field paid nothing.
+- A page with no `next` isn't taken for the last. The run exits with 3, asks no question and writes no report.
 - An id, SKU or reward name that appears twice stops the run, since either record might be the right one. Two boxes may share a name, and a box's outside isn't checked against its inside.
 - A backer's country is two letters, in either case. A pledge with nothing to ship needs none.
 - If one of a pledge's parcels can't be priced, the whole pledge is left out of the shortfall, along with what it paid.
 - Once a refusal leaves a pledge out, its other parcels aren't asked about. So a reason's weight is the lightest that was asked about and refused, and the country's real limit may be lower.
 - If a country was also given a price above a weight that it refused, the refusal stands. That price still counts for its zone, and as a weight priced for that country.
 - bands.csv lists all of a zone's countries for each band, even one that refuses those weights.
+- The carrier's day is taken to begin at midnight UTC. If it really begins at another hour, one of its days can get up to twice `--daily-limit`.
 - A question counts toward the day's limit just before it's sent, whether or not it's answered. None is sent in a day's last minute, since it might arrive on the next. The run waits a minute instead.
 - A folder belongs to one carrier and one currency. Quotes from its earlier editions are kept, and used again only if the carrier goes back to that edition.
 - The run waits two seconds after a question fails, and then tries it again. Once a country has two failures that no later try has made good, its doubtful weights wait until no other parcel is left to ask about, and then go lightest first. Those are the weights that failed, and any above a failure that's over the heaviest weight priced for it. Where its failures begin is found by halving.
@@ -61,7 +42,6 @@ The owner has settled all twelve, and also that an extra with no `shipping_paid`
 - `--find-edges` looks only between a zone's lightest and heaviest quotes, and only in zones that a parcel goes to. It doesn't ask a country that has a refusal about more than the heaviest weight priced for it.
 - A server's answer is refused if it has a quantity over 10,000, a side over 10 m, a weight under 1 g or over 1,000 tonnes, or an amount that's negative or over a billion. Those limits keep the arithmetic from overflowing.
 - A run stops if the carrier quotes in another currency than the campaign collected. Nothing is converted.
-- A second run in the same folder is refused while the first is going.
 - A top-up's id is `shipping-PLEDGE-N`, with the lowest N from 1 that no listed top-up has. Rule 10 rests on every run choosing it that way, so it mustn't depend on the amount, the folder or the time. A pledge id that couldn't go in a URL's path is written in hex.
 - `--collect` takes the pledges in the server's order, and then those that don't exist. It sends each request once, even after a 429. A 401 or a 403 is a refused token.
 - The ten failures in a row are counted by pledge. One that's finished, gets a 409 or fails in another way starts the count again, as does one whose request can't be made. One that needs no request doesn't, and nor does a cancellation whose pledge then finds the server unavailable.

@@ -96,8 +96,10 @@ A run gives up on a country when three of its questions in a row have failed. Th
 
 Ten failures in a row end the asking for every country, as a 429 or a refused token does at once. Once a country has failed at one weight and then answered at another, its failures don't count toward the ten.
 
+The limits of three and ten come first, so they can leave parcels unpriced that the carrier would have priced. For example, if a country's heaviest and lightest parcels both always fail, every run spends that country's three questions on those two, and never asks about the weights between.
+
 ## What the servers have to offer
-Each gets its token as `Authorization: Bearer`. Money is a number with at most two decimal places.
+Both APIs are this project's own, so a real pledge manager or carrier needs src/pledge_server.stet or src/carrier.stet adapted to it. Each server gets its token as `Authorization: Bearer`. Money is a number with at most two decimal places.
 
 | Pledge server | Responds with |
 |-|-|
@@ -176,4 +178,4 @@ The tests run the whole command against fake servers that fail. test/campaign.py
 ## What's checked as it runs
 A server's numbers are checked against their limits as they're read, and the folder's lock keeps a second run out. A sum that overflowed would stop the run.
 
-NOTES.md has the smaller rules, and an open question about a country where several weights fail.
+NOTES.md has the rules that must always hold, and the smaller ones that aren't given here.
