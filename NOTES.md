@@ -22,7 +22,7 @@
 - Two pledges never share a box.
 - No figure is guessed from inside a range. In a total, one backer's surplus offsets another's shortfall.
 - If a quote names no zone, its country is a zone by itself.
-- A null for an extra's `shipping_paid` stops the run, but an extra with no such field paid nothing.
+- A null for an extra's `shipping_paid` stops the run.
 - A page with no `next` isn't taken for the last. The run exits with 3, asks no question and writes no report.
 - An id, SKU or reward name that appears twice stops the run, since either record might be the right one. Two boxes may share a name, and a box's outside isn't checked against its inside.
 - A backer's country is two letters, in either case. A pledge with nothing to ship needs none.

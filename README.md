@@ -98,6 +98,14 @@ Ten failures in a row end the asking for every country, as a 429 or a refused to
 
 The limits of three and ten come first, so they can leave parcels unpriced that the carrier would have priced. For example, if a country's heaviest and lightest parcels both always fail, every run spends that country's three questions on those two, and never asks about the weights between.
 
+## Known limits
+- Saved quotes and refusals are believed for the whole edition. One quote that contradicts the others, or one with no `zone`, can leave out a whole zone. `--start-over` cures that, but it forgets the quotes even when the day has no question left, so use it on a day that has enough.
+- `--collect` changes as many top-ups as the server's records call for, so read the forecast on a plain run's last line first. It asks a backer again after their top-up is cancelled by hand. It counts every paid top-up as shipping, so charge for anything else in another way.
+- An extra whose `shipping_paid` is missing or misspelled counts as having paid nothing. Check the summary's `Collected` total against your own books.
+- `Retry-After` is ignored on POSTs, so a server with a limit per second can end the asking or the collecting early. Run again to go on.
+- A page over 16 MiB stops the run. Have the pledge server send smaller pages.
+- The spreadsheets have no byte-order mark, and ids of digits are written bare, so a spreadsheet program may garble accents and long ids. Import the files as UTF-8, with the `pledge` column as text.
+
 ## What the servers have to offer
 Both APIs are this project's own, so a real pledge manager or carrier needs src/pledge_server.stet or src/carrier.stet adapted to it. Each server gets its token as `Authorization: Bearer`. Money is a number with at most two decimal places.
 
