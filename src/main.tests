@@ -47,6 +47,15 @@ test "a missing setting is named" {
   scenarios.run(main, autostart: false, () => expect_failure(run_command(""), 2, "PLEDGES_URL"))
 }
 
+test "a daily limit that isn't a count, or a misspelled option, is named" {
+  (command, option) = each(
+    ("--daily-limit -1", "--daily-limit"),
+    ("--daily-limit 1.5", "--daily-limit"),
+    ("--colect", "--colect"),
+  )
+  scenarios.run(main, autostart: false, () => expect_failure(run_command(command), 2, option))
+}
+
 test "there's no report if the pledge server fails" {
   with_servers(() => {
     set_peer("pledges", each(:down, :stall, :status(500), :status(401)))
@@ -124,6 +133,17 @@ test "an extra with no `shipping_paid` paid nothing" {
     body = `{"items":[{"id":"1","pledge":"ed","sku":"dice","quantity":3}],"next":null}`
     set_peer_behavior("pledges", Behavior { path: "/extras", body })
     expect row(run_command(""), "PDF") == "PDF 2 1 0.00 6.00 6.00"
+  })
+}
+
+test "an extra whose `shipping_paid` is null stops the run" {
+  with_demo(() => {
+    add_pledge("P0", "Base game", 8.00)
+    extra = `{"id":"1","pledge":"P0","sku":"dice","quantity":1,"shipping_paid":null}`
+    body = "\{\"items\":[{extra}],\"next\":null\}"
+    set_peer_behavior("pledges", Behavior { path: "/extras", body })
+    expect_failure(run_command(""), 3, "shipping_paid")
+    expect asked().is_empty()
   })
 }
 
@@ -451,6 +471,17 @@ test "neither starting over nor a new edition gives the day more questions" {
     expect run_command("--daily-limit 3 --start-over").exit_code == 0
     Peers.terms.edition = "fall"
     expect run_command("--daily-limit 3").exit_code == 0 and asked().size == 3
+  })
+}
+
+test "starting over forgets the quotes even if the day has no question left" {
+  with_demo(() => {
+    add_pledge("P0", "Base game", 8.00)
+    expect run_command("--daily-limit 1").exit_code == 0
+    expect parcels_of("P0") == ["single 2430 2430 11.50"]
+
+    expect run_command("--daily-limit 1 --start-over").exit_code == 0 and asked() == ["US 2430"]
+    expect sheet("balances.csv")[1] == "P0,Base game,US,8.00,0.00,,waiting,0.00,0.00,spring"
   })
 }
 
@@ -1345,6 +1376,18 @@ test "a paid top-up is followed by another, and an open one is replaced" {
   })
 }
 
+test "a backer whose top-up was cancelled by hand is asked again, under the next id" {
+  with_demo(() => {
+    add_pledge("P0", "Base game", 8.00)
+    expect run_command("--collect").exit_code == 0
+    Peers.top_ups[0].status = :cancelled
+    expect writes_of("--collect", 0, "Opened 1 top-up for 3.50, and cancelled 0.")
+      == ["open P0 3.50"]
+    expect Peers.top_ups.map(each => "{each.id} {each.amount} {each.status}")
+      == ["shipping-P0-1 3.50 cancelled", "shipping-P0-2 3.50 open"]
+  })
+}
+
 test "a waiting pledge is left alone" {
   with_demo(() => {
     add_pledge("ann", "Base game", 8.00)
@@ -1943,6 +1986,20 @@ test "each folder has its own last --collect, even one that had nothing to send"
     expect writes_of("--collect --filler 100", 0, nothing_done).is_empty()
     expect run_command("--collect --dir other").exit_code == 0
     expect_refused("--collect", 100)
+  })
+}
+
+test "a --collect's filler is remembered even if it couldn't read the pledges" {
+  with_demo(() => {
+    add_pledge("P0", "Base game", 8.00)
+    pledge = `{"id":"P0","reward":"Base game","country":"US","shipping_paid":-3}`
+    body = "\{\"items\":[{pledge}],\"next\":null\}"
+    set_peer_behavior("pledges", Behavior { path: "/pledges", body })
+    expect_failure(run_command("--collect --filler 100"), 3, "shipping_paid")
+    expect asked().is_empty() and Peers.writes.is_empty()
+
+    set_peer_behavior("pledges", Behavior { path: "/pledges" })
+    expect_failure(run_command("--collect"), 2, "--filler 100")
   })
 }
 

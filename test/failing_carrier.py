@@ -77,11 +77,19 @@ def only_the_failing_weights_wait(fails, counts):
     assert max(collections.Counter(campaign.questions).values()) <= 3
 
 
+def a_country_whose_heaviest_and_lightest_fail_is_given_up_on():
+    campaign = Campaign(400, lambda number, country, grams: country == "US" and grams in (11_980, 851))
+    ran = campaign.run()
+    assert ran.returncode == 3 and "for US, " in ran.stderr and campaign.counts() == (2062, 1954)
+    assert [grams for country, grams in campaign.questions if country == "US"] == [11_980, 11_980, 851]
+
+
 # The program pauses after each failure, so the cases run side by side.
 with concurrent.futures.ThreadPoolExecutor() as pool:
     cases = [
         pool.submit(edges_wait_for_an_outage_to_be_made_good),
         pool.submit(edges_wait_for_a_country_that_fails),
+        pool.submit(a_country_whose_heaviest_and_lightest_fail_is_given_up_on),
         pool.submit(only_the_failing_weights_wait, lambda grams: grams == 11_980, (4053, 4)),
         pool.submit(only_the_failing_weights_wait, lambda grams: grams == 851, (4049, 8)),
         pool.submit(only_the_failing_weights_wait, lambda grams: grams > 10_000, (4010, 47)),
