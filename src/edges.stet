@@ -66,13 +66,11 @@ fn candidate(known: RateTable, country: Country) -> Candidate? {
   }
 }
 
-pub fn allow_any(_question: Question) -> Bool { true }
-
 // Asks about the widest step in these countries' zones, until each is a gram wide.
 pub fn next_question(
   known: RateTable,
   countries: [Country],
-  is_allowed: fn(Question) -> Bool = allow_any,
+  is_allowed: fn(Question) -> Bool,
 ) -> Question? {
   claim if result is some(question) { known.is_open(question) and is_allowed(question) }
 

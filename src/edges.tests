@@ -4,7 +4,7 @@ import ./units { Amount }
 // Starts from quotes at 1 g and 70 kg. `ends` has the last gram of each band but the heaviest.
 fn narrowed(ends: [Int]) -> RateTable {
   var known = RateTable("spring", [quote(ends, 1), quote(ends, 70_000)])
-  while next_question(known, ["DE", "JP"]) is some(question) {
+  while next_question(known, ["DE", "JP"], _ => true) is some(question) {
     known.learn(quote(ends, question.grams))
   }
 
@@ -30,7 +30,7 @@ test "bands that end at round weights take about two questions each" {
 
 test "a zone whose quotes contradict each other isn't asked about" {
   quotes = [quote([500], 100), quote([500], 900), quote([], 2000)]
-  expect next_question(RateTable("spring", quotes), ["DE"]) is none
+  expect next_question(RateTable("spring", quotes), ["DE"], _ => true) is none
 }
 
 test "a step that may be over one country's limit is asked about for another" {
@@ -41,13 +41,13 @@ test "a step that may be over one country's limit is asked about for another" {
     Quote { ..quote([500, 3000], 9000), country: "FR" },
   ]
   known = RateTable("spring", quotes)
-  expect next_question(known, ["DE"]) == Question { country: "DE", grams: 500 }
-  expect next_question(known, each(["DE", "FR"], ["FR", "DE"]))
+  expect next_question(known, ["DE"], _ => true) == Question { country: "DE", grams: 500 }
+  expect next_question(known, each(["DE", "FR"], ["FR", "DE"]), _ => true)
     == Question { country: "FR", grams: 4000 }
 }
 
 test "a country with no refusal is asked about any step in its zone" {
   quotes = [quote([500], 100), Quote { ..quote([500], 900), country: "FR" }]
-  expect next_question(RateTable("spring", quotes), ["DE"])
+  expect next_question(RateTable("spring", quotes), ["DE"], _ => true)
     == Question { country: "DE", grams: 500 }
 }

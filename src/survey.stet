@@ -4,10 +4,9 @@ import time
 import ./attempts { Attempts }
 import ./billing
 import ./carrier { Carrier, NoQuote }
-import ./edges
+import ./choosing
 import ./journal { Journal }
 import ./orders { Order }
-import ./planner
 import ./rates { Question, Quote, RateTable, Terms }
 
 const pause_after_failure = 2s
@@ -116,57 +115,6 @@ pub fn run(
   Survey { terms, known, ending }
 }
 
-// The parcels come first, since that's where the money is. One that the run has given up on still
-// holds up the edges, since the next run will need the day's questions for it.
-fn next_question(known: RateTable, parcels: [Question], tried: Attempts, goal: Goal) -> Question? {
-  claim if result is some(question) {
-    known.is_open(question)
-      and tried.allows(question)
-      and (parcels.has(question) or every parcel in parcels { not known.is_open(parcel) })
-  }
-
-  // It doesn't stop while there's a parcel that it may still ask about.
-  claim if result is none {
-    every parcel in parcels { not (known.is_open(parcel) and tried.allows(parcel)) }
-  }
-
-  if tried.last_chance(known, parcels) is some(question) { return question }
-  best = planner.next_question(known, parcels) else {
-    return if goal.finds_edges { next_edge(known, parcels, tried) } else { none }
-  }
-
-  if tried.allows(best) and not tried.is_wary_of(best.country) and not tried.draws_lots() {
-    return best
-  }
-
-  var choices = tried.choices(known, parcels)
-  if tried.draws_lots() {
-    country = try draw(rates.countries_of(choices))
-    choices.retain(parcel => parcel.country == country)
-  }
-
-  tried.steer(known, choices, try planner.next_question(known, choices))
-}
-
-fn next_edge(known: RateTable, parcels: [Question], tried: Attempts) -> Question? {
-  claim if result is some(question) { known.is_open(question) and tried.allows(question) }
-
-  countries = rates.countries_of(parcels)
-  if not tried.draws_lots() {
-    return edges.next_question(known, countries, edge => tried.allows(edge))
-  }
-
-  draw(
-    countries.filter_map(
-      country => edges.next_question(known, [country], edge => tried.allows(edge))
-    )
-  )
-}
-
-fn draw<T: Copy + Owned>(choices: [T]) -> T? {
-  if choices.is_empty() { none } else { choices[Random.below(choices.size)] }
-}
-
 // Running out of questions doesn't excuse the ones that failed.
 fn unless_failed(ending: Ending, tried: Attempts, known: RateTable, parcels: [Question]) -> Ending {
   if tried.trouble(known, parcels) is some(message) { :carrier_failed(message) } else { ending }
@@ -203,7 +151,7 @@ fn ask_about(
       parcels.has(question) == is_needed(question, all, terms, known)
     }
 
-    question = next_question(known, parcels, tried, goal)
+    question = choosing.next_question(known, parcels, tried, goal.finds_edges)
       else return unless_failed(:settled, tried, known, parcels)
 
     answer = ask(
