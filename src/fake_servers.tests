@@ -33,12 +33,9 @@ pub shared type Servers {
   pub odd_page: OddPage? = none,
   pub terms: Terms = samples.terms,
   pub next_terms: Terms? = none,
-  pub next_terms_at: Int = 3,       // They take effect at this question.
-  pub outage: (Int, Int) = (0, 0),  // The first and last questions that get a 503, counting from 1.
+  pub next_terms_at: Int = 3,  // They take effect at this question.
   pub daily_quota: Int = 300,
-  pub broken_countries: List<Text> = [],
-  // A country's lightest and heaviest that fail.
-  pub broken_weights: Map<Text, (Int, Int)> = Map(),
+  pub faults: List<Fault> = [],
   pub heaviest_taken: Map<Text, Int> = Map.of_pairs([("AQ", 0)]),  // It refuses anything heavier.
   pub surcharge: Money = 0,
   pub has_demo_prices: Bool = false,
@@ -47,6 +44,15 @@ pub shared type Servers {
 
 // One page has another field in place of `next`, or with none it's a 404. The first is number 0.
 pub data OddPage { list: Text, number: Int, field: Text? }
+
+// The carrier responds with `status` to each question that matches all of the other fields. A pair
+// is the least and the most, and the questions are numbered from 1.
+pub data Fault {
+  status: Int,
+  country: Text? = none,
+  grams: (Int, Int) = (1, Int.max_value()),
+  numbers: (Int, Int) = (1, Int.max_value()),
+}
 
 pub data Asked { day: time.Date, country: Text, grams: Int }
 
@@ -65,8 +71,13 @@ pub fn real_price(edition: Str, country: Str, grams: Int) -> Money {
   Money.units(base + per_band * grams.ceil_div(1000))
 }
 
-pub fn Servers.is_broken_weight(self, country: Str, grams: Int) -> Bool {
-  @broken_weights.get(country) is some((from, to)) and from <= grams <= to
+// The status that this question fails with, if it does, at the point that the asking has reached.
+pub fn Servers.failure_for(self, country: Str, grams: Int) -> Int? {
+  @faults.first_where(fault => {
+    (fault.country is none or fault.country == country)
+      and fault.grams.0 <= grams <= fault.grams.1
+      and fault.numbers.0 <= @questions.size <= fault.numbers.1
+  })?.status
 }
 
 fn Servers.quote(edit self, asked: Asked) -> FakeResponse {
@@ -76,9 +87,7 @@ fn Servers.quote(edit self, asked: Asked) -> FakeResponse {
   }
 
   if @questions.size == @next_terms_at and @next_terms is some(terms) { @terms = terms }
-  if @outage.0 <= @questions.size <= @outage.1 { return FakeResponse { status: 503 } }
-  if @broken_countries.has(asked.country) { return FakeResponse { status: 500 } }
-  if @is_broken_weight(asked.country, asked.grams) { return FakeResponse { status: 400 } }
+  if @failure_for(asked.country, asked.grams) is some(status) { return FakeResponse { status } }
   edition = "\"edition\":\"{@terms.edition}\""
   if @heaviest_taken.get(asked.country) is some(most) and asked.grams > most {
     return FakeResponse { status: 422, body: "\{{edition},\"reason\":\"not_served\"\}" }

@@ -7,7 +7,7 @@ import server/scenarios {
   wait, write_file,
 }
 import ./demo
-import ./fake_servers { OddPage, Servers }
+import ./fake_servers { Fault, OddPage, Servers }
 import ./orders { Extra, Pledge }
 import ./packing { Item, Quantity }
 import ./top_ups { State, TopUp }
@@ -31,6 +31,8 @@ fn expect_failure(run: CommandResult, exit_code: Int, message: Str) {
 }
 
 fn asked() -> List<Text> { Peers.questions.map(each => "{each.country} {each.grams}") }
+
+fn is_failing(country: Str, grams: Int) -> Bool { Peers.failure_for(country, grams) is not none }
 
 const every_question: List<Text> = ["DE 4400", "FR 4400", "US 4301", "DE 350", "FR 4301"]
 
@@ -177,7 +179,7 @@ test "it stops asking when the carrier says that's enough" {
 
 test "a country that always fails doesn't hold up the others" {
   with_servers(() => {
-    Peers.broken_countries = ["FR"]
+    Peers.faults.push(Fault { status: 500, country: "FR" })
     run = run_command("")
     expect run.exit_code == 3 and run.stderr.contains("for FR, it responded with 500")
     expect asked() == ["DE 4400", "FR 4400", "FR 4400", "FR 4301", "US 4301", "DE 350"]
@@ -186,7 +188,7 @@ test "a country that always fails doesn't hold up the others" {
 
 test "a country that was put aside stays so after another's refusal" {
   with_servers(() => {
-    Peers.broken_countries = ["FR"]
+    Peers.faults.push(Fault { status: 500, country: "FR" })
     Peers.heaviest_taken["US"] = 0
     expect run_command("").exit_code == 3
     expect asked() == ["DE 4400", "FR 4400", "FR 4400", "FR 4301", "US 4301", "DE 350"]
@@ -196,7 +198,7 @@ test "a country that was put aside stays so after another's refusal" {
 // The carrier responds with 500 to every question about these backers' countries.
 fn add_backers_in_broken(countries: [Str], backers_each: Int) {
   for country in countries {
-    Peers.broken_countries.push(country)
+    Peers.faults.push(Fault { status: 500, country })
     for n in 0..backers_each {
       Peers.pledges.push(Pledge { id: "{country}{n}", reward: "Base", country, shipping_paid: 0 })
     }
@@ -237,7 +239,7 @@ test "however many countries fail, and however busy they are, the others get the
 
 test "no edge is looked for while a country that failed has no price" {
   with_servers(() => {
-    Peers.broken_countries = ["US"]
+    Peers.faults.push(Fault { status: 500, country: "US" })
     expect run_command("--find-edges").exit_code == 3
     expect asked().all(question => every_question.has(question))
   })
@@ -246,7 +248,7 @@ test "no edge is looked for while a country that failed has no price" {
 test "countries that fail while it looks for edges are put aside too" {
   with_servers(() => {
     expect run_command("").exit_code == 0
-    Peers.broken_countries = ["DE", "FR"]
+    for country in ["DE", "FR"] { Peers.faults.push(Fault { status: 500, country }) }
     run = run_command("--find-edges")
     expect run.exit_code == 3 and run.stdout.contains("exact price: 5 of 5.")
     expect asked().size == every_question.size + 6
@@ -255,7 +257,7 @@ test "countries that fail while it looks for edges are put aside too" {
 
 test "a failure is still reported if the day's questions run out after it" {
   with_servers(() => {
-    Peers.broken_countries = ["FR"]
+    Peers.faults.push(Fault { status: 500, country: "FR" })
     run = run_command("--daily-limit {each(2, 4, 5)}")
     expect run.exit_code == 3 and run.stderr.contains("for FR, it responded with 500")
   })
@@ -270,13 +272,13 @@ test "however the asking ends, it exits with 3 just when the carrier failed" (
 ) {
   with_servers(() => {
     for at, country in ["DE", "FR", "US"] {
-      if is_broken[at] { Peers.broken_countries.push(country) }
+      if is_broken[at] { Peers.faults.push(Fault { status: 500, country }) }
     }
 
     Peers.daily_quota = quota
     run = run_command("--daily-limit {limit}")
     has_failed =
-      Peers.questions.first_items(quota).any(each => Peers.broken_countries.has(each.country))
+      Peers.questions.first_items(quota).any(each => is_failing(each.country, each.grams))
     expect run.exit_code == if has_failed { 3 } else { 0 }
     expect run.stderr.contains("it responded with 500") == has_failed
   })
@@ -284,11 +286,11 @@ test "however the asking ends, it exits with 3 just when the carrier failed" (
 
 test "a failure that the next try makes good isn't reported" {
   with_servers(() => {
-    Peers.broken_countries = ["DE"]
+    Peers.faults.push(Fault { status: 500, country: "DE" })
     runs = tasks.map_index(2, task => {
       if task == 0 { return some(run_command("--daily-limit 3")) }
       _ = tasks.sleep(1s)
-      Peers.broken_countries.clear()
+      Peers.faults.clear()
       none
     })
 
@@ -980,7 +982,7 @@ test "a heavier parcel that comes later is asked about, though its zone's price 
 
 test "a weight that always fails leaves its country's other parcels priced" {
   with_demo(() => {
-    Peers.broken_weights["US"] = (11_550, 11_550)
+    Peers.faults.push(Fault { status: 400, country: "US", grams: (11_550, 11_550) })
     add_three_backers("US")
     run = run_command("")
     expect run.exit_code == 3 and run.stderr.contains("for US, it responded with 400")
@@ -1004,19 +1006,21 @@ fn with_beads(story: fn()) {
 }
 
 type Beads = Int where 1 <= it <= 12
-type Fault = works | at(Beads) | from(Beads)
+type FailingWeights = no_weight | at(Beads) | from(Beads)
 
 fn weight_of(beads: Int) -> Int { 50 + 250 * beads }
 
-fn set_fault(country: Str, fault: Fault) {
-  match fault {
-    :works => {}
-    :at(beads) => Peers.broken_weights[country] = (weight_of(beads), weight_of(beads))
-    :from(beads) => Peers.broken_weights[country] = (weight_of(beads), 30_000)
+fn fail_weights(country: Str, failing: FailingWeights) {
+  grams = match failing {
+    :no_weight => return
+    :at(beads) => (weight_of(beads), weight_of(beads))
+    :from(beads) => (weight_of(beads), 30_000)
   }
+
+  Peers.faults.push(Fault { status: 400, country, grams })
 }
 
-type Destination { has_parcel: [Bool; 12], fault: Fault, most_taken: Beads? }
+type Destination { has_parcel: [Bool; 12], failing: FailingWeights, most_taken: Beads? }
 
 // DE and FR share a zone.
 test "whichever weights fail, every other parcel is priced, and no question is sent four times" (
@@ -1038,7 +1042,7 @@ test "whichever weights fail, every other parcel is priced, and no question is s
 
     _ = run_command("--daily-limit {asked_earlier}")
     Peers.questions.clear()
-    for at, to in destinations { set_fault(countries[at], to.fault) }
+    for at, to in destinations { fail_weights(countries[at], to.failing) }
     if has_new_edition and asked_earlier == 0 {
       Peers.next_terms = Terms { ..Peers.terms, edition: "fall" }
     }
@@ -1049,8 +1053,7 @@ test "whichever weights fail, every other parcel is priced, and no question is s
 
 fn expect_only_failures_wait(run: CommandResult) {
   // A failure names no edition, so the run only learns of a new one from an answer.
-  last_answer =
-    Peers.questions.find_last_where(each => not Peers.is_broken_weight(each.country, each.grams))
+  last_answer = Peers.questions.find_last_where(each => not is_failing(each.country, each.grams))
   is_told = last_answer is some(at) and at + 1 >= Peers.next_terms_at
   edition: Str = if is_told { Peers.terms.edition } else { "spring" }
 
@@ -1064,7 +1067,7 @@ fn expect_only_failures_wait(run: CommandResult) {
       [] => expect not takes(country, grams)
       [parcel] if parcel == "small {grams} {grams} {price}" => {}
       else => {
-        expect Peers.is_broken_weight(country, grams)
+        expect is_failing(country, grams)
         waiting.add(country)
       }
     }
@@ -1074,7 +1077,7 @@ fn expect_only_failures_wait(run: CommandResult) {
   expect waiting.all(country => run.stderr.contains("for {country}, it responded with 400"))
   expect asked().all(question => asked().count(other => other == question) <= 3)
   for country, theirs in Peers.questions.group_by(each => each.country) {
-    expect theirs.size <= 3 or theirs.any(each => not Peers.is_broken_weight(country, each.grams))
+    expect theirs.size <= 3 or theirs.any(each => not is_failing(country, each.grams))
   }
 }
 
@@ -1086,10 +1089,10 @@ fn add_beads(country: Str, counts: [Quantity]) {
 
 test "weights that fail for every country aren't taken for an outage" {
   with_beads(() => {
-    fault: Fault = each(:at(1), :at(8), :at(12), :from(2), :from(8))
+    failing: FailingWeights = each(:at(1), :at(8), :at(12), :from(2), :from(8))
     for country in twelve_countries.words() {
       add_beads(country, [1, 4, 8, 12])
-      set_fault(country, fault)
+      fail_weights(country, failing)
     }
 
     expect_only_failures_wait(run_command(""))
@@ -1099,7 +1102,7 @@ test "weights that fail for every country aren't taken for an outage" {
 test "a carrier that goes down after it has answered still gets ten more questions at most" {
   with_beads(() => {
     for country in twelve_countries.words() { add_beads(country, [1, 4, 8, 12]) }
-    Peers.outage = (13, 300)
+    Peers.faults.push(Fault { status: 503, numbers: (13, 300) })
     expect run_command("").exit_code == 3 and asked().size == 22
   })
 }
@@ -1107,18 +1110,18 @@ test "a carrier that goes down after it has answered still gets ten more questio
 test "where the failures begin is found by halving" {
   with_beads(() => {
     add_beads("US", List.filled_by(64, at => Quantity(at + 1)))
-    set_fault("US", :from(each(2, 12)))
+    fail_weights("US", :from(each(2, 12)))
     expect_only_failures_wait(run_command(""))
 
     // Two for the heaviest, six to halve 64 weights, and three to give up.
-    expect Peers.questions.count(each => Peers.is_broken_weight("US", each.grams)) <= 11
+    expect Peers.questions.count(each => is_failing("US", each.grams)) <= 11
   })
 }
 
 test "a question that fails twice is tried again once the others are done" {
   with_demo(() => {
     add_three_backers("US")
-    Peers.outage = (1, 2)
+    Peers.faults.push(Fault { status: 503, numbers: (1, 2) })
     expect run_command("").exit_code == 0
     expect asked() == ["US 11550", "US 11550", "US 2430", "US 5960", "US 11550"]
   })
@@ -1129,8 +1132,8 @@ test "a new edition gives no more tries to a failing weight or country, but pric
     add_beads("US", [1, 8, 9, 10])
     add_beads("JP", [1, 2, 3])
     add_beads("DE", [1, 2])
-    set_fault("US", :from(8))
-    set_fault("JP", :from(1))
+    fail_weights("US", :from(8))
+    fail_weights("JP", :from(1))
     Peers.next_terms = Terms { ..Peers.terms, edition: "fall" }
     Peers.next_terms_at = each(1..=12)
     expect_only_failures_wait(run_command(""))
@@ -1140,7 +1143,7 @@ test "a new edition gives no more tries to a failing weight or country, but pric
 test "an edition that begins after the last answer isn't noticed until the next run" {
   with_beads(() => {
     add_beads("US", [3, 8])
-    set_fault("US", :at(3))
+    fail_weights("US", :at(3))
     Peers.next_terms = Terms { ..Peers.terms, edition: "fall" }
     expect_only_failures_wait(run_command(""))
     expect run_command("").stdout.starts_with("Swift Post, edition fall:")
@@ -1602,7 +1605,7 @@ fn add_pledge_with(mishap: Mishap, write: Str) -> Int? {
 
 test "a carrier's failure doesn't hold up the exact pledges, or hide a failure to collect" {
   with_servers(() => {
-    Peers.broken_countries = ["FR"]
+    Peers.faults.push(Fault { status: 500, country: "FR" })
     Peers.write_failures["open ann"] = 500
     run = run_command("--collect")
     expect run.exit_code == 3 and Peers.writes == ["open ann 2.00", "open ed 1.00"]
