@@ -106,7 +106,7 @@ test "whichever page has no `next`, a report has every payment or there's no rep
   spelling: u8,
 ) {
   with_demo(() => {
-    for n in 0..backers { add_backer("{n}", "US", "Base game", [("dice", 1)]) }
+    for n in 0..backers { add_backer("{n}", "Base game", extras: [("dice", 1)]) }
     list = if is_of_extras { "extras" } else { "pledges" }
     field = ["next", "next_cursor", "Next", "nextPage"][spelling % 4]
     Peers.odd_page = OddPage { list, number: number % max(1, backers.ceil_div(3)), field }
@@ -140,7 +140,7 @@ test "an extra with no `shipping_paid` paid nothing" {
 
 test "an extra whose `shipping_paid` is null stops the run" {
   with_demo(() => {
-    add_pledge("P0", "Base game", 8.00)
+    add_backer("P0", "Base game", paid: 8.00)
     extra = `{"id":"1","pledge":"P0","sku":"dice","quantity":1,"shipping_paid":null}`
     body = "\{\"items\":[{extra}],\"next\":null\}"
     set_peer_behavior("pledges", Behavior { path: "/extras", body })
@@ -151,7 +151,7 @@ test "an extra whose `shipping_paid` is null stops the run" {
 
 test "a pledge that's listed twice is refused" {
   with_servers(() => {
-    Peers.pledges.push(Peers.pledges[0])
+    add_backer("ann", "Base", "DE")
     expect_failure(run_command(""), 3, "lists the pledge ann twice")
   })
 }
@@ -195,18 +195,14 @@ test "a country that was put aside stays so after another's refusal" {
   })
 }
 
-// The carrier responds with 500 to every question about these backers' countries.
-fn add_backers_in_broken(countries: [Str], backers_each: Int) {
-  for country in countries {
+// Runs it once a day, with more backers in some countries whose questions all fail. Returns whether
+// the five other parcels ever have exact prices.
+fn prices_the_others(failing: [Str], backers_each: Int, days: Int) -> Bool {
+  for country in failing {
     Peers.faults.push(Fault { status: 500, country })
-    for n in 0..backers_each {
-      Peers.pledges.push(Pledge { id: "{country}{n}", reward: "Base", country, shipping_paid: 0 })
-    }
+    for n in 0..backers_each { add_backer("{country}{n}", "Base", country, paid: 0) }
   }
-}
 
-// Runs it once a day, and returns whether the five other parcels ever have exact prices.
-fn prices_the_others_within(days: Int) -> Bool {
   for _ in 0..days {
     if run_command("").stdout.contains("exact price: 5 of ") { return true }
     wait(24h)
@@ -217,8 +213,7 @@ fn prices_the_others_within(days: Int) -> Bool {
 
 test "nor do four countries that always fail" {
   with_servers(() => {
-    add_backers_in_broken(["UK", "EU", "XX", "ZZ"], 1)
-    expect prices_the_others_within(days: 7)
+    expect prices_the_others(["UK", "EU", "XX", "ZZ"], backers_each: 1, days: 7)
   })
 }
 
@@ -232,8 +227,7 @@ test "however many countries fail, and however busy they are, the others get the
   backers_each: FewBackers,
 ) {
   with_servers(() => {
-    add_backers_in_broken(twelve_countries.words().list()[..broken], backers_each)
-    expect prices_the_others_within(days: 60)
+    expect prices_the_others(twelve_countries.words().list()[..broken], backers_each, days: 60)
   })
 }
 
@@ -300,9 +294,7 @@ test "a failure that the next try makes good isn't reported" {
 
 test "a carrier that gives no usable quote gets ten questions at most" {
   with_servers(() => {
-    for country in ["CA", "JP", "NZ"] {
-      Peers.pledges.push(Pledge { id: country, reward: "Base", country, shipping_paid: 0 })
-    }
+    for country in ["CA", "JP", "NZ"] { add_backer(country, "Base", country, paid: 0) }
 
     body = each("<html>", `{"edition":"spring"}`, `{"edition":"spring","price":-1}`)
     set_peer_behavior("carrier", Behavior { path: "/quotes", body })
@@ -478,7 +470,7 @@ test "neither starting over nor a new edition gives the day more questions" {
 
 test "starting over forgets the quotes even if the day has no question left" {
   with_demo(() => {
-    add_pledge("P0", "Base game", 8.00)
+    add_backer("P0", "Base game", paid: 8.00)
     expect run_command("--daily-limit 1").exit_code == 0
     expect parcels_of("P0") == ["single 2430 2430 11.50"]
 
@@ -586,8 +578,8 @@ test "yesterday's edition isn't used today" {
 
 test "what can't be priced is listed, and kept out of the totals" {
   with_servers(() => {
-    Peers.pledges.push(Pledge { id: "flo", reward: "Base", country: "AQ", shipping_paid: 9.00 })
-    Peers.extras.push(Extra { id: "3", pledge: "gus", sku: "dice", quantity: 1 })
+    add_backer("flo", "Base", "AQ", paid: 9.00)
+    add_extra("gus", "dice")
     run = run_command("")
     expect run.exit_code == 1 and row(run, "Total") == "Total 5 5 72.00 77.00 5.00"
     expect row(run, "flo") == "flo 9.00 {refusal(4301)}"
@@ -613,7 +605,7 @@ test "prices that change within an edition spoil their zone until the user start
 
 test "a country with no zone is priced alone, and one that changes zone isn't priced" {
   with_servers(() => {
-    Peers.pledges.push(Pledge { id: "flo", reward: "Base", country: "JP", shipping_paid: 0 })
+    add_backer("flo", "Base", "JP", paid: 0)
     expect row(run_command("--daily-limit 4"), "JP") == "JP alone 1 JP"
 
     body = `{"edition":"spring","zone":"Alps","price":6}`
@@ -684,9 +676,7 @@ test "a cost with no upper bound has a blank there" {
 
 test "all that was left out is saved, and an id can't run as a formula" {
   with_servers(() => {
-    for n in 0..12 {
-      Peers.pledges.push(Pledge { id: "=A{n}", reward: "Base", country: none, shipping_paid: 1.00 })
-    }
+    for n in 0..12 { add_backer("=A{n}", "Base", none, paid: 1.00) }
 
     expect run_command("").stdout
       .ends_with("and 2 more in left-out.csv\n\n{would("3 top-ups for 11.00", 0)}\n")
@@ -698,16 +688,10 @@ test "all that was left out is saved, and an id can't run as a formula" {
 test "each reason for leaving a pledge out is worded, beside all that it paid" {
   with_servers(() => {
     Peers.terms.max_billable_grams = 4300
-    Peers.pledges.push(Pledge { id: "flo", reward: "Gold", country: "DE", shipping_paid: 7.00 })
-    Peers.extras.push(Extra { id: "3", pledge: "cy", sku: "mat", quantity: 1, shipping_paid: 0.25 })
-    Peers.extras.push(Extra { id: "4", pledge: "di", sku: "hat", quantity: 1, shipping_paid: 0.50 })
-    Peers.extras.push(Extra {
-      id: "5",
-      pledge: "gus",
-      sku: "dice",
-      quantity: 1,
-      shipping_paid: 3.00,
-    })
+    add_backer("flo", "Gold", "DE", paid: 7.00)
+    add_extra("cy", "mat", paid: 0.25)
+    add_extra("di", "hat", paid: 0.50)
+    add_extra("gus", "dice", paid: 3.00)
 
     expect row(run_command(""), "Total") == "Total 1 1 5.00 6.00 1.00"
     expect sheet("left-out.csv")[1..] == [
@@ -747,12 +731,27 @@ fn with_demo(story: fn()) {
   })
 }
 
-// The pledge pays 10.00, and each extra 0.50.
-fn add_backer(id: Name, country: Str, reward: Name, extras: [(Name, Quantity)] = []) {
-  Peers.pledges.push(Pledge { id, reward, country, shipping_paid: 10.00 })
-  for (sku, quantity) in extras {
-    Peers.extras.push(Extra { id: "{id} {sku}", pledge: id, sku, quantity, shipping_paid: 0.50 })
-  }
+// Each of these extras pays 0.50.
+fn add_backer(
+  id: Name,
+  reward: Name,
+  country: Text? = "US",
+  paid: Amount = 10.00,
+  extras: [(Name, Quantity)] = [],
+) {
+  Peers.pledges.push(Pledge { id, reward, country, shipping_paid: paid })
+  for (sku, quantity) in extras { add_extra(id, sku, quantity, paid: 0.50) }
+}
+
+// Its id is "1" if it's the first, and so on.
+fn add_extra(pledge: Name, sku: Name, quantity: Quantity = 1, paid: Amount = 0) {
+  id: Name = "{Peers.extras.size + 1}"
+  Peers.extras.push(Extra { id, pledge, sku, quantity, shipping_paid: paid })
+}
+
+// Unless it's given an id, that's "t1" if it's the first, and so on.
+fn add_top_up(pledge: Name, amount: Amount, status: State, id: Name? = none) {
+  Peers.top_ups.push(TopUp { id: id else "t{Peers.top_ups.size + 1}", pledge, amount, status })
 }
 
 // Returns each of the pledge's parcels as its box, real weight, billable weight and cost.
@@ -781,16 +780,16 @@ fn billable_grams(parcel: Str) -> Int {
 
 test "a game and an expansion don't go into a box that's too shallow for both" {
   with_demo(() => {
-    add_backer("ann", "US", "Base game", [("expansion", 1)])
+    add_backer("ann", "Base game", extras: [("expansion", 1)])
     expect run_command("").exit_code == 0 and parcels_of("ann") == ["double 3380 5252 16.00"]
   })
 }
 
 test "small things go side by side" {
   with_demo(() => {
-    add_backer("ann", "US", "Base game", [("dice", 1), ("sleeves", 6)])
-    add_backer("bob", "US", "All in")
-    add_backer("cy", "US", "Print and play", [("sleeves", 30)])
+    add_backer("ann", "Base game", extras: [("dice", 1), ("sleeves", 6)])
+    add_backer("bob", "All in")
+    add_backer("cy", "Print and play", extras: [("sleeves", 30)])
     expect run_command("").exit_code == 0
     expect parcels_of("ann") == ["single 2783 2783 12.40"]
     expect parcels_of("bob") == ["double 5960 5960 16.00"]
@@ -800,7 +799,7 @@ test "small things go side by side" {
 
 test "an order is packed again for an edition with a lower weight limit" {
   with_demo(() => {
-    add_backer("ann", "US", "Retailer")
+    add_backer("ann", "Retailer")
     expect run_command("").exit_code == 0
     expect parcels_of("ann") == ["case 11550 11550 19.60", "single 2430 2430 11.50"]
 
@@ -812,8 +811,8 @@ test "an order is packed again for an edition with a lower weight limit" {
 
 test "and so it is if that edition comes in the middle of a run" {
   with_demo(() => {
-    add_backer("ann", "US", "Retailer")
-    add_backer("bob", "DE", "Retailer")
+    add_backer("ann", "Retailer")
+    add_backer("bob", "Retailer", "DE")
     Peers.next_terms = Terms { ..Peers.terms, edition: "fall", max_billable_grams: 6900 }
     expect run_command("").exit_code == 0
     expect parcels_of("ann") == ["double 6900 6900 16.90", "double 6900 6900 16.90"]
@@ -823,8 +822,8 @@ test "and so it is if that edition comes in the middle of a run" {
 test "the carrier's limit only leaves a pledge out for an item that can't go alone" {
   with_demo(() => {
     Peers.terms.max_billable_grams = 5000
-    add_backer("ann", "US", "Base game", [("expansion", 1)])
-    add_backer("bob", "US", "Base game", [("miniatures", 1)])
+    add_backer("ann", "Base game", extras: [("expansion", 1)])
+    add_backer("bob", "Base game", extras: [("miniatures", 1)])
     expect run_command("").exit_code == 1
     expect parcels_of("ann") == ["single 2430 2430 11.50", "mailer 840 851 8.80"]
     expect sheet("left-out.csv")[1..] == [
@@ -845,7 +844,7 @@ test "whatever the limit, an order is sent within it, unless one of its items ca
   can_be_sent = List.filled_by(4, at => extras[at].1 == 0 or goods[at].1 <= limit).all(each => each)
   with_demo(() => {
     Peers.terms.max_billable_grams = limit
-    add_backer("ann", "US", "Print and play", extras)
+    add_backer("ann", "Print and play", extras: extras)
     expect run_command("").exit_code == if can_be_sent { 0 } else { 1 }
     expect parcels_of("ann").all(parcel => billable_grams(parcel) <= limit)
   })
@@ -853,7 +852,7 @@ test "whatever the limit, an order is sent within it, unless one of its items ca
 
 fn add_three_backers(country: Str) {
   for reward in ["Base game", "All in", "Retailer"] {
-    add_backer("{country} {reward}", country, reward)
+    add_backer("{country} {reward}", reward, country)
   }
 }
 
@@ -913,7 +912,7 @@ test "whatever each country's limit, just the pledges with a parcel over it are 
     for at, country in ["DE", "GB"] { Peers.heaviest_taken[country] = 1000 * kilos_taken[at] }
     for at, (is_german, games, coins) in backers {
       extras: List<(Name, Quantity)> = [("game", games % 8), ("coins", 1 + coins % 4)]
-      add_backer("{at}", if is_german { "DE" } else { "GB" }, "Print and play", extras)
+      add_backer("{at}", "Print and play", if is_german { "DE" } else { "GB" }, extras: extras)
     }
 
     expect run_command("--daily-limit 0").exit_code == 0
@@ -963,12 +962,12 @@ test "a heavier parcel that comes later is asked about, though its zone's price 
   with_demo(() => {
     is_taken = each(true, false)
     if not is_taken { Peers.heaviest_taken["DE"] = 3000 }
-    for reward in ["Base game", "All in"] { add_backer("GB {reward}", "GB", reward) }
-    add_backer("DE Base game", "DE", "Base game")
+    for reward in ["Base game", "All in"] { add_backer("GB {reward}", reward, "GB") }
+    add_backer("DE Base game", "Base game", "DE")
     expect run_command("").exit_code == 0
     earlier = asked()
 
-    add_backer("late", "DE", "All in")
+    add_backer("late", "All in", "DE")
     expect run_command("--daily-limit 0").exit_code == 0
     expect parcels_of("late") == ["double 5960 5960 28.50 or more"]
 
@@ -1035,7 +1034,7 @@ test "whichever weights fail, every other parcel is priced, and no question is s
       if to.most_taken is some(beads) { Peers.heaviest_taken[countries[at]] = weight_of(beads) }
       for beads in 1..=12 {
         if to.has_parcel[beads - 1] {
-          add_backer("{countries[at]} {beads}", countries[at], "PDF", [("bead", beads)])
+          add_backer("{countries[at]} {beads}", "PDF", countries[at], extras: [("bead", beads)])
         }
       }
     }
@@ -1083,7 +1082,7 @@ fn expect_only_failures_wait(run: CommandResult) {
 
 fn add_beads(country: Str, counts: [Quantity]) {
   for beads in counts {
-    add_backer("{country} {beads}", country, "PDF", [("bead", beads)])
+    add_backer("{country} {beads}", "PDF", country, extras: [("bead", beads)])
   }
 }
 
@@ -1152,14 +1151,9 @@ test "an edition that begins after the last answer isn't noticed until the next 
 
 // ## Reading the top-ups
 
-// Its id is "t1" if it's the first, and so on.
-fn add_top_up(pledge: Name, amount: Amount, status: State) {
-  Peers.top_ups.push(TopUp { id: "t{Peers.top_ups.size + 1}", pledge, amount, status })
-}
-
 test "a paid top-up is collected or listed as left out, and any other collects nothing" {
   with_servers(() => {
-    Peers.pledges.push(Pledge { id: "flo", reward: "Gold", country: "DE", shipping_paid: 7.00 })
+    add_backer("flo", "Gold", "DE", paid: 7.00)
     for pledge in ["bob", "flo", "gus"] {
       add_top_up(pledge, 1.25, :paid)
       add_top_up(pledge, 20.00, :open)
@@ -1226,16 +1220,12 @@ test "top-ups are checked like the other lists" {
 
 // ## Balances
 
-fn add_pledge(id: Name, reward: Name, shipping_paid: Amount, country: Str = "US") {
-  Peers.pledges.push(Pledge { id, reward, country, shipping_paid })
-}
-
 // A Base game costs 11.50 to send, and a Retailer 31.10.
 fn with_six_backers(story: fn()) {
   with_demo(() => {
     paid: [(Name, Amount)] = [("A", 8.00), ("B", 10.50), ("C", 10.51), ("D", 11.50), ("E", 12.00)]
-    for (id, amount) in paid { add_pledge(id, "Base game", amount) }
-    add_pledge("F", "Retailer", 20.00)
+    for (id, amount) in paid { add_backer(id, "Base game", paid: amount) }
+    add_backer("F", "Retailer", paid: 20.00)
     for pledge in copy Peers.pledges {
       Peers.costs[pledge.id] = if pledge.id == "F" { 31.10 } else { 11.50 }
     }
@@ -1283,7 +1273,7 @@ test "a minimum can't be negative, or have more than two decimals" {
 test "one range makes a pledge wait, even if it's sure to be short, and one left out has no row" {
   with_servers(() => {
     Peers.pledges[1].shipping_paid = 1.00
-    add_pledge("flo", "Gold", 7.00)
+    add_backer("flo", "Gold", paid: 7.00)
     for status in [State.open, :paid, :cancelled, :open] { add_top_up("bob", 2.00, status) }
     expect row(run_command("--daily-limit 4"), "waiting")
       == "waiting 1 2 3.00 20.00 to 28.00 17.00 to 25.00"
@@ -1316,7 +1306,7 @@ test "a plain run says what it would open, and only reads from the pledge server
 
 test "it would cancel the open top-ups that don't add up to what's due, and no others" {
   with_six_backers(() => {
-    add_pledge("G", "Gold", 0)
+    add_backer("G", "Gold", paid: 0)
     for pledge in ["A", "B", "C", "D", "E", "G", "nobody"] { add_top_up(pledge, 0.50, :open) }
     add_top_up("A", 3.00, :open)
     add_top_up("F", 11.10, :cancelled)
@@ -1358,14 +1348,8 @@ fn collect_and_add_expansions() {
   expect run_command("--collect").exit_code == 0
   Peers.pay("A")
   for pledge in ["A", "B"] { Peers.costs[pledge] = 16.00 }
-  Peers.extras.push(Extra { id: "1", pledge: "A", sku: "expansion", quantity: 1 })
-  Peers.extras.push(Extra {
-    id: "2",
-    pledge: "B",
-    sku: "expansion",
-    quantity: 1,
-    shipping_paid: 0.50,
-  })
+  add_extra("A", "expansion")
+  add_extra("B", "expansion", paid: 0.50)
 }
 
 test "a paid top-up is followed by another, and an open one is replaced" {
@@ -1381,7 +1365,7 @@ test "a paid top-up is followed by another, and an open one is replaced" {
 
 test "a backer whose top-up was cancelled by hand is asked again, under the next id" {
   with_demo(() => {
-    add_pledge("P0", "Base game", 8.00)
+    add_backer("P0", "Base game", paid: 8.00)
     expect run_command("--collect").exit_code == 0
     Peers.top_ups[0].status = :cancelled
     expect writes_of("--collect", 0, "Opened 1 top-up for 3.50, and cancelled 0.")
@@ -1393,8 +1377,8 @@ test "a backer whose top-up was cancelled by hand is asked again, under the next
 
 test "a waiting pledge is left alone" {
   with_demo(() => {
-    add_pledge("ann", "Base game", 8.00)
-    add_pledge("bob", "All in", 8.00)
+    add_backer("ann", "Base game", paid: 8.00)
+    add_backer("bob", "All in", paid: 8.00)
     add_top_up("ann", 2.00, :open)
     expect writes_of("--collect --daily-limit 1", 0, "Opened 1 top-up for 8.00, and cancelled 0.")
       == ["open bob 8.00"]
@@ -1404,13 +1388,13 @@ test "a waiting pledge is left alone" {
 
 test "unless it's asked for more than it could owe" {
   with_demo(() => {
-    add_pledge("P0", "Deluxe", 8.00)
-    add_pledge("P1", "Base game", 8.00)
+    add_backer("P0", "Deluxe", paid: 8.00)
+    add_backer("P1", "Base game", paid: 8.00)
     expect writes_of("--collect", 0, "Opened 2 top-ups for 11.50, and cancelled 0.")
       == ["open P0 8.00", "open P1 3.50"]
 
     Peers.pledges[0].reward = "Base game"
-    Peers.extras.push(Extra { id: "1", pledge: "P0", sku: "dice", quantity: 1 })
+    add_extra("P0", "dice")
     expect writes_of("--collect --daily-limit 0", 0, nothing_done).is_empty()
     expect sheet("balances.csv")[1] == "P0,Base game,US,8.00,11.50,16.00,waiting,0.00,8.00,spring"
 
@@ -1439,13 +1423,13 @@ test "that goes by all of its parcels, payments and open top-ups" {
 test "nobody is left paying for a parcel that can't go" {
   with_demo(() => {
     Peers.heaviest_taken["DE"] = 3000
-    add_pledge("ann", "Base game", 19.75, "GB")
-    add_pledge("bob", "All in", 28.50, "GB")
-    add_pledge("cy", "Base game", 19.75, "DE")
+    add_backer("ann", "Base game", "GB", paid: 19.75)
+    add_backer("bob", "All in", "GB", paid: 28.50)
+    add_backer("cy", "Base game", "DE", paid: 19.75)
     expect run_command("").exit_code == 0
     earlier = asked()
 
-    add_pledge("di", "All in", 10.00, "DE")
+    add_backer("di", "All in", "DE", paid: 10.00)
     add_top_up("di", 4.00, :paid)
     add_top_up("di", 14.50, :open)
     expect writes_of("--collect --daily-limit 0", 0, nothing_done).is_empty()
@@ -1460,8 +1444,8 @@ test "nobody is left paying for a parcel that can't go" {
 
 test "it goes through the pledges in the server's order, and then those that don't exist" {
   with_demo(() => {
-    add_pledge("ann", "Gold", 0)
-    add_pledge("bob", "Base game", 8.00)
+    add_backer("ann", "Gold", paid: 0)
+    add_backer("bob", "Base game", paid: 8.00)
     for pledge in ["nobody", "bob", "ann"] { add_top_up(pledge, 1.00, :open) }
     add_top_up("bob", 2.00, :open)
     expect writes_of("--collect", 1, "Opened 1 top-up for 3.50, and cancelled 4.") == [
@@ -1511,9 +1495,9 @@ test "a refused token ends the collecting at once" {
 test "ten failures in a row end it, even if each pledge's old top-up was cancelled" {
   with_demo(() => {
     for n in 0..12 {
-      add_pledge("P{n}", "Base game", 8.00)
+      add_backer("P{n}", "Base game", paid: 8.00)
       add_top_up("P{n}", 1.00, :open)
-      add_pledge("even {n}", "Base game", 11.50)
+      add_backer("even {n}", "Base game", paid: 11.50)
     }
 
     Peers.write_failures["open"] = 503
@@ -1526,7 +1510,7 @@ test "ten failures in a row end it, even if each pledge's old top-up was cancell
 test "a pledge that's finished, gets a 409 or is rejected starts the count again" {
   with_demo(() => {
     for n in 0..22 {
-      add_pledge(if n == 9 { "good" } else { "P{n}" }, "Base game", 8.00)
+      add_backer(if n == 9 { "good" } else { "P{n}" }, "Base game", paid: 8.00)
     }
 
     Peers.write_failures["open P"] = 503
@@ -1536,7 +1520,7 @@ test "a pledge that's finished, gets a 409 or is rejected starts the count again
 }
 
 fn add_forty_backers() {
-  for n in 0..40 { add_pledge("P{n}", "Base game", 8.00) }
+  for n in 0..40 { add_backer("P{n}", "Base game", paid: 8.00) }
 }
 
 test "ten pledges that are always rejected don't stop later collecting" {
@@ -1547,7 +1531,7 @@ test "ten pledges that are always rejected don't stop later collecting" {
     _ = writes_of("--collect", 3, "Opened 30 top-ups for 105.00, and cancelled 0.")
 
     Peers.pledges[39].shipping_paid = 11.50
-    add_pledge("P40", "Base game", 8.00)
+    add_backer("P40", "Base game", paid: 8.00)
     run = run_command("--collect")
     expect last_line(run) == "Opened 1 top-up for 3.50, and cancelled 1."
     expect run.exit_code == 3 and run.stderr.contains("the pledge P0: ")
@@ -1566,6 +1550,14 @@ test "a server that's unavailable gets ten requests" {
 type ErrorStatus = Int where 404 <= it <= 599
 type Mishap = status(ErrorStatus) | unavailable(u8) | nothing
 
+fn Mishap.http_status(self) -> Int? {
+  match self {
+    :status(any_error) => any_error
+    :unavailable(pick) => [0, 429, 502, 503, 504][pick % 5]
+    :nothing => none
+  }
+}
+
 // Each group is of up to twelve pledges in a row, whose cancelling or opening goes the same way.
 test "however pledges fail, only ten in a row that find the server unavailable stop the rest" (
   groups: [(Mishap, Bool, u8); 3],
@@ -1574,33 +1566,23 @@ test "however pledges fail, only ten in a row that find the server unavailable s
     var in_a_row = 0, has_ended = false, has_failed = false
     for (mishap, is_cancelling, size) in groups {
       for _ in 0..=size % 12 {
-        status = add_pledge_with(mishap, if is_cancelling { "cancel" } else { "open" })
+        pledge: Name = "P{Peers.pledges.size}"
+        add_backer(pledge, "Base game", paid: 8.00)
+        add_top_up(pledge, 1.00, :open)
+        status = mishap.http_status()
+        write = if is_cancelling { "cancel" } else { "open" }
+        if status is some(code) { Peers.write_failures["{write} {pledge} "] = code }
+
         in_a_row = if status is some(0 | 429 | 502 | 503 | 504) { in_a_row + 1 } else { 0 }
         if in_a_row == 10 { has_ended = true }
         if mishap is not :nothing and status != 409 { has_failed = true }
       }
     }
 
-    add_pledge("last", "Base game", 8.00)
+    add_backer("last", "Base game", paid: 8.00)
     expect run_command("--collect").exit_code == if has_failed { 3 } else { 0 }
     expect top_ups_of("last") == if has_ended { [] } else { ["3.50 open"] }
   })
-}
-
-// Adds a pledge whose top-up has to be replaced. Returns the status that this write will get, if
-// one is set.
-fn add_pledge_with(mishap: Mishap, write: Str) -> Int? {
-  pledge: Name = "P{Peers.pledges.size}"
-  add_pledge(pledge, "Base game", 8.00)
-  add_top_up(pledge, 1.00, :open)
-  status: Int = match mishap {
-    :status(any_error) => any_error
-    :unavailable(pick) => [0, 429, 502, 503, 504][pick % 5]
-    :nothing => return none
-  }
-
-  Peers.write_failures["{write} {pledge} "] = status
-  status
 }
 
 test "a carrier's failure doesn't hold up the exact pledges, or hide a failure to collect" {
@@ -1624,7 +1606,7 @@ test "nothing is sent unless the whole report was saved" {
 test "a top-up can be opened and cancelled whatever its pledge is called" {
   with_demo(() => {
     pledge: Name = each("a b", "a/b", "a/../b", "..", "%2e%2e", "é?#&", "\"\n")
-    add_pledge(pledge, "Base game", 8.00)
+    add_backer(pledge, "Base game", paid: 8.00)
     expect run_command("--collect").exit_code == 0
     expect run_command("--collect --minimum 5").exit_code == 0
     expect top_ups_of(pledge) == ["3.50 cancelled"]
@@ -1633,8 +1615,8 @@ test "a top-up can be opened and cancelled whatever its pledge is called" {
 
 test "someone else's id is escaped, and one that can't go in a path fails its own pledge" {
   with_six_backers(() => {
-    Peers.top_ups.push(TopUp { id: "..", pledge: "A", amount: 2.00, status: :open })
-    Peers.top_ups.push(TopUp { id: "a/b ?#%", pledge: "B", amount: 2.00, status: :open })
+    add_top_up("A", 2.00, :open, id: "..")
+    add_top_up("B", 2.00, :open, id: "a/b ?#%")
     run = run_command("--collect")
     expect run.exit_code == 3 and run.stderr.contains("the pledge A")
     expect Peers.writes == ["cancel B 2.00", "open B 1.00", "open F 11.10"]
@@ -1645,14 +1627,14 @@ test "a request that can't be made isn't taken for an unavailable server" {
   with_demo(() => {
     Peers.write_failures["open"] = 503
     add_forty_backers()
-    Peers.top_ups.push(TopUp { id: "..", pledge: "P9", amount: 2.00, status: :open })
+    add_top_up("P9", 2.00, :open, id: "..")
     expect writes_of("--collect", 3, nothing_done).size == 19
   })
 }
 
 test "an id that someone else has used is passed over" {
   with_six_backers(() => {
-    Peers.top_ups.push(TopUp { id: "shipping-A-1", pledge: "D", amount: 1.00, status: :cancelled })
+    add_top_up("D", 1.00, :cancelled, id: "shipping-A-1")
     expect run_command("--collect").exit_code == 0 and top_ups_of("A") == ["3.50 open"]
   })
 }
@@ -1699,7 +1681,7 @@ test "nor is it if the amount has changed, or someone has opened another by hand
   with_six_backers(() => {
     Peers.holds_next_open = true
     expect run_command("--collect").exit_code == 3
-    Peers.extras.push(Extra { id: "1", pledge: "A", sku: "expansion", quantity: 1 })
+    add_extra("A", "expansion")
     Peers.costs["A"] = 16.00
     if each(false, true) { add_top_up("A", 2.00, :open) }
     for _ in 0..2 { expect run_command("--collect").exit_code == 0 }
@@ -1769,7 +1751,7 @@ test "whatever has happened, a backer ends up asked for just what's due, and the
 ) {
   set_time_limit(120s)
   with_demo(() => {
-    add_pledge("A", "Base game", Amount.units(paid))
+    add_backer("A", "Base game", paid: Amount.units(paid))
     Peers.costs["A"] = cost_of_games[0]
     for event in events { happen(event) }
 
@@ -1790,7 +1772,7 @@ fn happen(event: Event) {
     :pays => Peers.pay("A")
     :pays_after_list => Peers.pays_after_list = "A"
     :adds_game => if Peers.extras.size + 1 < cost_of_games.size {
-      Peers.extras.push(Extra { id: "{Peers.extras.size}", pledge: "A", sku: "game", quantity: 1 })
+      add_extra("A", "game")
       Peers.costs["A"] = cost_of_games[Peers.extras.size]
     }
     :is_asked_by_hand(cents) => {
@@ -1823,7 +1805,7 @@ test "filler is a whole number of grams from 0 to 10,000" {
 
 test "one more gram of filler can take a parcel into the next band" {
   with_demo(() => {
-    add_pledge("A", "Base game", 11.50)
+    add_backer("A", "Base game", paid: 11.50)
     expect row(run_command("--filler 70"), "even") == "even 1 1 11.50 11.50 0.00"
     expect parcels_of("A") == ["single 2500 2500 11.50"]
     expect row(run_command("--filler 71"), "forgiven") == "forgiven 1 1 11.50 12.40 0.90"
@@ -1847,11 +1829,11 @@ test "the summary gives the filler just after the count of exact prices" {
 
 test "filler goes once into each parcel, which is still billed by its bulk if that's more" {
   with_demo(() => {
-    add_backer("ann", "US", "Deluxe")
-    add_backer("bob", "US", "Print and play", [("dice", 1)])
-    add_backer("cy", "US", "Print and play", [("expansion", 1)])
-    add_backer("di", "US", "Print and play")
-    add_backer("ed", "US", "Retailer")
+    add_backer("ann", "Deluxe")
+    add_backer("bob", "Print and play", extras: [("dice", 1)])
+    add_backer("cy", "Print and play", extras: [("expansion", 1)])
+    add_backer("di", "Print and play")
+    add_backer("ed", "Retailer")
     run = run_command("--filler 100")
     expect run.exit_code == 0 and parcels_of("ann") == ["double 3910 5252 16.00"]
     expect parcels_of("bob") == ["mailer 225 851 8.80"]
@@ -1866,8 +1848,8 @@ test "filler goes once into each parcel, which is still billed by its bulk if th
 
 test "an order is only packed differently if the filler would take a box over its limit" {
   with_demo(() => {
-    add_backer("ann", "US", "Retailer")
-    add_backer("bob", "US", "Print and play", [("sleeves", 21)])
+    add_backer("ann", "Retailer")
+    add_backer("bob", "Print and play", extras: [("sleeves", 21)])
     expect run_command("--filler 432").exit_code == 0
     expect parcels_of("bob") == ["mailer 1500 1500 9.70"]
     expect run_command("--filler 450").exit_code == 0
@@ -1881,7 +1863,7 @@ test "an order is only packed differently if the filler would take a box over it
 test "or over the carrier's" {
   with_demo(() => {
     Peers.terms.max_billable_grams = 7000
-    add_backer("ann", "US", "Retailer")
+    add_backer("ann", "Retailer")
     expect run_command("--filler 100").exit_code == 0
     expect parcels_of("ann") == List.filled(2, "double 7000 7000 16.90")
     expect run_command("--filler 101").exit_code == 0
@@ -1891,8 +1873,8 @@ test "or over the carrier's" {
 
 test "a pledge that only the filler keeps from being sent is left out, and its reason says so" {
   with_demo(() => {
-    add_backer("ann", "US", "Base game")
-    add_backer("bob", "US", "Print and play", [("miniatures", 1)])
+    add_backer("ann", "Base game")
+    add_backer("bob", "Print and play", extras: [("miniatures", 1)])
     expect run_command("--filler 10000").exit_code == 1
     expect sheet("left-out.csv")[1..] == [
       "ann,10.00,the item game fits in no box with 10000 g of filler",
@@ -1910,7 +1892,7 @@ test "a pledge that only the filler keeps from being sent is left out, and its r
 
 test "the questions go by the weights with filler, and saved quotes stay good when it changes" {
   with_demo(() => {
-    add_pledge("A", "Base game", 8.00)
+    add_backer("A", "Base game", paid: 8.00)
     expect run_command("").exit_code == 0 and asked() == ["US 2430"]
     expect row(run_command("--filler 100 --daily-limit 0"), "waiting")
       == "waiting 1 1 8.00 at least 11.50 at least 3.50"
@@ -1925,7 +1907,7 @@ test "the questions go by the weights with filler, and saved quotes stay good wh
 test "a refusal of a parcel with filler doesn't cover the lighter one without" {
   with_demo(() => {
     Peers.heaviest_taken["US"] = 2500
-    add_pledge("A", "Base game", 8.00)
+    add_backer("A", "Base game", paid: 8.00)
     expect run_command("--filler 100").exit_code == 1
     expect sheet("left-out.csv")[1..] == ["A,8.00,{refusal(2530)}"]
     expect run_command("").exit_code == 0 and parcels_of("A") == ["single 2430 2430 11.50"]
@@ -1934,7 +1916,7 @@ test "a refusal of a parcel with filler doesn't cover the lighter one without" {
 
 test "a top-up is replaced when the filler changes its cost, and left alone while that's the same" {
   with_demo(() => {
-    add_pledge("A", "Base game", 8.00)
+    add_backer("A", "Base game", paid: 8.00)
     Peers.costs["A"] = 12.40
     expect run_command("--collect").exit_code == 0 and top_ups_of("A") == ["3.50 open"]
     expect writes_of("--collect --filler 100", 0, "Opened 1 top-up for 4.40, and cancelled 1.")
@@ -1946,7 +1928,7 @@ test "a top-up is replaced when the filler changes its cost, and left alone whil
 
 test "two runs at once with different fillers don't both ask a backer" {
   with_demo(() => {
-    add_pledge("A", "Base game", 8.00)
+    add_backer("A", "Base game", paid: 8.00)
     add_top_up("A", 1.00, :open)
     Peers.costs["A"] = 12.40
     runs = simulate(only: [], () => {
@@ -1961,7 +1943,7 @@ test "two runs at once with different fillers don't both ask a backer" {
 
 test "after a --collect with filler, one that forgets it is refused until it's given again" {
   with_demo(() => {
-    add_pledge("A", "Base game", 8.00)
+    add_backer("A", "Base game", paid: 8.00)
     expect run_command("--collect --filler 100").exit_code == 0 and top_ups_of("A") == ["4.40 open"]
     for command in ["--collect", "--collect --start-over"] { expect_refused(command, 100) }
     expect run_command(each("", "--start-over", "--filler 0")).exit_code == 0
@@ -1985,7 +1967,7 @@ fn expect_refused(command: Str, filler: Int) {
 
 test "each folder has its own last --collect, even one that had nothing to send" {
   with_demo(() => {
-    add_pledge("A", "Base game", 12.40)
+    add_backer("A", "Base game", paid: 12.40)
     expect writes_of("--collect --filler 100", 0, nothing_done).is_empty()
     expect run_command("--collect --dir other").exit_code == 0
     expect_refused("--collect", 100)
@@ -1994,7 +1976,7 @@ test "each folder has its own last --collect, even one that had nothing to send"
 
 test "a --collect's filler is remembered even if it couldn't read the pledges" {
   with_demo(() => {
-    add_pledge("P0", "Base game", 8.00)
+    add_backer("P0", "Base game", paid: 8.00)
     pledge = `{"id":"P0","reward":"Base game","country":"US","shipping_paid":-3}`
     body = "\{\"items\":[{pledge}],\"next\":null\}"
     set_peer_behavior("pledges", Behavior { path: "/pledges", body })
@@ -2030,7 +2012,7 @@ test "whatever runs there are, top-ups only go by the filler that --collect was 
   runs: [Run; 4],
 ) {
   with_demo(() => {
-    add_pledge("A", "Base game", 8.00)
+    add_backer("A", "Base game", paid: 8.00)
     expect run_command("--collect --filler {first}").exit_code == 0
     var given: Int = first
 
@@ -2059,7 +2041,7 @@ test "whatever runs there are, top-ups only go by the filler that --collect was 
 test "whatever fails, a run that has changed a top-up has left its filler behind" {
   set_time_limit(120s)
   with_demo(() => {
-    add_pledge("A", "Base game", 8.00)
+    add_backer("A", "Base game", paid: 8.00)
     expect run_command("--collect").exit_code == 0
     Peers.writes.clear()
     _ = simulate(() => run_command("--collect --filler 100"))
