@@ -38,7 +38,7 @@ const every_question: List<Text> = ["DE 4400", "FR 4400", "US 4301", "DE 350", "
 
 // ## The pledge server
 
-test "it asks about the pledges on every page" {
+test "the pledges on every page are asked about" {
   with_servers(() => {
     expect run_command("").exit_code == 0
     expect asked() == every_question
@@ -169,7 +169,7 @@ test "the next day's run goes on where this one stopped, and nothing is asked tw
   })
 }
 
-test "it stops asking when the carrier says that's enough" {
+test "the asking stops when the carrier's quota is used up" {
   with_servers(() => {
     Peers.daily_quota = 2
     expect run_command("").exit_code == 0
@@ -186,7 +186,7 @@ test "a country that always fails doesn't hold up the others" {
   })
 }
 
-test "a country that was put aside stays so after another's refusal" {
+test "a country that was given up on stays so after another's refusal" {
   with_servers(() => {
     Peers.faults.push(Fault { status: 500, country: "FR" })
     Peers.heaviest_taken["US"] = 0
@@ -211,7 +211,7 @@ fn prices_the_others(failing: [Str], backers_each: Int, days: Int) -> Bool {
   false
 }
 
-test "nor do four countries that always fail" {
+test "four countries that always fail don't hold up the others for more than a week" {
   with_servers(() => {
     expect prices_the_others(["UK", "EU", "XX", "ZZ"], backers_each: 1, days: 7)
   })
@@ -239,7 +239,7 @@ test "no edge is looked for while a country that failed has no price" {
   })
 }
 
-test "countries that fail while it looks for edges are put aside too" {
+test "a country that fails while edges are looked for is given up on" {
   with_servers(() => {
     expect run_command("").exit_code == 0
     for country in ["DE", "FR"] { Peers.faults.push(Fault { status: 500, country }) }
@@ -259,7 +259,7 @@ test "a failure is still reported if the day's questions run out after it" {
 
 type FewQuestions = Int where 0 <= it <= 12
 
-test "however the asking ends, it exits with 3 just when the carrier failed" (
+test "however the asking ends, the run exits with 3 just when the carrier failed" (
   is_broken: [Bool; 3],
   limit: FewQuestions,
   quota: FewQuestions,
@@ -303,7 +303,7 @@ test "a carrier that gives no usable quote gets ten questions at most" {
   })
 }
 
-test "a refused token isn't tried again" {
+test "a token that the carrier refuses isn't tried again" {
   with_servers(() => {
     set_peer_behavior("carrier", Behavior { path: "/quotes", response: :status(401) })
     since = scenarios.checkpoint()
@@ -312,7 +312,7 @@ test "a refused token isn't tried again" {
   })
 }
 
-test "a refusal for some other reason doesn't mean that the country isn't served" {
+test "a 422 for any reason but `not_served` leaves no pledge out" {
   with_servers(() => {
     body = `{"edition":"spring","reason":"try_later"}`
     set_peer_behavior("carrier", Behavior { path: "/quotes", response: :status(422), body })
@@ -347,7 +347,7 @@ test "quotes that never match the announced edition give no report" {
 
 // ## The saved quotes
 
-test "a damaged file is left as it is" {
+test "a damaged quotes.json stops the run, and is left as it is" {
   with_servers(() => {
     write_file("shipping/quotes.json", "[")
     expect_failure(run_command(""), 4, "is damaged")
@@ -355,7 +355,7 @@ test "a damaged file is left as it is" {
   })
 }
 
-test "a file that an earlier release saved is read" {
+test "a quotes.json that an earlier release saved is read" {
   saved = """
     \{"carrier":"Swift Post","currency":"USD","asked":\{"2027-02-28":1,"2027-03-01":3\},"quotes":[
     \{"edition":"winter","country":"DE","grams":350,"zone":"EU","price":5.50\},
@@ -510,7 +510,7 @@ fn row(run: CommandResult, label: Str) -> Text {
   line.words().list().join(" ")
 }
 
-test "it reports the shortfall by reward, by country and by status" {
+test "the summary has the shortfall by reward, by country and by status" {
   summary = """
     Swift Post, edition spring: 5 quotes. Amounts are in USD.
     Parcels with an exact price: 5 of 5.
@@ -544,7 +544,7 @@ test "it reports the shortfall by reward, by country and by status" {
   with_servers(() => { expect run_command("") == CommandResult { stdout: summary } })
 }
 
-test "with too few questions it gives ranges, which narrow as more are asked" {
+test "too few questions give ranges, which narrow as more are asked" {
   with_servers(() => {
     expect row(run_command("--daily-limit 0"), "Total")
       == "Total 5 5 72.00 at least 0.00 at least -72.00"
@@ -667,7 +667,7 @@ test "the spreadsheets have each parcel, each reward in each country, and each b
   })
 }
 
-test "a cost with no upper bound has a blank there" {
+test "a cost with no upper bound has a blank `cost_high`" {
   with_servers(() => {
     expect run_command("--daily-limit 0").exit_code == 0
     expect sheet("parcels.csv")[1] == "ann,Base,DE,,large,2 x game,4400,4400,range,0.00,,spring"
@@ -785,7 +785,7 @@ test "a game and an expansion don't go into a box that's too shallow for both" {
   })
 }
 
-test "small things go side by side" {
+test "small things go side by side in a box" {
   with_demo(() => {
     add_backer("ann", "Base game", extras: [("dice", 1), ("sleeves", 6)])
     add_backer("bob", "All in")
@@ -809,7 +809,7 @@ test "an order is packed again for an edition with a lower weight limit" {
   })
 }
 
-test "and so it is if that edition comes in the middle of a run" {
+test "an order is packed again if a lower weight limit comes in the middle of a run" {
   with_demo(() => {
     add_backer("ann", "Retailer")
     add_backer("bob", "Retailer", "DE")
@@ -834,7 +834,7 @@ test "the carrier's limit only leaves a pledge out for an item that can't go alo
 
 type DemoLimit = Int where 800 <= it <= 12_000
 
-test "whatever the limit, an order is sent within it, unless one of its items can't be" (
+test "whatever the carrier's limit, an order is sent within it, unless one of its items can't be" (
   limit: DemoLimit,
   quantities: [u8; 4],
 ) {
@@ -1185,14 +1185,14 @@ test "a server that doesn't offer top-ups has none" {
   })
 }
 
-test "any other failure to list them leaves no report" {
+test "a failure to list the top-ups, other than a 404, leaves no report" {
   with_servers(() => {
     answer_top_ups_with(each(400, 403, 410, 500))
     expect_failure(run_command(""), 3, "can't get the pledges")
   })
 }
 
-test "nor is there one if a later page of them is missing, or has no `next`" {
+test "there's no report if a later page of top-ups is missing, or has no `next`" {
   with_servers(() => {
     for _ in 0..4 { add_top_up("bob", 1.00, :paid) }
     field: Text? = each(none, "next_cursor")
@@ -1304,7 +1304,7 @@ test "a plain run says what it would open, and only reads from the pledge server
   })
 }
 
-test "it would cancel the open top-ups that don't add up to what's due, and no others" {
+test "the forecast cancels the open top-ups that don't add up to what's due, and no others" {
   with_six_backers(() => {
     add_backer("G", "Gold", paid: 0)
     for pledge in ["A", "B", "C", "D", "E", "G", "nobody"] { add_top_up(pledge, 0.50, :open) }
@@ -1332,7 +1332,7 @@ fn writes_of(command: Str, exit_code: Int, line: Str) -> List<Text> {
 
 const nothing_done = "Opened 0 top-ups for 0.00, and cancelled 0."
 
-test "it opens a top-up for each pledge that owes, and a run from another folder changes nothing" {
+test "each pledge that owes gets a top-up, and a run from another folder changes nothing" {
   with_six_backers(() => {
     expect writes_of("--collect --dir first", 0, "Opened 3 top-ups for 15.60, and cancelled 0.")
       == ["open A 3.50", "open B 1.00", "open F 11.10"]
@@ -1375,7 +1375,7 @@ test "a backer whose top-up was cancelled by hand is asked again, under the next
   })
 }
 
-test "a waiting pledge is left alone" {
+test "a waiting pledge keeps a top-up that it could owe" {
   with_demo(() => {
     add_backer("ann", "Base game", paid: 8.00)
     add_backer("bob", "All in", paid: 8.00)
@@ -1386,7 +1386,7 @@ test "a waiting pledge is left alone" {
   })
 }
 
-test "unless it's asked for more than it could owe" {
+test "a waiting pledge's top-up is cancelled if it asks for more than the pledge could owe" {
   with_demo(() => {
     add_backer("P0", "Deluxe", paid: 8.00)
     add_backer("P1", "Base game", paid: 8.00)
@@ -1407,7 +1407,7 @@ test "unless it's asked for more than it could owe" {
   })
 }
 
-test "that goes by all of its parcels, payments and open top-ups" {
+test "what a waiting pledge could owe goes by all of its parcels, payments and open top-ups" {
   with_servers(() => {
     // Bob has paid 20.00, and his two parcels cost 20.00 to 28.00.
     last: Amount = each(3.00, 3.01)
@@ -1442,7 +1442,7 @@ test "nobody is left paying for a parcel that can't go" {
   })
 }
 
-test "it goes through the pledges in the server's order, and then those that don't exist" {
+test "collecting takes the pledges in the server's order, and then those that don't exist" {
   with_demo(() => {
     add_backer("ann", "Gold", paid: 0)
     add_backer("bob", "Base game", paid: 8.00)
@@ -1455,7 +1455,7 @@ test "it goes through the pledges in the server's order, and then those that don
   })
 }
 
-test "with no top-ups on offer, it saves the report, sends nothing and exits with 3" {
+test "with no top-ups on offer, --collect saves the report, sends nothing and exits with 3" {
   with_six_backers(() => {
     answer_top_ups_with(404)
     since = scenarios.checkpoint()
@@ -1468,7 +1468,7 @@ test "with no top-ups on offer, it saves the report, sends nothing and exits wit
 
 // ## When collecting fails
 
-test "after a failure it goes on to the next pledge, and names the first" {
+test "after a failure, collecting goes on to the next pledge, and names the first" {
   with_six_backers(() => {
     add_top_up("A", 1.00, :open)
     add_top_up("A", 2.00, :open)
@@ -1492,7 +1492,7 @@ test "a refused token ends the collecting at once" {
   })
 }
 
-test "ten failures in a row end it, even if each pledge's old top-up was cancelled" {
+test "ten failures in a row end the collecting, even if each old top-up was cancelled" {
   with_demo(() => {
     for n in 0..12 {
       add_backer("P{n}", "Base game", paid: 8.00)
@@ -1507,7 +1507,7 @@ test "ten failures in a row end it, even if each pledge's old top-up was cancell
   })
 }
 
-test "a pledge that's finished, gets a 409 or is rejected starts the count again" {
+test "a pledge that's finished, gets a 409 or is rejected starts the count to ten again" {
   with_demo(() => {
     for n in 0..22 {
       add_backer(if n == 9 { "good" } else { "P{n}" }, "Base game", paid: 8.00)
@@ -1539,7 +1539,7 @@ test "ten pledges that are always rejected don't stop later collecting" {
   })
 }
 
-test "a server that's unavailable gets ten requests" {
+test "a pledge server that's unavailable gets ten requests" {
   with_demo(() => {
     add_forty_backers()
     Peers.write_failures["open"] = each(0, 429, 502, 503, 504)
@@ -1595,7 +1595,7 @@ test "a carrier's failure doesn't hold up the exact pledges, or hide a failure t
   })
 }
 
-test "nothing is sent unless the whole report was saved" {
+test "no top-up is changed unless the whole report was saved" {
   with_six_backers(() => {
     name = each("parcels", "shortfall", "balances", "bands", "left-out")
     write_file("shipping/{name}.csv/in the way", "")
@@ -1613,7 +1613,7 @@ test "a top-up can be opened and cancelled whatever its pledge is called" {
   })
 }
 
-test "someone else's id is escaped, and one that can't go in a path fails its own pledge" {
+test "another's top-up id is escaped, and one that can't go in a path fails its own pledge" {
   with_six_backers(() => {
     add_top_up("A", 2.00, :open, id: "..")
     add_top_up("B", 2.00, :open, id: "a/b ?#%")
@@ -1632,14 +1632,14 @@ test "a request that can't be made isn't taken for an unavailable server" {
   })
 }
 
-test "an id that someone else has used is passed over" {
+test "a top-up id that someone else has used is passed over" {
   with_six_backers(() => {
     add_top_up("D", 1.00, :cancelled, id: "shipping-A-1")
     expect run_command("--collect").exit_code == 0 and top_ups_of("A") == ["3.50 open"]
   })
 }
 
-test "it opens no top-up that the next run couldn't read" {
+test "no top-up is opened that the next run couldn't read" {
   with_servers(() => {
     Peers.surcharge = 600_000_000
     run = run_command("--collect")
@@ -1677,7 +1677,7 @@ test "an unanswered request that's carried out during the next run isn't doubled
   })
 }
 
-test "nor is it if the amount has changed, or someone has opened another by hand" {
+test "an unanswered request isn't doubled if the amount changes, or another is opened by hand" {
   with_six_backers(() => {
     Peers.holds_next_open = true
     expect run_command("--collect").exit_code == 3
@@ -1719,7 +1719,7 @@ test "whatever fails, each backer is asked once" {
   })
 }
 
-test "and so they are by two runs at once, on a server that loses and delays requests" {
+test "two runs at once ask each backer once, on a server that loses and delays requests" {
   set_time_limit(120s)
   with_six_backers(() => {
     collect_and_add_expansions()
@@ -1846,7 +1846,7 @@ test "filler goes once into each parcel, which is still billed by its bulk if th
   })
 }
 
-test "an order is only packed differently if the filler would take a box over its limit" {
+test "an order keeps its boxes until the filler would take one over its own limit" {
   with_demo(() => {
     add_backer("ann", "Retailer")
     add_backer("bob", "Print and play", extras: [("sleeves", 21)])
@@ -1860,7 +1860,7 @@ test "an order is only packed differently if the filler would take a box over it
   })
 }
 
-test "or over the carrier's" {
+test "an order is packed differently if the filler would take it over the carrier's limit" {
   with_demo(() => {
     Peers.terms.max_billable_grams = 7000
     add_backer("ann", "Retailer")
@@ -1988,7 +1988,7 @@ test "a --collect's filler is remembered even if it couldn't read the pledges" {
   })
 }
 
-test "a damaged record of it isn't taken for none, and only stops a --collect with no --filler" {
+test "a damaged last-collect.json isn't taken for none, and only stops a --collect with no --filler" {
   with_servers(() => {
     write_file("shipping/last-collect.json", each("", "\{\}", `{"filler":10`))
     expect_failure(run_command("--collect"), 4, "is damaged")

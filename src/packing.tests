@@ -156,7 +156,11 @@ fn weighed(parcels: [(Carton, List<Item>)], filler: Filler) -> List<(Name, List<
   parcels.map(((carton, items)) => (carton.name, items, weigh_by_hand(carton, items, filler)))
 }
 
-test "and so it is with filler" (goods: Goods, boxes: Boxes, filler: LightFiller) {
+test "an order with filler is packed just as README.md says" (
+  goods: Goods,
+  boxes: Boxes,
+  filler: LightFiller,
+) {
   (lines, cartons) = drawn_order(goods, boxes)
   expected = pack_by_hand(lines, cartons, filler) catch e {
     expect packed_with(filler, lines, cartons) fails FitsNoBox { sku } and sku == e.sku
