@@ -1,40 +1,30 @@
 // These tests run the real main against fake servers, on a simulated network, disk and clock.
-import csv
 import tasks
 import time
 import server/scenarios {
-  Behavior, CommandResult, Peers, peer_address, read_file, run_command, set_peer, set_peer_behavior,
-  wait, write_file,
+  Behavior, CommandResult, Peers, read_file, run_command, set_peer, set_peer_behavior, wait,
+  write_file,
+}
+import ./end_to_end/harness {
+  FewQuestions, add_backer, add_extra, add_three_backers, add_top_up, answer_top_ups_with, asked,
+  billable_grams, collect_and_add_expansions, every_question, expect_failure, is_failing, last_line,
+  nothing_done, parcels_of, refusal, reports, row, sheet, takes, top_ups_of, twelve_countries,
+  with_demo, with_servers, with_six_backers, would, writes_of,
 }
 import ./demo
 import ./fake_servers { Fault, OddPage, Servers }
-import ./orders { Extra, Pledge }
+import ./orders { Pledge }
 import ./packing { Item, Quantity }
-import ./top_ups { State, TopUp }
+import ./top_ups { State }
 import ./units { Amount, Money }
 
 with scenarios
 with Peers = Servers {}
 
-fn with_servers(story: fn()) {
-  variables: [Str] = [
-    "PLEDGES_URL={peer_address("pledges")}",
-    "PLEDGES_TOKEN=pledges-token",
-    "CARRIER_URL={peer_address("carrier")}",
-    "CARRIER_TOKEN=carrier-token",
-  ]
+// Only this file can name `main`, so every test of the whole command starts here.
+pub fn with_settings(variables: [Str], story: fn()) {
   scenarios.run(main, autostart: false, settings: variables, story)
 }
-
-fn expect_failure(run: CommandResult, exit_code: Int, message: Str) {
-  expect run.exit_code == exit_code and run.stdout == "" and run.stderr.contains(message)
-}
-
-fn asked() -> List<Text> { Peers.questions.map(each => "{each.country} {each.grams}") }
-
-fn is_failing(country: Str, grams: Int) -> Bool { Peers.failure_for(country, grams) is not none }
-
-const every_question: List<Text> = ["DE 4400", "FR 4400", "US 4301", "DE 350", "FR 4301"]
 
 // ## The pledge server
 
@@ -46,7 +36,7 @@ test "the pledges on every page are asked about" {
 }
 
 test "a missing setting is named" {
-  scenarios.run(main, autostart: false, () => expect_failure(run_command(""), 2, "PLEDGES_URL"))
+  with_settings([], () => expect_failure(run_command(""), 2, "PLEDGES_URL"))
 }
 
 test "a daily limit that isn't a count, or a misspelled option, is named" {
@@ -55,7 +45,7 @@ test "a daily limit that isn't a count, or a misspelled option, is named" {
     ("--daily-limit 1.5", "--daily-limit"),
     ("--colect", "--colect"),
   )
-  scenarios.run(main, autostart: false, () => expect_failure(run_command(command), 2, option))
+  with_settings([], () => expect_failure(run_command(command), 2, option))
 }
 
 test "there's no report if the pledge server fails" {
@@ -70,12 +60,6 @@ test "pages that never end are refused" {
     set_peer_behavior("pledges", Behavior { path: "/extras", body: `{"items":[],"next":"&=0"}` })
     expect_failure(run_command(""), 3, "go around in a circle")
   })
-}
-
-fn reports() -> List<List<Text>> {
-  ["parcels.csv", "shortfall.csv", "balances.csv", "bands.csv", "left-out.csv"].map(
-    name => sheet(name)
-  )
 }
 
 test "a page with no `next` isn't taken for the last" {
@@ -217,9 +201,8 @@ test "four countries that always fail don't hold up the others for more than a w
   })
 }
 
-const twelve_countries = "XA XB XC XD XE XF XG XH XI XJ XK XL"
-
 type FewCountries = Int where 0 <= it <= 12
+
 type FewBackers = Int where 1 <= it <= 3
 
 test "however many countries fail, and however busy they are, the others get their prices" (
@@ -256,8 +239,6 @@ test "a failure is still reported if the day's questions run out after it" {
     expect run.exit_code == 3 and run.stderr.contains("for FR, it responded with 500")
   })
 }
-
-type FewQuestions = Int where 0 <= it <= 12
 
 test "however the asking ends, the run exits with 3 just when the carrier failed" (
   is_broken: [Bool; 3],
@@ -504,12 +485,6 @@ test "whatever fails, the day's limit holds, and a later run gets the right tota
 
 // ## The summary
 
-// Returns the words of the summary's row that begins with this label.
-fn row(run: CommandResult, label: Str) -> Text {
-  line = run.stdout.lines().first_where(line => line.starts_with("{label} ")) else return ""
-  line.words().list().join(" ")
-}
-
 test "the summary has the shortfall by reward, by country and by status" {
   summary = """
     Swift Post, edition spring: 5 quotes. Amounts are in USD.
@@ -635,11 +610,6 @@ test "a server's control characters don't reach the terminal" {
 
 // ## The spreadsheets
 
-fn sheet(name: Str) -> List<Text> {
-  text = read_file("shipping/{name}") else panic("the run should have saved it")
-  csv.rows(text, ',').map(cells => cells.join(","))
-}
-
 test "the spreadsheets have each parcel, each reward in each country, and each band" {
   with_servers(() => {
     expect run_command("--daily-limit 4").exit_code == 0
@@ -721,63 +691,6 @@ test "spare questions can find where each band ends" {
 
 // ## The owner's cases, with the demo's catalog and prices
 
-fn with_demo(story: fn()) {
-  with_servers(() => {
-    Peers.catalog = demo.catalog()
-    Peers.has_demo_prices = true
-    Peers.pledges.clear()
-    Peers.extras.clear()
-    story()
-  })
-}
-
-// Each of these extras pays 0.50.
-fn add_backer(
-  id: Name,
-  reward: Name,
-  country: Text? = "US",
-  paid: Amount = 10.00,
-  extras: [(Name, Quantity)] = [],
-) {
-  Peers.pledges.push(Pledge { id, reward, country, shipping_paid: paid })
-  for (sku, quantity) in extras { add_extra(id, sku, quantity, paid: 0.50) }
-}
-
-// Its id is "1" if it's the first, and so on.
-fn add_extra(pledge: Name, sku: Name, quantity: Quantity = 1, paid: Amount = 0) {
-  id: Name = "{Peers.extras.size + 1}"
-  Peers.extras.push(Extra { id, pledge, sku, quantity, shipping_paid: paid })
-}
-
-// Unless it's given an id, that's "t1" if it's the first, and so on.
-fn add_top_up(pledge: Name, amount: Amount, status: State, id: Name? = none) {
-  Peers.top_ups.push(TopUp { id: id else "t{Peers.top_ups.size + 1}", pledge, amount, status })
-}
-
-// Returns each of the pledge's parcels as its box, real weight, billable weight and cost.
-fn parcels_of(pledge: Str) -> List<Text> {
-  sheet("parcels.csv").filter_map(line => {
-    [id, _, _, _, box, _, grams, billable, _, low, high, _] = line.split(',').list() else {
-      panic("a parcel has twelve cells")
-    }
-
-    if id != pledge { return none }
-    cost = if high == low {
-      "{low}"
-    } else if high == "" {
-      "{low} or more"
-    } else {
-      "{low} to {high}"
-    }
-
-    "{box} {grams} {billable} {cost}"
-  })
-}
-
-fn billable_grams(parcel: Str) -> Int {
-  parcel.words().get(2)?.to_int() else panic("that's not from parcels_of")
-}
-
 test "a game and an expansion don't go into a box that's too shallow for both" {
   with_demo(() => {
     add_backer("ann", "Base game", extras: [("expansion", 1)])
@@ -848,16 +761,6 @@ test "whatever the carrier's limit, an order is sent within it, unless one of it
     expect run_command("").exit_code == if can_be_sent { 0 } else { 1 }
     expect parcels_of("ann").all(parcel => billable_grams(parcel) <= limit)
   })
-}
-
-fn add_three_backers(country: Str) {
-  for reward in ["Base game", "All in", "Retailer"] {
-    add_backer("{country} {reward}", reward, country)
-  }
-}
-
-fn refusal(grams: Int) -> Text {
-  "the carrier refuses parcels of {grams} g or more to its country"
 }
 
 test "a refusal of a heavy parcel leaves its country's lighter ones priced" {
@@ -935,10 +838,6 @@ test "whatever each country's limit, just the pledges with a parcel over it are 
 
 type FewKilos = Int where 0 <= it <= 12
 
-fn takes(country: Str, grams: Int) -> Bool {
-  if Peers.heaviest_taken.get(country) is some(most) { grams <= most } else { true }
-}
-
 // Checks the report on a pledge, whose parcels have these weights, against what the carrier has
 // said.
 fn expect_heeded(pledge: Pledge, weights: [Int]) {
@@ -1005,6 +904,7 @@ fn with_beads(story: fn()) {
 }
 
 type Beads = Int where 1 <= it <= 12
+
 type FailingWeights = no_weight | at(Beads) | from(Beads)
 
 fn weight_of(beads: Int) -> Int { 50 + 250 * beads }
@@ -1172,10 +1072,6 @@ test "a paid top-up is collected or listed as left out, and any other collects n
   })
 }
 
-fn answer_top_ups_with(status: Int) {
-  set_peer_behavior("pledges", Behavior { path: "/top-ups", response: :status(status) })
-}
-
 test "a server that doesn't offer top-ups has none" {
   with_servers(() => {
     answer_top_ups_with(404)
@@ -1219,20 +1115,6 @@ test "top-ups are checked like the other lists" {
 }
 
 // ## Balances
-
-// A Base game costs 11.50 to send, and a Retailer 31.10.
-fn with_six_backers(story: fn()) {
-  with_demo(() => {
-    paid: [(Name, Amount)] = [("A", 8.00), ("B", 10.50), ("C", 10.51), ("D", 11.50), ("E", 12.00)]
-    for (id, amount) in paid { add_backer(id, "Base game", paid: amount) }
-    add_backer("F", "Retailer", paid: 20.00)
-    for pledge in copy Peers.pledges {
-      Peers.costs[pledge.id] = if pledge.id == "F" { 31.10 } else { 11.50 }
-    }
-
-    story()
-  })
-}
 
 test "each pledge's own shortfall decides its status, and what's due from it" {
   with_six_backers(() => {
@@ -1289,12 +1171,6 @@ test "one range makes a pledge wait, even if it's sure to be short, and one left
 
 // ## What --collect would do
 
-fn last_line(run: CommandResult) -> Text { run.stdout.lines().last() else "" }
-
-fn would(opened: Str, cancelled: Int) -> Text {
-  "With --collect, it would open {opened}, and cancel {cancelled}."
-}
-
 test "a plain run says what it would open, and only reads from the pledge server" {
   with_six_backers(() => {
     since = scenarios.checkpoint()
@@ -1318,20 +1194,6 @@ test "the forecast cancels the open top-ups that don't add up to what's due, and
 
 // ## Collecting
 
-fn top_ups_of(pledge: Str) -> List<Text> {
-  Peers.top_ups.filter(each => each.pledge == pledge).map(each => "{each.amount} {each.status}")
-}
-
-// Returns the requests that this run sent to change something.
-fn writes_of(command: Str, exit_code: Int, line: Str) -> List<Text> {
-  Peers.writes.clear()
-  run = run_command(command)
-  expect run.exit_code == exit_code and last_line(run) == line
-  Peers.writes
-}
-
-const nothing_done = "Opened 0 top-ups for 0.00, and cancelled 0."
-
 test "each pledge that owes gets a top-up, and a run from another folder changes nothing" {
   with_six_backers(() => {
     expect writes_of("--collect --dir first", 0, "Opened 3 top-ups for 15.60, and cancelled 0.")
@@ -1341,15 +1203,6 @@ test "each pledge that owes gets a top-up, and a run from another folder changes
       == ["3.50 3.50", "1.00 1.00", "0.00 0.00", "0.00 0.00", "0.00 0.00", "11.10 11.10"]
     expect row(run_command(""), "Total") == "Total 6 7 72.51 88.60 16.09"
   })
-}
-
-// After a first --collect, A pays, and both A and B add an expansion, so that each costs 16.00.
-fn collect_and_add_expansions() {
-  expect run_command("--collect").exit_code == 0
-  Peers.pay("A")
-  for pledge in ["A", "B"] { Peers.costs[pledge] = 16.00 }
-  add_extra("A", "expansion")
-  add_extra("B", "expansion", paid: 0.50)
 }
 
 test "a paid top-up is followed by another, and an open one is replaced" {
@@ -1548,6 +1401,7 @@ test "a pledge server that's unavailable gets ten requests" {
 }
 
 type ErrorStatus = Int where 404 <= it <= 599
+
 type Mishap = status(ErrorStatus) | unavailable(u8) | nothing
 
 fn Mishap.http_status(self) -> Int? {
