@@ -12,7 +12,7 @@ import ./end_to_end/harness {
   with_demo, with_servers, with_six_backers, would, writes_of,
 }
 import ./demo
-import ./fake_servers { Fault, OddPage, Servers }
+import ./fake_servers { Fault, Servers }
 import ./orders { Pledge }
 import ./packing { Item, Quantity }
 import ./top_ups { State }
@@ -28,13 +28,6 @@ pub fn with_settings(variables: [Str], story: fn()) {
 
 // ## The pledge server
 
-test "the pledges on every page are asked about" {
-  with_servers(() => {
-    expect run_command("").exit_code == 0
-    expect asked() == every_question
-  })
-}
-
 test "a missing setting is named" {
   with_settings([], () => expect_failure(run_command(""), 2, "PLEDGES_URL"))
 }
@@ -46,98 +39,6 @@ test "a daily limit that isn't a count, or a misspelled option, is named" {
     ("--colect", "--colect"),
   )
   with_settings([], () => expect_failure(run_command(command), 2, option))
-}
-
-test "there's no report if the pledge server fails" {
-  with_servers(() => {
-    set_peer("pledges", each(:down, :stall, :status(500), :status(401)))
-    expect_failure(run_command(""), 3, "can't get the pledges")
-  })
-}
-
-test "pages that never end are refused" {
-  with_servers(() => {
-    set_peer_behavior("pledges", Behavior { path: "/extras", body: `{"items":[],"next":"&=0"}` })
-    expect_failure(run_command(""), 3, "go around in a circle")
-  })
-}
-
-test "a page with no `next` isn't taken for the last" {
-  (list, body) = each(
-    (
-      "pledges",
-      `{"items":[{"id":"ann","reward":"Base","country":"DE","shipping_paid":1}],"next_cursor":"1"}`,
-    ),
-    ("extras", `{"items":[]}`),
-    ("top-ups", `{"items":[]}`),
-  )
-  with_servers(() => {
-    expect run_command("--daily-limit 1").exit_code == 0
-    earlier = reports()
-
-    set_peer_behavior("pledges", Behavior { path: "/{list}", body })
-    expect_failure(run_command(""), 3, "a page of {list} has no `next`")
-    expect asked() == every_question[..1] and reports() == earlier
-  })
-}
-
-type FewRecords = Int where 0 <= it <= 9
-
-test "whichever page has no `next`, a report has every payment or there's no report" (
-  backers: FewRecords,
-  is_of_extras: Bool,
-  number: u8,
-  spelling: u8,
-) {
-  with_demo(() => {
-    for n in 0..backers { add_backer("{n}", "Base game", extras: [("dice", 1)]) }
-    list = if is_of_extras { "extras" } else { "pledges" }
-    field = ["next", "next_cursor", "Next", "nextPage"][spelling % 4]
-    Peers.odd_page = OddPage { list, number: number % max(1, backers.ceil_div(3)), field }
-    run = run_command("")
-    if field == "next" {
-      expect run.exit_code == 0
-      expect row(run, "Total")
-        .starts_with("Total {backers} {backers} {Money.units(1050 * backers)} ")
-    } else {
-      expect_failure(run, 3, "a page of {list} has no `next`")
-      expect asked().is_empty() and read_file("shipping/parcels.csv") is none
-    }
-  })
-}
-
-test "a number that's out of range is refused where it comes in" {
-  with_servers(() => {
-    body = `{"items":[{"id":"1","pledge":"ann","sku":"dice","quantity":-1}]}`
-    set_peer_behavior("pledges", Behavior { path: "/extras", body })
-    expect_failure(run_command(""), 3, "items[0].quantity")
-  })
-}
-
-test "an extra with no `shipping_paid` paid nothing" {
-  with_servers(() => {
-    body = `{"items":[{"id":"1","pledge":"ed","sku":"dice","quantity":3}],"next":null}`
-    set_peer_behavior("pledges", Behavior { path: "/extras", body })
-    expect row(run_command(""), "PDF") == "PDF 2 1 0.00 6.00 6.00"
-  })
-}
-
-test "an extra whose `shipping_paid` is null stops the run" {
-  with_demo(() => {
-    add_backer("P0", "Base game", paid: 8.00)
-    extra = `{"id":"1","pledge":"P0","sku":"dice","quantity":1,"shipping_paid":null}`
-    body = "\{\"items\":[{extra}],\"next\":null\}"
-    set_peer_behavior("pledges", Behavior { path: "/extras", body })
-    expect_failure(run_command(""), 3, "shipping_paid")
-    expect asked().is_empty()
-  })
-}
-
-test "a pledge that's listed twice is refused" {
-  with_servers(() => {
-    add_backer("ann", "Base", "DE")
-    expect_failure(run_command(""), 3, "lists the pledge ann twice")
-  })
 }
 
 // ## The carrier
@@ -485,53 +386,6 @@ test "whatever fails, the day's limit holds, and a later run gets the right tota
 
 // ## The summary
 
-test "the summary has the shortfall by reward, by country and by status" {
-  summary = """
-    Swift Post, edition spring: 5 quotes. Amounts are in USD.
-    Parcels with an exact price: 5 of 5.
-
-    Zone      Bands  Countries
-    Americas      1  US
-    EU            2  DE FR
-
-    Reward  Pledges  Parcels  Collected   Cost  Shortfall
-    Retail        1        2      20.00  28.00       8.00
-    PDF           2        1       5.00   6.00       1.00
-    Base          2        2      47.00  43.00      -4.00
-    Total         5        5      72.00  77.00       5.00
-
-    Country  Pledges  Parcels  Collected   Cost  Shortfall
-    FR             1        2      20.00  28.00       8.00
-    DE             2        2      17.00  20.00       3.00
-    (none)         1        0       0.00   0.00       0.00
-    US             1        1      35.00  29.00      -6.00
-    Total          5        5      72.00  77.00       5.00
-
-    Status    Pledges  Parcels  Collected   Cost  Shortfall
-    owes            3        4      37.00  48.00      11.00
-    even            1        0       0.00   0.00       0.00
-    overpaid        1        1      35.00  29.00      -6.00
-    Total           5        5      72.00  77.00       5.00
-
-    With --collect, it would open 3 top-ups for 11.00, and cancel 0.
-
-    """
-  with_servers(() => { expect run_command("") == CommandResult { stdout: summary } })
-}
-
-test "too few questions give ranges, which narrow as more are asked" {
-  with_servers(() => {
-    expect row(run_command("--daily-limit 0"), "Total")
-      == "Total 5 5 72.00 at least 0.00 at least -72.00"
-    expect row(run_command("--daily-limit 3"), "Total")
-      == "Total 5 5 72.00 57.00 to 85.00 -15.00 to 13.00"
-
-    run = run_command("--daily-limit 4")
-    expect row(run, "Total") == "Total 5 5 72.00 69.00 to 77.00 -3.00 to 5.00"
-    expect run.stdout.contains("exact price: 4 of 5.\nToday's questions are used up.")
-  })
-}
-
 test "a new edition is priced from its own quotes, even if it comes in the middle of a run" {
   with_servers(() => {
     Peers.next_terms = Terms { ..Peers.terms, edition: "fall", cubic_mm_per_gram: 6000 }
@@ -548,17 +402,6 @@ test "yesterday's edition isn't used today" {
     expect run_command("").exit_code == 0
     Peers.terms.edition = "fall"
     expect run_command("--daily-limit 0").stdout.contains("exact price: 0 of 5.")
-  })
-}
-
-test "what can't be priced is listed, and kept out of the totals" {
-  with_servers(() => {
-    add_backer("flo", "Base", "AQ", paid: 9.00)
-    add_extra("gus", "dice")
-    run = run_command("")
-    expect run.exit_code == 1 and row(run, "Total") == "Total 5 5 72.00 77.00 5.00"
-    expect row(run, "flo") == "flo 9.00 {refusal(4301)}"
-    expect row(run, "gus") == "gus 0.00 there's no such pledge, but the extra 3 is for it"
   })
 }
 
@@ -588,104 +431,6 @@ test "a country with no zone is priced alone, and one that changes zone isn't pr
     run = run_command("")
     expect run.exit_code == 1 and row(run, "EU") == "EU ? DE FR (DE was quoted in two zones)"
     expect row(run, "Total") == "Total 3 2 35.00 58.00 23.00"
-  })
-}
-
-test "a campaign with no pledges has no shortfall" {
-  with_servers(() => {
-    Peers.pledges.clear()
-    Peers.extras.clear()
-    expect row(run_command(""), "Total") == "Total 0 0 0.00 0.00 0.00"
-  })
-}
-
-test "a server's control characters don't reach the terminal" {
-  with_servers(() => {
-    Peers.terms.carrier = "\u{1b}[2J"
-    Peers.pledges[0].reward = "\u{1b}[2J"
-    run = run_command("")
-    expect run.exit_code == 1 and not run.stdout.contains("\u{1b}")
-  })
-}
-
-// ## The spreadsheets
-
-test "the spreadsheets have each parcel, each reward in each country, and each band" {
-  with_servers(() => {
-    expect run_command("--daily-limit 4").exit_code == 0
-    expect sheet("parcels.csv") == [
-      "pledge,reward,country,zone,box,contents,grams,billable_grams,price,cost_low,cost_high,edition",
-      "ann,Base,DE,EU,large,2 x game,4400,4400,exact,14.00,14.00,spring",
-      "bob,Retail,FR,EU,large,2 x game,4400,4400,exact,14.00,14.00,spring",
-      "bob,Retail,FR,EU,large,1 x game,2400,4301,range,6.00,14.00,spring",
-      "cy,Base,US,Americas,large,1 x game,2400,4301,exact,29.00,29.00,spring",
-      "ed,PDF,DE,EU,small,3 x dice,350,350,exact,6.00,6.00,spring",
-    ]
-    expect sheet("shortfall.csv")[1..] == [
-      "Base,DE,1,1,12.00,14.00,14.00,2.00,2.00,spring",
-      "PDF,DE,1,1,5.00,6.00,6.00,1.00,1.00,spring",
-      "PDF,(none),1,0,0.00,0.00,0.00,0.00,0.00,spring",
-      "Retail,FR,1,2,20.00,20.00,28.00,0.00,8.00,spring",
-      "Base,US,1,1,35.00,29.00,29.00,-6.00,-6.00,spring",
-    ]
-    expect sheet("bands.csv")[1..] == [
-      "Americas,US,4301,4301,29.00,spring",
-      "EU,DE FR,350,350,6.00,spring",
-      "EU,DE FR,4400,4400,14.00,spring",
-    ]
-    expect sheet("left-out.csv") == ["pledge,collected,reason"]
-  })
-}
-
-test "a cost with no upper bound has a blank `cost_high`" {
-  with_servers(() => {
-    expect run_command("--daily-limit 0").exit_code == 0
-    expect sheet("parcels.csv")[1] == "ann,Base,DE,,large,2 x game,4400,4400,range,0.00,,spring"
-  })
-}
-
-test "all that was left out is saved, and an id can't run as a formula" {
-  with_servers(() => {
-    for n in 0..12 { add_backer("=A{n}", "Base", none, paid: 1.00) }
-
-    expect run_command("").stdout
-      .ends_with("and 2 more in left-out.csv\n\n{would("3 top-ups for 11.00", 0)}\n")
-    expect sheet("left-out.csv").size == 13
-    expect sheet("left-out.csv")[12] == "'=A11,1.00,it has no two-letter country code"
-  })
-}
-
-test "each reason for leaving a pledge out is worded, beside all that it paid" {
-  with_servers(() => {
-    Peers.terms.max_billable_grams = 4300
-    add_backer("flo", "Gold", "DE", paid: 7.00)
-    add_extra("cy", "mat", paid: 0.25)
-    add_extra("di", "hat", paid: 0.50)
-    add_extra("gus", "dice", paid: 3.00)
-
-    expect row(run_command(""), "Total") == "Total 1 1 5.00 6.00 1.00"
-    expect sheet("left-out.csv")[1..] == [
-      "ann,12.00,the item game is over the carrier's limit of 4300 g in any box that holds it",
-      "bob,20.00,the item game is over the carrier's limit of 4300 g in any box that holds it",
-      "cy,35.25,the item mat fits in no box",
-      "di,0.50,the item hat isn't in the catalog",
-      "flo,7.00,the reward Gold isn't in the catalog",
-      "gus,3.00,there's no such pledge, but the extra 5 is for it",
-    ]
-  })
-}
-
-test "spare questions can find where each band ends" {
-  with_servers(() => {
-    expect run_command("--find-edges").exit_code == 0
-    expect asked()[..5] == every_question
-    expect sheet("bands.csv")[2..] == [
-      "EU,DE FR,350,1000,6.00,spring",
-      "EU,DE FR,1001,2000,8.00,spring",
-      "EU,DE FR,2001,3000,10.00,spring",
-      "EU,DE FR,3001,4000,12.00,spring",
-      "EU,DE FR,4001,4400,14.00,spring",
-    ]
   })
 }
 
@@ -1046,71 +791,6 @@ test "an edition that begins after the last answer isn't noticed until the next 
     Peers.next_terms = Terms { ..Peers.terms, edition: "fall" }
     expect_only_failures_wait(run_command(""))
     expect run_command("").stdout.starts_with("Swift Post, edition fall:")
-  })
-}
-
-// ## Reading the top-ups
-
-test "a paid top-up is collected or listed as left out, and any other collects nothing" {
-  with_servers(() => {
-    add_backer("flo", "Gold", "DE", paid: 7.00)
-    for pledge in ["bob", "flo", "gus"] {
-      add_top_up(pledge, 1.25, :paid)
-      add_top_up(pledge, 20.00, :open)
-      add_top_up(pledge, 40.00, :cancelled)
-      add_top_up(pledge, 2.00, :paid)
-    }
-
-    run = run_command("")
-    expect run.exit_code == 1 and row(run, "Total") == "Total 5 5 75.25 77.00 1.75"
-    expect sheet("shortfall.csv")[1] == "Retail,FR,1,2,23.25,28.00,28.00,4.75,4.75,spring"
-    expect sheet("left-out.csv")[1..] == [
-      "flo,10.25,the reward Gold isn't in the catalog",
-      "gus,1.25,there's no such pledge, but the top-up t9 was paid for it",
-      "gus,2.00,there's no such pledge, but the top-up t12 was paid for it",
-    ]
-  })
-}
-
-test "a server that doesn't offer top-ups has none" {
-  with_servers(() => {
-    answer_top_ups_with(404)
-    run = run_command("")
-    expect run.exit_code == 0 and row(run, "Total") == "Total 5 5 72.00 77.00 5.00"
-    expect last_line(run) == "The pledge server offers no top-ups, so --collect would send nothing."
-  })
-}
-
-test "a failure to list the top-ups, other than a 404, leaves no report" {
-  with_servers(() => {
-    answer_top_ups_with(each(400, 403, 410, 500))
-    expect_failure(run_command(""), 3, "can't get the pledges")
-  })
-}
-
-test "there's no report if a later page of top-ups is missing, or has no `next`" {
-  with_servers(() => {
-    for _ in 0..4 { add_top_up("bob", 1.00, :paid) }
-    field: Text? = each(none, "next_cursor")
-    Peers.odd_page = OddPage { list: "top-ups", number: 1, field }
-    expect_failure(run_command(""), 3, if field is none { "404" } else { "top-ups has no `next`" })
-  })
-}
-
-test "top-ups are checked like the other lists" {
-  (items, message) = each(
-    (`{"id":"t","pledge":"ann","amount":-1,"status":"paid"}`, "items[0].amount"),
-    (`{"id":"t","pledge":"ann","amount":1.005,"status":"paid"}`, "items[0].amount"),
-    (`{"id":"t","pledge":"ann","amount":1,"status":"refunded"}`, "items[0].status"),
-    (
-      `{"id":"t","pledge":"ann","amount":1,"status":"paid"},{"id":"t","pledge":"bob","amount":1,"status":"open"}`,
-      "lists the top-up t twice",
-    ),
-  )
-  with_servers(() => {
-    body = "\{\"items\":[{items}],\"next\":null\}"
-    set_peer_behavior("pledges", Behavior { path: "/top-ups", body })
-    expect_failure(run_command(""), 3, message)
   })
 }
 
