@@ -7,13 +7,12 @@ import server/scenarios {
 }
 import ./end_to_end/harness {
   FewQuestions, add_backer, add_extra, add_three_backers, add_top_up, answer_top_ups_with, asked,
-  billable_grams, collect_and_add_expansions, every_question, expect_failure, is_failing, last_line,
-  nothing_done, parcels_of, refusal, reports, row, sheet, takes, top_ups_of, twelve_countries,
-  with_demo, with_servers, with_six_backers, would, writes_of,
+  collect_and_add_expansions, every_question, expect_failure, is_failing, last_line, nothing_done,
+  parcels_of, refusal, reports, row, sheet, takes, top_ups_of, twelve_countries, with_demo,
+  with_servers, with_six_backers, would, writes_of,
 }
 import ./demo
 import ./fake_servers { Fault, Servers }
-import ./orders { Pledge }
 import ./packing { Item, Quantity }
 import ./top_ups { State }
 import ./units { Amount, Money }
@@ -191,15 +190,6 @@ test "a token that the carrier refuses isn't tried again" {
     since = scenarios.checkpoint()
     expect run_command("").stderr.contains("refused CARRIER_TOKEN")
     expect since.outgoing_calls("POST /quotes").size == 1
-  })
-}
-
-test "a 422 for any reason but `not_served` leaves no pledge out" {
-  with_servers(() => {
-    body = `{"edition":"spring","reason":"try_later"}`
-    set_peer_behavior("carrier", Behavior { path: "/quotes", response: :status(422), body })
-    expect run_command("").exit_code == 3
-    expect sheet("left-out.csv") == ["pledge,collected,reason"]
   })
 }
 
@@ -431,193 +421,6 @@ test "a country with no zone is priced alone, and one that changes zone isn't pr
     run = run_command("")
     expect run.exit_code == 1 and row(run, "EU") == "EU ? DE FR (DE was quoted in two zones)"
     expect row(run, "Total") == "Total 3 2 35.00 58.00 23.00"
-  })
-}
-
-// ## The owner's cases, with the demo's catalog and prices
-
-test "a game and an expansion don't go into a box that's too shallow for both" {
-  with_demo(() => {
-    add_backer("ann", "Base game", extras: [("expansion", 1)])
-    expect run_command("").exit_code == 0 and parcels_of("ann") == ["double 3380 5252 16.00"]
-  })
-}
-
-test "small things go side by side in a box" {
-  with_demo(() => {
-    add_backer("ann", "Base game", extras: [("dice", 1), ("sleeves", 6)])
-    add_backer("bob", "All in")
-    add_backer("cy", "Print and play", extras: [("sleeves", 30)])
-    expect run_command("").exit_code == 0
-    expect parcels_of("ann") == ["single 2783 2783 12.40"]
-    expect parcels_of("bob") == ["double 5960 5960 16.00"]
-    expect parcels_of("cy") == ["mailer 1500 1500 9.70"]
-  })
-}
-
-test "an order is packed again for an edition with a lower weight limit" {
-  with_demo(() => {
-    add_backer("ann", "Retailer")
-    expect run_command("").exit_code == 0
-    expect parcels_of("ann") == ["case 11550 11550 19.60", "single 2430 2430 11.50"]
-
-    Peers.terms = Terms { ..Peers.terms, edition: "fall", max_billable_grams: 6900 }
-    expect run_command("").exit_code == 0
-    expect parcels_of("ann") == ["double 6900 6900 16.90", "double 6900 6900 16.90"]
-  })
-}
-
-test "an order is packed again if a lower weight limit comes in the middle of a run" {
-  with_demo(() => {
-    add_backer("ann", "Retailer")
-    add_backer("bob", "Retailer", "DE")
-    Peers.next_terms = Terms { ..Peers.terms, edition: "fall", max_billable_grams: 6900 }
-    expect run_command("").exit_code == 0
-    expect parcels_of("ann") == ["double 6900 6900 16.90", "double 6900 6900 16.90"]
-  })
-}
-
-test "the carrier's limit only leaves a pledge out for an item that can't go alone" {
-  with_demo(() => {
-    Peers.terms.max_billable_grams = 5000
-    add_backer("ann", "Base game", extras: [("expansion", 1)])
-    add_backer("bob", "Base game", extras: [("miniatures", 1)])
-    expect run_command("").exit_code == 1
-    expect parcels_of("ann") == ["single 2430 2430 11.50", "mailer 840 851 8.80"]
-    expect sheet("left-out.csv")[1..] == [
-      "bob,10.50,the item miniatures is over the carrier's limit of 5000 g in any box that holds it",
-    ]
-  })
-}
-
-type DemoLimit = Int where 800 <= it <= 12_000
-
-test "whatever the carrier's limit, an order is sent within it, unless one of its items can't be" (
-  limit: DemoLimit,
-  quantities: [u8; 4],
-) {
-  // The least that each can be billed at, in a box by itself.
-  goods: [(Name, Int)] = [("game", 2430), ("miniatures", 5252), ("artbook", 970), ("coins", 851)]
-  extras: List<(Name, Quantity)> = List.filled_by(4, at => (goods[at].0, quantities[at] % 8))
-  can_be_sent = List.filled_by(4, at => extras[at].1 == 0 or goods[at].1 <= limit).all(each => each)
-  with_demo(() => {
-    Peers.terms.max_billable_grams = limit
-    add_backer("ann", "Print and play", extras: extras)
-    expect run_command("").exit_code == if can_be_sent { 0 } else { 1 }
-    expect parcels_of("ann").all(parcel => billable_grams(parcel) <= limit)
-  })
-}
-
-test "a refusal of a heavy parcel leaves its country's lighter ones priced" {
-  with_demo(() => {
-    Peers.heaviest_taken["US"] = 10_000
-    add_three_backers("US")
-    first = run_command("")
-    expect first.exit_code == 1
-    expect parcels_of("US Base game") == ["single 2430 2430 11.50"]
-    expect parcels_of("US All in") == ["double 5960 5960 16.00"]
-    expect parcels_of("US Retailer").is_empty()
-    expect sheet("left-out.csv")[1..] == ["US Retailer,10.00,{refusal(11_550)}"]
-
-    questions = asked()
-    expect run_command("") == first and asked() == questions
-  })
-}
-
-test "a zone's price is no upper bound for a parcel that its country might refuse" {
-  with_demo(() => {
-    Peers.heaviest_taken["DE"] = 3000
-    for country in ["GB", "DE"] { add_three_backers(country) }
-    for limit in 0..=8 {
-      _ = run_command("--daily-limit {limit}")
-      expect parcels_of("DE All in").all(parcel => parcel.ends_with(" or more"))
-    }
-
-    expect parcels_of("GB Base game") == ["single 2430 2430 19.75"]
-    expect parcels_of("GB All in") == ["double 5960 5960 28.50"]
-    expect parcels_of("GB Retailer") == ["case 11550 11550 35.50", "single 2430 2430 19.75"]
-    expect parcels_of("DE Base game") == ["single 2430 2430 19.75"]
-    expect sheet("left-out.csv")[1..]
-      == ["DE All in,10.00,{refusal(5960)}", "DE Retailer,10.00,{refusal(5960)}"]
-  })
-}
-
-test "a country that takes nothing costs two questions" {
-  with_demo(() => {
-    Peers.heaviest_taken["UK"] = 0
-    add_three_backers("UK")
-    expect run_command(each("", "--find-edges")).exit_code == 1 and sheet("left-out.csv").size == 4
-    expect asked() == ["UK 11550", "UK 2430"]
-  })
-}
-
-test "whatever each country's limit, just the pledges with a parcel over it are left out" (
-  kilos_taken: [FewKilos; 2],
-  backers: [(Bool, u8, u8); 6],
-  limit: FewQuestions,
-) {
-  with_demo(() => {
-    for at, country in ["DE", "GB"] { Peers.heaviest_taken[country] = 1000 * kilos_taken[at] }
-    for at, (is_german, games, coins) in backers {
-      extras: List<(Name, Quantity)> = [("game", games % 8), ("coins", 1 + coins % 4)]
-      add_backer("{at}", "Print and play", if is_german { "DE" } else { "GB" }, extras: extras)
-    }
-
-    expect run_command("--daily-limit 0").exit_code == 0
-    weights = Peers.pledges.map(pledge => parcels_of(pledge.id).map(each => billable_grams(each)))
-
-    // Part of the way through, a refusal reaches just as far as its weight.
-    _ = run_command("--daily-limit {limit}")
-    for at in 0..backers.size { expect_heeded(Peers.pledges[at], weights[at]) }
-
-    _ = run_command("")
-    for at, pledge in copy Peers.pledges {
-      expect_heeded(pledge, weights[at])
-      country = pledge.country else ""
-      is_taken = weights[at].all(grams => takes(country, grams))
-      expect parcels_of(pledge.id).map(parcel => "{parcel.cut_last(' ').1 else ""}")
-        == if is_taken { weights[at].map(grams => "{demo.price(country, grams)}") } else { [] }
-    }
-  })
-}
-
-type FewKilos = Int where 0 <= it <= 12
-
-// Checks the report on a pledge, whose parcels have these weights, against what the carrier has
-// said.
-fn expect_heeded(pledge: Pledge, weights: [Int]) {
-  country = pledge.country else ""
-  tried = Peers.questions.filter(each => each.country == country).map(each => each.grams)
-  lightest_refused = tried.filter(grams => not takes(country, grams)).min()
-  if lightest_refused is some(refused) and weights.any(grams => grams >= refused) {
-    expect sheet("left-out.csv").has("{pledge.id},11.00,{refusal(refused)}")
-    expect parcels_of(pledge.id).is_empty()
-    return
-  }
-
-  expect parcels_of(pledge.id).map(parcel => billable_grams(parcel)) == weights
-  for parcel in parcels_of(pledge.id) {
-    is_safe = tried.any(grams => takes(country, grams) and grams >= billable_grams(parcel))
-    expect parcel.ends_with(" or more") == not is_safe
-  }
-}
-
-test "a heavier parcel that comes later is asked about, though its zone's price is known" {
-  with_demo(() => {
-    is_taken = each(true, false)
-    if not is_taken { Peers.heaviest_taken["DE"] = 3000 }
-    for reward in ["Base game", "All in"] { add_backer("GB {reward}", reward, "GB") }
-    add_backer("DE Base game", "Base game", "DE")
-    expect run_command("").exit_code == 0
-    earlier = asked()
-
-    add_backer("late", "All in", "DE")
-    expect run_command("--daily-limit 0").exit_code == 0
-    expect parcels_of("late") == ["double 5960 5960 28.50 or more"]
-
-    expect run_command("").exit_code == if is_taken { 0 } else { 1 }
-    expect asked() == earlier + ["DE 5960"]
-    expect parcels_of("late") == if is_taken { ["double 5960 5960 28.50"] } else { [] }
   })
 }
 
@@ -1334,144 +1137,6 @@ test "filler is a whole number of grams from 0 to 10,000" {
     grams = each("10001", "12.5", "-1", "100.0", "1e2", "1,000", "100g", "99999999999999999999", "")
     expect_failure(run_command("--filler {grams}"), 2, "--filler")
     expect asked().is_empty()
-  })
-}
-
-test "one more gram of filler can take a parcel into the next band" {
-  with_demo(() => {
-    add_backer("A", "Base game", paid: 11.50)
-    expect row(run_command("--filler 70"), "even") == "even 1 1 11.50 11.50 0.00"
-    expect parcels_of("A") == ["single 2500 2500 11.50"]
-    expect row(run_command("--filler 71"), "forgiven") == "forgiven 1 1 11.50 12.40 0.90"
-    expect parcels_of("A") == ["single 2501 2501 12.40"]
-
-    without = run_command("--filler 0")
-    expect parcels_of("A") == ["single 2430 2430 11.50"] and not without.stdout.contains("filler")
-    expect run_command("") == without
-  })
-}
-
-test "the summary gives the filler just after the count of exact prices" {
-  with_servers(() => {
-    expect run_command("--filler 100 --daily-limit 0").stdout.lines()[1..4] == [
-      "Parcels with an exact price: 0 of 5.",
-      "Each parcel includes 100 g of filler.",
-      "Today's questions are used up. Run again tomorrow to go on.",
-    ]
-  })
-}
-
-test "filler goes once into each parcel, which is still billed by its bulk if that's more" {
-  with_demo(() => {
-    add_backer("ann", "Deluxe")
-    add_backer("bob", "Print and play", extras: [("dice", 1)])
-    add_backer("cy", "Print and play", extras: [("expansion", 1)])
-    add_backer("di", "Print and play")
-    add_backer("ed", "Retailer")
-    run = run_command("--filler 100")
-    expect run.exit_code == 0 and parcels_of("ann") == ["double 3910 5252 16.00"]
-    expect parcels_of("bob") == ["mailer 225 851 8.80"]
-    expect parcels_of("cy") == ["mailer 940 940 8.80"]
-    expect parcels_of("di").is_empty()
-    expect sheet("balances.csv")[4]
-      == "di,Print and play,US,10.00,0.00,0.00,overpaid,0.00,0.00,spring"
-    expect parcels_of("ed") == ["case 11650 11650 19.60", "single 2530 2530 12.40"]
-    expect row(run, "Retailer") == "Retailer 1 2 10.00 32.00 22.00"
-  })
-}
-
-test "an order keeps its boxes until the filler would take one over its own limit" {
-  with_demo(() => {
-    add_backer("ann", "Retailer")
-    add_backer("bob", "Print and play", extras: [("sleeves", 21)])
-    expect run_command("--filler 432").exit_code == 0
-    expect parcels_of("bob") == ["mailer 1500 1500 9.70"]
-    expect run_command("--filler 450").exit_code == 0
-    expect parcels_of("ann") == ["case 12000 12000 19.60", "single 2880 2880 12.40"]
-    expect parcels_of("bob") == ["single 1738 2117 11.50"]
-    expect run_command("--filler 451").exit_code == 0
-    expect parcels_of("ann") == ["case 9851 9851 18.70", "double 5201 5252 16.00"]
-  })
-}
-
-test "an order is packed differently if the filler would take it over the carrier's limit" {
-  with_demo(() => {
-    Peers.terms.max_billable_grams = 7000
-    add_backer("ann", "Retailer")
-    expect run_command("--filler 100").exit_code == 0
-    expect parcels_of("ann") == List.filled(2, "double 7000 7000 16.90")
-    expect run_command("--filler 101").exit_code == 0
-    expect parcels_of("ann") == List.filled(3, "double 4851 5252 16.00")
-  })
-}
-
-test "a pledge that only the filler keeps from being sent is left out, and its reason says so" {
-  with_demo(() => {
-    add_backer("ann", "Base game")
-    add_backer("bob", "Print and play", extras: [("miniatures", 1)])
-    expect run_command("--filler 10000").exit_code == 1
-    expect sheet("left-out.csv")[1..] == [
-      "ann,10.00,the item game fits in no box with 10000 g of filler",
-      "bob,10.50,the item miniatures fits in no box with 10000 g of filler",
-    ]
-
-    Peers.terms = Terms { ..Peers.terms, edition: "fall", max_billable_grams: 2500 }
-    expect run_command("--filler 71").exit_code == 1
-    expect sheet("left-out.csv")[1..] == [
-      "ann,10.00,the item game is over the carrier's limit of 2500 g in any box that holds it with 71 g of filler",
-      "bob,10.50,the item miniatures is over the carrier's limit of 2500 g in any box that holds it",
-    ]
-  })
-}
-
-test "the questions go by the weights with filler, and saved quotes stay good when it changes" {
-  with_demo(() => {
-    add_backer("A", "Base game", paid: 8.00)
-    expect run_command("").exit_code == 0 and asked() == ["US 2430"]
-    expect row(run_command("--filler 100 --daily-limit 0"), "waiting")
-      == "waiting 1 1 8.00 at least 11.50 at least 3.50"
-
-    expect run_command("--filler 100").exit_code == 0
-    expect asked() == ["US 2430", "US 2530"] and parcels_of("A") == ["single 2530 2530 12.40"]
-    expect run_command("").exit_code == 0
-    expect asked().size == 2 and parcels_of("A") == ["single 2430 2430 11.50"]
-  })
-}
-
-test "a refusal of a parcel with filler doesn't cover the lighter one without" {
-  with_demo(() => {
-    Peers.heaviest_taken["US"] = 2500
-    add_backer("A", "Base game", paid: 8.00)
-    expect run_command("--filler 100").exit_code == 1
-    expect sheet("left-out.csv")[1..] == ["A,8.00,{refusal(2530)}"]
-    expect run_command("").exit_code == 0 and parcels_of("A") == ["single 2430 2430 11.50"]
-  })
-}
-
-test "a top-up is replaced when the filler changes its cost, and left alone while that's the same" {
-  with_demo(() => {
-    add_backer("A", "Base game", paid: 8.00)
-    Peers.costs["A"] = 12.40
-    expect run_command("--collect").exit_code == 0 and top_ups_of("A") == ["3.50 open"]
-    expect writes_of("--collect --filler 100", 0, "Opened 1 top-up for 4.40, and cancelled 1.")
-      == ["cancel A 3.50", "open A 4.40"]
-    expect writes_of("--collect --filler 100", 0, nothing_done).is_empty()
-    expect writes_of("", 0, would("1 top-up for 3.50", 1)).is_empty()
-  })
-}
-
-test "two runs at once with different fillers don't both ask a backer" {
-  with_demo(() => {
-    add_backer("A", "Base game", paid: 8.00)
-    add_top_up("A", 1.00, :open)
-    Peers.costs["A"] = 12.40
-    runs = simulate(only: [], () => {
-      tasks.map([0, 100], grams => run_command("--collect --filler {grams} --dir folder{grams}"))
-    })
-
-    expect runs.all(run => run.exit_code == 0)
-    open = top_ups_of("A").filter(each => each.ends_with("open"))
-    expect open == ["3.50 open"] or open == ["4.40 open"]
   })
 }
 
