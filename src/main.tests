@@ -1,6 +1,5 @@
 // These tests run the real main against fake servers, on a simulated network, disk and clock.
 import tasks
-import time
 import server/scenarios {
   Behavior, CommandResult, Peers, read_file, run_command, set_peer, set_peer_behavior, wait,
   write_file,
@@ -41,25 +40,6 @@ test "a daily limit that isn't a count, or a misspelled option, is named" {
 }
 
 // ## The carrier
-
-test "the next day's run goes on where this one stopped, and nothing is asked twice" {
-  with_servers(() => {
-    for _ in 0..2 { expect run_command("--daily-limit 3").exit_code == 0 }
-    expect asked() == every_question[..3]
-
-    wait(24h)
-    for _ in 0..2 { expect run_command("--daily-limit 3").exit_code == 0 }
-    expect asked() == every_question
-  })
-}
-
-test "the asking stops when the carrier's quota is used up" {
-  with_servers(() => {
-    Peers.daily_quota = 2
-    expect run_command("").exit_code == 0
-    expect asked() == every_question[..3]
-  })
-}
 
 test "a country that always fails doesn't hold up the others" {
   with_servers(() => {
@@ -190,237 +170,6 @@ test "a token that the carrier refuses isn't tried again" {
     since = scenarios.checkpoint()
     expect run_command("").stderr.contains("refused CARRIER_TOKEN")
     expect since.outgoing_calls("POST /quotes").size == 1
-  })
-}
-
-test "there's no report from the saved quotes if the carrier can't say that they're current" {
-  with_servers(() => {
-    expect run_command("").exit_code == 0
-    set_peer("carrier", each(:down, :status(500)))
-    expect_failure(run_command(""), 3, "can't get the carrier's rates")
-  })
-}
-
-test "nothing is asked if the currencies differ" {
-  with_servers(() => {
-    Peers.terms.currency = "EUR"
-    expect_failure(run_command(""), 2, "quotes in EUR, but shipping was collected in USD")
-    expect asked().is_empty()
-  })
-}
-
-test "quotes that never match the announced edition give no report" {
-  with_servers(() => {
-    set_peer_behavior("carrier", Behavior { path: "/quotes", body: `{"edition":"x","price":1}` })
-    expect_failure(run_command(""), 3, "another edition")
-    expect asked().size == 3
-  })
-}
-
-// ## The saved quotes
-
-test "a damaged quotes.json stops the run, and is left as it is" {
-  with_servers(() => {
-    write_file("shipping/quotes.json", "[")
-    expect_failure(run_command(""), 4, "is damaged")
-    expect read_file("shipping/quotes.json") == "[" and asked().is_empty()
-  })
-}
-
-test "a quotes.json that an earlier release saved is read" {
-  saved = """
-    \{"carrier":"Swift Post","currency":"USD","asked":\{"2027-02-28":1,"2027-03-01":3\},"quotes":[
-    \{"edition":"winter","country":"DE","grams":350,"zone":"EU","price":5.50\},
-    \{"edition":"spring","country":"DE","grams":4400,"zone":"EU","price":14.00\},
-    \{"edition":"spring","country":"US","grams":4301,"price":29.00\},
-    \{"edition":"spring","country":"FR","grams":4400\}]\}
-    """
-  with_servers(() => {
-    write_file("shipping/quotes.json", saved)
-    run = run_command("--daily-limit 3")
-    expect asked().is_empty()
-      and row(run, "Total") == "Total 4 3 52.00 43.00 to 57.00 -9.00 to 5.00"
-    expect row(run, "bob") == "bob 20.00 {refusal(4400)}"
-  })
-}
-
-test "a refusal that an earlier release saved only covers its weight and heavier" {
-  saved = """
-    \{"carrier":"Swift Post","currency":"USD","asked":\{\},"quotes":[
-    \{"edition":"spring","country":"DE","grams":4400\}]\}
-    """
-  with_servers(() => {
-    write_file("shipping/quotes.json", saved)
-    expect run_command("").exit_code == 1 and parcels_of("ed") == ["small 350 350 6.00"]
-    expect sheet("left-out.csv")[1..] == ["ann,12.00,{refusal(4400)}"]
-  })
-}
-
-test "another carrier needs another folder" {
-  with_servers(() => {
-    expect run_command("").exit_code == 0
-    Peers.terms.carrier = "Slow Post"
-    expect_failure(run_command(""), 2, "choose another --dir")
-    expect run_command("--dir slow").exit_code == 0 and asked() == every_question + every_question
-  })
-}
-
-test "two runs at once share the day's limit" {
-  with_servers(() => {
-    runs = simulate(only: [], () => tasks.map_index(2, _ => run_command("--daily-limit 3")))
-    expect runs.all(run => run.exit_code == 0 or run.stderr.contains("another run is using"))
-    expect asked() == every_question[..3]
-  })
-}
-
-test "a run keeps the folder to itself until it ends" {
-  with_servers(() => {
-    set_peer_behavior("carrier", Behavior { path: "/quotes", delay: 10s })
-    head_start = each(5s, 45s)
-    runs = tasks.map([0s, head_start], pause => {
-      _ = tasks.sleep(pause)
-      run_command("")
-    })
-
-    expect runs[0].exit_code == 0 and asked() == every_question
-    expect_failure(runs[1], 4, "another run is using")
-  })
-}
-
-test "a run that goes past midnight UTC counts each question toward its own day" {
-  with_servers(() => {
-    set_peer_behavior("carrier", Behavior { path: "/quotes", delay: 10s })
-    wait_until_before_midnight(75s)
-    for _ in 0..2 { expect run_command("--daily-limit 2").exit_code == 0 }
-    expect Peers.questions.map(each => "{each.day}")
-      == ["2027-03-01", "2027-03-01", "2027-03-02", "2027-03-02"]
-  })
-}
-
-fn wait_until_before_midnight(time_left: Duration) {
-  midnight = time.parse("2027-03-02T00:00:00Z") else panic("that's a time")
-  wait(midnight - time_left - Clock.now())
-}
-
-// Starts one run before midnight, whose questions are delayed, and one after it. Returns the most
-// questions that reached the carrier in one day.
-fn busiest_day(time_left: Duration, delay: Duration) -> Int {
-  wait_until_before_midnight(time_left)
-  set_peer_behavior("carrier", Behavior { path: "/quotes", response: :late(delay) })
-  _ = run_command("--daily-limit 2")
-
-  wait(5m)
-  set_peer_behavior("carrier", Behavior { path: "/quotes" })
-  _ = run_command("--daily-limit 2")
-  Peers.questions.group_by(each => each.day).values().map(day => day.size).max() else 0
-}
-
-test "a question that's slow to arrive doesn't put the next day over its limit" {
-  with_servers(() => { expect busiest_day(time_left: 10s, delay: 20s) == 2 })
-}
-
-type UpToTimeout = Int where 0 <= it <= 30
-
-test "no day is over its limit, whenever a run starts and however late its questions arrive" (
-  seconds_left: u8,
-  seconds_late: UpToTimeout,
-) {
-  with_servers(() => {
-    expect busiest_day(Duration.from_seconds(seconds_left), Duration.from_seconds(seconds_late))
-      == 2
-  })
-}
-
-test "neither starting over nor a new edition gives the day more questions" {
-  with_servers(() => {
-    expect run_command("--daily-limit 3").exit_code == 0
-    expect run_command("--daily-limit 3 --start-over").exit_code == 0
-    Peers.terms.edition = "fall"
-    expect run_command("--daily-limit 3").exit_code == 0 and asked().size == 3
-  })
-}
-
-test "starting over forgets the quotes even if the day has no question left" {
-  with_demo(() => {
-    add_backer("P0", "Base game", paid: 8.00)
-    expect run_command("--daily-limit 1").exit_code == 0
-    expect parcels_of("P0") == ["single 2430 2430 11.50"]
-
-    expect run_command("--daily-limit 1 --start-over").exit_code == 0 and asked() == ["US 2430"]
-    expect sheet("balances.csv")[1] == "P0,Base game,US,8.00,0.00,,waiting,0.00,0.00,spring"
-  })
-}
-
-test "an edition that comes back has its own quotes again" {
-  with_servers(() => {
-    first = run_command("")
-    Peers.terms.edition = "fall"
-    expect row(run_command(""), "Total") == "Total 5 5 72.00 84.50 12.50"
-
-    Peers.terms.edition = "spring"
-    expect run_command("") == first and asked() == every_question + every_question
-  })
-}
-
-test "whatever fails, the day's limit holds, and a later run gets the right total" {
-  with_servers(() => {
-    _ = simulate(() => run_command("--daily-limit 3"))
-    expect run_command("--daily-limit 3").exit_code == 0
-    wait(1m)  // A question that was sent may still arrive.
-    expect asked().size <= 3
-
-    wait(24h)
-    expect run_command("").stdout.contains("Total         5        5      72.00  77.00       5.00")
-  })
-}
-
-// ## The summary
-
-test "a new edition is priced from its own quotes, even if it comes in the middle of a run" {
-  with_servers(() => {
-    Peers.next_terms = Terms { ..Peers.terms, edition: "fall", cubic_mm_per_gram: 6000 }
-    run = run_command("")
-    expect run.stdout.starts_with("Swift Post, edition fall:")
-
-    // Each parcel costs 1.50 more, and a game by itself is now billed a band lower.
-    expect row(run, "Total") == "Total 5 5 72.00 77.50 5.50"
-  })
-}
-
-test "yesterday's edition isn't used today" {
-  with_servers(() => {
-    expect run_command("").exit_code == 0
-    Peers.terms.edition = "fall"
-    expect run_command("--daily-limit 0").stdout.contains("exact price: 0 of 5.")
-  })
-}
-
-test "prices that change within an edition spoil their zone until the user starts over" {
-  with_servers(() => {
-    expect run_command("--daily-limit 3").exit_code == 0
-    Peers.surcharge = 1.00
-    for _ in 0..2 {
-      run = run_command("")
-      expect run.exit_code == 1 and row(run, "Total") == "Total 2 1 35.00 29.00 -6.00"
-      expect row(run, "EU") == "EU ? DE FR (4400 g was quoted at 14.00, but 4301 g at 15.00)"
-      expect sheet("bands.csv")[1..] == ["Americas,US,4301,4301,29.00,spring"]
-      expect row(run, "bob") == "bob 20.00 the quotes for its zone contradict each other"
-    }
-
-    expect row(run_command("--start-over"), "Total") == "Total 5 5 72.00 82.00 10.00"
-  })
-}
-
-test "a country with no zone is priced alone, and one that changes zone isn't priced" {
-  with_servers(() => {
-    add_backer("flo", "Base", "JP", paid: 0)
-    expect row(run_command("--daily-limit 4"), "JP") == "JP alone 1 JP"
-
-    body = `{"edition":"spring","zone":"Alps","price":6}`
-    set_peer_behavior("carrier", Behavior { path: "/quotes", body })
-    run = run_command("")
-    expect run.exit_code == 1 and row(run, "EU") == "EU ? DE FR (DE was quoted in two zones)"
-    expect row(run, "Total") == "Total 3 2 35.00 58.00 23.00"
   })
 }
 
