@@ -200,8 +200,7 @@ fn run(options: Options) -> u8 {
           and terms == found.terms
           and identical(known, found.known)
           and bills == billed.bills
-          and omissions
-            == wording.omissions(billed.unpriced, gathered.strays, gathered.stray_top_ups)
+          and omissions == wording.omissions(billed.unpriced, gathered.strays)
       }
     }
   }
@@ -274,7 +273,7 @@ fn run(options: Options) -> u8 {
 
   (gathered, found) = survey_current_edition(server, "{dir}/quotes.json", roster, options)
   billed = billing.bill(gathered.all, found.terms, found.known)
-  omissions = wording.omissions(billed.unpriced, gathered.strays, gathered.stray_top_ups)
+  omissions = wording.omissions(billed.unpriced, gathered.strays)
   minimum = options.minimum.amount
   io.save("{dir}/parcels.csv", sheets.parcels(billed.bills, found.known))
   io.save("{dir}/shortfall.csv", sheets.shortfalls(billed.bills, found.known.edition))

@@ -45,8 +45,12 @@ pub type Contents = packed(List<Parcel>) | unpacked(Snag)
 
 pub data Order { pledge: Pledge, country: Country?, collected: Money, contents: Contents }
 
-// A stray is an extra or a paid top-up whose pledge isn't in the campaign.
-pub data Orders { all: List<Order>, strays: List<Extra>, stray_top_ups: List<TopUp> }
+// Shipping that was paid for a pledge, apart from the pledge's own `shipping_paid`.
+pub data Payment { pledge: Name, amount: Amount, source: Source }
+pub type Source = extra(id: Name) | top_up(id: Name)
+
+// A stray is a payment whose pledge isn't in the campaign.
+pub data Orders { all: List<Order>, strays: List<Payment> }
 
 // Two records have one id. Keeping both could ship something twice, and either might be the right
 // one.
@@ -88,6 +92,25 @@ spec fn Campaign.paid_top_ups(self) -> [TopUp] { @top_ups.filter(top_up => top_u
 
 spec fn Campaign.paid_top_ups_for(self, pledge: Pledge) -> [TopUp] {
   @paid_top_ups().filter(top_up => top_up.pledge == pledge.id)
+}
+
+// What was paid for this pledge's extras and top-ups.
+spec fn Campaign.paid_later_for(self, pledge: Pledge) -> Money {
+  @extras_for(pledge).sum(extra => extra.shipping_paid)
+    + @paid_top_ups_for(pledge).sum(top_up => top_up.amount)
+}
+
+spec fn Campaign.later_payments(self) -> [Payment] {
+  @extras.map(extra => Payment {
+    pledge: extra.pledge,
+    amount: extra.shipping_paid,
+    source: :extra(extra.id),
+  })
+    + @paid_top_ups().map(top_up => Payment {
+      pledge: top_up.pledge,
+      amount: top_up.amount,
+      source: :top_up(top_up.id),
+    })
 }
 
 // All the shipping that backers paid.
@@ -297,24 +320,51 @@ fn Stock.order(
   self,
   pledge: Pledge,
   extras: [Extra],
-  paid: [TopUp],
+  payments: [Payment],
   terms: Terms,
   filler: Filler,
 ) -> Order {
   claim result.is_addressed_as_given()
-  claim result.collected
-    == pledge.shipping_paid
-      + extras.sum(extra => extra.shipping_paid)
-      + paid.sum(top_up => top_up.amount)
+  claim result.collected == pledge.shipping_paid + payments.sum(payment => payment.amount)
 
   Order {
     pledge,
     country: Country.of((pledge.country else "").trim().upper_ascii()),
-    collected: pledge.shipping_paid
-      + extras.sum(extra => extra.shipping_paid)
-      + paid.sum(top_up => top_up.amount),
+    collected: pledge.shipping_paid + payments.sum(payment => payment.amount),
     contents: @pack(pledge.reward, extras, terms, filler),
   }
+}
+
+// From here on, it makes no difference whether money came with an extra or by a top-up.
+fn payments_in(campaign: Campaign) -> List<Payment> {
+  claim result == campaign.later_payments()
+  claim every pledge: Pledge {
+    result.filter(payment => payment.pledge == pledge.id).sum(payment => payment.amount)
+      == campaign.paid_later_for(pledge)
+  }
+
+  claim campaign.pledges.sum(pledge => pledge.shipping_paid) + result.sum(payment => payment.amount)
+    == campaign.paid()
+
+  with_extras = campaign.extras.map(extra => {
+    Payment { pledge: extra.pledge, amount: extra.shipping_paid, source: :extra(extra.id) }
+  })
+
+  by_top_ups = campaign.top_ups.filter(top_up => top_up.status is :paid).map(top_up => {
+    Payment { pledge: top_up.pledge, amount: top_up.amount, source: :top_up(top_up.id) }
+  })
+
+  prove every pledge: Pledge {
+    with_extras.filter(payment => payment.pledge == pledge.id).sum(payment => payment.amount)
+      == campaign.extras_for(pledge).sum(extra => extra.shipping_paid)
+  }
+
+  prove every pledge: Pledge {
+    by_top_ups.filter(payment => payment.pledge == pledge.id).sum(payment => payment.amount)
+      == campaign.paid_top_ups_for(pledge).sum(top_up => top_up.amount)
+  }
+
+  with_extras + by_top_ups
 }
 
 // A campaign that repeats no id, ready to be packed for any edition.
@@ -368,30 +418,23 @@ pub fn gather(roster: Roster, terms: Terms, filler: Filler) -> Orders {
 
   // It has collected what was paid for its pledge, its extras and its top-ups. The rest are strays.
   claim every order in result.all {
-    order.collected
-      == order.pledge.shipping_paid
-        + given.extras_for(order.pledge).sum(extra => extra.shipping_paid)
-        + given.paid_top_ups_for(order.pledge).sum(top_up => top_up.amount)
+    order.collected == order.pledge.shipping_paid + given.paid_later_for(order.pledge)
   }
 
-  claim result.strays
-    == given.extras.filter(extra => not given.pledges.any(pledge => pledge.id == extra.pledge))
-  claim result.stray_top_ups == given.paid_top_ups()
-    .filter(top_up => not given.pledges.any(pledge => pledge.id == top_up.pledge))
+  claim result.strays == given.later_payments()
+    .filter(payment => not given.pledges.any(pledge => pledge.id == payment.pledge))
 
   // So no payment is lost or counted twice.
-  claim result.all.sum(order => order.collected)
-      + result.strays.sum(extra => extra.shipping_paid)
-      + result.stray_top_ups.sum(top_up => top_up.amount)
+  claim result.all.sum(order => order.collected) + result.strays.sum(payment => payment.amount)
     == given.paid()
 
   Roster { campaign, stock } = roster
   pledges = Set.of(campaign.pledges.map(pledge => pledge.id))
   extras = campaign.extras.group_by(extra => extra.pledge)
-  paid = campaign.top_ups.filter(top_up => top_up.status is :paid)
-  top_ups = paid.group_by(top_up => top_up.pledge)
+  payments = payments_in(campaign)
+  paid = payments.group_by(payment => payment.pledge)
   prove every pledge in campaign.pledges {
-    (top_ups.get(pledge.id) else []) == campaign.paid_top_ups_for(pledge)
+    (paid.get(pledge.id) else []) == payments.filter(payment => payment.pledge == pledge.id)
   }
 
   prove every pledge in campaign.pledges {
@@ -399,88 +442,49 @@ pub fn gather(roster: Roster, terms: Terms, filler: Filler) -> Orders {
   }
 
   proof filter_same(
-    campaign.extras,
-    extra => not pledges.has(extra.pledge),
-    extra => not campaign.pledges.any(pledge => pledge.id == extra.pledge),
-  )
-  proof filter_same(
-    paid,
-    top_up => not pledges.has(top_up.pledge),
-    top_up => not campaign.pledges.any(pledge => pledge.id == top_up.pledge),
+    payments,
+    payment => not pledges.has(payment.pledge),
+    payment => not campaign.pledges.any(pledge => pledge.id == payment.pledge),
   )
   all = campaign.pledges.map(pledge => {
-    stock.order(
-      pledge,
-      extras.get(pledge.id) else [],
-      top_ups.get(pledge.id) else [],
-      terms,
-      filler,
-    )
+    stock.order(pledge, extras.get(pledge.id) else [], paid.get(pledge.id) else [], terms, filler)
   })
 
-  strays = campaign.extras.filter(extra => not pledges.has(extra.pledge))
-  stray_top_ups = paid.filter(top_up => not pledges.has(top_up.pledge))
-  proof payments_add_up(campaign, all)
-  Orders { all, strays, stray_top_ups }
+  proof orders_add_up(campaign.pledges, payments, all)
+  Orders { all, strays: payments.filter(payment => not pledges.has(payment.pledge)) }
 }
 
-proof fn payments_add_up(campaign: Campaign, all: [Order]) {
-  spec pledges = campaign.pledges
-
+proof fn orders_add_up(pledges: [Pledge], payments: [Payment], all: [Order]) {
   require pledges.all_distinct(pledge => pledge.id), all.size == pledges.size
   require every at, pledge in pledges {
     all[at].collected
       == pledge.shipping_paid
-        + campaign.extras_for(pledge).sum(extra => extra.shipping_paid)
-        + campaign.paid_top_ups_for(pledge).sum(top_up => top_up.amount)
+        + payments.filter(payment => payment.pledge == pledge.id).sum(payment => payment.amount)
   }
 
   claim all.sum(order => order.collected)
-      + campaign.extras
-        .filter(extra => not pledges.any(pledge => pledge.id == extra.pledge))
-        .sum(extra => extra.shipping_paid)
-      + campaign.paid_top_ups()
-        .filter(top_up => not pledges.any(pledge => pledge.id == top_up.pledge))
-        .sum(top_up => top_up.amount)
-    == campaign.paid()
+      + payments
+        .filter(payment => not pledges.any(pledge => pledge.id == payment.pledge))
+        .sum(payment => payment.amount)
+    == pledges.sum(pledge => pledge.shipping_paid) + payments.sum(payment => payment.amount)
 
-  extras_add_up(pledges, campaign.extras)
-  top_ups_add_up(pledges, campaign.paid_top_ups())
+  payments_add_up(pledges, payments)
   prove all.sum(order => order.collected) == pledges.sum(
     pledge => pledge.shipping_paid
-      + campaign.extras_for(pledge).sum(extra => extra.shipping_paid)
-      + campaign.paid_top_ups_for(pledge).sum(top_up => top_up.amount)
+      + payments.filter(payment => payment.pledge == pledge.id).sum(payment => payment.amount)
   )
-  prove all.sum(order => order.collected)
-    == pledges.sum(pledge => pledge.shipping_paid)
-      + pledges.sum(pledge => campaign.extras_for(pledge).sum(extra => extra.shipping_paid))
-      + pledges.sum(pledge => campaign.paid_top_ups_for(pledge).sum(top_up => top_up.amount))
 }
 
-// Each extra belongs to one pledge or to none.
-proof fn extras_add_up(pledges: [Pledge], extras: [Extra]) {
+// Each payment belongs to one pledge or to none.
+proof fn payments_add_up(pledges: [Pledge], payments: [Payment]) {
   require pledges.all_distinct(pledge => pledge.id)
   claim pledges.sum(
-    pledge => extras.filter(extra => extra.pledge == pledge.id).sum(extra => extra.shipping_paid)
+    pledge => payments.filter(payment => payment.pledge == pledge.id).sum(payment => payment.amount)
   )
-      + extras
-        .filter(extra => not pledges.any(pledge => pledge.id == extra.pledge))
-        .sum(extra => extra.shipping_paid)
-    == extras.sum(extra => extra.shipping_paid)
+      + payments
+        .filter(payment => not pledges.any(pledge => pledge.id == payment.pledge))
+        .sum(payment => payment.amount)
+    == payments.sum(payment => payment.amount)
 
-  if pledges.size > 0 { extras_add_up(pledges[..pledges.size - 1], extras) }
-}
-
-// And so does each top-up.
-proof fn top_ups_add_up(pledges: [Pledge], paid: [TopUp]) {
-  require pledges.all_distinct(pledge => pledge.id)
-  claim pledges.sum(
-    pledge => paid.filter(top_up => top_up.pledge == pledge.id).sum(top_up => top_up.amount)
-  )
-      + paid
-        .filter(top_up => not pledges.any(pledge => pledge.id == top_up.pledge))
-        .sum(top_up => top_up.amount)
-    == paid.sum(top_up => top_up.amount)
-
-  if pledges.size > 0 { top_ups_add_up(pledges[..pledges.size - 1], paid) }
+  if pledges.size > 0 { payments_add_up(pledges[..pledges.size - 1], payments) }
 }

@@ -30,7 +30,7 @@ test "extras join their own pledge, with the shipping that was paid for them" {
   expect orders.all[0].skus() == ["game", "game", "dice", "dice"]
   expect orders.all[0].collected == 13.00
   expect orders.all[1].contents == :packed([])
-  expect orders.strays == [extra("2", "gone", "dice")]
+  expect orders.strays == [Payment { pledge: "gone", amount: 1.50, source: :extra("2") }]
 }
 
 test "a pledge that can't be packed says why, and the others go on" {

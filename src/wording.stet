@@ -1,9 +1,8 @@
 // The words that the summary and the spreadsheets share.
 import ./billing { Unpriced }
 import ./ladder { Ladder }
-import ./orders { Extra }
+import ./orders { Payment }
 import ./rates { Dispute, RateTable, Zone }
-import ./top_ups { TopUp }
 import ./units { Filler, Money }
 
 pub fn zone_name(zone: Zone) -> Text {
@@ -35,45 +34,37 @@ pub fn dispute(why: Dispute) -> Text {
 // Money that isn't in the shortfall.
 pub data Omission { pledge: Text, collected: Money, reason: Text }
 
-pub fn omissions(unpriced: [Unpriced], strays: [Extra], stray_top_ups: [TopUp]) -> List<Omission> {
+pub fn omissions(unpriced: [Unpriced], strays: [Payment]) -> List<Omission> {
   // Each is listed once, under its own pledge, with all that it paid.
-  claim result.size == unpriced.size + strays.size + stray_top_ups.size
+  claim result.size == unpriced.size + strays.size
   claim every at, each in unpriced {
     result[at].pledge == each.order.pledge.id and result[at].collected == each.order.collected
   }
 
-  claim every at, extra in strays {
-    result[unpriced.size + at].pledge == extra.pledge
-      and result[unpriced.size + at].collected == extra.shipping_paid
-  }
-
-  claim every at, top_up in stray_top_ups {
-    result[unpriced.size + strays.size + at].pledge == top_up.pledge
-      and result[unpriced.size + strays.size + at].collected == top_up.amount
+  claim every at, stray in strays {
+    result[unpriced.size + at].pledge == stray.pledge
+      and result[unpriced.size + at].collected == stray.amount
   }
 
   claim result.sum(each => each.collected)
-    == unpriced.sum(each => each.order.collected)
-      + strays.sum(extra => extra.shipping_paid)
-      + stray_top_ups.sum(top_up => top_up.amount)
+    == unpriced.sum(each => each.order.collected) + strays.sum(stray => stray.amount)
 
   pledges = unpriced.map(each => {
     Omission { pledge: each.order.pledge.id, collected: each.order.collected, reason: reason(each) }
   })
 
-  extras = strays.map(extra => Omission {
-    pledge: extra.pledge,
-    collected: extra.shipping_paid,
-    reason: "there's no such pledge, but the extra {extra.id} is for it",
+  payments = strays.map(stray => {
+    Omission { pledge: stray.pledge, collected: stray.amount, reason: stray_reason(stray) }
   })
 
-  payments = stray_top_ups.map(top_up => Omission {
-    pledge: top_up.pledge,
-    collected: top_up.amount,
-    reason: "there's no such pledge, but the top-up {top_up.id} was paid for it",
-  })
+  pledges + payments
+}
 
-  pledges + extras + payments
+fn stray_reason(stray: Payment) -> Text {
+  match stray.source {
+    :extra(id) => "there's no such pledge, but the extra {id} is for it"
+    :top_up(id) => "there's no such pledge, but the top-up {id} was paid for it"
+  }
 }
 
 fn with_filler(filler: Filler) -> Text {
