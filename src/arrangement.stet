@@ -106,6 +106,13 @@ fn longest_first(sides: Sides) -> Sides {
   [max(longer, sides[2]), max(shorter, min(longer, sides[2])), min(shorter, sides[2])]
 }
 
+pub fn fits_alone(item: Sides, inside: Sides) -> Bool {
+  claim result == fits_some_way(item, inside)
+
+  (flat, room) = (longest_first(item), longest_first(inside))
+  flat[0] <= room[0] and flat[1] <= room[1] and flat[2] <= room[2]
+}
+
 fn Layout.next_row(self) -> Layout { Layout { ..self, row_end: 0, row_front: @row_back } }
 
 fn Layout.next_layer(self) -> Layout {

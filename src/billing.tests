@@ -41,7 +41,7 @@ test "no question is spent on an order with an item that the carrier wouldn't ta
   unsent = [order("Retail", "DE", strict)]
   expect questions(unsent, strict, known()).is_empty()
   expect bill(unsent, strict, known()).unpriced[0].problem
-    == :unpacked(:over_limit("game", 4300, 0))
+    == :unpacked(:over_limit("game", 4300, none))
 }
 
 test "one refused parcel leaves out its whole order, whose others aren't asked about" {

@@ -34,12 +34,12 @@ pub data Campaign {
   offers_top_ups: Bool = true,
 }
 
-// Why a pledge can't be packed. `filler` is 0 unless it could be packed without any.
+// Why a pledge can't be packed. The filler is only blamed if it could be packed without any.
 pub type Snag =
   | unknown_reward
   | unknown_item(Name)
-  | fits_no_box(sku: Name, filler: Filler)
-  | over_limit(sku: Name, max_billable_grams: Grams, filler: Filler)
+  | fits_no_box(sku: Name, blamed_filler: Grams?)
+  | over_limit(sku: Name, max_billable_grams: Grams, blamed_filler: Grams?)
 
 pub type Contents = packed(List<Parcel>) | unpacked(Snag)
 
@@ -182,32 +182,27 @@ spec fn Contents.fills(
         and packing.is_first_fit(parcels, boxes)
     }
     :unpacked(:unknown_item(sku)) => wanted(sku, reward, extras) > 0 and not catalog.has_item(sku)
-    :unpacked(:fits_no_box(sku, blamed)) => wanted(sku, reward, extras) > 0
-      and (blamed == 0 or blamed == filler)
-      and any item in catalog.items {
-        item.sku == sku and item.fits_none_of(packing.with_filler(catalog.boxes, blamed))
-      }
-    :unpacked(:over_limit(sku, limit, blamed)) => wanted(sku, reward, extras) > 0
-      and (blamed == 0 or blamed == filler)
-      and limit == terms.max_billable_grams
-      and any item in catalog.items {
-        item.sku == sku and item.is_over_limit(packing.with_filler(catalog.boxes, blamed), terms)
-      }
-    :unpacked(:unknown_reward) => false
+    :unpacked(snag) => any item in catalog.items {
+      wanted(item.sku, reward, extras) > 0 and snag.is_true_of(item, catalog.boxes, terms, filler)
+    }
   }
 }
 
-// What keeps an order from being packed without filler is still true with it.
-proof fn snag_stays(
-  snag: Snag,
-  catalog: Catalog,
-  terms: Terms,
-  filler: Filler,
-  reward_name: Name,
-  extras: [Extra],
-) {
-  require Contents.unpacked(snag).is_right_for(catalog, terms, 0, reward_name, extras)
-  claim Contents.unpacked(snag).is_right_for(catalog, terms, filler, reward_name, extras)
+// Whether it names this item, which really can't be sent for that reason.
+spec fn Snag.is_true_of(self, item: Item, cartons: [Carton], terms: Terms, filler: Filler) -> Bool {
+  match self {
+    :fits_no_box(sku, blamed) => sku == item.sku
+      and (blamed is none or blamed == filler)
+      and item.fits_none_of(packing.with_filler(cartons, if blamed is none { 0 } else { filler }))
+    :over_limit(sku, limit, blamed) => sku == item.sku
+      and (blamed is none or blamed == filler)
+      and limit == terms.max_billable_grams
+      and item.is_over_limit(
+        packing.with_filler(cartons, if blamed is none { 0 } else { filler }),
+        terms,
+      )
+    :unknown_reward | :unknown_item(_) => false
+  }
 }
 
 pub spec fn Contents.is_in_boxes_of(self, catalog: Catalog, filler: Filler) -> Bool {
@@ -278,6 +273,26 @@ fn Stock.lines(self, portions: [Portion]) -> List<Line> fails UnknownItem {
   lines
 }
 
+// Says why an order couldn't be packed, where `unsent` is the item that stopped it. The filler, or
+// the carrier's limit, is only to blame if the order could be packed without it.
+fn blame(unsent: Name, lines: [Line], cartons: [Carton], terms: Terms, filler: Filler) -> Snag {
+  proved require any line in lines {
+    line.item.sku == unsent and line.item.is_over_limit(packing.with_filler(cartons, filler), terms)
+  }
+
+  claim any line in lines { result.is_true_of(line.item, cartons, terms, filler) }
+
+  limit = terms.max_billable_grams
+  (bare, filled) = (packing.with_filler(cartons, 0), packing.with_filler(cartons, filler))
+  if packing.first_misfit(lines, bare) is some(sku) { return :fits_no_box(sku, none) }
+  if packing.first_misfit(lines, packing.usable(bare, terms)) is some(sku) {
+    return :over_limit(sku, limit, none)
+  }
+
+  if packing.first_misfit(lines, filled) is some(sku) { return :fits_no_box(sku, Grams.of(filler)) }
+  :over_limit(unsent, limit, Grams.of(filler))
+}
+
 fn Stock.pack(self, reward_name: Name, extras: [Extra], terms: Terms, filler: Filler) -> Contents {
   claim result.is_right_for(@catalog, terms, filler, reward_name, extras)
   claim result.is_in_boxes_of(@catalog, filler) and result.is_within(terms)
@@ -285,27 +300,9 @@ fn Stock.pack(self, reward_name: Name, extras: [Extra], terms: Terms, filler: Fi
   reward = @rewards.get(reward_name) else return :unpacked(:unknown_reward)
   added = extras.map(extra => Portion { sku: extra.sku, quantity: extra.quantity })
   lines = @lines(reward.items + added) catch e { return :unpacked(:unknown_item(e.sku)) }
-  boxes = packing.with_filler(@catalog.boxes, filler)
-  parcels = packing.pack(lines, packing.usable(boxes, terms)) catch unsent {
-    // The filler, or the carrier's limit, is only to blame if the order could be packed without it.
-    if filler > 0 and @pack(reward_name, extras, terms, 0) is :unpacked(snag) {
-      proof snag_stays(snag, @catalog, terms, filler, reward_name, extras)
-      return :unpacked(snag)
-    }
-
-    _ = packing.pack(lines, boxes) catch e {
-      prove wanted(e.sku, reward, extras) > 0
-      prove any item in @catalog.items { item.sku == e.sku and item.fits_none_of(boxes) }
-      prove Contents.unpacked(:fits_no_box(e.sku, filler))
-        .fills(@catalog, terms, filler, reward, extras)
-      return :unpacked(:fits_no_box(e.sku, filler))
-    }
-
-    prove wanted(unsent.sku, reward, extras) > 0
-    prove any item in @catalog.items { item.sku == unsent.sku and item.is_over_limit(boxes, terms) }
-    prove Contents.unpacked(:over_limit(unsent.sku, terms.max_billable_grams, filler))
-      .fills(@catalog, terms, filler, reward, extras)
-    return :unpacked(:over_limit(unsent.sku, terms.max_billable_grams, filler))
+  boxes = packing.usable(packing.with_filler(@catalog.boxes, filler), terms)
+  parcels = packing.pack(lines, boxes) catch unsent {
+    return :unpacked(blame(unsent.sku, lines, @catalog.boxes, terms, filler))
   }
 
   prove every parcel in parcels { parcel.is_in_one_of(@catalog.boxes, filler) } by {

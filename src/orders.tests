@@ -40,7 +40,7 @@ test "a pledge that can't be packed says why, and the others go on" {
   )
   expect orders.all[0].contents == :unpacked(:unknown_reward)
   expect orders.all[1].contents == :unpacked(:unknown_item("hat"))
-  expect orders.all[2].contents == :unpacked(:fits_no_box("mat", 0))
+  expect orders.all[2].contents == :unpacked(:fits_no_box("mat", none))
   expect orders.all[3].skus() == ["game"]
 }
 
@@ -54,7 +54,7 @@ fn retail_under(max_billable_grams: Grams) -> Contents {
 test "a box is used up to the carrier's limit and no further, by its weight and by its bulk" {
   expect retail_under(4400) is :packed([_, _])
   expect retail_under(each(4399, 4301)) is :packed([_, _, _])
-  expect retail_under(4300) == :unpacked(:over_limit("game", 4300, 0))
+  expect retail_under(4300) == :unpacked(:over_limit("game", 4300, none))
 }
 
 test "each parcel weighs one lot of filler more, and a box is filled to its limit with that" {
@@ -71,9 +71,10 @@ test "each parcel weighs one lot of filler more, and a box is filled to its limi
 test "the filler is only blamed for an order that could be packed without it" {
   pledges = [pledge("a", "Base"), pledge("b", "Base")]
   expect gathered(pledges, [extra("1", "b", "mat")], filler: 2101).all.map(order => order.contents)
-    == [:unpacked(:fits_no_box("game", 2101)), :unpacked(:fits_no_box("mat", 0))]
+    == [:unpacked(:fits_no_box("game", 2101)), :unpacked(:fits_no_box("mat", none))]
 
-  (max_billable_grams, blamed) = each((4301, 2000), (4300, 0))
+  limits: (Grams, Grams?) = each((4301, 2000), (4300, none))
+  (max_billable_grams, blamed) = limits
   expect gathered(pledges, [], Terms { ..samples.terms, max_billable_grams }, 2000).all[0].contents
     == :unpacked(:over_limit("game", max_billable_grams, blamed))
 }

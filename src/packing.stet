@@ -19,6 +19,9 @@ pub type Quantity = Int where 0 <= it <= 10_000
 
 pub data Line { item: Item, quantity: Quantity }
 
+// Items are packed heaviest first, and in order of SKU if they weigh the same.
+fn Line.rank(self) -> (Int, Str) { (-@item.grams, @item.sku) }
+
 // In cubic millimeters.
 pub fn volume(sides: Sides) -> Int { sides[0] * sides[1] * sides[2] }
 
@@ -346,7 +349,7 @@ pub fn pack(lines: [Line], cartons: [Carton]) -> List<Parcel> fails FitsNoBox {
     }
   }
 
-  heaviest_first = lines.sorted_by(line => (-line.item.grams, line.item.sku[..]))
+  heaviest_first = lines.sorted_by(line => line.rank())
   var parcels = List<Parcel>(), loads = List<Load>(), first_open: Size = 0
   for at, line in heaviest_first {
     // A parcel that had no room for an item has none for another of the same.
@@ -362,6 +365,24 @@ pub fn pack(lines: [Line], cartons: [Carton]) -> List<Parcel> fails FitsNoBox {
   }
 
   parcels
+}
+
+fn Carton.holds_alone(self, item: Item) -> Bool {
+  @empty_grams + item.grams <= @max_grams and arrangement.fits_alone(item.sides_mm, @inside_mm)
+}
+
+// Returns the item that `pack` would refuse these lines for, without packing them.
+pub fn first_misfit(lines: [Line], cartons: [Carton]) -> Name? {
+  claim if result is some(sku) {
+    any line in lines {
+      line.quantity > 0 and line.item.sku == sku and line.item.fits_none_of(cartons)
+    }
+  }
+
+  misfits = lines.filter(
+    line => line.quantity > 0 and not cartons.any(carton => carton.holds_alone(line.item))
+  )
+  misfits.min_by(line => line.rank())?.item.sku
 }
 
 spec fn are_loads_of(loads: [Load], parcels: [Parcel], cartons: [Carton]) -> Bool {

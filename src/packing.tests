@@ -145,6 +145,16 @@ test "an order is packed just as README.md says" (goods: Goods, boxes: Boxes) {
   expect pack(lines, cartons).map(parcel => (parcel.carton, parcel.items)) == expected
 }
 
+test "the first misfit is the item that an order is refused for" (goods: Goods, boxes: Boxes) {
+  (lines, cartons) = drawn_order(goods, boxes)
+  _ = pack_by_hand(lines, cartons, 0) catch e {
+    expect first_misfit(lines, cartons) == e.sku
+    return
+  }
+
+  expect first_misfit(lines, cartons) is none
+}
+
 type LightFiller = Int where 0 <= it <= 32
 
 fn packed_with(filler: Filler, lines: [Line], cartons: [Carton]) -> List<(Name, List<Item>, Int)> {

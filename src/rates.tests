@@ -57,7 +57,7 @@ test "after a refusal, only the country's own prices give its parcels an upper b
   expect rates.cost("DE", each(301, 799)) == :range(6.00, none)
 }
 
-test "and so it is before any refusal" {
+test "before any refusal, only the country's own prices give its parcels an upper bound" {
   rates = RateTable("spring", [
     quote("FR", "EU", 100, 6.00),
     quote("FR", "EU", 900, 6.00),

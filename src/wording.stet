@@ -3,7 +3,7 @@ import ./billing { Unpriced }
 import ./ladder { Ladder }
 import ./orders { Payment }
 import ./rates { Dispute, RateTable, Zone }
-import ./units { Filler, Money }
+import ./units { Grams, Money }
 
 pub fn zone_name(zone: Zone) -> Text {
   match zone {
@@ -67,8 +67,8 @@ fn stray_reason(stray: Payment) -> Text {
   }
 }
 
-fn with_filler(filler: Filler) -> Text {
-  if filler > 0 { " with {filler} g of filler" } else { "" }
+fn with_filler(blamed: Grams?) -> Text {
+  if blamed is some(grams) { " with {grams} g of filler" } else { "" }
 }
 
 fn reason(unpriced: Unpriced) -> Text {
