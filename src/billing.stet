@@ -111,7 +111,6 @@ fn charges(order: Order, terms: Terms, known: RateTable) -> List<Charge> fails P
 
 pub fn bill(all: [Order], terms: Terms, known: RateTable) -> Billing {
   // The billable weights and the prices have to be from one edition.
-  require terms.edition == known.edition
   proved require terms.edition == known.edition
 
   // Each order is either billed or listed with its problem, once.

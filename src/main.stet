@@ -155,10 +155,10 @@ fn survey_current_edition(
 
   goal = survey.Goal { daily_limit: options.daily_limit, finds_edges: options.find_edges }
   var tried = Attempts()
-  for changes in 0..=max_edition_changes {
+  for editions_passed in 0..=max_edition_changes {
     terms = current_terms(server, roster.campaign.catalog.currency)
     var log = open_journal(file, terms)
-    if options.start_over and changes == 0 { log.forget_quotes() }
+    if options.start_over and editions_passed == 0 { log.forget_quotes() }
     gathered = orders.gather(roster, terms, options.filler_grams())
     found = survey.run(server, edit log, terms, gathered.all, goal, edit tried)
     if found.ending is not :new_edition { return (gathered, found) }
@@ -227,10 +227,12 @@ fn run(options: Options) -> u8 {
 
   // The spreadsheets were made from the same bills and the same list, and saved.
   claim before summary.text(_, bills, omissions, _, _) {
-    (any sheets.parcels(listed, _) returned text { listed == bills and is_saved(text) })
-      and (any sheets.shortfalls(listed, _) returned text { listed == bills and is_saved(text) })
-      and (any sheets.backers(listed, _, _, _) returned text { listed == bills and is_saved(text) })
-      and (any sheets.left_out(listed) returned text { listed == omissions and is_saved(text) })
+    (any sheets.parcels_csv(listed, _) returned text { listed == bills and is_saved(text) })
+      and (any sheets.shortfall_csv(listed, _) returned text { listed == bills and is_saved(text) })
+      and (any sheets.balances_csv(listed, _, _, _) returned text {
+        listed == bills and is_saved(text)
+      })
+      and (any sheets.left_out_csv(listed) returned text { listed == omissions and is_saved(text) })
   }
 
   // The changes that it carries out are planned from the reported bills, the top-ups that were read
@@ -275,14 +277,14 @@ fn run(options: Options) -> u8 {
   billed = billing.bill(gathered.all, found.terms, found.known)
   omissions = wording.omissions(billed.unpriced, gathered.strays)
   minimum = options.minimum.amount
-  io.save("{dir}/parcels.csv", sheets.parcels(billed.bills, found.known))
-  io.save("{dir}/shortfall.csv", sheets.shortfalls(billed.bills, found.known.edition))
+  io.save("{dir}/parcels.csv", sheets.parcels_csv(billed.bills, found.known))
+  io.save("{dir}/shortfall.csv", sheets.shortfall_csv(billed.bills, found.known.edition))
   io.save(
     "{dir}/balances.csv",
-    sheets.backers(billed.bills, roster.campaign.top_ups, minimum, found.known.edition),
+    sheets.balances_csv(billed.bills, roster.campaign.top_ups, minimum, found.known.edition),
   )
-  io.save("{dir}/bands.csv", sheets.bands(found.known))
-  io.save("{dir}/left-out.csv", sheets.left_out(omissions))
+  io.save("{dir}/bands.csv", sheets.bands_csv(found.known))
+  io.save("{dir}/left-out.csv", sheets.left_out_csv(omissions))
   io.write_stdout(summary.text(found, billed.bills, omissions, minimum, options.filler_grams()))
 
   planned = changes.plan(roster.campaign, billed.bills, minimum)

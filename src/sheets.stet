@@ -22,7 +22,7 @@ fn contents(parcel: Parcel) -> Text {
   parcel.items.group_by(item => item.sku).map((sku, items) => "{items.size} x {sku}").join("; ")
 }
 
-pub fn parcels(bills: [Bill], known: RateTable) -> Text {
+pub fn parcels_csv(bills: [Bill], known: RateTable) -> Text {
   claim if succeeds {
     csv.Writer.write_row.calls.size == 1 + bills.sum(bill => bill.charges.size)
   }
@@ -55,7 +55,7 @@ pub fn parcels(bills: [Bill], known: RateTable) -> Text {
   writer.take_text()
 }
 
-pub fn shortfalls(bills: [Bill], edition: Str) -> Text {
+pub fn shortfall_csv(bills: [Bill], edition: Str) -> Text {
   claim csv.Writer.write_row.calls.size == 1 + shortfall.groups(bills, :reward_and_country).size
 
   var writer = sheet([
@@ -81,7 +81,7 @@ pub fn shortfalls(bills: [Bill], edition: Str) -> Text {
   writer.take_text()
 }
 
-pub fn backers(bills: [Bill], all_top_ups: [TopUp], minimum: Money, edition: Str) -> Text {
+pub fn balances_csv(bills: [Bill], all_top_ups: [TopUp], minimum: Money, edition: Str) -> Text {
   claim csv.Writer.write_row.calls.size == 1 + bills.size
 
   var writer = sheet([
@@ -109,7 +109,7 @@ pub fn backers(bills: [Bill], all_top_ups: [TopUp], minimum: Money, edition: Str
   writer.take_text()
 }
 
-pub fn bands(known: RateTable) -> Text {
+pub fn bands_csv(known: RateTable) -> Text {
   var writer = sheet(["zone", "countries", "from_grams", "to_grams", "price", "edition"])
   for zone, steps in wording.ladders_by_name(known) {
     if known.disputes.has(zone) { continue }
@@ -129,7 +129,7 @@ pub fn bands(known: RateTable) -> Text {
   writer.take_text()
 }
 
-pub fn left_out(omissions: [Omission]) -> Text {
+pub fn left_out_csv(omissions: [Omission]) -> Text {
   claim csv.Writer.write_row.calls.size == 1 + omissions.size
 
   var writer = sheet(["pledge", "collected", "reason"])
