@@ -7,20 +7,18 @@
 import cli
 import io
 import ./attempts { Attempts }
-import ./billing
 import ./carrier { Carrier }
-import ./changes { Change }
+import ./changes
 import ./collecting { Outcome }
 import ./journal { Journal }
 import ./last_collect
 import ./orders { Orders, Roster }
 import ./pledge_server { PledgeServer }
 import ./rates { Terms }
-import ./sheets
+import ./reporting { Report }
 import ./summary
 import ./survey { Survey }
 import ./units { Filler, Money, Name }
-import ./wording
 
 // Prices every backer's parcels against the shipping that was collected.
 data Options {
@@ -79,11 +77,34 @@ claim before PledgeServer.post(_, _, _, _) {
   }
 }
 
+// There's no other way to a summary, or to the collecting, than those that the claims below cover.
+claim never uses summary.text except [Report.publish]
+claim never uses collecting.run except [collect]
+
 // The ways that a run can fail. Each one holds the message for the user.
 type Failure = bad_setting(LogLine) | server(LogLine) | files(LogLine)
 
 // How many times one run follows the carrier to a new edition.
 const max_edition_changes = 2
+
+fn configured_servers() -> (PledgeServer, Carrier) {
+  (pledge_server.configured(), carrier.configured()) catch e { fail Failure.bad_setting("{e}") }
+}
+
+// Makes the folder if it's new, and keeps other runs out of it until the result is dropped.
+fn lock_folder(dir: Path) -> io.Lock {
+  io.make_folders(dir)
+  io.lock("{dir}/", wait: 0s) catch io.Error { reason: :busy, .. } {
+    fail Failure.files("another run is using {dir}")
+  }
+}
+
+fn fetch_roster(server: PledgeServer) -> Roster {
+  campaign = server.campaign() catch e { fail Failure.server("can't get the pledges: {e}") }
+  Roster(campaign) catch e {
+    fail Failure.server("the pledge server lists the {e.kind} {e.id} twice")
+  }
+}
 
 fn current_terms(server: Carrier, currency: Name) -> Terms {
   terms = server.terms() catch e { fail Failure.server("can't get the carrier's rates: {e}") }
@@ -167,144 +188,101 @@ fn survey_current_edition(
   fail Failure.server("the carrier's quotes keep coming from another edition than it announces")
 }
 
-fn collect(server: PledgeServer, planned: [Change], is_offered: Bool) -> Outcome {
-  if not is_offered {
-    return Outcome { trouble: "the pledge server offers no top-ups" }
-  }
-
-  collecting.run(server, planned)
-}
-
-spec fn is_saved(text: Str) -> Bool {
-  any io.save(_, contents, _) returned _ { contents == text.bytes }
-}
-
-// Returns 1 if anything had to be left out of the report.
-fn run(options: Options) -> u8 {
-  // The report and the list of what's left out together hold every payment once.
-  claim before summary.text(_, bills, omissions, _, _) {
-    any PledgeServer.campaign(_) returned campaign {
-      bills.sum(bill => bill.order.collected) + omissions.sum(each => each.collected)
-        == campaign.paid()
-    }
-  }
-
-  // They're the bills for all of the campaign's orders, at the prices that the survey found.
-  claim before summary.text(found, bills, omissions, _, _) {
-    any survey_current_edition(_, _, roster, _) returned (gathered, surveyed) {
-      any billing.bill(all, terms, known) returned billed {
-        (any PledgeServer.campaign(_) returned fetched { fetched == roster.campaign })
-          and gathered == orders.gather(roster, found.terms, options.filler_grams())
-          and identical(surveyed, found)
-          and all == gathered.all
-          and terms == found.terms
-          and identical(known, found.known)
-          and bills == billed.bills
-          and omissions == wording.omissions(billed.unpriced, gathered.strays)
-      }
-    }
-  }
-
-  // No parcel that's reported is over the carrier's limit.
-  claim before summary.text(found, bills, _, _, _) {
-    every bill in bills {
-      every charge in bill.charges { charge.question.grams <= found.terms.max_billable_grams }
-    }
-  }
-
-  // Each weighs its box, its items and one lot of the user's filler, which is the one that's
-  // printed.
-  claim before summary.text(_, bills, _, _, filler) {
-    filler == options.filler_grams()
-      and any PledgeServer.campaign(_) returned campaign {
-        every bill in bills {
-          every charge in bill.charges {
-            charge.parcel.is_in_one_of(campaign.catalog.boxes, filler)
-          }
-        }
-      }
-  }
-
-  // The spreadsheets were made from the same bills and the same list, and saved.
-  claim before summary.text(_, bills, omissions, _, _) {
-    (any sheets.parcels_csv(listed, _) returned text { listed == bills and is_saved(text) })
-      and (any sheets.shortfall_csv(listed, _) returned text { listed == bills and is_saved(text) })
-      and (any sheets.balances_csv(listed, _, _, _) returned text {
-        listed == bills and is_saved(text)
-      })
-      and (any sheets.left_out_csv(listed) returned text { listed == omissions and is_saved(text) })
-  }
-
+// Prints what it did, and returns what went wrong, if anything did.
+fn collect(server: PledgeServer, report: Report) -> LogLine? {
   // The changes that it carries out are planned from the reported bills, the top-ups that were read
-  // with them and the user's minimum.
+  // with them and the report's minimum.
   claim before collecting.run(_, planned) {
-    any summary.text(_, bills, _, minimum, _) returned _ {
-      minimum == options.minimum.amount
-        and any PledgeServer.campaign(_) returned campaign {
-          campaign.offers_top_ups and planned == changes.plan(campaign, bills, minimum)
-        }
-    }
+    report.campaign.offers_top_ups
+      and planned == changes.plan(report.campaign, report.bills, report.minimum)
   }
 
   claim collecting.run.calls.size <= 1
 
-  // It only exits with 0 or 1 after a report, and with 0 just when that leaves nothing out.
-  claim if succeeds {
-    any summary.text(_, _, omissions, _, _) returned text {
-      ((any summary.forecast(_, _) returned line { io.printed() == text.bytes + line.bytes })
-          or (any summary.receipt(_) returned line { io.printed() == text.bytes + line.bytes }))
-        and result == if omissions.is_empty() { 0 } else { 1 }
-    }
-  }
-
-  (pledges, server) = (pledge_server.configured(), carrier.configured()) catch e {
-    fail Failure.bad_setting("{e}")
-  }
-
-  dir: Path = options.dir?.path() else "shipping"
-  io.make_folders(dir)
-  _lock = io.lock("{dir}/", wait: 0s) catch io.Error { reason: :busy, .. } {
-    fail Failure.files("another run is using {dir}")
-  }
-
-  if options.collect { begin_collect("{dir}/last-collect.json", options.filler) }
-  campaign = pledges.campaign() catch e { fail Failure.server("can't get the pledges: {e}") }
-  roster = Roster(campaign) catch e {
-    fail Failure.server("the pledge server lists the {e.kind} {e.id} twice")
-  }
-
-  (gathered, found) = survey_current_edition(server, "{dir}/quotes.json", roster, options)
-  billed = billing.bill(gathered.all, found.terms, found.known)
-  omissions = wording.omissions(billed.unpriced, gathered.strays)
-  minimum = options.minimum.amount
-  io.save("{dir}/parcels.csv", sheets.parcels_csv(billed.bills, found.known))
-  io.save("{dir}/shortfall.csv", sheets.shortfall_csv(billed.bills, found.known.edition))
-  io.save(
-    "{dir}/balances.csv",
-    sheets.balances_csv(billed.bills, roster.campaign.top_ups, minimum, found.known.edition),
-  )
-  io.save("{dir}/bands.csv", sheets.bands_csv(found.known))
-  io.save("{dir}/left-out.csv", sheets.left_out_csv(omissions))
-  io.write_stdout(summary.text(found, billed.bills, omissions, minimum, options.filler_grams()))
-
-  planned = changes.plan(roster.campaign, billed.bills, minimum)
-  is_offered = roster.campaign.offers_top_ups
-  var trouble: LogLine? = none
-  if options.collect {
-    outcome = collect(pledges, planned, is_offered)
-    io.write_stdout(summary.receipt(outcome.done))
-    trouble = outcome.trouble
+  outcome = if report.campaign.offers_top_ups {
+    collecting.run(server, changes.plan(report.campaign, report.bills, report.minimum))
   } else {
-    io.write_stdout(summary.forecast(changes.totals(planned), is_offered))
+    Outcome { trouble: "the pledge server offers no top-ups" }
   }
 
-  if found.ending is :carrier_failed(reason) {
-    also: LogLine = if trouble is some(message) { "; {message}" } else { "" }
+  io.write_stdout(summary.receipt(outcome.done))
+  outcome.trouble
+}
+
+// Prints what --collect would do.
+fn forecast(report: Report) {
+  planned = changes.plan(report.campaign, report.bills, report.minimum)
+  io.write_stdout(summary.forecast(changes.totals(planned), report.campaign.offers_top_ups))
+}
+
+// Returns 1 if anything had to be left out of the report. A server's failure comes first.
+fn exit_code(report: Report, collecting_trouble: LogLine?) -> u8 {
+  claim if succeeds {
+    result == if report.omissions.is_empty() { 0 } else { 1 }
+  }
+
+  if report.found.ending is :carrier_failed(reason) {
+    also: LogLine = if collecting_trouble is some(message) { "; {message}" } else { "" }
     fail Failure.server("the carrier failed: {reason}{also}")
   }
 
-  if trouble is some(message) { fail Failure.server(message) }
-  if omissions.is_empty() { 0 } else { 1 }
+  if collecting_trouble is some(message) { fail Failure.server(message) }
+  if report.omissions.is_empty() { 0 } else { 1 }
+}
+
+// Whether that's all that it has printed.
+spec fn has_printed_summary_and_last_line() -> Bool {
+  any summary.text(_, _, _, _, _) returned text {
+    (any summary.forecast(_, _) returned line { io.printed() == text.bytes + line.bytes })
+      or (any summary.receipt(_) returned line { io.printed() == text.bytes + line.bytes })
+  }
+}
+
+// Whether it's the report on the campaign that was fetched, at the prices that its survey found.
+spec fn is_from_the_servers(report: Report) -> Bool {
+  (any PledgeServer.campaign(_) returned fetched { fetched == report.campaign })
+    and (any survey_current_edition(_, _, roster, _) returned (_, found) {
+      roster.campaign == report.campaign and identical(found, report.found)
+    })
+    and any Report.new(_, _, _, _, _) returned made { identical(made, report) }
+}
+
+fn run(options: Options) -> u8 {
+  claim before Report.publish(report, _) {
+    is_from_the_servers(report)
+      and report.minimum == options.minimum.amount
+      and report.filler == options.filler_grams()
+  }
+
+  // It collects once at most, and by the report that it published.
+  claim before collect(_, report) {
+    any Report.publish(published, _) returned _ { identical(published, report) }
+  }
+
+  claim collect.calls.size <= 1
+
+  // It only exits with 0 or 1 after a report, and with 0 just when that leaves nothing out.
+  claim if succeeds {
+    any Report.publish(report, _) returned _ {
+      result == if report.omissions.is_empty() { 0 } else { 1 }
+    }
+  }
+
+  claim if succeeds { has_printed_summary_and_last_line() }
+
+  (pledges, server) = configured_servers()
+  dir: Path = options.dir?.path() else "shipping"
+  _lock = lock_folder(dir)
+  if options.collect { begin_collect("{dir}/last-collect.json", options.filler) }
+
+  roster = fetch_roster(pledges)
+  (gathered, found) = survey_current_edition(server, "{dir}/quotes.json", roster, options)
+  report = Report(roster, gathered, found, options.minimum.amount, options.filler_grams())
+  report.publish(dir)
+
+  if options.collect { return exit_code(report, collect(pledges, report)) }
+  forecast(report)
+  exit_code(report, none)
 }
 
 fn main() -> u8 {
