@@ -32,7 +32,7 @@ pub type Report {
 
 pub fn Report.new(
   roster: Roster,
-  gathered: Orders,
+  take gathered: Orders,
   take found: Survey,
   minimum: Money,
   filler: Filler,
