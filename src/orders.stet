@@ -1,6 +1,6 @@
 // Joins each pledge with its extras and its paid top-ups, and packs what they add up to.
 import json { Json }
-import ./packing { Carton, Item, Line, Parcel, Quantity }
+import ./packing { Carton, Item, Line, Parcel, Quantity, Rules }
 import ./rates { Terms }
 import ./top_ups { TopUp }
 import ./units { Amount, Country, Filler, Grams, Money, Name }
@@ -170,7 +170,7 @@ spec fn Contents.fills(
   reward: Reward,
   extras: [Extra],
 ) -> Bool {
-  boxes = packing.usable(packing.with_filler(catalog.boxes, filler), terms)
+  rules = Rules { cartons: catalog.boxes, filler, terms }
   match self {
     :packed(parcels) => {
       (every item: Item {
@@ -178,8 +178,8 @@ spec fn Contents.fills(
           == if catalog.items.has(item) { wanted(item.sku, reward, extras) } else { 0 }
       })
         and (every sku: Name { catalog.has_item(sku) or wanted(sku, reward, extras) == 0 })
-        and (every parcel in parcels { parcel.is_in_smallest(boxes) })
-        and packing.is_first_fit(parcels, boxes)
+        and (every parcel in parcels { parcel.is_in_smallest(rules) })
+        and packing.is_first_fit(parcels, rules)
     }
     :unpacked(:unknown_item(sku)) => wanted(sku, reward, extras) > 0 and not catalog.has_item(sku)
     :unpacked(snag) => any item in catalog.items {
@@ -193,14 +193,11 @@ spec fn Snag.is_true_of(self, item: Item, cartons: [Carton], terms: Terms, fille
   match self {
     :fits_no_box(sku, blamed) => sku == item.sku
       and (blamed is none or blamed == filler)
-      and item.fits_none_of(packing.with_filler(cartons, if blamed is none { 0 } else { filler }))
+      and item.is_misfit(Rules { cartons, filler: if blamed is none { 0 } else { filler } })
     :over_limit(sku, limit, blamed) => sku == item.sku
       and (blamed is none or blamed == filler)
       and limit == terms.max_billable_grams
-      and item.is_over_limit(
-        packing.with_filler(cartons, if blamed is none { 0 } else { filler }),
-        terms,
-      )
+      and item.is_misfit(Rules { cartons, filler: if blamed is none { 0 } else { filler }, terms })
     :unknown_reward | :unknown_item(_) => false
   }
 }
@@ -213,7 +210,9 @@ pub spec fn Contents.is_in_boxes_of(self, catalog: Catalog, filler: Filler) -> B
 
 pub spec fn Contents.is_within(self, terms: Terms) -> Bool {
   if self is :packed(parcels) {
-    every parcel in parcels { parcel.carton.is_taken_with(parcel.items, terms) }
+    every parcel in parcels {
+      parcel.carton.is_taken_with(parcel.items, parcel.filler, terms)
+    }
   }
 }
 
@@ -277,19 +276,21 @@ fn Stock.lines(self, portions: [Portion]) -> List<Line> fails UnknownItem {
 // the carrier's limit, is only to blame if the order could be packed without it.
 fn blame(unsent: Name, lines: [Line], cartons: [Carton], terms: Terms, filler: Filler) -> Snag {
   proved require any line in lines {
-    line.item.sku == unsent and line.item.is_over_limit(packing.with_filler(cartons, filler), terms)
+    line.item.sku == unsent and line.item.is_misfit(Rules { cartons, filler, terms })
   }
 
   claim any line in lines { result.is_true_of(line.item, cartons, terms, filler) }
 
   limit = terms.max_billable_grams
-  (bare, filled) = (packing.with_filler(cartons, 0), packing.with_filler(cartons, filler))
-  if packing.first_misfit(lines, bare) is some(sku) { return :fits_no_box(sku, none) }
-  if packing.first_misfit(lines, packing.usable(bare, terms)) is some(sku) {
+  if packing.first_misfit(lines, Rules { cartons }) is some(sku) { return :fits_no_box(sku, none) }
+  if packing.first_misfit(lines, Rules { cartons, terms }) is some(sku) {
     return :over_limit(sku, limit, none)
   }
 
-  if packing.first_misfit(lines, filled) is some(sku) { return :fits_no_box(sku, Grams.of(filler)) }
+  if packing.first_misfit(lines, Rules { cartons, filler }) is some(sku) {
+    return :fits_no_box(sku, Grams.of(filler))
+  }
+
   :over_limit(unsent, limit, Grams.of(filler))
 }
 
@@ -300,16 +301,10 @@ fn Stock.pack(self, reward_name: Name, extras: [Extra], terms: Terms, filler: Fi
   reward = @rewards.get(reward_name) else return :unpacked(:unknown_reward)
   added = extras.map(extra => Portion { sku: extra.sku, quantity: extra.quantity })
   lines = @lines(reward.items + added) catch e { return :unpacked(:unknown_item(e.sku)) }
-  boxes = packing.usable(packing.with_filler(@catalog.boxes, filler), terms)
-  parcels = packing.pack(lines, boxes) catch unsent {
+  parcels = packing.pack(lines, Rules { cartons: @catalog.boxes, filler, terms }) catch unsent {
     return :unpacked(blame(unsent.sku, lines, @catalog.boxes, terms, filler))
   }
 
-  prove every parcel in parcels { parcel.is_in_one_of(@catalog.boxes, filler) } by {
-    packing.weighs_one_lot_of_filler(parcel, @catalog.boxes, terms, filler)
-  }
-
-  prove every parcel in parcels { parcel.carton.is_taken_with(parcel.items, terms) }
   :packed(parcels)
 }
 

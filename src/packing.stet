@@ -6,7 +6,7 @@ import ./units { Filler, Grams, Name }
 
 pub data Item is Json { sku: Name, grams: Grams, sides_mm: Sides }
 
-// `max_grams` includes the box's own weight.
+// A standard box, just as the catalog gives it. `max_grams` includes the box's own weight.
 pub data Carton is Json {
   name: Name,
   empty_grams: Grams,
@@ -14,6 +14,10 @@ pub data Carton is Json {
   inside_mm: Sides,
   outside_mm: Sides,
 }
+
+// What an order is packed by: the catalog's boxes, the filler that goes into each, and the
+// carrier's limits. Without `terms`, only the boxes' own limits count.
+pub data Rules { cartons: [Carton], filler: Filler = 0, terms: read Terms? = none }
 
 pub type Quantity = Int where 0 <= it <= 10_000
 
@@ -25,89 +29,63 @@ fn Line.rank(self) -> (Int, Str) { (-@item.grams, @item.sku) }
 // In cubic millimeters.
 pub fn volume(sides: Sides) -> Int { sides[0] * sides[1] * sides[2] }
 
-// The rule for what a box holds, when the items go in in this order.
-pub spec fn Carton.has_room_for(self, items: [Item]) -> Bool {
-  @weight_with(items) <= @max_grams and arrangement.fits_in_rows(shapes(items), @inside_mm)
-}
-
 spec fn shapes(items: [Item]) -> [Sides] { items.map(item => item.sides_mm) }
-
-spec fn Carton.weight_with(self, items: [Item]) -> Int {
-  @empty_grams + items.sum(item => item.grams)
-}
 
 spec fn space(sides: Sides) -> Int { sides[0] * sides[1] * sides[2] }
 
+// Filler takes no room, and only adds weight.
+spec fn Carton.weight_with(self, items: [Item], filler: Filler) -> Int {
+  @empty_grams + items.sum(item => item.grams) + filler
+}
+
 // Whether the carrier would take this box with these items in it, by both its weight and its bulk.
-pub spec fn Carton.is_taken_with(self, items: [Item], terms: Terms) -> Bool {
-  @weight_with(items) <= terms.max_billable_grams
+pub spec fn Carton.is_taken_with(self, items: [Item], filler: Filler, terms: Terms) -> Bool {
+  @weight_with(items, filler) <= terms.max_billable_grams
     and space(@outside_mm) <= terms.max_billable_grams * terms.cubic_mm_per_gram
 }
 
-// Filler takes no room, so it just makes the empty box heavier. Returns none if that's already over
-// the box's limit.
-fn Carton.with_filler(self, filler: Filler) -> Carton? {
-  claim if result is some(filled) {
-    filled == Carton { ..self, empty_grams: filled.empty_grams }
-      and filled.empty_grams == @empty_grams + filler
-  }
-
-  // It holds just what the box has room for, if that's still within its limit with the filler.
-  claim every items: [Item] {
-    (result is some(filled) and filled.has_room_for(items))
-      == (@has_room_for(items) and @weight_with(items) + filler <= @max_grams)
-  }
-
-  if @empty_grams + filler > @max_grams { return none }
-  Carton { ..self, empty_grams: @empty_grams + filler }
+// Whether the box would be within its own limit and the carrier's, whatever the items' shapes.
+spec fn Rules.can_carry(self, carton: Carton, items: [Item]) -> Bool {
+  carton.weight_with(items, @filler) <= carton.max_grams
+    and if @terms is some(terms) { carton.is_taken_with(items, @filler, terms) }
 }
 
-// The boxes with the filler in them, so that it counts once in a parcel's weight, and toward every
-// limit on that.
-pub fn with_filler(cartons: [Carton], filler: Filler) -> List<Carton> {
-  // None is overlooked, and none is made up.
-  claim every filled: Carton {
-    result.has(filled) == any carton in cartons { carton.with_filler(filler) == filled }
-  }
-
-  cartons.filter_map(carton => carton.with_filler(filler))
-}
-
-// Returns the box with the carrier's weight limit if that's the lower, or none if its bulk is over.
-fn Carton.limited_by(self, terms: Terms) -> Carton? {
-  claim if result is some(limited) { limited == Carton { ..self, max_grams: limited.max_grams } }
-
-  // It holds just what the box does and the carrier takes.
-  claim every items: [Item] {
-    (result is some(limited) and limited.has_room_for(items))
-      == (@has_room_for(items) and @is_taken_with(items, terms))
-  }
-
-  if @bulk_grams(terms.cubic_mm_per_gram) > terms.max_billable_grams { return none }
-  Carton { ..self, max_grams: min(@max_grams, terms.max_billable_grams) }
-}
-
-// The boxes to pack with, for this edition.
-pub fn usable(cartons: [Carton], terms: Terms) -> List<Carton> {
-  // None is overlooked, so the smallest of these is the smallest that the carrier would take.
-  claim every carton in cartons {
-    if carton.limited_by(terms) is some(limited) { result.has(limited) }
-  }
-
-  cartons.filter_map(carton => carton.limited_by(terms))
+// The rule for what a box holds, when the items go in in this order.
+spec fn Rules.has_room(self, carton: Carton, items: [Item]) -> Bool {
+  @can_carry(carton, items) and arrangement.fits_in_rows(shapes(items), carton.inside_mm)
 }
 
 fn Carton.bulk_grams(self, cubic_mm_per_gram: Divisor) -> Int {
   volume(@outside_mm).ceil_div(cubic_mm_per_gram)
 }
 
+fn Rules.is_too_bulky(self, carton: Carton) -> Bool {
+  claim result
+    == (@terms is some(terms)
+      and space(carton.outside_mm) > terms.max_billable_grams * terms.cubic_mm_per_gram)
+
+  terms = @terms else return false
+  carton.bulk_grams(terms.cubic_mm_per_gram) > terms.max_billable_grams
+}
+
+// The most that the items in this box may weigh, which is negative if it's too heavy without any.
+fn Rules.max_item_grams(self, carton: Carton) -> Int {
+  limit = if @terms is some(terms) {
+    min(carton.max_grams, terms.max_billable_grams)
+  } else {
+    carton.max_grams
+  }
+
+  limit - carton.empty_grams - @filler
+}
+
 // One way to hold some items: a box, by its position in the list, and how they lie in it.
 data Way { box: Size, layout: Layout }
 
-spec fn Way.holds(self, items: [Item], cartons: [Carton]) -> Bool {
-  @box < cartons.size
-    and cartons[@box].weight_with(items) <= cartons[@box].max_grams
-    and arrangement.is_turn_of(@layout.room, cartons[@box].inside_mm)
+spec fn Way.holds(self, items: [Item], rules: Rules) -> Bool {
+  @box < rules.cartons.size
+    and rules.can_carry(rules.cartons[@box], items)
+    and arrangement.is_turn_of(@layout.room, rules.cartons[@box].inside_mm)
     and arrangement.laid_out(shapes(items), @layout.room) == @layout
 }
 
@@ -115,17 +93,17 @@ spec fn Way.holds(self, items: [Item], cartons: [Carton]) -> Bool {
 // It's much larger than most parcels, so it's only kept while their order is packed.
 data Load { grams: Int, ways: List<Way> }
 
-spec fn Load.is_of(self, items: [Item], cartons: [Carton]) -> Bool {
+spec fn Load.is_of(self, items: [Item], rules: Rules) -> Bool {
   @grams == items.sum(item => item.grams)
-    and every way: Way { @ways.has(way) == way.holds(items, cartons) }
+    and every way: Way { @ways.has(way) == way.holds(items, rules) }
 }
 
-fn Load.empty(cartons: [Carton]) -> Load {
-  claim result.is_of([], cartons)
+fn Load.empty(rules: Rules) -> Load {
+  claim result.is_of([], rules)
 
   var ways = List<Way>()
-  for box, carton in cartons {
-    if carton.empty_grams > carton.max_grams { continue }
+  for box, carton in rules.cartons {
+    if rules.is_too_bulky(carton) or rules.max_item_grams(carton) < 0 { continue }
     for room in arrangement.turns(carton.inside_mm) {
       ways.push(Way { box, layout: Layout { room } })
     }
@@ -134,94 +112,80 @@ fn Load.empty(cartons: [Carton]) -> Load {
   Load { grams: 0, ways }
 }
 
-fn Load.plus(self, item: Item, cartons: [Carton], items: ProofOnly<List<Item>>) -> Load {
-  proved require @is_of(items, cartons)
-  claim result.is_of(items + [item], cartons)
+fn Load.plus(self, item: Item, rules: Rules, items: ProofOnly<List<Item>>) -> Load {
+  proved require @is_of(items, rules)
+  claim result.is_of(items + [item], rules)
 
   grams = @grams + item.grams
   ways = @ways.filter_map(way => {
-    if cartons[way.box].empty_grams + grams > cartons[way.box].max_grams { return none }
+    if grams > rules.max_item_grams(rules.cartons[way.box]) { return none }
     Way { box: way.box, layout: try way.layout.plus(item.sides_mm) }
   })
 
   prove every way: Way {
-    if way.holds(items + [item], cartons) { ways.has(way) }
+    if way.holds(items + [item], rules) { ways.has(way) }
   } by {
     prove arrangement.laid_out(shapes(items), way.layout.room) is some(layout)
-      and Way { box: way.box, layout }.holds(items, cartons)
+      and Way { box: way.box, layout }.holds(items, rules)
       and layout.plus(item.sides_mm) == way.layout
   }
 
   Load { grams, ways }
 }
 
-pub type Parcel { pub readonly carton: Carton, pub readonly items: List<Item> }
+pub type Parcel {
+  pub readonly carton: Carton,
+  pub readonly filler: Filler,
+  pub readonly items: List<Item>,
+}
   claim not @items.is_empty()
 
   // No box is over its weight limit.
-  claim @carton.empty_grams + @items.sum(item => item.grams) <= @carton.max_grams
-  claim @carton.has_room_for(@items)
+  claim @carton.empty_grams + @items.sum(item => item.grams) + @filler <= @carton.max_grams
 
-  // It can really be packed.
+  // It can really be packed, and by the rule of rows.
   claim arrangement.is_possible(shapes(@items), @carton.inside_mm)
+  claim arrangement.fits_in_rows(shapes(@items), @carton.inside_mm)
 
-// Whether it's in one of these boxes, and no smaller one would do.
-pub spec fn Parcel.is_in_smallest(self, cartons: [Carton]) -> Bool {
-  cartons.has(@carton) and every other in cartons {
-    if other.has_room_for(@items) { space(@carton.outside_mm) <= space(other.outside_mm) }
-  }
+// Whether it keeps to these rules, and no smaller box would.
+pub spec fn Parcel.is_in_smallest(self, rules: Rules) -> Bool {
+  rules.cartons.has(@carton)
+    and @filler == rules.filler
+    and rules.has_room(@carton, @items)
+    and every other in rules.cartons {
+      if rules.has_room(other, @items) { space(@carton.outside_mm) <= space(other.outside_mm) }
+    }
 }
 
-// This doesn't go by the rule of rows, which mustn't be why an order is refused.
-pub spec fn Item.fits_none_of(self, cartons: [Carton]) -> Bool {
-  every carton in cartons {
-    carton.weight_with([self]) > carton.max_grams
+// Whether it can't be sent in any box, even by itself. This doesn't go by the rule of rows, which
+// mustn't be why an order is refused.
+pub spec fn Item.is_misfit(self, rules: Rules) -> Bool {
+  every carton in rules.cartons {
+    not rules.can_carry(carton, [self])
       or not arrangement.fits_some_way(@sides_mm, carton.inside_mm)
   }
 }
 
-// Whether it's in one of these standard boxes, weighs just that box, its items and one lot of
-// filler, and is within the weight limit that the box came with.
+// Whether it's in one of these standard boxes, with one lot of filler, and within that box's limit.
 pub spec fn Parcel.is_in_one_of(self, cartons: [Carton], filler: Filler) -> Bool {
-  any standard in cartons {
-    @carton == Carton { ..standard, empty_grams: @carton.empty_grams, max_grams: @carton.max_grams }
-      and @carton.weight_with(@items) == standard.weight_with(@items) + filler
-      and @carton.weight_with(@items) <= standard.max_grams
-  }
-}
-
-pub proof fn weighs_one_lot_of_filler(
-  parcel: Parcel,
-  cartons: [Carton],
-  terms: Terms,
-  filler: Filler,
-) {
-  require usable(with_filler(cartons, filler), terms).has(parcel.carton)
-  claim parcel.is_in_one_of(cartons, filler)
-
-  prove any filled in with_filler(cartons, filler) { filled.limited_by(terms) == parcel.carton }
-}
-
-// Whether the carrier would take it in none of these boxes, even by itself.
-pub spec fn Item.is_over_limit(self, cartons: [Carton], terms: Terms) -> Bool {
-  every carton in cartons {
-    @fits_none_of([carton]) or not carton.is_taken_with([self], terms)
-  }
+  cartons.has(@carton)
+    and @filler == filler
+    and @carton.weight_with(@items, filler) <= @carton.max_grams
 }
 
 // The one that's listed first wins a tie.
-fn smallest_for(load: Load, cartons: [Carton], items: ProofOnly<List<Item>>) -> Carton? {
-  proved require load.is_of(items, cartons)
-  claim (result is none) == every carton in cartons { not carton.has_room_for(items) }
+fn smallest_for(load: Load, rules: Rules, items: ProofOnly<List<Item>>) -> Carton? {
+  proved require load.is_of(items, rules)
+  claim (result is none) == every carton in rules.cartons { not rules.has_room(carton, items) }
   claim if result is some(carton) {
-    cartons.has(carton) and carton.has_room_for(items) and every other in cartons {
-      if other.has_room_for(items) { space(carton.outside_mm) <= space(other.outside_mm) }
+    rules.cartons.has(carton) and rules.has_room(carton, items) and every other in rules.cartons {
+      if rules.has_room(other, items) { space(carton.outside_mm) <= space(other.outside_mm) }
     }
   }
 
-  prove every box, carton in cartons {
+  prove every box, carton in rules.cartons {
     every room: Sides {
-      if carton.weight_with(items) <= carton.max_grams
+      if rules.can_carry(carton, items)
           and arrangement.is_turn_of(room, carton.inside_mm)
           and arrangement.laid_out(shapes(items), room) is some(layout) {
         load.ways.has(Way { box, layout })
@@ -229,42 +193,42 @@ fn smallest_for(load: Load, cartons: [Carton], items: ProofOnly<List<Item>>) -> 
     }
   }
 
-  smallest = try load.ways.min_by(way => volume(cartons[way.box].outside_mm))
-  cartons[smallest.box]
+  smallest = try load.ways.min_by(way => volume(rules.cartons[way.box].outside_mm))
+  rules.cartons[smallest.box]
 }
 
-fn boxed(item: Item, cartons: [Carton]) -> (Parcel, Load)? {
-  claim (result is none) == item.fits_none_of(cartons)
+fn boxed(item: Item, rules: Rules) -> (Parcel, Load)? {
+  claim (result is none) == item.is_misfit(rules)
   claim if result is some((parcel, load)) {
-    parcel.items == [item] and parcel.is_in_smallest(cartons) and load.is_of([item], cartons)
+    parcel.items == [item] and parcel.is_in_smallest(rules) and load.is_of([item], rules)
   }
 
-  load = Load.empty(cartons).plus(item, cartons, proof_only([]))
-  prove every carton in cartons {
+  load = Load.empty(rules).plus(item, rules, proof_only([]))
+  prove every carton in rules.cartons {
     arrangement.fits_in_rows(shapes([item]), carton.inside_mm)
       == arrangement.fits_some_way(item.sides_mm, carton.inside_mm)
   } by {
     arrangement.one_item_fits(item.sides_mm, carton.inside_mm)
   }
 
-  carton = try smallest_for(load, cartons, proof_only([item]))
+  carton = try smallest_for(load, rules, proof_only([item]))
   proof arrangement.rows_are_possible(shapes([item]), carton.inside_mm)
-  (Parcel { carton, items: [item] }, load)
+  (Parcel { carton, filler: rules.filler, items: [item] }, load)
 }
 
 // Returns false if no box holds the item as well.
-fn Parcel.add(edit self, edit load: Load, item: Item, cartons: [Carton]) -> Bool {
-  proved require load.is_of(@items, cartons)
-  claim load.is_of(@items, cartons)
-  claim result == not (old self).is_too_full_for(item, cartons)
+fn Parcel.add(edit self, edit load: Load, item: Item, rules: Rules) -> Bool {
+  proved require load.is_of(@items, rules) and @filler == rules.filler
+  claim load.is_of(@items, rules)
+  claim result == not (old self).is_too_full_for(item, rules)
   claim if result {
-    @items == old @items + [item] and @is_in_smallest(cartons)
+    @items == old @items + [item] and @is_in_smallest(rules)
   } else {
     self == old self
   }
 
-  fuller = load.plus(item, cartons, proof_only(@items))
-  @carton = smallest_for(fuller, cartons, proof_only(@items + [item])) else return false
+  fuller = load.plus(item, rules, proof_only(@items))
+  @carton = smallest_for(fuller, rules, proof_only(@items + [item])) else return false
   @items.push(item)
   load = fuller
   proof arrangement.rows_are_possible(shapes(@items), @carton.inside_mm)
@@ -272,9 +236,9 @@ fn Parcel.add(edit self, edit load: Load, item: Item, cartons: [Carton]) -> Bool
 }
 
 pub fn Parcel.grams(self) -> Grams {
-  claim result == @carton.weight_with(@items)
+  claim result == @carton.weight_with(@items, @filler)
 
-  @carton.empty_grams + @items.sum(item => Int(item.grams))
+  @carton.empty_grams + @items.sum(item => Int(item.grams)) + @filler
 }
 
 // What the carrier charges for: the parcel's weight, or its bulk if that counts for more.
@@ -296,28 +260,30 @@ pub spec fn ordered(lines: [Line], wanted: Item) -> Int {
   lines.sum(line => if line.item == wanted { line.quantity } else { 0 })
 }
 
-spec fn Parcel.is_too_full_for(self, item: Item, cartons: [Carton]) -> Bool {
-  every carton in cartons { not carton.has_room_for(@items + [item]) }
+spec fn Parcel.is_too_full_for(self, item: Item, rules: Rules) -> Bool {
+  every carton in rules.cartons { not rules.has_room(carton, @items + [item]) }
 }
 
 // No item could have gone into an earlier parcel, so no box is paid for while another has room.
-pub spec fn is_first_fit(parcels: [Parcel], cartons: [Carton]) -> Bool {
+pub spec fn is_first_fit(parcels: [Parcel], rules: Rules) -> Bool {
   every later in 0..parcels.size {
     every earlier in 0..later {
-      every item in parcels[later].items { parcels[earlier].is_too_full_for(item, cartons) }
+      every item in parcels[later].items { parcels[earlier].is_too_full_for(item, rules) }
     }
   }
 }
 
-proof fn stays_too_full(parcel: Parcel, fuller: Parcel, added: Item, cartons: [Carton]) {
+proof fn stays_too_full(parcel: Parcel, fuller: Parcel, added: Item, rules: Rules) {
   require fuller.items == parcel.items + [added]
   claim every item: Item {
-    if parcel.is_too_full_for(item, cartons) { fuller.is_too_full_for(item, cartons) }
+    if parcel.is_too_full_for(item, rules) { fuller.is_too_full_for(item, rules) }
   }
 
   prove every item: Item {
-    every carton in cartons {
-      if carton.has_room_for(fuller.items + [item]) { carton.has_room_for(parcel.items + [item]) }
+    every carton in rules.cartons {
+      if rules.has_room(carton, fuller.items + [item]) {
+        rules.has_room(carton, parcel.items + [item])
+      }
     }
   } by {
     arrangement.fuller_has_less_room(
@@ -330,22 +296,22 @@ proof fn stays_too_full(parcel: Parcel, fuller: Parcel, added: Item, cartons: [C
 }
 
 // Takes the heaviest items first, and adds each to the first parcel that a box can still hold.
-pub fn pack(lines: [Line], cartons: [Carton]) -> List<Parcel> fails FitsNoBox {
+pub fn pack(lines: [Line], rules: Rules) -> List<Parcel> fails FitsNoBox {
   // Every ordered item goes into exactly one box, and nothing else does.
   claim if succeeds {
     every item: Item { packed(result, item) == ordered(lines, item) }
   }
 
   claim if succeeds {
-    every parcel in result { parcel.is_in_smallest(cartons) }
+    every parcel in result { parcel.is_in_smallest(rules) }
   }
 
-  claim if succeeds { is_first_fit(result, cartons) }
+  claim if succeeds { is_first_fit(result, rules) }
 
   // An order is only refused for an item that no box holds by itself, and that's the one it names.
   claim if fails FitsNoBox { sku } {
     any line in lines {
-      line.quantity > 0 and line.item.sku == sku and line.item.fits_none_of(cartons)
+      line.quantity > 0 and line.item.sku == sku and line.item.is_misfit(rules)
     }
   }
 
@@ -360,33 +326,38 @@ pub fn pack(lines: [Line], cartons: [Carton]) -> List<Parcel> fails FitsNoBox {
           == ordered(heaviest_first[..at], item) + if item == line.item { placed } else { 0 }
       }
 
-      first_open = place(edit parcels, edit loads, line.item, cartons, first_open)
+      first_open = place(edit parcels, edit loads, line.item, rules, first_open)
     }
   }
 
   parcels
 }
 
-fn Carton.holds_alone(self, item: Item) -> Bool {
-  @empty_grams + item.grams <= @max_grams and arrangement.fits_alone(item.sides_mm, @inside_mm)
+fn Rules.holds_alone(self, carton: Carton, item: Item) -> Bool {
+  item.grams <= @max_item_grams(carton)
+    and arrangement.fits_alone(item.sides_mm, carton.inside_mm)
+    and not @is_too_bulky(carton)
 }
 
 // Returns the item that `pack` would refuse these lines for, without packing them.
-pub fn first_misfit(lines: [Line], cartons: [Carton]) -> Name? {
+pub fn first_misfit(lines: [Line], rules: Rules) -> Name? {
   claim if result is some(sku) {
     any line in lines {
-      line.quantity > 0 and line.item.sku == sku and line.item.fits_none_of(cartons)
+      line.quantity > 0 and line.item.sku == sku and line.item.is_misfit(rules)
     }
   }
 
   misfits = lines.filter(
-    line => line.quantity > 0 and not cartons.any(carton => carton.holds_alone(line.item))
+    line => line.quantity > 0
+      and not rules.cartons.any(carton => rules.holds_alone(carton, line.item))
   )
   misfits.min_by(line => line.rank())?.item.sku
 }
 
-spec fn are_loads_of(loads: [Load], parcels: [Parcel], cartons: [Carton]) -> Bool {
-  loads.size == parcels.size and every at, load in loads { load.is_of(parcels[at].items, cartons) }
+spec fn are_loads_of(loads: [Load], parcels: [Parcel], rules: Rules) -> Bool {
+  loads.size == parcels.size and every at, load in loads {
+    load.is_of(parcels[at].items, rules) and parcels[at].filler == rules.filler
+  }
 }
 
 // Adds the item to a parcel from `first_open` on, or to a new one, and returns that one's position.
@@ -394,17 +365,17 @@ fn place(
   edit parcels: List<Parcel>,
   edit loads: List<Load>,
   item: Item,
-  cartons: [Carton],
+  rules: Rules,
   first_open: Size,
 ) -> Size {
-  proved require are_loads_of(loads, parcels, cartons)
-  proved require is_first_fit(parcels, cartons)
+  proved require are_loads_of(loads, parcels, rules)
+  proved require is_first_fit(parcels, rules)
   proved require first_open <= parcels.size
-    and every at in 0..first_open { parcels[at].is_too_full_for(item, cartons) }
-  claim are_loads_of(loads, parcels, cartons)
-  claim is_first_fit(parcels, cartons)
+    and every at in 0..first_open { parcels[at].is_too_full_for(item, rules) }
+  claim are_loads_of(loads, parcels, rules)
+  claim is_first_fit(parcels, rules)
   claim if succeeds {
-    result < parcels.size and every at in 0..result { parcels[at].is_too_full_for(item, cartons) }
+    result < parcels.size and every at in 0..result { parcels[at].is_too_full_for(item, rules) }
   }
 
   claim if succeeds {
@@ -413,21 +384,21 @@ fn place(
     }
   }
 
-  claim if every parcel in old parcels { parcel.is_in_smallest(cartons) } {
-    every parcel in parcels { parcel.is_in_smallest(cartons) }
+  claim if every parcel in old parcels { parcel.is_in_smallest(rules) } {
+    every parcel in parcels { parcel.is_in_smallest(rules) }
   }
 
-  claim if fails FitsNoBox { sku } { sku == item.sku and item.fits_none_of(cartons) }
+  claim if fails FitsNoBox { sku } { sku == item.sku and item.is_misfit(rules) }
 
   for at in first_open..parcels.size {
     spec before = parcels[at]
-    if parcels[at].add(edit loads[at], item, cartons) {
-      proof stays_too_full(before, parcels[at], item, cartons)
+    if parcels[at].add(edit loads[at], item, rules) {
+      proof stays_too_full(before, parcels[at], item, rules)
       return at
     }
   }
 
-  (parcel, load) = boxed(item, cartons) else fail FitsNoBox { sku: item.sku }
+  (parcel, load) = boxed(item, rules) else fail FitsNoBox { sku: item.sku }
   parcels.push(parcel)
   loads.push(load)
   parcels.size - 1

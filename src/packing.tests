@@ -2,7 +2,7 @@ import ./samples { dice, game, large, mat, plush, small }
 
 fn contents(lines: [(Item, Quantity)]) -> List<Text> {
   order = lines.map(((item, quantity)) => Line { item, quantity })
-  pack(order, [large, small]).map(parcel => {
+  pack(order, Rules { cartons: [large, small] }).map(parcel => {
     "{parcel.carton.name}: {parcel.items.map(item => item.sku).join(" ")}"
   })
 }
@@ -29,8 +29,12 @@ test "an item that's too long or too heavy for every box is refused" {
 }
 
 test "the billable weight is the real one, or the bulk rounded up" {
-  expect pack([Line { item: game, quantity: 1 }], [large])[0].billable_grams(5000) == 4301
-  expect pack([Line { item: game, quantity: 2 }], [large])[0].billable_grams(5000) == 4400
+  expect pack([Line { item: game, quantity: 1 }], Rules { cartons: [large] })[0]
+      .billable_grams(5000)
+    == 4301
+  expect pack([Line { item: game, quantity: 2 }], Rules { cartons: [large] })[0]
+      .billable_grams(5000)
+    == 4400
 }
 
 test "the order of the lines makes no difference" (picks: [u8; 5]) {
@@ -40,7 +44,9 @@ test "the order of the lines makes no difference" (picks: [u8; 5]) {
 
 test "a box stands whichever way holds its items" {
   tall = Carton { ..large, max_grams: 30_000, inside_mm: each([400, 300, 300], [300, 400, 300]) }
-  expect pack([Line { item: game, quantity: 6 }], [tall]).map(parcel => parcel.items.size) == [5, 1]
+  expect pack([Line { item: game, quantity: 6 }], Rules { cartons: [tall] })
+      .map(parcel => parcel.items.size)
+    == [5, 1]
 }
 
 // ## README.md's rule, followed by hand
@@ -138,27 +144,27 @@ fn drawn_order(goods: Goods, boxes: Boxes) -> (List<Line>, List<Carton>) {
 test "an order is packed just as README.md says" (goods: Goods, boxes: Boxes) {
   (lines, cartons) = drawn_order(goods, boxes)
   expected = pack_by_hand(lines, cartons, 0) catch e {
-    expect pack(lines, cartons) fails FitsNoBox { sku } and sku == e.sku
+    expect pack(lines, Rules { cartons }) fails FitsNoBox { sku } and sku == e.sku
     return
   }
 
-  expect pack(lines, cartons).map(parcel => (parcel.carton, parcel.items)) == expected
+  expect pack(lines, Rules { cartons }).map(parcel => (parcel.carton, parcel.items)) == expected
 }
 
 test "the first misfit is the item that an order is refused for" (goods: Goods, boxes: Boxes) {
   (lines, cartons) = drawn_order(goods, boxes)
   _ = pack_by_hand(lines, cartons, 0) catch e {
-    expect first_misfit(lines, cartons) == e.sku
+    expect first_misfit(lines, Rules { cartons }) == e.sku
     return
   }
 
-  expect first_misfit(lines, cartons) is none
+  expect first_misfit(lines, Rules { cartons }) is none
 }
 
 type LightFiller = Int where 0 <= it <= 32
 
 fn packed_with(filler: Filler, lines: [Line], cartons: [Carton]) -> List<(Name, List<Item>, Int)> {
-  pack(lines, with_filler(cartons, filler))
+  pack(lines, Rules { cartons, filler })
     .map(parcel => { (parcel.carton.name, parcel.items, Int(parcel.grams())) })
 }
 

@@ -1,12 +1,13 @@
 import ./billing { Charge }
 import ./orders { Order, Pledge }
-import ./packing { Line }
+import ./packing { Line, Rules }
 import ./rates { Question }
 import ./samples
 import ./units { Country, Name }
 
 fn bill(reward: Name, country: Country, paid: Amount, costs: [Cost]) -> Bill {
-  parcel = packing.pack([Line { item: samples.game, quantity: 1 }], [samples.large])[0]
+  parcel =
+    packing.pack([Line { item: samples.game, quantity: 1 }], Rules { cartons: [samples.large] })[0]
   order = Order {
     pledge: Pledge { id: "a", reward, country, shipping_paid: paid },
     country,
