@@ -23,18 +23,19 @@ pub fn next_question(
     every parcel in parcels { not (known.is_open(parcel) and tried.allows(parcel)) }
   }
 
-  // Edges wait for every parcel, even one that the run has given up on, since the next run will
-  // need the day's questions for it.
-  if not parcels.any(parcel => known.is_open(parcel)) {
+  // This plans with every parcel, even those that the run has given up on. Another country of their
+  // zone can still narrow their ranges, and edges have to wait for them, since the next run will
+  // need the day's questions.
+  planned = planner.next_question(known, parcels) else {
     return if finds_edges { next_edge(known, parcels, tried) } else { none }
   }
 
   // 1. The last chance for a country that the run is about to give up on.
   if last_chance(known, parcels, tried) is some(question) { return question }
 
-  // 2. What it would ask if nothing had failed, unless the failures speak against that.
-  if not tried.draws_lots() and as_planned(known, parcels, tried) is some(question) {
-    return question
+  // 2. The planned question, unless the failures so far speak against it.
+  if tried.allows(planned) and not tried.is_wary_of(planned.country) and not tried.draws_lots() {
+    return planned
   }
 
   // 3. A parcel that there's no reason to expect to fail.
@@ -64,17 +65,6 @@ fn last_chance(known: RateTable, parcels: [Question], tried: Attempts) -> Questi
   }
 
   none
-}
-
-// This plans with every parcel, even those that can't be asked about, since another country of
-// their zone can still narrow their ranges.
-fn as_planned(known: RateTable, parcels: [Question], tried: Attempts) -> Question? {
-  claim if result is some(question) {
-    parcels.has(question) and known.is_open(question) and tried.allows(question)
-  }
-
-  best = try planner.next_question(known, parcels)
-  if tried.allows(best) and not tried.is_wary_of(best.country) { best } else { none }
 }
 
 // Above a country's heaviest price, the planner would ask about its heaviest parcel. If the country

@@ -79,11 +79,13 @@ fn Rules.max_item_grams(self, carton: Carton) -> Int {
   limit - carton.empty_grams - @filler
 }
 
-// One way to hold some items: a box, by its position in the list, and how they lie in it.
-data Way { box: Size, layout: Layout }
+// One way to hold some items: a box, by its position in the list, the most that they may weigh, and
+// how they lie in it.
+data Way { box: Size, max_item_grams: Int, layout: Layout }
 
 spec fn Way.holds(self, items: [Item], rules: Rules) -> Bool {
   @box < rules.cartons.size
+    and @max_item_grams == rules.max_item_grams(rules.cartons[@box])
     and rules.can_carry(rules.cartons[@box], items)
     and arrangement.is_turn_of(@layout.room, rules.cartons[@box].inside_mm)
     and arrangement.laid_out(shapes(items), @layout.room) == @layout
@@ -103,9 +105,10 @@ fn Load.empty(rules: Rules) -> Load {
 
   var ways = List<Way>()
   for box, carton in rules.cartons {
-    if rules.is_too_bulky(carton) or rules.max_item_grams(carton) < 0 { continue }
+    max_item_grams = rules.max_item_grams(carton)
+    if max_item_grams < 0 or rules.is_too_bulky(carton) { continue }
     for room in arrangement.turns(carton.inside_mm) {
-      ways.push(Way { box, layout: Layout { room } })
+      ways.push(Way { box, max_item_grams, layout: Layout { room } })
     }
   }
 
@@ -118,15 +121,15 @@ fn Load.plus(self, item: Item, rules: Rules, items: ProofOnly<List<Item>>) -> Lo
 
   grams = @grams + item.grams
   ways = @ways.filter_map(way => {
-    if grams > rules.max_item_grams(rules.cartons[way.box]) { return none }
-    Way { box: way.box, layout: try way.layout.plus(item.sides_mm) }
+    if grams > way.max_item_grams { return none }
+    Way { ..way, layout: try way.layout.plus(item.sides_mm) }
   })
 
   prove every way: Way {
     if way.holds(items + [item], rules) { ways.has(way) }
   } by {
     prove arrangement.laid_out(shapes(items), way.layout.room) is some(layout)
-      and Way { box: way.box, layout }.holds(items, rules)
+      and Way { ..way, layout }.holds(items, rules)
       and layout.plus(item.sides_mm) == way.layout
   }
 
@@ -188,7 +191,7 @@ fn smallest_for(load: Load, rules: Rules, items: ProofOnly<List<Item>>) -> Carto
       if rules.can_carry(carton, items)
           and arrangement.is_turn_of(room, carton.inside_mm)
           and arrangement.laid_out(shapes(items), room) is some(layout) {
-        load.ways.has(Way { box, layout })
+        load.ways.has(Way { box, max_item_grams: rules.max_item_grams(carton), layout })
       }
     }
   }
