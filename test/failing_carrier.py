@@ -1,40 +1,22 @@
-#!/usr/bin/env python3
-# Runs the built program, $PROGRAM, on the demo's 4,000 backers while some price questions fail.
+#!/usr/bin/env -S python3 -B
+# Runs the built program on the demo's 4,000 backers while some price questions fail.
 import collections
 import concurrent.futures
-import csv
-import os
-import pathlib
-import subprocess
-import sys
-import tempfile
 from decimal import Decimal
 
-sys.dont_write_bytecode = True
-sys.path.insert(0, str(pathlib.Path(__file__).resolve().parent.parent / "demo"))
-import demo
+from harness import Campaign
 
 
-class Campaign(demo.World):
+class FailingCampaign(Campaign):
     """A question gets `status` if `fails` is true of its number, country and weight."""
 
     def __init__(self, status, fails):
         super().__init__()
         self.status, self.fails = status, fails
-        self.folder = tempfile.mkdtemp(dir=".")
 
     def post(self, path, body):
         answer = super().post(path, body)
         return (self.status, {}) if self.fails(len(self.questions), *self.questions[-1]) else answer
-
-    def run(self, *options):
-        with demo.serving(self) as environment:
-            command = [os.environ["PROGRAM"], "--dir", self.folder, *options]
-            return subprocess.run(command, env=environment, capture_output=True, text=True)
-
-    def sheet(self, name):
-        with open(f"{self.folder}/{name}", newline="") as file:
-            return list(csv.DictReader(file))
 
     def counts(self):
         """Returns how many parcels are exact, and how many pledges are waiting."""
@@ -51,11 +33,11 @@ class Campaign(demo.World):
 
 
 def edges_wait_for_an_outage_to_be_made_good():
-    campaign = Campaign(503, lambda number, country, grams: number <= 3)
-    campaign.run("--daily-limit", "150", "--find-edges")
+    campaign = FailingCampaign(503, lambda number, country, grams: number <= 3)
+    campaign.run("--daily-limit", "150", "--find-edges", exit_code=3)
     assert not campaign.edges() or campaign.counts() == (4057, 0)
 
-    assert campaign.run("--daily-limit", "150", "--find-edges").returncode == 0
+    campaign.run("--daily-limit", "150", "--find-edges")
     assert campaign.counts() == (4057, 0)
     assert sum(Decimal(parcel["cost_high"]) for parcel in campaign.sheet("parcels.csv")) == Decimal("99599.40")
     edges = campaign.edges()
@@ -63,24 +45,24 @@ def edges_wait_for_an_outage_to_be_made_good():
 
 
 def edges_wait_for_a_country_that_fails():
-    campaign = Campaign(500, lambda number, country, grams: country == "JP")
-    ran = campaign.run("--find-edges")
-    assert ran.returncode == 3 and "for JP, " in ran.stderr and campaign.counts() == (3936, 119)
+    campaign = FailingCampaign(500, lambda number, country, grams: country == "JP")
+    ran = campaign.run("--find-edges", exit_code=3)
+    assert "for JP, " in ran.stderr and campaign.counts() == (3936, 119)
     assert collections.Counter(country for country, _ in campaign.questions)["JP"] <= 3
     assert not campaign.edges()
 
 
 def only_the_failing_weights_wait(fails, counts):
-    campaign = Campaign(400, lambda number, country, grams: country == "US" and fails(grams))
-    ran = campaign.run()
-    assert ran.returncode == 3 and "for US, " in ran.stderr and campaign.counts() == counts
+    campaign = FailingCampaign(400, lambda number, country, grams: country == "US" and fails(grams))
+    ran = campaign.run(exit_code=3)
+    assert "for US, " in ran.stderr and campaign.counts() == counts
     assert max(collections.Counter(campaign.questions).values()) <= 3
 
 
 def a_country_whose_heaviest_and_lightest_fail_is_given_up_on():
-    campaign = Campaign(400, lambda number, country, grams: country == "US" and grams in (11_980, 851))
-    ran = campaign.run()
-    assert ran.returncode == 3 and "for US, " in ran.stderr and campaign.counts() == (2062, 1954)
+    campaign = FailingCampaign(400, lambda number, country, grams: country == "US" and grams in (11_980, 851))
+    ran = campaign.run(exit_code=3)
+    assert "for US, " in ran.stderr and campaign.counts() == (2062, 1954)
     assert [grams for country, grams in campaign.questions if country == "US"] == [11_980, 11_980, 851]
 
 
