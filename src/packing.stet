@@ -50,6 +50,12 @@ spec fn Rules.can_carry(self, carton: Carton, items: [Item]) -> Bool {
     and if @terms is some(terms) { carton.is_taken_with(items, @filler, terms) }
 }
 
+// How far the box is under the lower of those weight limits, with just the filler in it.
+spec fn Rules.spare_grams(self, carton: Carton) -> Int {
+  min(carton.max_grams, @terms?.max_billable_grams else carton.max_grams)
+    - carton.weight_with([], @filler)
+}
+
 // The rule for what a box holds, when the items go in in this order.
 spec fn Rules.has_room(self, carton: Carton, items: [Item]) -> Bool {
   @can_carry(carton, items) and arrangement.fits_in_rows(shapes(items), carton.inside_mm)
@@ -70,6 +76,8 @@ fn Rules.is_too_bulky(self, carton: Carton) -> Bool {
 
 // The most that the items in this box may weigh, which is negative if it's too heavy without any.
 fn Rules.max_item_grams(self, carton: Carton) -> Int {
+  claim result == @spare_grams(carton)
+
   limit = if @terms is some(terms) {
     min(carton.max_grams, terms.max_billable_grams)
   } else {
@@ -85,7 +93,7 @@ data Way { box: Size, max_item_grams: Int, layout: Layout }
 
 spec fn Way.holds(self, items: [Item], rules: Rules) -> Bool {
   @box < rules.cartons.size
-    and @max_item_grams == rules.max_item_grams(rules.cartons[@box])
+    and @max_item_grams == rules.spare_grams(rules.cartons[@box])
     and rules.can_carry(rules.cartons[@box], items)
     and arrangement.is_turn_of(@layout.room, rules.cartons[@box].inside_mm)
     and arrangement.laid_out(shapes(items), @layout.room) == @layout
@@ -191,7 +199,7 @@ fn smallest_for(load: Load, rules: Rules, items: ProofOnly<List<Item>>) -> Carto
       if rules.can_carry(carton, items)
           and arrangement.is_turn_of(room, carton.inside_mm)
           and arrangement.laid_out(shapes(items), room) is some(layout) {
-        load.ways.has(Way { box, max_item_grams: rules.max_item_grams(carton), layout })
+        load.ways.has(Way { box, max_item_grams: rules.spare_grams(carton), layout })
       }
     }
   }
