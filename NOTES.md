@@ -18,7 +18,7 @@
 ## Other rules
 - README.md's way of packing isn't always the cheapest. It leaves no slack, so give a box a smaller inside to allow for padding. It doesn't ask what holds an item up.
 - If several of a pledge's items can't be sent, its reason names one: the heaviest that fits no box, or else the heaviest that's over the carrier's limit.
-- A reason only mentions the filler if the order could be packed without it. Like the summary's other weights, the filler's has no thousands separator.
+- A weight in the summary or in a reason has no thousands separator.
 - Two pledges never share a box.
 - No figure is guessed from inside a range. In a total, one backer's surplus offsets another's shortfall.
 - If a quote names no zone, its country is a zone by itself.
@@ -30,12 +30,12 @@
 - Once a refusal leaves a pledge out, its other parcels aren't asked about. So a reason's weight is the lightest that was asked about and refused, and the country's real limit may be lower.
 - If a country was also given a price above a weight that it refused, the refusal stands. That price still counts for its zone, and as a weight priced for that country.
 - bands.csv lists all of a zone's countries for each band, even one that refuses those weights.
-- The carrier's day is taken to begin at midnight UTC. If it really begins at another hour, one of its days can get up to twice `--daily-limit`.
+- If the carrier's day doesn't begin at midnight UTC, one of its days can get up to twice `--daily-limit`.
 - A question counts toward the day's limit just before it's sent, whether or not it's answered. None is sent in a day's last minute, since it might arrive on the next. The run waits a minute instead.
 - A folder belongs to one carrier and one currency. Quotes from its earlier editions are kept, and used again only if the carrier goes back to that edition.
 - The run waits two seconds after a question fails, and then tries it again. Once a country has two failures that no later try has made good, its doubtful weights wait until no other parcel is left to ask about, and then go lightest first. Those are the weights that failed, and any above a failure that's over the heaviest weight priced for it. Where its failures begin is found by halving.
 - From the fourth failure in a row that counts toward the ten, until the next answer, each question's country is drawn at random, except for a country's third in a row. So failing countries can't hold up the others in every run.
-- The limits of three questions hold across a change of edition. A country that has answered in the run starts its count of failures in a row again.
+- The limits of three questions hold across a change of edition, except that a country that has answered in the run then starts its count of failures in a row again.
 - However the asking ends, short of a refused token, the run names each country that has a parcel whose question failed or was given up on and that still has a range, or whose last question was about an edge and failed. It then exits with 3. A failure that a later try makes good isn't reported, and nor is one at a weight that other quotes make exact.
 - If a quote is from another edition, the run starts on the edition that the carrier now announces. The third such change in one run stops it with no report.
 - If the carrier can't say which edition is current, there's no report, since the saved quotes might be stale.
@@ -44,7 +44,7 @@
 - A run stops if the carrier quotes in another currency than the campaign collected. Nothing is converted.
 - A top-up's id is `shipping-PLEDGE-N`, with the lowest N from 1 that no listed top-up has. Rule 10 rests on every run choosing it that way, so it mustn't depend on the amount, the folder or the time. A pledge id that couldn't go in a URL's path is written in hex.
 - `--collect` takes the pledges in the server's order, and then those that don't exist. It sends each request once, even after a 429. A 401 or a 403 is a refused token.
-- The ten failures in a row are counted by pledge. One that's finished, gets a 409 or fails in another way starts the count again, as does one whose request can't be made. One that needs no request doesn't, and nor does a cancellation whose pledge then finds the server unavailable.
+- Collecting's count to ten also starts again at a pledge that's finished, gets a 409 or has a request that can't be made. A pledge that needs no request doesn't restart it, and nor does a cancellation whose pledge then finds the server unavailable.
 - The counts that `--collect` prints are of the requests that the server confirmed. One whose answer was lost isn't counted, though it may have been carried out.
 - If price questions failed, `--collect` still goes ahead with the prices that are known, and then exits with 3.
 - A pledge that owes over a billion is a failure and gets no top-up, since no later run could read the list. So is one with an open top-up whose id can't go in a path, such as `..`.

@@ -1,26 +1,64 @@
 # shiptable
-Works out what a crowdfunding campaign's shipping will really cost, from a carrier that answers only a few hundred price questions a day. It packs each pledge and its extras into standard boxes, asks about the weights where the most money is in doubt, and sets every parcel's cost against the shipping that was collected. It can then ask each backer for what they still owe.
+shiptable is for the creator of a crowdfunding campaign who has collected shipping from thousands of backers, and wants to know whether it's enough. It packs each backer's order into standard boxes, finds out what the carrier charges for every parcel, and reports the shortfall, which is that cost less the shipping that was collected. It can then ask each backer for what they still owe.
 
-A price never falls as billable weight rises within a zone. So a weight between two quotes that agree has that exact price, and any other weight that wasn't quoted has a range. So does a parcel that the carrier might refuse. Quotes are saved, and each run goes on from the last.
+## How it works
+A **pledge** is one backer's order. It has a reward, a country and the shipping that was paid, and the backer may have added **extras** to it. The program reads these from your pledge server, and packs each pledge into **parcels**.
+
+A **question** asks the carrier for the price of one weight to one country, and the answer is a **quote**. The carrier answers only a few hundred questions a day, so the program can't ask about every parcel. It doesn't have to. The carrier groups countries into **zones** that share their prices, and within a zone a price never falls as the weight rises. A run of weights that has one price is a **band**, and the gram where it ends is its **edge**. So a weight between two quotes that agree has that **exact** price, and any other weight that wasn't quoted has a **range**. So does a parcel that the carrier might refuse. The program asks where the most money is in doubt, until every price is exact.
+
+An **edition** is one version of the carrier's rates. Quotes are saved in a folder, and each run goes on from the last, but quotes from different editions are never combined.
+
+A **top-up** is a request on the pledge server for a backer to pay more.
 
 ## Try it
-The demo serves a made-up campaign of 4,000 backers, and a carrier. After 40 questions the shortfall is a range, and after 130 every parcel has an exact price.
+The demo serves a made-up campaign of 4,000 backers, and a carrier. It needs Stet and Python 3. From the top of this project, build the program and let it ask 40 questions:
 
     stet release -o out/shiptable
     python3 demo/demo.py out/shiptable --dir demo-shipping --daily-limit 40
-    python3 demo/demo.py out/shiptable --dir demo-shipping
 
-Add `--collect` to open the top-ups. The demo's server forgets them when the run ends. The first run's summary includes:
+That isn't enough to price every parcel, so the shortfall is a range. The summary includes these lines:
 
+    Parcels with an exact price: 2,980 of 4,057.
     Reward          Pledges  Parcels  Collected                     Cost               Shortfall
     Base game         1,788    1,788  33,476.00   39,064.35 to 40,273.70    5,588.35 to 6,797.70
-    …
     Total             4,000    4,057  88,499.00  98,972.30 to 101,592.35  10,473.30 to 13,093.35
 
-## Run it
-Set `PLEDGES_URL`, `PLEDGES_TOKEN`, `CARRIER_URL` and `CARRIER_TOKEN`, and run `out/shiptable`.
+Run it again with the usual limit of 300 a day. It goes on from the saved quotes, and stops when it has 130:
 
-| Option | |
+    python3 demo/demo.py out/shiptable --dir demo-shipping
+
+    Parcels with an exact price: 4,057 of 4,057.
+    Total             4,000    4,057  88,499.00  99,599.40  11,100.40
+    With --collect, it would open 1,787 top-ups for 15,207.70, and cancel 0.
+
+Now ask the backers for what they owe. The demo's server forgets the top-ups when the run ends.
+
+    python3 demo/demo.py out/shiptable --dir demo-shipping --collect
+
+    Opened 1,787 top-ups for 15,207.70, and cancelled 0.
+
+The spreadsheets are in demo-shipping. Remove that folder to try the example again.
+
+## From a first run to collecting
+1. Build the program as above. Set `PLEDGES_URL` and `CARRIER_URL` to the addresses of your two servers, and `PLEDGES_TOKEN` and `CARRIER_TOKEN` to their tokens. "What the servers have to offer", below, has their APIs.
+2. Weigh the paper filler and the packing slip that go into one parcel. If that's 100 g, give `--filler 100` to every run.
+3. Run `out/shiptable --filler 100`. Add `--daily-limit N` if your carrier doesn't allow 300 questions a day. The run prints a summary and saves its spreadsheets in the folder `shipping`. It changes nothing on the pledge server.
+4. If the summary says that today's questions are used up, run the same command on the next day, which begins at midnight UTC. Repeat that until every parcel has an exact price.
+5. Read left-out.csv, which lists the pledges that can't be priced and says why. Mend what you can on the pledge server, and run again.
+6. Read balances.csv, which says what each backer owes, and the summary's last line, which forecasts what collecting would do. A shortfall under 1.00 is forgiven, unless you give another `--minimum`.
+7. If that's what you want, run the same command with `--collect`. It opens a top-up for each backer who owes.
+8. Whenever orders, payments or prices change, do steps 3 to 7 again. Each `--collect` only changes the top-ups that are no longer right.
+
+## Known limits
+- Saved quotes and refusals are believed for the whole edition. One quote that contradicts the others, or one with no `zone`, can leave out a whole zone. `--start-over` cures that, but it forgets the quotes even when the day has no question left, so use it on a day that has enough.
+- `--collect` changes as many top-ups as the server's records call for, so read the forecast on a plain run's last line first. It asks a backer again after their top-up is cancelled by hand. It counts every paid top-up as shipping, so charge for anything else in another way.
+- An extra whose `shipping_paid` is missing or misspelled counts as having paid nothing. Check the summary's `Collected` total against your own books.
+- `Retry-After` is ignored on POSTs, so a server with a limit per second can end the asking or the collecting early. Run again to go on.
+- A page over 16 MiB stops the run. Have the pledge server send smaller pages.
+- The spreadsheets have no byte-order mark, and ids of digits are written bare, so a spreadsheet program may garble accents and long ids. Import the files as UTF-8, with the `pledge` column as text.
+
+## Options, files and exit codes
+| Option | What it does |
 |-|-|
 | `--dir DIR` | Where the quotes, the count of questions and the reports are kept. The default is `shipping`. |
 | `--daily-limit N` | The most questions to ask in a day, over all runs with this folder. The default is 300, and 0 reports from the saved quotes. |
@@ -30,7 +68,7 @@ Set `PLEDGES_URL`, `PLEDGES_TOKEN`, `CARRIER_URL` and `CARRIER_TOKEN`, and run `
 | `--filler GRAMS` | What the paper filler and packing slip in each parcel weigh, as a whole number from 0 to 10,000. The default is 0. Give it to every run, since none takes it from an earlier one. Saved quotes stay good when it changes. |
 | `--collect` | Once the report is saved, ask each backer for what's due. Without this, nothing is changed on the pledge server. |
 
-It prints the shortfall by reward, by country and by status, where a negative one is a surplus, and saves these in the folder. A blank `_high` means that there's no upper bound yet.
+A run prints the shortfall by reward, by country and by status, where a negative one is a surplus. It saves the spreadsheets below in the folder. A blank `_high` means that there's no upper bound yet.
 
 | File | Has a row for each |
 |-|-|
@@ -43,7 +81,7 @@ It prints the shortfall by reward, by country and by status, where a negative on
 It exits with 0 after a report, even one with ranges, and with 1 if the report leaves something out. 2 means a wrong option or setting, 3 that a server failed, and 4 trouble with the folder or with printing. If only price questions or collecting failed, it still reports what it knows before it exits with 3.
 
 ## Who owes what
-A top-up asks a backer for more money. A paid one counts as shipping collected, and an open or cancelled one collects nothing. Each pledge in the shortfall has one status:
+A paid top-up counts as shipping collected, and an open or cancelled one collects nothing. Each pledge in the shortfall has one status:
 
 | Status | When |
 |-|-|
@@ -98,14 +136,6 @@ Ten failures in a row end the asking for every country, as a 429 or a refused to
 
 The limits of three and ten come first, so they can leave parcels unpriced that the carrier would have priced. For example, if a country's heaviest and lightest parcels both always fail, every run spends that country's three questions on those two, and never asks about the weights between.
 
-## Known limits
-- Saved quotes and refusals are believed for the whole edition. One quote that contradicts the others, or one with no `zone`, can leave out a whole zone. `--start-over` cures that, but it forgets the quotes even when the day has no question left, so use it on a day that has enough.
-- `--collect` changes as many top-ups as the server's records call for, so read the forecast on a plain run's last line first. It asks a backer again after their top-up is cancelled by hand. It counts every paid top-up as shipping, so charge for anything else in another way.
-- An extra whose `shipping_paid` is missing or misspelled counts as having paid nothing. Check the summary's `Collected` total against your own books.
-- `Retry-After` is ignored on POSTs, so a server with a limit per second can end the asking or the collecting early. Run again to go on.
-- A page over 16 MiB stops the run. Have the pledge server send smaller pages.
-- The spreadsheets have no byte-order mark, and ids of digits are written bare, so a spreadsheet program may garble accents and long ids. Import the files as UTF-8, with the `pledge` column as text.
-
 ## What the servers have to offer
 Both APIs are this project's own, so a real pledge manager or carrier needs src/pledge_server.stet or src/carrier.stet adapted to it. Each server gets its token as `Authorization: Bearer`. Money is a number with at most two decimal places.
 
@@ -128,7 +158,7 @@ Ids are strings. Every page must have `next`. It's null on the last, and otherwi
 A parcel's billable weight is its real weight or, if that's more, its outside volume divided by `cubic_mm_per_gram` and rounded up. The usual 5,000 cm³ to a kilogram is 5000.
 
 ## What's proved
-These hold for every input. The proofs start at the records that were read from the servers, and end at the figures that go into the summary and the spreadsheets. They don't say that a run finishes. They assume that within an edition, the carrier's prices never change, and never fall as weight rises. They also assume that the pledge server never removes a top-up.
+Stet's compiler proves these statements about the code, so they hold for every input. The proofs start at the records that were read from the servers, and end at the figures that go into the summary and the spreadsheets. They don't say that a run finishes. They assume that within an edition, the carrier's prices never change, and never fall as weight rises. They also assume that the pledge server never removes a top-up.
 
 **Prices**
 - A price is exact just when its zone has a quote at that weight, or the quotes on both sides agree. Otherwise its range covers the prices that the zone's quotes leave possible, and no others.
@@ -170,6 +200,7 @@ These hold for every input. The proofs start at the records that were read from 
 - The asking only counts as finished when no order that can be shipped has a parcel with a range. It only ends at the day's limit if that limit held a question back.
 
 ## What's only tested
+These are checked on examples and on generated inputs, but not proved.
 - Reading the servers' answers and their pages, writing the requests, and reading the saved file back.
 - Which figure goes into which cell of the summary and the spreadsheets, the order of the rows, the wording of the reasons, the files' names and the exit codes.
 - That the statuses and amounts due in the reports go by your `--minimum`, and that bands.csv has the current edition's bands and none from a contradicted zone.
@@ -181,7 +212,9 @@ These hold for every input. The proofs start at the records that were read from 
 - That the rules for collecting together stop a backer from being asked twice, through crashes, lost answers and two runs at once.
 - That `--collect` carries out its whole plan, so that another changes nothing, what it does after a failure or a 409, and the counts that it prints.
 
-The tests run the whole command against fake servers that fail. test/campaign.py runs the built program on over 4,000 backers, and checks its parcels, totals and left-out payments against the orders and the demo carrier's hidden prices. test/top_ups.py collects from those backers, from two folders at once. test/failing_carrier.py prices them while some questions fail. test/large_orders.py limits how long very large orders take.
+The tests in src/end_to_end run the whole command against fake servers that fail, with a file for each subject. test/campaign.py runs the built program on over 4,000 backers, and checks its parcels, totals and left-out payments against the orders and the demo carrier's hidden prices. test/top_ups.py collects from those backers, from two folders at once. test/failing_carrier.py prices them while some questions fail. test/large_orders.py limits how long very large orders take.
+
+To check it all, run `stet prove --thorough`, and then `stet test --thorough --scripts`.
 
 ## What's checked as it runs
 A server's numbers are checked against their limits as they're read, and the folder's lock keeps a second run out. A sum that overflowed would stop the run.

@@ -116,7 +116,7 @@ fn happen(event: Event) {
       Peers.costs["A"] = cost_of_games[Peers.extras.size]
     }
     :is_asked_by_hand(cents) => {
-      // Nothing can stop a request that's already on its way (NOTES.md), so any such one lands
+      // Nothing can stop a request that's already on its way (README.md), so any such one lands
       // first.
       expect run_command("").exit_code == 0
       add_top_up("A", Amount.units(cents), :open)
