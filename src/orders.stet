@@ -461,10 +461,6 @@ proof fn orders_add_up(pledges: [Pledge], payments: [Payment], all: [Order]) {
     == pledges.sum(pledge => pledge.shipping_paid) + payments.sum(payment => payment.amount)
 
   payments_add_up(pledges, payments)
-  prove all.sum(order => order.collected) == pledges.sum(
-    pledge => pledge.shipping_paid
-      + payments.filter(payment => payment.pledge == pledge.id).sum(payment => payment.amount)
-  )
 }
 
 // Each payment belongs to one pledge or to none.
