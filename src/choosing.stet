@@ -70,10 +70,8 @@ fn last_chance(known: RateTable, parcels: [Question], tried: Attempts) -> Questi
 // Above a country's heaviest price, the planner would ask about its heaviest parcel. If the country
 // keeps failing, the middle one is better, since halving finds where the failures begin.
 fn among_hopeful(known: RateTable, hopeful: [Question], tried: Attempts) -> Question? {
-  claim if result is some(question) { hopeful.has(question) }
-  claim if result is none {
-    every parcel in hopeful { not known.is_open(parcel) }
-  }
+  proved require every parcel in hopeful { known.is_open(parcel) }
+  claim if result is some(question) { hopeful.has(question) } else { hopeful.is_empty() }
 
   best = try planner.next_question(known, hopeful)
   country = best.country
@@ -85,10 +83,8 @@ fn among_hopeful(known: RateTable, hopeful: [Question], tried: Attempts) -> Ques
 
 // The planner only picks the country. Its lightest parcel is the likeliest to be answered.
 fn among_doubtful(known: RateTable, doubtful: [Question]) -> Question? {
-  claim if result is some(question) { doubtful.has(question) }
-  claim if result is none {
-    every parcel in doubtful { not known.is_open(parcel) }
-  }
+  proved require every parcel in doubtful { known.is_open(parcel) }
+  claim if result is some(question) { doubtful.has(question) } else { doubtful.is_empty() }
 
   best = try planner.next_question(known, doubtful)
   lightest_first(best.country, doubtful)[0]
